@@ -1,0 +1,26 @@
+# Notes
+
+## Open questions
+- **When do orders close?** The brief doesn't say. A call picks seven dinners, so a week closes as its Monday begins. Anyone who was missed is named on the kitchen's sheet, and has to be arranged by hand.
+- **Is salt counted as salt or as sodium?** It's grams of salt, to two decimal places. The forms say how to convert from sodium.
+- **Should "dairy" rule out cheese?** The app compares words, and knows no food groups. The coordinator has to list "dairy" on the dish, or exclude "cheese" too.
+- **What if a senior's needs or a dish change after she has confirmed?** The change is always accepted. If her week no longer fits, it leaves the kitchen's totals until someone calls her back. If the week has already begun, the totals stay, and the kitchen's sheet warns of each dinner that's affected.
+
+## Rules that must always hold
+Who may see and do what:
+- A visitor sees nothing and changes nothing. Nobody joins without an invitation.
+- A volunteer sees the seniors who are being served, and picks and confirms their dinners. A volunteer can't see a paused senior, the kitchen's sheet or anyone's email address.
+- Only a coordinator changes a menu, a senior's details or the time zone. Coordinators can also make calls, and invite and disable volunteers.
+- An admin is a coordinator who also gives out roles.
+
+The dinners:
+- No dish that's offered contains an ingredient that the senior excludes.
+- Every dish that's offered leaves a way to finish her week within her salt limit, and every dish that does is offered.
+- A week is only confirmed with seven dinners from its menu, none with an excluded ingredient, and together within her limit. That stays true until the week begins, whatever is changed meanwhile.
+- Each pick is saved as it's made, so any volunteer can resume a call where it stopped.
+- A save from an outdated screen is refused, and changes nothing.
+- The kitchen counts only confirmed weeks, and counts each senior once a day.
+- Once a week has begun, its orders don't change.
+
+## Other rules
+- A week runs from Monday to Sunday.
