@@ -1,0 +1,42 @@
+import test_tabs { css }
+import server/scenarios
+import ./account { joined, signed_in }
+import ./main { play }
+import ./samples { edith, walter }
+
+test "a coordinator adds a senior, and is told of a limit in milligrams" with scenarios, test_tabs {
+  play(() => {
+    tab = signed_in("admin").open_tab("/")
+    tab.click("Add a senior")
+    tab.type("Name", "Edith Marsh")
+    tab.type("Phone", "555-0101")
+    tab.type("Excluded ingredients", "fish, peanuts,")
+    tab.type("Weekly salt limit, in grams", "9500")
+    tab.click("Save")
+    expect tab.is_visible("Enter the week's limit in grams, above 0 and up to 200.")
+    tab.type("Weekly salt limit, in grams", "9.5")
+    tab.click("Save")
+    expect tab.texts(css("td .badge")) == ["fish", "peanuts"]
+    expect tab.is_visible("Edith Marsh") and tab.is_visible("555-0101") and tab.is_visible("9.5 g")
+  })
+}
+
+test "nobody is listed twice, though a couple can share a phone" with scenarios {
+  play(() => {
+    office = signed_in("admin")
+    _ = office.send(Server.seniors.add(edith()))
+    again = Profile { ..edith(), name: " edith MARSH", phone: "555 0101" }
+    expect office.send(Server.seniors.add(again)) fails e
+      and e.message.contains("already on the list")
+    _ = office.send(Server.seniors.add(Profile { ..walter(), phone: edith().phone }))
+    expect office.send(Server.seniors.list()).size == 2
+  })
+}
+
+test "a volunteer can't list or add seniors" with scenarios {
+  play(() => {
+    ann = joined("ann")
+    expect ann.send(Server.seniors.list()) fails e and e.kind is :forbidden
+    expect ann.send(Server.seniors.add(edith())) fails e and e.kind is :forbidden
+  })
+}
