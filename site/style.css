@@ -7,6 +7,7 @@
 :root { --font-size: 16px; --font-heading: Georgia, "Iowan Old Style", "Noto Serif", serif; --radius: 10px }
 
 .short-form { max-width: 30rem }
+.form-dialog { width: 34rem }
 .chips { display: flex; flex-wrap: wrap; gap: .3rem }
 .doorstep { padding-top: 10vh }
 .doorstep > hgroup { text-align: center; justify-items: center }

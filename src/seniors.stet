@@ -1,5 +1,5 @@
 // The coordinator's list of seniors.
-import calls
+import calls { Edit, Seen }
 import unicode
 import server/backend { Staff, Tx }
 import server/private_rows { Private }
@@ -9,9 +9,12 @@ import ./state { charity, Senior, State }
 
 pub data ListedSenior { key id: Text, profile: Profile, is_paused: Bool }
 
+fn listed(id: Str, saved: Senior) -> ListedSenior {
+  ListedSenior { id, profile: saved.profile, is_paused: saved.is_paused }
+}
+
 export query list(staff: Staff, db: State) -> List<ListedSenior> {
-  access.seniors(db, staff.role)
-    .map((id, saved) => ListedSenior { id, profile: saved.profile, is_paused: saved.is_paused })
+  access.seniors(db, staff.role).map((id, saved) => listed(id, saved))
 }
 
 export mutation add(staff: Staff, edit db: State, edit tx: Tx, profile: Profile) -> Text {
@@ -19,6 +22,26 @@ export mutation add(staff: Staff, edit db: State, edit tx: Tx, profile: Profile)
   check_not_listed(db, staff, id, profile)
   db.seniors.insert(id, Private(charity, Senior { profile }))
   id
+}
+
+export mutation update(staff: Staff, edit db: State, id: Text, change: Edit<Profile>) -> Profile {
+  saved = access.senior(db, staff.role, id)
+  profile = change.over(saved.profile)
+  check_not_listed(db, staff, id, profile)
+  db.seniors.put(id, Private(charity, Senior { ..saved, profile }))
+  profile
+}
+
+export mutation set_paused(
+  staff: Staff,
+  edit db: State,
+  seen: Seen<ListedSenior>,
+  is_paused: Bool,
+) {
+  id = seen.value.id
+  saved = access.senior(db, staff.role, id)
+  seen.check_unchanged(listed(id, saved))
+  db.seniors.put(id, Private(charity, Senior { ..saved, is_paused }))
 }
 
 // Someone who was entered twice would be called twice, and cooked for twice. A couple can still

@@ -40,3 +40,32 @@ test "a volunteer can't list or add seniors" with scenarios {
     expect ann.send(Server.seniors.add(edith())) fails e and e.kind is :forbidden
   })
 }
+
+test "a coordinator edits, pauses and resumes a senior" with scenarios, test_tabs {
+  play(() => {
+    office = signed_in("admin")
+    _ = office.send(Server.seniors.add(edith()))
+    tab = office.open_tab("/")
+    tab.click("Edit Edith Marsh")
+    tab.type("Excluded ingredients", "eggs")  // It counts even with no comma after it.
+    tab.click("Save")
+    expect tab.texts(css("td .badge")) == ["Fish", "peanuts", "eggs"]
+    tab.click("Pause Edith Marsh")
+    tab.click("Pause dinners")
+    expect tab.is_visible("Paused")
+    tab.click("Resume Edith Marsh")
+    expect not tab.is_visible("Paused")
+  })
+}
+
+test "an outdated form can't erase an exclusion that was added since" with scenarios {
+  play(() => {
+    office = signed_in("admin")
+    id = office.send(Server.seniors.add(walter()))
+    stricter = Profile { ..walter(), diet: edith().diet }
+    _ = office.send(Server.seniors.update(id, Edit.of(walter(), stricter)))
+    late = Edit.of(walter(), Profile { ..walter(), phone: "555-0199" })
+    expect office.send(Server.seniors.update(id, late)) fails e and e.code == "changed_elsewhere"
+    expect office.send(Server.seniors.list())[0].profile == stricter
+  })
+}

@@ -1,16 +1,14 @@
 // The dialogs in which a coordinator notes a senior's details.
 import editing { Draft }
-import widgets/dialog
 import ../../share/senior { Profile }
-import ../../src/seniors
+import ../../src/seniors { ListedSenior }
 import ./ingredients_field { IngredientsField }
-import ./layout { Field }
+import ./layout { Field, FormDialog, SaveOrCancel }
 
 pub view NewSeniorDialog(on.close) {
   var draft = Draft<Profile>.blank()
 
-  <dialog.AlertDialog aria-label="A new senior" on.close={on.close()}>
-    <h2>"A new senior"</h2>
+  <FormDialog title="A new senior" on.close={on.close()}>
     <form
       edits={edit @draft}
       key="new"
@@ -21,12 +19,28 @@ pub view NewSeniorDialog(on.close) {
       }
     >
       <ProfileFields profile={edit @draft}/>
-      <footer>
-        <button type="button" on.click={on.close()}>"Cancel"</button>
-        <button class="primary">"Save"</button>
-      </footer>
+      <SaveOrCancel on.cancel={on.close()}/>
     </form>
-  </dialog.AlertDialog>
+  </FormDialog>
+}
+
+pub view SeniorEditor(listed: ListedSenior, on.close) {
+  var draft = Draft.of(listed.profile)
+
+  <FormDialog title={listed.profile.name} on.close={on.close()}>
+    <form
+      edits={edit @draft}
+      key={listed.id}
+      data-never-store=""
+      on.submit={
+        await Server.seniors.update(listed.id, form)
+        on.close()
+      }
+    >
+      <ProfileFields profile={edit @draft}/>
+      <SaveOrCancel on.cancel={on.close()}/>
+    </form>
+  </FormDialog>
 }
 
 view ProfileFields(edit profile: Draft<Profile>) {

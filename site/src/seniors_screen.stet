@@ -1,13 +1,22 @@
 // The coordinator's list of seniors, with what each may eat.
+import calls
 import fields
 import icons { Icon }
 import extra/data_table { column }
+import widgets/dialog
 import ../../share/food { Grams, in_grams }
 import ../../src/seniors { ListedSenior }
 import ./layout { Shell }
-import ./senior_forms { NewSeniorDialog }
+import ./senior_forms { NewSeniorDialog, SeniorEditor }
 
-data SeniorRow { id: Text, name: Text, phone: Text, excluded: List<Text>, salt_limit: Grams }
+data SeniorRow {
+  id: Text,
+  name: Text,
+  phone: Text,
+  excluded: List<Text>,
+  salt_limit: Grams,
+  is_paused: Bool,
+}
 
 SeniorRow is fields.Fields
 
@@ -19,6 +28,7 @@ fn row_for(listed: ListedSenior) -> SeniorRow {
     phone: profile.phone,
     excluded: profile.diet.excluded.map(word => Text(word)),
     salt_limit: profile.diet.salt_limit,
+    is_paused: listed.is_paused,
   }
 }
 
@@ -29,10 +39,12 @@ view SeniorsScreen() at "/" in Shell {
     column("phone", "Phone number", sortable: false),
     column("excluded", "Excludes", sortable: false, cell_class: "wrap"),
     column("salt_limit", "Salt a week"),
+    data_table.actions_column("Changes", width: 170),
   ]
   live table =
     data_table.table(@everyone.map(row_for), row => row.id, @columns, default_sort: "name")
   var is_adding = false
+  var editing_id: Text? = none
 
   <title>"Seniors"</title>
   <header>
@@ -49,6 +61,15 @@ view SeniorsScreen() at "/" in Shell {
   >
     view cell(row, field) {
       match field {
+        "name" => <span class="row">
+          <strong>{row.name}</strong> if row.is_paused {
+            <span class="status muted">"Paused"</span>
+          }
+        </span>
+        "actions" => {
+          listed = @everyone.first_where(it => it.id == row.id) else return
+          <SeniorButtons listed={listed} on.edit={@editing_id = row.id}/>
+        }
         "excluded" => <span class="chips">
           for i, word in row.excluded key i { <span class="badge">{word}</span> }
         </span>
@@ -59,4 +80,32 @@ view SeniorsScreen() at "/" in Shell {
   </data_table.Table>
   <data_table.Footer table={@table}/>
   if @is_adding { <NewSeniorDialog on.close={@is_adding = false}/> }
+  if @everyone.first_where(it => it.id == @editing_id) is some(listed) {
+    <SeniorEditor key={listed.id} listed={listed} on.close={@editing_id = none}/>
+  }
+}
+
+view SeniorButtons(listed: ListedSenior, on.edit) {
+  live name = listed.profile.name
+  live decision = calls.deciding_on(listed)
+
+  fn pause() {
+    detail = "They'll get no calls, and no dinners in the coming weeks, until you resume them."
+    if await dialog.confirm("Pause {@name}?", detail: detail, accept: "Pause dinners") {
+      await Server.seniors.set_paused(@decision.seen, true)
+    }
+  }
+
+  <button class="small ghost" aria-label="Edit {@name}" on.click={on.edit()}>"Edit"</button>
+  if listed.is_paused {
+    <button
+      class="small ghost"
+      aria-label="Resume {@name}"
+      on.click={await Server.seniors.set_paused(@decision.seen, false)}
+    >
+      "Resume"
+    </button>
+  } else {
+    <button class="small ghost" aria-label="Pause {@name}" on.click={await pause()}>"Pause"</button>
+  }
 }
