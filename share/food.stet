@@ -1,9 +1,12 @@
-// What a senior may eat. A form shows the message that follows each `where`.
+// Dishes, and what a senior may eat. A form shows the message that follows each `where`.
+import ./weeks { Day }
 
 // An amount of salt, and not of sodium.
 pub type Grams = Decimal(2)
 
-// The upper limit catches milligrams that were typed as grams.
+// The upper limits catch milligrams that were typed as grams.
+pub type DishSalt = Grams where 0 <= it <= 30, "Enter a portion's salt in grams, from 0 to 30."
+
 pub type SaltLimit = Grams
   where 0 < it <= 200, "Enter the week's limit in grams, above 0 and up to 200."
 
@@ -14,6 +17,24 @@ pub type Ingredients = List<Ingredient> where it.size <= 60, "List up to 60 ingr
 
 // `salt_limit` is for a week's seven dinners together.
 pub data Diet { excluded: Ingredients, salt_limit: SaltLimit }
+
+pub type DishName = Text
+  where not it.is_blank() and it.char_count() <= 80, "Name the dish, in up to 80 characters."
+
+// A dish with no ingredients would get past every exclusion.
+pub data Recipe { name: DishName, ingredients: Ingredients, salt: DishSalt }
+  where not ingredients.is_empty(), "List the dish's ingredients."
+
+// A recipe on one day's menu.
+pub data Dish { key id: Text, day: Day, recipe: Recipe }
+
+// One week's dishes.
+pub data Menu { dishes: List<Dish> = [] }
+
+// Any more would be too many to read out over the phone.
+pub const most_dishes_a_day = 6
+
+pub fn Menu.on(self, day: Int) -> List<Dish> { @dishes.filter(dish => dish.day == day) }
 
 // Writes an amount as it's said aloud, so 1.50 is "1.5 g".
 pub fn in_grams(amount: Grams) -> Text {

@@ -1,6 +1,63 @@
 // The people and the food that the tests share.
-import ../share/food { Diet }
+import time { Date }
+import server/scenarios { TestClient }
+import ../share/food { Diet, Dish, DishSalt, Ingredient, Menu, Recipe }
 import ../share/senior { Profile }
+import ../share/weeks { Day, Week }
+import ./menus
+
+pub fn march(day: Int) -> Week { Date { year: 2027, month: 3, day } }
+
+// A scene starts on Monday, March 1.
+pub const next_week: Week = march(8)
+
+pub fn recipe(name: Str, salt: DishSalt, ingredients: Str = "carrots") -> Recipe {
+  Recipe {
+    name,
+    salt,
+    ingredients: ingredients.split(',').list().map(word => Ingredient(word.trim())),
+  }
+}
+
+fn dish(day: Day, name: Str, salt: DishSalt, ingredients: Str) -> Dish {
+  Dish { id: name, day, recipe: recipe(name, salt, ingredients) }
+}
+
+// Edith can't have the fish or the peanuts. That leaves her a 1 g dish on each day, so her lightest
+// week has 7 g, and she has 2 g to spare.
+pub fn sample_menu() -> Menu {
+  Menu {
+    dishes: [
+      dish(0, "Lentil soup", 1.00, "red lentils, carrots, celery, onion"),
+      dish(0, "Baked ham", 2.50, "ham, potatoes, parsley, milk"),
+      dish(0, "Fish pie", 0.80, "white fish, potatoes, milk, peas"),
+      dish(1, "Cheese omelette", 1.00, "eggs, cheddar, chives"),
+      dish(1, "Beef stew", 1.50, "beef, carrots, onion, barley"),
+      dish(1, "Sausage and mash", 1.60, "pork, wheat, potatoes, butter"),
+      dish(2, "Mushroom risotto", 1.00, "rice, mushrooms, butter"),
+      dish(2, "Chicken satay", 0.60, "chicken, Peanut butter, rice"),
+      dish(3, "Shepherd's pie", 1.00, "lamb, potatoes, peas"),
+      dish(3, "Macaroni cheese", 1.90, "wheat pasta, cheddar, milk"),
+      dish(4, "Vegetable curry", 1.00, "chickpeas, spinach, tomatoes, rice"),
+      dish(4, "Fishcakes", 0.50, "whitefish, potatoes, eggs"),
+      dish(5, "Stuffed peppers", 1.00, "peppers, rice, tomatoes"),
+      dish(5, "Corned beef hash", 3.10, "corned beef, potatoes, onion"),
+      dish(6, "Roast chicken", 1.00, "chicken, potatoes, green beans"),
+      dish(6, "Nut roast", 1.20, "walnuts, peanuts, lentils, eggs"),
+    ],
+  }
+}
+
+pub fn enter_menu(office: TestClient) {
+  for listed in sample_menu().dishes {
+    office.send(Server.menus.add_dish(next_week, listed.day, listed.recipe))
+  }
+}
+
+pub fn dish_named(office: TestClient, name: Str) -> Dish {
+  dishes = office.send(Server.menus.board(next_week)).dishes
+  dishes.first_where(listed => listed.recipe.name == name) else panic("it isn't on the menu")
+}
 
 pub fn edith() -> Profile {
   Profile {

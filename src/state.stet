@@ -1,9 +1,11 @@
 // What the server saves, and the rules that it follows. Rows are held in memory, and each change is
 // synced to a log on disk before the reply is sent.
+import time { Date }
 import server/members
 import server/private_rows { Private }
 import server/saved_state
 import server/store
+import ../share/food { Menu }
 import ../share/senior { Profile }
 import ./roles { Role }
 
@@ -21,9 +23,13 @@ pub type State {
   // By user id. Show these to others, and not email addresses.
   pub names: store.Table<Text, UserName> = store.Table(),
   pub seniors: store.Table<Text, Private<Senior>> = store.Table(),  // by id
+  pub menus: store.Table<Date, Menu> = store.Table(),               // by week
+  pub time_zone: Text = "UTC",
 }
 
 pub State is store.Tables
+
+pub fn State.menu(self, week: Date) -> Menu { @menus.get(week) else Menu {} }
 
 pub const database = saved_state.Database<State>.new()
 
@@ -46,15 +52,19 @@ pub State is saved_state.Stored {
   // This runs after every change, whichever mutation, job or sign-up made it. If a rule is broken,
   // nothing is saved. state.tests breaks each one on purpose.
   fn rules(before: State, after: State, edit tx: saved_state.Tx) {
-    State { names, seniors } = after
+    State { names, seniors, menus, time_zone } = after
     is_coordinator = tx.role >= Role.coordinator.rank()
 
     only_own_name = names.all_changes(before.names, (member_id, _, _) => member_id == tx.user_id)
     tx.guard_rule("only a coordinator can set someone else's name", only_own_name or is_coordinator)
 
-    same_seniors = seniors.all_changes(before.seniors, (_, _, _) => false)
-    kept_seniors =
-      tx.keeps_rule("only a coordinator changes a senior", same_seniors or is_coordinator)
-    proved require kept_seniors
+    is_same_setup = seniors.all_changes(before.seniors, (_, _, _) => false)
+      and menus.all_changes(before.menus, (_, _, _) => false)
+      and time_zone == before.time_zone
+    kept_setup = tx.keeps_rule(
+      "only a coordinator changes a senior, a menu or the time zone",
+      is_same_setup or is_coordinator,
+    )
+    proved require kept_setup
   }
 }

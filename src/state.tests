@@ -1,10 +1,11 @@
 // These tests break each rule in `State.rules` on purpose. The mutations never do, so nothing else
 // would notice if a rule were weakened or removed.
-import ./samples { edith }
+import ./samples { edith, next_week, sample_menu }
 
 fn sample_state() -> State {
   var sample = State {}
   sample.seniors.insert("edith", Private(charity, Senior { profile: edith() }))
+  sample.menus.insert(next_week, sample_menu())
   sample
 }
 
@@ -28,4 +29,10 @@ test "only a coordinator changes a senior" {
   id = each("edith", "new")
   expect broken_by(:coordinator, db => db.seniors.put(id, renamed)) == ""
   expect broken_by(:volunteer, db => db.seniors.put(id, renamed)).contains("changes a senior")
+}
+
+test "only a coordinator changes a menu or the time zone" {
+  expect broken_by(:coordinator, db => db.menus.remove(next_week)) == ""
+  expect broken_by(:volunteer, db => db.menus.remove(next_week)).contains("a menu")
+  expect broken_by(:volunteer, db => { db.time_zone = "Asia/Tokyo" }).contains("the time zone")
 }

@@ -1,0 +1,20 @@
+import server/scenarios { wait }
+import ./account { signed_in }
+import ./main { play }
+import ./menus
+import ./samples { next_week }
+
+test "a week begins at the charity's midnight, and a change of zone can't reopen it"
+    with scenarios {
+  play(() => {
+    office = signed_in("admin")
+    expect office.send(Server.calendar.set_time_zone("Mars/Olympus")) fails e and e.kind is :invalid
+    office.send(Server.calendar.set_time_zone("America/Chicago"))
+    wait(164h + 50m)  // It's 23:50 on Sunday in Chicago, and already Monday in UTC.
+    expect office.send(Server.menus.board(next_week)).shown.phase is :open
+    wait(20m)
+    expect office.send(Server.menus.board(next_week)).shown.phase is :under_way
+    expect office.send(Server.calendar.set_time_zone("America/Denver")) fails e
+      and e.message.contains("Try again tomorrow")
+  })
+}

@@ -1,0 +1,85 @@
+// The coordinator's menu for each week.
+import calls { Edit, Seen }
+import unicode
+import server/backend { Now, Staff, Tx }
+import ../share/food { Dish, Menu, Recipe, most_dishes_a_day }
+import ../share/weeks { Day, Week, day_name }
+import ./calendar { ShownWeek }
+import ./state { State }
+
+pub data MenuBoard { shown: ShownWeek, dishes: List<Dish> }
+
+export query board(_: Staff, db: State, now: Now, week: Week?) -> MenuBoard {
+  shown = calendar.shown_week(db, now, week)
+  MenuBoard { shown, dishes: db.menu(shown.week).dishes }
+}
+
+export mutation add_dish(
+  _: Staff,
+  edit db: State,
+  edit tx: Tx,
+  week: Week,
+  day: Day,
+  recipe: Recipe,
+) {
+  var menu = open_menu(db, tx.now, week)
+  if menu.on(day).size >= most_dishes_a_day {
+    fail calls.invalid("{day_name(day)} already has {most_dishes_a_day} dishes. Remove one first.")
+  }
+
+  dish = Dish { id: tx.new_id(), day, recipe }
+  check_name_is_free(menu, dish)
+  menu.dishes.push(dish)
+  db.menus.put(week, menu)
+}
+
+// This works while the week is under way too, since a forgotten ingredient matters most then.
+export mutation correct_dish(
+  _: Staff,
+  edit db: State,
+  now: Now,
+  week: Week,
+  id: Text,
+  change: Edit<Recipe>,
+) -> Recipe {
+  if calendar.phase(db, now, week) is :over {
+    fail calls.invalid("That week is over, so its menu can't change.")
+  }
+
+  var menu = db.menu(week)
+  place = place_of(menu, id)
+  recipe = change.over(menu.dishes[place].recipe)
+  menu.dishes[place].recipe = recipe
+  check_name_is_free(menu, menu.dishes[place])
+  db.menus.put(week, menu)
+  recipe
+}
+
+export mutation remove_dish(_: Staff, edit db: State, now: Now, week: Week, seen: Seen<Dish>) {
+  var menu = open_menu(db, now, week)
+  removed = menu.dishes.remove(place_of(menu, seen.value.id))
+  seen.check_unchanged(removed)
+  db.menus.put(week, menu)
+}
+
+fn open_menu(db: State, now: Moment, week: Week) -> Menu {
+  if calendar.phase(db, now, week) is not :open {
+    fail calls.invalid("That week has begun, so dishes can't be added or removed.")
+  }
+
+  db.menu(week)
+}
+
+fn place_of(menu: Menu, id: Str) -> Size {
+  menu.dishes.find_where(dish => dish.id == id)
+    else fail calls.not_found("That dish is no longer on the menu.")
+}
+
+// Neither a senior nor the kitchen could tell two such dishes apart.
+fn check_name_is_free(menu: Menu, dish: Dish) {
+  name = unicode.name_key(dish.recipe.name)
+  others = menu.on(dish.day).filter(other => other.id != dish.id)
+  if others.any(other => unicode.name_key(other.recipe.name) == name) {
+    fail calls.invalid("{day_name(dish.day)} already has a dish with that name.")
+  }
+}
