@@ -24,3 +24,7 @@ The dinners:
 
 ## Other rules
 - A week runs from Monday to Sunday.
+- Midnight is the charity's. A new server is on UTC, and the Menu screen offers the coordinator's own time zone. A change of zone is refused while it would open or close a week.
+- A day has up to six dishes, with different names, and each lists at least one ingredient.
+- Dishes are added and removed until the week begins, and can be corrected until it's over.
+- No two seniors have the same name and phone. A senior who leaves is paused, and not deleted.

@@ -1,5 +1,6 @@
+import test_tabs { open_blank_tab }
 import server/scenarios { wait }
-import ./account { signed_in }
+import ./account { sign_in_by_form, signed_in }
 import ./main { play }
 import ./menus
 import ./samples { next_week }
@@ -16,5 +17,18 @@ test "a week begins at the charity's midnight, and a change of zone can't reopen
     expect office.send(Server.menus.board(next_week)).shown.phase is :under_way
     expect office.send(Server.calendar.set_time_zone("America/Denver")) fails e
       and e.message.contains("Try again tomorrow")
+  })
+}
+
+test "a coordinator is offered their device's time zone" with scenarios, test_tabs {
+  play(() => {
+    office = signed_in("admin")
+    tab = open_blank_tab()
+    tab.set_time_zone("America/Chicago")
+    tab.visit("/menu")
+    sign_in_by_form(tab, "admin", "a-password")
+    tab.click("Use America/Chicago")
+    expect office.send(Server.calendar.time_zone()) == "America/Chicago"
+    expect not tab.is_visible("Use America/Chicago")
   })
 }

@@ -1,3 +1,4 @@
+import test_tabs { css }
 import server/scenarios { wait }
 import ./account { joined, signed_in }
 import ./main { play }
@@ -49,5 +50,43 @@ test "a volunteer can't change a menu" with scenarios {
       and e.kind is :forbidden
     expect ann.send(Server.menus.remove_dish(next_week, Seen.of(pie))) fails e
       and e.kind is :forbidden
+  })
+}
+
+// ## Through the page
+
+test "a coordinator adds, corrects and removes a dish" with scenarios, test_tabs {
+  play(() => {
+    tab = signed_in("admin").open_tab("/menu")
+    tab.click("Add a dish to Tuesday")
+    tab.type("Dish", "Leek soup")
+    tab.type("Salt in a portion, in grams", "1.25")
+    tab.click("Save")
+    expect tab.has_text(css("dialog"), "List the dish's ingredients.")
+    tab.type("Ingredients", "leeks, cream,")
+    tab.click("Save")
+    expect tab.texts(css("[aria-label=Tuesday] h3")) == ["Leek soup"] and tab.count(css("h3")) == 1
+    expect tab.is_visible("leeks, cream") and tab.is_visible("1.25 g salt")
+    expect tab.has_text(css(".alert"), "Still to do: Monday, Wednesday, Thursday,")
+
+    tab.click("Correct Tuesday's Leek soup")
+    tab.type("Salt in a portion, in grams", "0.9")
+    tab.click("Save")
+    expect tab.is_visible("0.9 g salt")
+    tab.click("Remove Tuesday's Leek soup")
+    tab.click(css("dialog button", text: "Remove"))
+    expect tab.count(css("h3")) == 0
+  })
+}
+
+test "each week has a menu of its own" with scenarios, test_tabs {
+  play(() => {
+    office = signed_in("admin")
+    enter_menu(office)
+    tab = office.open_tab("/menu")
+    expect tab.is_visible("Mar 8 – Mar 14") and tab.count(css("h3")) == 16
+    tab.click("Earlier week")
+    expect tab.is_visible("Mar 1 – Mar 7") and tab.count(css("h3")) == 0
+    expect not tab.is_visible("Add a dish to Sunday")
   })
 }

@@ -3,7 +3,7 @@ import editing { Draft }
 import widgets/combobox { MultiSelect, Option }
 import ../../share/food { Ingredients }
 
-pub view IngredientsField(label: Str, edit value: Draft<Ingredients>) {
+pub view IngredientsField(label: Str, edit value: Draft<Ingredients>, children: view()) {
   live chosen = @value.map(item => Option { value: item.text(), label: item.text() })
 
   fn choose(options: [Option]) {
@@ -23,5 +23,6 @@ pub view IngredientsField(label: Str, edit value: Draft<Ingredients>) {
       options={[]}
       on.change={choose(value)}
     />
+    children()
   </div>
 }

@@ -47,12 +47,9 @@ pub view Shell(children: view()) in Layout {
       <a class="brand" href="/"><Icon name={icons.soup}/>"Menu Call"</a>
       if @is_coordinator {
         <nav>
-          <a href="/" aria-current={if is_in("") { "page" }}>
-            <Icon name={icons.heart_handshake}/>"Seniors"
-          </a>
-          <a href="/people" aria-current={if is_in("people") { "page" }}>
-            <Icon name={icons.users}/>"People"
-          </a>
+          <a href="/" aria-current={current("")}><Icon name={icons.heart_handshake}/>"Seniors"</a>
+          <a href="/menu" aria-current={current("menu")}><Icon name={icons.utensils}/>"Menu"</a>
+          <a href="/people" aria-current={current("people")}><Icon name={icons.users}/>"People"</a>
         </nav>
       }
       <div class="row end">
@@ -66,7 +63,10 @@ pub view Shell(children: view()) in Layout {
   </div>
 }
 
-fn is_in(section: Str) -> Bool { (router.segments().first() else "") == section }
+// Marks the link to the part of the app that's open.
+fn current(section: Str) -> Literal? {
+  if (router.segments().first() else "") == section { "page" } else { none }
+}
 
 // An input and its label. If what's typed is refused, Stet puts the reason after the label, inside
 // the div.

@@ -1,0 +1,125 @@
+// Where the coordinator enters each day's dishes.
+import calls
+import icons { Icon }
+import locale
+import widgets/dialog
+import ../../share/food { Dish, in_grams, most_dishes_a_day }
+import ../../share/weeks { Day, Week, day_name, every_day }
+import ../../src/calendar { ShownWeek }
+import ../../src/menus
+import ./dish_forms { DishEditor, NewDishDialog }
+import ./layout { Shell }
+import ./week_header { WeekHeader, short_date }
+
+view MenuScreen(edit week: Week? = none) at "/menu" in Shell {
+  live board = await Server.menus.board(@week)
+  live time_zone = await Server.calendar.time_zone()
+  live empty_days = every_day.filter(day => not @board.dishes.any(dish => dish.day == day))
+
+  <WeekHeader title="Menu" shown={@board.shown} on.move={@week = value}/>
+  <TimeZoneNotice saved={@time_zone}/>
+  if @board.shown.phase is :open and not @empty_days.is_empty() {
+    names = locale.list(@empty_days.map(day => Text(day_name(day))))
+    <p class="alert">
+      "Calls can start once every day has a dish."
+      if @empty_days.size < 7 { " Still to do: {names}." }
+    </p>
+  }
+  <div>
+    for day in every_day {
+      <MenuDay
+        key="{@board.shown.week}"
+        shown={@board.shown}
+        day={day}
+        dishes={@board.dishes.filter(dish => dish.day == day)}
+      />
+    }
+  </div>
+}
+
+// A new server is on UTC, which would close a week's orders at an odd hour.
+view TimeZoneNotice(saved: Str) {
+  here = locale.zone_name() else return
+
+  if here == saved { return }
+  <div class="alert warning row">
+    <p>"Orders close at midnight in {saved}, but this device is in {here}."</p>
+    <button class="small end" on.click={await Server.calendar.set_time_zone(here)}>
+      "Use {here}"
+    </button>
+  </div>
+}
+
+view MenuDay(shown: ShownWeek, day: Day, dishes: List<Dish>) {
+  var is_adding = false
+
+  <div class="day" role="group" aria-label={day_name(day)}>
+    <hgroup><h2>{day_name(day)}</h2><p>{short_date(shown.week, day)}</p></hgroup>
+    <div class="dishes" tabindex="-1">
+      for dish in dishes { <DishCard shown={shown} dish={dish}/> }
+      if shown.phase is :open and dishes.size < most_dishes_a_day {
+        <button
+          class="ghost add"
+          aria-label="Add a dish to {day_name(day)}"
+          on.click={@is_adding = true}
+        >
+          <Icon name={icons.plus}/>"Add a dish"
+        </button>
+      } else if dishes.is_empty() {
+        <p class="muted">"No dishes."</p>
+      }
+    </div>
+  </div>
+  if @is_adding {
+    <NewDishDialog week={shown.week} day={day} on.close={@is_adding = false}/>
+  }
+}
+
+view DishCard(shown: ShownWeek, dish: Dish) {
+  live name = "{day_name(dish.day)}'s {dish.recipe.name}"
+  live decision = calls.deciding_on(dish)
+  var is_editing = false
+
+  fn remove() {
+    detail = "Anyone who has chosen it will need another call."
+    if await dialog.confirm(
+      "Remove {@name}?",
+      detail: detail,
+      accept: "Remove",
+      is_destructive: true,
+    ) {
+      await Server.menus.remove_dish(shown.week, @decision.seen)
+    }
+  }
+
+  <article class="card dish">
+    <h3>{dish.recipe.name}</h3>
+    <small class="muted">{dish.recipe.ingredients.join(", ")}</small>
+    <div class="row">
+      <span class="badge">"{in_grams(dish.recipe.salt)} salt"</span>
+      if shown.phase is not :over {
+        <button
+          class="icon ghost small end"
+          aria-label="Correct {@name}"
+          title="Correct"
+          on.click={@is_editing = true}
+        >
+          <Icon name={icons.pencil}/>
+        </button>
+      }
+      if shown.phase is :open {
+        <button
+          class="icon ghost small"
+          aria-label="Remove {@name}"
+          title="Remove"
+          on.click={await remove()}
+        >
+          <Icon name={icons.trash_2}/>
+        </button>
+      }
+    </div>
+  </article>
+  if @is_editing {
+    <DishEditor key={dish.id} week={shown.week} dish={dish} on.close={@is_editing = false}/>
+  }
+}
