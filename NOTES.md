@@ -28,3 +28,4 @@ The dinners:
 - A day has up to six dishes, with different names, and each lists at least one ingredient.
 - Dishes are added and removed until the week begins, and can be corrected until it's over.
 - No two seniors have the same name and phone. A senior who leaves is paused, and not deleted.
+- An exclusion rules out any ingredient that contains it, singular or plural, ignoring capitals, accents, spaces and hyphens. So "nuts" rules out walnuts and also nutmeg. It doesn't work the other way round: "cow's milk" doesn't rule out "milk". The senior's form shows what each exclusion catches, and warns if that's nothing.

@@ -14,6 +14,19 @@ export query board(_: Staff, db: State, now: Now, week: Week?) -> MenuBoard {
   MenuBoard { shown, dishes: db.menu(shown.week).dishes }
 }
 
+// The newest recipe of each name from the last year of menus, for the forms to suggest.
+export query cookbook(_: Staff, db: State) -> List<Recipe> {
+  var by_name = Map<Text, Recipe>()
+  for menu in db.menus.all().reversed().limit(52).values() {
+    for dish in menu.dishes {
+      name = unicode.name_key(dish.recipe.name)
+      if not by_name.has(name) { by_name[name] = dish.recipe }
+    }
+  }
+
+  by_name.values()
+}
+
 export mutation add_dish(
   _: Staff,
   edit db: State,

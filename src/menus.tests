@@ -90,3 +90,17 @@ test "each week has a menu of its own" with scenarios, test_tabs {
     expect not tab.is_visible("Add a dish to Sunday")
   })
 }
+
+test "a dish that has been served before needn't be typed again" with scenarios, test_tabs {
+  play(() => {
+    office = signed_in("admin")
+    enter_menu(office)
+    tab = office.open_tab("/menu?week=2027-03-15")
+    tab.click("Add a dish to Friday")
+    tab.type("Dish", "stew")
+    tab.click("Beef stew (1.5 g)")
+    tab.click("Save")
+    added = office.send(Server.menus.board(march(15))).dishes
+    expect added.map(dish => dish.recipe) == [dish_named(office, "Beef stew").recipe]
+  })
+}

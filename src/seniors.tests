@@ -2,7 +2,7 @@ import test_tabs { css }
 import server/scenarios
 import ./account { joined, signed_in }
 import ./main { play }
-import ./samples { edith, walter }
+import ./samples { edith, enter_menu, walter }
 
 test "a coordinator adds a senior, and is told of a limit in milligrams" with scenarios, test_tabs {
   play(() => {
@@ -67,5 +67,17 @@ test "an outdated form can't erase an exclusion that was added since" with scena
     late = Edit.of(walter(), Profile { ..walter(), phone: "555-0199" })
     expect office.send(Server.seniors.update(id, late)) fails e and e.code == "changed_elsewhere"
     expect office.send(Server.seniors.list())[0].profile == stricter
+  })
+}
+
+test "the form shows what each exclusion rules out, and warns of a typo" with scenarios, test_tabs {
+  play(() => {
+    office = signed_in("admin")
+    enter_menu(office)
+    tab = office.open_tab("/")
+    tab.click("Add a senior")
+    tab.type("Excluded ingredients", "nuts, celary,")
+    expect tab.is_visible("“nuts” rules out Peanut butter, peanuts, walnuts.")
+    expect tab.has_text(css("small.warning"), "“celary” matches nothing")
   })
 }

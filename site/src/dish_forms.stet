@@ -1,6 +1,8 @@
 // The dialogs in which a coordinator adds a dish, or corrects one.
 import editing { Draft }
-import ../../share/food { Dish, Recipe }
+import text_search
+import widgets/combobox { Combobox }
+import ../../share/food { Dish, Recipe, in_grams }
 import ../../share/weeks { Day, Week, day_name }
 import ../../src/menus
 import ./ingredients_field { IngredientsField }
@@ -18,7 +20,8 @@ pub view NewDishDialog(week: Week, day: Day, on.close) {
         on.close()
       }
     >
-      <RecipeFields recipe={edit @draft}/>
+      <NameOrEarlierDish recipe={edit @draft}/>
+      <IngredientsAndSalt recipe={edit @draft}/>
       <SaveOrCancel on.cancel={on.close()}/>
     </form>
   </FormDialog>
@@ -39,14 +42,39 @@ pub view DishEditor(week: Week, dish: Dish, on.close) {
         on.close()
       }
     >
-      <RecipeFields recipe={edit @draft}/>
+      <Field label="Dish" value={edit @draft.name} required autocomplete="off"/>
+      <IngredientsAndSalt recipe={edit @draft}/>
       <SaveOrCancel on.cancel={on.close()}/>
     </form>
   </FormDialog>
 }
 
-view RecipeFields(edit recipe: Draft<Recipe>) {
-  <Field label="Dish" value={edit @recipe.name} required autofocus autocomplete="off"/>
+// Picking a dish that has been served before fills in the whole form.
+view NameOrEarlierDish(edit recipe: Draft<Recipe>) {
+  live cookbook = Server.menus.cookbook()
+  live typed = @recipe.name.text()
+  live matches = (@cookbook else []).filter(
+    earlier => not @typed.is_blank() and text_search.contains(earlier.name, @typed)
+  )
+
+  <div class="stack" style.gap="0.35rem">
+    <label for="dish-name">"Dish"</label>
+    <Combobox
+      id="dish-name"
+      placeholder="A new dish, or one that you've served before"
+      no_options=""
+      form-part={edit @recipe.name}
+      text={@typed}
+      options={@matches}
+      on.input={editing.enter(edit @recipe.name, value)}
+      on.pick={@recipe.set(value)}
+    >
+      view row(earlier) { "{earlier.name} ({in_grams(earlier.salt)})" }
+    </Combobox>
+  </div>
+}
+
+view IngredientsAndSalt(edit recipe: Draft<Recipe>) {
   <IngredientsField label="Ingredients" value={edit @recipe.ingredients}>
     <small class="muted">
       "Exclusions go by these words, so name the food group too, as in “cod, fish” or “cheddar, dairy”."

@@ -1,10 +1,28 @@
 // A list of ingredients in a form's draft, shown as chips.
 import editing { Draft }
+import text_search
 import widgets/combobox { MultiSelect, Option }
-import ../../share/food { Ingredients }
+import ../../share/food { Ingredients, Recipe }
+import ../../src/menus
+
+pub fn ingredients_in(recipes: [Recipe]) -> List<Text> {
+  var found = List<Text>()
+  for recipe in recipes {
+    for name in recipe.ingredients {
+      if not found.has(name) { found.push(name) }
+    }
+  }
+
+  found.sorted_by(name => text_search.fold(name))
+}
 
 pub view IngredientsField(label: Str, edit value: Draft<Ingredients>, children: view()) {
   live chosen = @value.map(item => Option { value: item.text(), label: item.text() })
+  var typed = ""
+  live cookbook = Server.menus.cookbook()
+  live known = ingredients_in(@cookbook else [])
+  live suggested =
+    @known.filter(name => not @typed.is_blank() and text_search.contains(name, @typed.trim()))
 
   fn choose(options: [Option]) {
     @value.clear()
@@ -20,7 +38,8 @@ pub view IngredientsField(label: Str, edit value: Draft<Ingredients>, children: 
       no_options=""
       form-part={edit @value}
       chosen={@chosen}
-      options={[]}
+      options={@suggested.map(name => Option { value: name, label: name })}
+      on.search={@typed = value}
       on.change={choose(value)}
     />
     children()

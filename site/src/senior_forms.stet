@@ -1,8 +1,10 @@
 // The dialogs in which a coordinator notes a senior's details.
 import editing { Draft }
+import ../../share/exclusions { rules_out }
 import ../../share/senior { Profile }
+import ../../src/menus
 import ../../src/seniors { ListedSenior }
-import ./ingredients_field { IngredientsField }
+import ./ingredients_field { IngredientsField, ingredients_in }
 import ./layout { Field, FormDialog, SaveOrCancel }
 
 pub view NewSeniorDialog(on.close) {
@@ -46,7 +48,9 @@ pub view SeniorEditor(listed: ListedSenior, on.close) {
 view ProfileFields(edit profile: Draft<Profile>) {
   <Field label="Name" value={edit @profile.name} required autocomplete="off"/>
   <Field label="Phone" type="tel" value={edit @profile.phone} required autocomplete="off"/>
-  <IngredientsField label="Excluded ingredients" value={edit @profile.diet.excluded}/>
+  <IngredientsField label="Excluded ingredients" value={edit @profile.diet.excluded}>
+    <RuledOut excluded={@profile.diet.excluded.map(item => item.text())}/>
+  </IngredientsField>
   <Field
     label="Weekly salt limit, in grams"
     hint="For all seven dinners together. 400 mg of sodium is 1 g of salt."
@@ -55,4 +59,22 @@ view ProfileFields(edit profile: Draft<Profile>) {
     required
   />
   <label>"Tips for whoever calls" <textarea value={edit @profile.tips}></textarea></label>
+}
+
+// Shows what each exclusion catches, since a misspelled one would quietly catch nothing.
+view RuledOut(excluded: List<Text>) {
+  live cookbook = Server.menus.cookbook()
+
+  known = ingredients_in(@cookbook else return)
+
+  for i, exclusion in excluded key i {
+    caught = known.filter(ingredient => rules_out(exclusion, ingredient))
+    if caught.is_empty() {
+      <small class="warning">
+        "“{exclusion}” matches nothing on the menus so far. Check the spelling, or try a shorter word."
+      </small>
+    } else {
+      <small class="muted">"“{exclusion}” rules out {caught.join(", ")}."</small>
+    }
+  }
 }

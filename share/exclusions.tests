@@ -1,0 +1,33 @@
+test "an exclusion is found however either side is written" {
+  (exclusion, ingredient) = each(
+    ("peanuts", "Peanut butter"),
+    (" EGG ", "eggs"),
+    ("nuts", "walnut oil"),
+    ("milk", "buttermilk"),
+    ("tomatoes", "tomato paste"),
+    ("peaches", "peach"),
+    ("radishes", "radish"),
+    ("anchovies", "anchovy paste"),
+    ("strawberry", "strawberries"),
+    ("bay leaves", "bay leaf"),
+    ("bay leaf", "bay leaves"),
+    ("olives", "olive oil"),
+    ("creme fraiche", "Crème fraîche"),
+    ("soy beans", "soybean oil"),
+    ("pine-nuts", "pine\u{a0}nuts"),
+  )
+
+  expect rules_out(exclusion, ingredient)
+}
+
+test "an exclusion leaves other foods alone" {
+  (exclusion, ingredient) = each(
+    ("soy", "sorrel"),
+    ("peanut butter", "butter"),
+    ("chives", "chicken"),
+    ("beef", "beets"),
+    ("dairy", "cheddar"),  // Food groups have to be listed on the dish.
+  )
+
+  expect not rules_out(exclusion, ingredient)
+}
