@@ -1,0 +1,127 @@
+// What a senior can rely on, proved for every diet, every menu and any picks so far.
+import ../share/exclusions { rules_out }
+import ../share/food { Diet, Dish, Menu }
+import ../share/weeks { Day }
+import ./plan { Picks, Plan }
+
+spec fn has_nothing_excluded(diet: Diet, dish: Dish) -> Bool {
+  every ingredient in dish.recipe.ingredients {
+    every exclusion in diet.excluded { not rules_out(exclusion, ingredient) }
+  }
+}
+
+// The brief's workable week, which says nothing of how one is found.
+spec fn is_workable(diet: Diet, menu: Menu, dinners: [Dish]) -> Bool {
+  dinners.size == 7
+    and dinners.sum(dish => dish.recipe.salt.units) <= diet.salt_limit.units
+    and every day in 0..7 {
+      menu.dishes.has(dinners[day])
+        and dinners[day].day == day
+        and has_nothing_excluded(diet, dinners[day])
+    }
+}
+
+spec fn keeps(picks: Picks, dinners: [Dish]) -> Bool {
+  dinners.size == 7 and every day in 0..7 { picks[day] is none or picks[day] == dinners[day].id }
+}
+
+pub proof fn an_offer_is_safe(diet: Diet, menu: Menu, picks: Picks, day: Day, dish: Dish) {
+  require Plan(diet, menu, picks).offers(day).has(dish)
+  claim menu.dishes.has(dish) and dish.day == day and has_nothing_excluded(diet, dish)
+  claim every ingredient in dish.recipe.ingredients { not diet.excluded.has(ingredient) }
+}
+
+pub proof fn an_offer_leaves_a_way_to_finish(
+  diet: Diet,
+  menu: Menu,
+  picks: Picks,
+  day: Day,
+  dish: Dish,
+) {
+  require Plan(diet, menu, picks).offers(day).has(dish)
+
+  spec picked = Plan(diet, menu, picks).with_pick(day, dish.id)
+  claim picked.lightest_week() is some(dinners)
+    and is_workable(diet, menu, dinners)
+    and keeps(picked.picks, dinners)
+
+  lightest_week_is_workable(diet, menu, picked)
+}
+
+// Offering nothing would be safe too. This says that no dish is kept from her without a reason, and
+// so that a call never reaches a day with nothing to offer.
+pub proof fn every_workable_dish_is_offered(
+  diet: Diet,
+  menu: Menu,
+  picks: Picks,
+  day: Day,
+  dinners: [Dish],
+) {
+  require is_workable(diet, menu, dinners)
+  require every other in 0..7 {
+    other == day or picks[other] is none or picks[other] == dinners[other].id
+  }
+
+  claim Plan(diet, menu, picks).offers(day).has(dinners[day])
+
+  any_workable_week_is_noticed(
+    diet,
+    menu,
+    Plan(diet, menu, picks).with_pick(day, dinners[day].id),
+    dinners,
+  )
+}
+
+pub proof fn a_finished_week_is_workable(diet: Diet, menu: Menu, picks: Picks) {
+  require Plan(diet, menu, picks).is_finished()
+  claim Plan(diet, menu, picks).lightest_week() is some(dinners)
+    and is_workable(diet, menu, dinners)
+    and every day in 0..7 { picks[day] == dinners[day].id }
+
+  lightest_week_is_workable(diet, menu, Plan(diet, menu, picks))
+}
+
+// ## Lemmas
+
+spec fn is_plan_for(diet: Diet, menu: Menu, week: Plan) -> Bool {
+  week.limit == diet.salt_limit
+    and (every dish in week.dishes { menu.dishes.has(dish) and has_nothing_excluded(diet, dish) })
+    and (every dish in menu.dishes {
+      if has_nothing_excluded(diet, dish) { week.dishes.has(dish) }
+    })
+}
+
+proof fn lightest_week_is_workable(diet: Diet, menu: Menu, week: Plan) {
+  require is_plan_for(diet, menu, week) and week.can_finish()
+  claim week.lightest_week() is some(dinners)
+    and is_workable(diet, menu, dinners)
+    and keeps(week.picks, dinners)
+}
+
+proof fn any_workable_week_is_noticed(diet: Diet, menu: Menu, week: Plan, dinners: [Dish]) {
+  require is_plan_for(diet, menu, week)
+    and is_workable(diet, menu, dinners)
+    and keeps(week.picks, dinners)
+  claim week.can_finish()
+
+  // The lightest week has no more salt than this one on any day.
+  prove every day in 0..7 { week.dishes.has(dinners[day]) }
+  prove every day in 0..7 {
+    week.lightest(day) is some(dish) and dish.recipe.salt.units <= dinners[day].recipe.salt.units
+  }
+
+  if week.lightest_week() is some(lightest) { less_salt_adds_up(lightest, dinners) }
+}
+
+proof fn less_salt_adds_up(lighter: [Dish], saltier: [Dish]) {
+  require lighter.size == saltier.size
+  require every i in 0..lighter.size {
+    lighter[i].recipe.salt.units <= saltier[i].recipe.salt.units
+  }
+
+  claim lighter.sum(dish => dish.recipe.salt.units) <= saltier.sum(dish => dish.recipe.salt.units)
+
+  if lighter.size > 0 {
+    less_salt_adds_up(lighter[..lighter.size - 1], saltier[..saltier.size - 1])
+  }
+}
