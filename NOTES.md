@@ -29,3 +29,5 @@ The dinners:
 - Dishes are added and removed until the week begins, and can be corrected until it's over.
 - No two seniors have the same name and phone. A senior who leaves is paused, and not deleted.
 - An exclusion rules out any ingredient that contains it, singular or plural, ignoring capitals, accents, spaces and hyphens. So "nuts" rules out walnuts and also nutmeg. It doesn't work the other way round: "cow's milk" doesn't rule out "milk". The senior's form shows what each exclusion catches, and warns if that's nothing.
+- Swapping a dinner in a confirmed week leaves it confirmed.
+- A senior can skip a week. Her picks are kept, but have to be confirmed again if she changes her mind.

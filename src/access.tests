@@ -13,6 +13,9 @@ test "each route keeps users apart" with scenarios {
   access_test.run(play, set_up_users, [
     :shared("/_calls/account/join"),
     :shared("/_calls/reset/*"),
+    // Any volunteer may take over any call.
+    :shared("/_calls/call_sheet/*"),
+    :shared("/_calls/orders/*"),
   ])
 }
 

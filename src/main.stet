@@ -18,8 +18,8 @@ import ./plan_proofs
 import ./routes
 import ./state { database }
 
-// Only access.stet can look inside a senior's row. This doesn't cover a copy of what's in it.
-claim never uses private_rows.read_as except [access.visible]
+// Only access.stet and the rules can look inside a senior's row. This doesn't cover a copy of it.
+claim never uses private_rows.read_as except [access.visible, state.State.rules]
 
 fn main() {
   system.private_file_modes()  // so that this machine's other users can't read what it saves

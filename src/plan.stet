@@ -67,10 +67,6 @@ pub fn Plan.lightest(self, day: Day) -> Dish? {
   candidates.min_by(dish => dish.recipe.salt.units)
 }
 
-pub fn Plan.dinner(self, day: Day) -> Dish? {
-  if @picks[day] is none { none } else { @lightest(day) }
-}
-
 pub fn salt_in(dinners: [Dish]) -> Grams {
   Grams.units(dinners.sum(dish => dish.recipe.salt.units))
 }

@@ -4,7 +4,9 @@ import server/http
 import ./account
 import ./account_mail
 import ./calendar
+import ./call_sheet
 import ./menus
+import ./orders
 import ./people
 import ./reset
 import ./seniors
@@ -21,7 +23,9 @@ pub fn config() -> http.Config {
 pub fn add(edit router: backend.Router) {
   account.add_routes(edit router)
   calendar.add_routes(edit router)
+  call_sheet.add_routes(edit router)
   menus.add_routes(edit router)
+  orders.add_routes(edit router)
   people.add_routes(edit router)
   reset.add_routes(edit router)
   seniors.add_routes(edit router)

@@ -6,7 +6,10 @@ import server/private_rows { Private }
 import server/saved_state
 import server/store
 import ../share/food { Menu }
-import ../share/senior { Profile }
+import ../share/senior { Note, Profile }
+import ./calendar
+import ./order_rules
+import ./plan { Picks, no_picks }
 import ./roles { Role }
 
 // A form shows the message that follows each `where`.
@@ -19,11 +22,26 @@ pub data Senior { profile: Profile, is_paused: Bool = false }
 // Every senior's row has this owner. access.stet says who may look inside one.
 pub const charity = "charity"
 
+pub type Stage = choosing | confirmed | skipped
+
+// One senior's dinners for one week. `note` is for whoever calls her next.
+pub data Order {
+  picks: Picks = no_picks,
+  stage: Stage = :choosing,
+  note: Note = "",
+  revision: Int = 0,
+  saved_by: Text = "",
+  saved_at: Moment? = none,
+}
+
 pub type State {
   // By user id. Show these to others, and not email addresses.
   pub names: store.Table<Text, UserName> = store.Table(),
   pub seniors: store.Table<Text, Private<Senior>> = store.Table(),  // by id
   pub menus: store.Table<Date, Menu> = store.Table(),               // by week
+
+  // By week and senior's id, so nobody can have two orders for a week.
+  pub orders: store.Table<(Date, Text), Order> = store.Table(),
   pub time_zone: Text = "UTC",
 }
 
@@ -52,7 +70,7 @@ pub State is saved_state.Stored {
   // This runs after every change, whichever mutation, job or sign-up made it. If a rule is broken,
   // nothing is saved. state.tests breaks each one on purpose.
   fn rules(before: State, after: State, edit tx: saved_state.Tx) {
-    State { names, seniors, menus, time_zone } = after
+    State { names, seniors, menus, orders, time_zone } = after
     is_coordinator = tx.role >= Role.coordinator.rank()
 
     only_own_name = names.all_changes(before.names, (member_id, _, _) => member_id == tx.user_id)
@@ -66,5 +84,31 @@ pub State is saved_state.Stored {
       is_same_setup or is_coordinator,
     )
     proved require kept_setup
+
+    follows_on = orders.all_changes(before.orders, (_, old_order, new_order) => {
+      new_order is some(order) and order.revision - 1 == (old_order?.revision else 0)
+    })
+
+    kept_revisions = tx.keeps_rule("a save from an outdated screen is refused", follows_on)
+    proved require kept_revisions
+
+    is_in_time = orders.all_changes(
+      before.orders,
+      (key, _, _) => calendar.phase(before, tx.now, key.0) is :open,
+    )
+    kept_deadline = tx.keeps_rule("a week's orders don't change once it has begun", is_in_time)
+    proved require kept_deadline
+
+    reader = private_rows.read_as(charity)
+    saved_weeks_fit = orders.all_changes(before.orders, (key, old_order, new_order) => {
+      is_same_week = old_order is some(was)
+        and new_order is some(order)
+        and order.stage == was.stage
+        and order.picks == was.picks
+      is_same_week or order_rules.fits_if_confirmed(after, reader, key)
+    })
+
+    kept_fit = tx.keeps_rule("a week is only confirmed if it fits", saved_weeks_fit)
+    proved require kept_fit
   }
 }

@@ -1,18 +1,26 @@
 // These tests break each rule in `State.rules` on purpose. The mutations never do, so nothing else
 // would notice if a rule were weakened or removed.
+import ./calling { plain_week }
 import ./samples { edith, next_week, sample_menu }
 
 fn sample_state() -> State {
   var sample = State {}
   sample.seniors.insert("edith", Private(charity, Senior { profile: edith() }))
   sample.menus.insert(next_week, sample_menu())
+  sample.orders.insert((next_week, "edith"), confirmed(1))
   sample
 }
 
+fn confirmed(revision: Int) -> Order {
+  var order = Order { stage: :confirmed, revision }
+  for day, name in plain_week { order.picks[day] = Text(name) }
+  order
+}
+
 // Returns the name of the rule that Ann would break by this edit, or "" if it's allowed.
-fn broken_by(role: Role, make_edit: fn(edit State)) -> Text {
+fn broken_by(role: Role, now: Moment = Moment.epoch(), make_edit: fn(edit State)) -> Text {
   before = sample_state()
-  var after = copy before, tx = saved_state.fake_tx("ann", Moment.epoch(), role.rank())
+  var after = copy before, tx = saved_state.fake_tx("ann", now, role.rank())
   make_edit(edit after)
   saved_state.run_rules(before, after, edit tx)
   if tx.broken_rule is some(rule) { "{rule.text()}" } else { "" }
@@ -35,4 +43,26 @@ test "only a coordinator changes a menu or the time zone" {
   expect broken_by(:coordinator, db => db.menus.remove(next_week)) == ""
   expect broken_by(:volunteer, db => db.menus.remove(next_week)).contains("a menu")
   expect broken_by(:volunteer, db => { db.time_zone = "Asia/Tokyo" }).contains("the time zone")
+}
+
+fn save(edit db: State, order: Order) { db.orders.put((next_week, "edith"), order) }
+
+test "a save from an outdated screen is refused" {
+  expect broken_by(:volunteer, db => save(edit db, confirmed(2))) == ""
+  expect broken_by(:volunteer, db => save(edit db, Order { revision: each(1, 3) }))
+    .contains("outdated")
+  expect broken_by(:volunteer, db => db.orders.remove((next_week, "edith"))).contains("outdated")
+}
+
+test "a week's orders don't change once it has begun" {
+  monday = next_week.start_of_day()
+  expect broken_by(:admin, now: monday - 1s, db => save(edit db, confirmed(2))) == ""
+  expect broken_by(:admin, now: monday, db => save(edit db, confirmed(2))).contains("has begun")
+}
+
+test "a week is only confirmed if it fits" {
+  var order = confirmed(2)
+  (day, id) = each((0, "Fish pie"), (5, "Corned beef hash"), (1, "Lentil soup"), (6, ""))
+  order.picks[day] = if id.is_empty() { none } else { Text(id) }
+  expect broken_by(:volunteer, db => save(edit db, order)).contains("if it fits")
 }

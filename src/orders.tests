@@ -1,0 +1,105 @@
+// These scenes call the server directly, as anyone could.
+import tasks
+import server/scenarios { anonymous, kill, start, wait }
+import ../share/food { Recipe }
+import ./account { joined }
+import ./calling { choose, chosen, confirm_week, fresh, picking, plain_week, set_up, sheet }
+import ./main { play }
+import ./samples { dish_named }
+
+with scenarios
+
+test "a dish that isn't offered can't be picked, even with a forged recipe" {
+  play(() => {
+    (office, ann, edith) = set_up()
+    (pie, hash) = (dish_named(office, "Fish pie"), dish_named(office, "Corned beef hash"))
+    unsalted = Dish { ..hash, recipe: Recipe { ..hash.recipe, salt: 0 } }
+    moved = Dish { ..dish_named(office, "Lentil soup"), day: 3 }
+    for dish in [pie, hash, unsalted, moved] {
+      expect ann.send(Server.orders.pick(fresh(ann, edith), dish)) fails e
+        and e.message.contains("isn't on offer")
+    }
+
+    expect anonymous().send(picking(ann, edith, "Lentil soup")) fails e and e.kind is :signed_out
+    expect chosen(ann, edith).is_empty()
+  })
+}
+
+test "a week is confirmed only with seven dinners, and a swap leaves it confirmed" {
+  play(() => {
+    (_, ann, edith) = set_up()
+    choose(ann, edith, plain_week[..6])
+    expect ann.send(Server.orders.confirm(fresh(ann, edith))) fails e
+      and e.message == "Pick a dinner for all seven days first."
+    choose(ann, edith, ["Roast chicken"])
+    expect sheet(ann, edith).stage is not :confirmed
+    ann.send(Server.orders.confirm(fresh(ann, edith)))
+    choose(ann, edith, ["Baked ham"])
+    expect sheet(ann, edith).stage is :confirmed and chosen(ann, edith)[0] == "Baked ham"
+  })
+}
+
+test "every kind of save from an outdated screen is refused" {
+  play(() => {
+    ((_, ann, edith), bo) = (set_up(), joined("bo"))
+    choose(ann, edith, plain_week)
+    (outdated, late_pick) = (fresh(bo, edith), picking(bo, edith, "Beef stew"))
+
+    // The week ends up with the same dinners that Bo saw.
+    choose(ann, edith, ["Baked ham", "Lentil soup"])
+    before = sheet(ann, edith)
+    saves = [
+      late_pick,
+      Server.orders.confirm(outdated),
+      Server.orders.set_skipped(outdated, true),
+      Server.orders.leave_note(outdated, "No answer"),
+    ]
+    for late in saves {
+      expect bo.send(late) fails e and e.code == "changed_elsewhere"
+    }
+
+    expect sheet(ann, edith) == before
+  })
+}
+
+test "of three volunteers who save at once, just one succeeds" {
+  play(() => {
+    (office, ann, edith) = set_up()
+    callers = [office, copy ann, joined("bo")]
+    names: [Str] = ["Baked ham", "Sausage and mash", "Macaroni cheese"]
+    picks = names.map(name => picking(ann, edith, name))
+    replies = simulate(only: [], () => tasks.map_index(3, i => callers[i].post_call(picks[i])))
+    expect replies.count(reply => reply.status() == 200) == 1
+    winner = replies.find_where(reply => reply.status() == 200) else never
+    expect chosen(ann, edith) == [names[winner]]
+  })
+}
+
+test "a pick is saved once, even if the server crashes or its disk fails" {
+  play(() => {
+    (_, ann, edith) = set_up()
+    (same_call, ham) = (ann.with_header("idempotency-key", "ham"), picking(ann, edith, "Baked ham"))
+    _ = simulate(() => same_call.post_call(ham))
+    same_call.send(ham)
+    kill()
+    start([])
+    expect chosen(ann, edith) == ["Baked ham"] and sheet(ann, edith).version.revision == 1
+  })
+}
+
+test "nothing is saved once the week has begun" {
+  play(() => {
+    (_, ann, edith) = set_up()
+    choose(ann, edith, plain_week)
+    (seen, ham) = (fresh(ann, edith), picking(ann, edith, "Baked ham"))
+    wait(160h)
+    for late in [
+      ham,
+      Server.orders.confirm(seen),
+      Server.orders.set_skipped(seen, true),
+      Server.orders.leave_note(seen, "Late"),
+    ] {
+      expect ann.send(late) fails e and e.message.contains("orders are closed")
+    }
+  })
+}
