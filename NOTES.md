@@ -31,3 +31,4 @@ The dinners:
 - An exclusion rules out any ingredient that contains it, singular or plural, ignoring capitals, accents, spaces and hyphens. So "nuts" rules out walnuts and also nutmeg. It doesn't work the other way round: "cow's milk" doesn't rule out "milk". The senior's form shows what each exclusion catches, and warns if that's nothing.
 - Swapping a dinner in a confirmed week leaves it confirmed.
 - A senior can skip a week. Her picks are kept, but have to be confirmed again if she changes her mind.
+- When a change spoils a week, only the dinners that no longer fit are taken back. If there's too much salt, those that save the most go first. If the change is undone before anyone picks again, the week is confirmed again by itself. Pausing and resuming a senior works in the same way.

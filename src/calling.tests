@@ -1,12 +1,15 @@
 // Helpers for the scenes in which volunteers make calls.
-import calls { ExportCall, Seen }
+import calls { Edit, ExportCall, Seen }
 import server/scenarios { TestClient }
+import ../share/food { Diet, Recipe }
+import ../share/senior { Profile }
 import ./account { joined, signed_in }
 import ./call_sheet { CallSheet }
+import ./menus
 import ./orders
-import ./samples { edith, enter_menu, next_week }
+import ./samples { dish_named, edith, enter_menu, next_week }
 import ./senior_week { Version }
-import ./seniors
+import ./seniors { ListedSenior }
 
 // Enters next week's menu and Edith. Returns the coordinator, the volunteer Ann, and Edith's id.
 pub fn set_up() -> (TestClient, TestClient, Text) {
@@ -49,4 +52,25 @@ pub fn confirm_week(caller: TestClient, id: Str, swaps: [Str] = []) {
 
 pub fn chosen(caller: TestClient, id: Str) -> List<Text> {
   sheet(caller, id).version.dinners.map(dish => Text(dish.recipe.name))
+}
+
+// ## What the coordinator does meanwhile
+
+fn listed(office: TestClient, id: Str) -> ListedSenior {
+  office.send(Server.seniors.list()).first_where(it => it.id == id) else panic("she isn't listed")
+}
+
+pub fn set_diet(office: TestClient, id: Str, diet: Diet) {
+  profile = listed(office, id).profile
+  _ = office.send(Server.seniors.update(id, Edit.of(profile, Profile { ..profile, diet })))
+}
+
+pub fn set_paused(office: TestClient, id: Str, is_paused: Bool) {
+  office.send(Server.seniors.set_paused(Seen.of(listed(office, id)), is_paused))
+}
+
+// Replaces the recipe that has the same name.
+pub fn correct(office: TestClient, recipe: Recipe) {
+  dish = dish_named(office, recipe.name)
+  _ = office.send(Server.menus.correct_dish(next_week, dish.id, Edit.of(dish.recipe, recipe)))
 }

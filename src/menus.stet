@@ -5,6 +5,7 @@ import server/backend { Now, Staff, Tx }
 import ../share/food { Dish, Menu, Recipe, most_dishes_a_day }
 import ../share/weeks { Day, Week, day_name }
 import ./calendar { ShownWeek }
+import ./call_backs
 import ./state { State }
 
 pub data MenuBoard { shown: ShownWeek, dishes: List<Dish> }
@@ -28,7 +29,7 @@ export query cookbook(_: Staff, db: State) -> List<Recipe> {
 }
 
 export mutation add_dish(
-  _: Staff,
+  staff: Staff,
   edit db: State,
   edit tx: Tx,
   week: Week,
@@ -43,19 +44,19 @@ export mutation add_dish(
   dish = Dish { id: tx.new_id(), day, recipe }
   check_name_is_free(menu, dish)
   menu.dishes.push(dish)
-  db.menus.put(week, menu)
+  save(edit db, staff, tx.now, week, menu)
 }
 
 // This works while the week is under way too, since a forgotten ingredient matters most then.
 export mutation correct_dish(
-  _: Staff,
+  staff: Staff,
   edit db: State,
-  now: Now,
+  edit tx: Tx,
   week: Week,
   id: Text,
   change: Edit<Recipe>,
 ) -> Recipe {
-  if calendar.phase(db, now, week) is :over {
+  if calendar.phase(db, tx.now, week) is :over {
     fail calls.invalid("That week is over, so its menu can't change.")
   }
 
@@ -64,15 +65,26 @@ export mutation correct_dish(
   recipe = change.over(menu.dishes[place].recipe)
   menu.dishes[place].recipe = recipe
   check_name_is_free(menu, menu.dishes[place])
-  db.menus.put(week, menu)
+  save(edit db, staff, tx.now, week, menu)
   recipe
 }
 
-export mutation remove_dish(_: Staff, edit db: State, now: Now, week: Week, seen: Seen<Dish>) {
-  var menu = open_menu(db, now, week)
+export mutation remove_dish(
+  staff: Staff,
+  edit db: State,
+  edit tx: Tx,
+  week: Week,
+  seen: Seen<Dish>,
+) {
+  var menu = open_menu(db, tx.now, week)
   removed = menu.dishes.remove(place_of(menu, seen.value.id))
   seen.check_unchanged(removed)
+  save(edit db, staff, tx.now, week, menu)
+}
+
+fn save(edit db: State, staff: Staff, now: Moment, week: Week, take menu: Menu) {
   db.menus.put(week, menu)
+  call_backs.review(edit db, staff, now)
 }
 
 fn open_menu(db: State, now: Moment, week: Week) -> Menu {

@@ -4,6 +4,7 @@ import calls { Seen }
 import server/backend { Tx, User }
 import ../share/food { Dish }
 import ../share/senior { Note }
+import ./plan { Picks, Plan }
 import ./senior_week { SeniorWeek, Version }
 import ./state { Order, State }
 
@@ -16,25 +17,21 @@ export mutation pick(user: User, edit db: State, edit tx: Tx, seen: Seen<Version
   }
 
   // A swap in a confirmed week leaves it confirmed, so a dropped call can't cost her the week.
-  picked = hers.plan().with_pick(dish.day, dish.id)
-  is_swap = hers.order.stage is :confirmed and picked.is_finished()
-  order = Order {
-    ..hers.order,
-    picks: picked.picks,
-    stage: if is_swap { :confirmed } else { :choosing },
-  }
+  picks = hers.plan().with_pick(dish.day, dish.id).picks
+  is_swap = hers.order.stage is :confirmed and is_finished(hers, picks)
+  order = Order { ..hers.order, picks, stage: if is_swap { :confirmed } else { :choosing } }
 
   save(edit db, tx, seen.value, order)
 }
 
 export mutation confirm(user: User, edit db: State, edit tx: Tx, seen: Seen<Version>) {
   hers = week_to_change(db, user, tx.now, seen)
-  picked = hers.plan()
-  if not picked.is_finished() {
+  picks = hers.plan().picks
+  if not is_finished(hers, picks) {
     fail calls.invalid("Pick a dinner for all seven days first.")
   }
 
-  save(edit db, tx, seen.value, Order { ..hers.order, picks: picked.picks, stage: :confirmed })
+  save(edit db, tx, seen.value, Order { ..hers.order, picks, stage: :confirmed })
 }
 
 // Her picks are kept, in case she changes her mind.
@@ -60,6 +57,10 @@ export mutation leave_note(
 ) {
   hers = week_to_change(db, user, tx.now, seen)
   save(edit db, tx, seen.value, Order { ..hers.order, note })
+}
+
+fn is_finished(hers: SeniorWeek, picks: Picks) -> Bool {
+  Plan(hers.profile.diet, hers.menu, picks).is_finished()
 }
 
 fn week_to_change(db: State, user: User, now: Moment, seen: Seen<Version>) -> SeniorWeek {

@@ -67,6 +67,30 @@ pub fn Plan.lightest(self, day: Day) -> Dish? {
   candidates.min_by(dish => dish.recipe.salt.units)
 }
 
+// Takes back the picks that a change to her diet or the menu has spoiled. If there's too much salt,
+// those that save the most go first, so that she has the fewest days to choose again.
+pub fn Plan.repaired(self) -> Plan {
+  claim if @can_finish() { result == self }
+  claim if (Plan { ..self, picks: no_picks }).can_finish() { result.can_finish() }
+
+  if @can_finish() { return self }
+  var kept = copy self
+  for day in every_day {
+    if @lightest(day) is none { kept.picks[day] = none }
+  }
+
+  blank = Plan { ..self, picks: no_picks }
+  if not blank.can_finish() { return kept }
+  for day in every_day.sorted_by(it => blank.least_salt(it) - @least_salt(it)) {
+    if kept.can_finish() { return kept }
+    kept.picks[day] = none
+  }
+
+  blank
+}
+
+pub fn Plan.least_salt(self, day: Day) -> Grams { @lightest(day)?.recipe.salt else 0 }
+
 pub fn salt_in(dinners: [Dish]) -> Grams {
   Grams.units(dinners.sum(dish => dish.recipe.salt.units))
 }

@@ -1,4 +1,5 @@
 // One senior's week, with all that decides what she may be offered.
+import calls
 import ../share/food { Dish, Menu }
 import ../share/senior { Profile }
 import ../share/weeks { Phase, Week, every_day }
@@ -17,9 +18,11 @@ pub data SeniorWeek {
 }
 
 pub fn find(db: State, rank: Int, now: Moment, week: Week, senior_id: Str) -> SeniorWeek {
+  senior = access.senior(db, rank, senior_id)
+  if senior.is_paused { fail calls.not_found("That senior's dinners are paused.") }
   SeniorWeek {
     senior_id,
-    profile: access.senior(db, rank, senior_id).profile,
+    profile: senior.profile,
     week,
     phase: calendar.phase(db, now, week),
     menu: db.menu(week),
@@ -27,7 +30,11 @@ pub fn find(db: State, rank: Int, now: Moment, week: Week, senior_id: Str) -> Se
   }
 }
 
-pub fn SeniorWeek.plan(self) -> Plan { Plan(@profile.diet, @menu, @order.picks) }
+// A week that has closed is shown as it was ordered, whatever has changed since.
+pub fn SeniorWeek.plan(self) -> Plan {
+  as_saved = Plan(@profile.diet, @menu, @order.picks)
+  if @phase is :open { as_saved.repaired() } else { as_saved }
+}
 
 // What a volunteer's screen showed, which it sends back with each save. The dinners are here in
 // full, so that one which was corrected after she heard it isn't confirmed unread.

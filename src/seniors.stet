@@ -1,10 +1,11 @@
 // The coordinator's list of seniors.
 import calls { Edit, Seen }
 import unicode
-import server/backend { Staff, Tx }
+import server/backend { Now, Staff, Tx }
 import server/private_rows { Private }
 import ../share/senior { digits_of, Profile }
 import ./access
+import ./call_backs
 import ./state { charity, Senior, State }
 
 pub data ListedSenior { key id: Text, profile: Profile, is_paused: Bool }
@@ -20,28 +21,40 @@ export query list(staff: Staff, db: State) -> List<ListedSenior> {
 export mutation add(staff: Staff, edit db: State, edit tx: Tx, profile: Profile) -> Text {
   id = tx.new_id()
   check_not_listed(db, staff, id, profile)
-  db.seniors.insert(id, Private(charity, Senior { profile }))
+  save(edit db, staff, tx.now, id, Senior { profile })
   id
 }
 
-export mutation update(staff: Staff, edit db: State, id: Text, change: Edit<Profile>) -> Profile {
+export mutation update(
+  staff: Staff,
+  edit db: State,
+  edit tx: Tx,
+  id: Text,
+  change: Edit<Profile>,
+) -> Profile {
   saved = access.senior(db, staff.role, id)
   profile = change.over(saved.profile)
   check_not_listed(db, staff, id, profile)
-  db.seniors.put(id, Private(charity, Senior { ..saved, profile }))
+  save(edit db, staff, tx.now, id, Senior { ..saved, profile })
   profile
 }
 
 export mutation set_paused(
   staff: Staff,
   edit db: State,
+  edit tx: Tx,
   seen: Seen<ListedSenior>,
   is_paused: Bool,
 ) {
   id = seen.value.id
   saved = access.senior(db, staff.role, id)
   seen.check_unchanged(listed(id, saved))
-  db.seniors.put(id, Private(charity, Senior { ..saved, is_paused }))
+  save(edit db, staff, tx.now, id, Senior { ..saved, is_paused })
+}
+
+fn save(edit db: State, staff: Staff, now: Moment, id: Str, take changed: Senior) {
+  db.seniors.put(id, Private(charity, changed))
+  call_backs.review(edit db, staff, now)
 }
 
 // Someone who was entered twice would be called twice, and cooked for twice. A couple can still

@@ -22,7 +22,8 @@ pub data Senior { profile: Profile, is_paused: Bool = false }
 // Every senior's row has this owner. access.stet says who may look inside one.
 pub const charity = "charity"
 
-pub type Stage = choosing | confirmed | skipped
+// A `call_back` was confirmed, but a coordinator's change means that it no longer fits.
+pub type Stage = choosing | confirmed | call_back | skipped
 
 // One senior's dinners for one week. `note` is for whoever calls her next.
 pub data Order {
@@ -78,10 +79,9 @@ pub State is saved_state.Stored {
 
     is_same_setup = seniors.all_changes(before.seniors, (_, _, _) => false)
       and menus.all_changes(before.menus, (_, _, _) => false)
-      and time_zone == before.time_zone
     kept_setup = tx.keeps_rule(
       "only a coordinator changes a senior, a menu or the time zone",
-      is_same_setup or is_coordinator,
+      is_coordinator or (is_same_setup and time_zone == before.time_zone),
     )
     proved require kept_setup
 
@@ -110,5 +110,14 @@ pub State is saved_state.Stored {
 
     kept_fit = tx.keeps_rule("a week is only confirmed if it fits", saved_weeks_fit)
     proved require kept_fit
+
+    open_weeks_fit = is_same_setup
+      or order_rules.open_keys(after, tx.now)
+        .all(key => order_rules.fits_if_confirmed(after, reader, key))
+    kept_open_weeks = tx.keeps_rule(
+      "a confirmed week still fits after a change to a senior or a menu",
+      open_weeks_fit,
+    )
+    proved require kept_open_weeks
   }
 }

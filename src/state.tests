@@ -1,7 +1,7 @@
 // These tests break each rule in `State.rules` on purpose. The mutations never do, so nothing else
 // would notice if a rule were weakened or removed.
 import ./calling { plain_week }
-import ./samples { edith, next_week, sample_menu }
+import ./samples { edith, march, next_week, sample_menu }
 
 fn sample_state() -> State {
   var sample = State {}
@@ -40,7 +40,7 @@ test "only a coordinator changes a senior" {
 }
 
 test "only a coordinator changes a menu or the time zone" {
-  expect broken_by(:coordinator, db => db.menus.remove(next_week)) == ""
+  expect broken_by(:coordinator, db => db.menus.put(march(15), sample_menu())) == ""
   expect broken_by(:volunteer, db => db.menus.remove(next_week)).contains("a menu")
   expect broken_by(:volunteer, db => { db.time_zone = "Asia/Tokyo" }).contains("the time zone")
 }
@@ -65,4 +65,17 @@ test "a week is only confirmed if it fits" {
   (day, id) = each((0, "Fish pie"), (5, "Corned beef hash"), (1, "Lentil soup"), (6, ""))
   order.picks[day] = if id.is_empty() { none } else { Text(id) }
   expect broken_by(:volunteer, db => save(edit db, order)).contains("if it fits")
+}
+
+test "a confirmed week still fits after a change to a senior or a menu" {
+  var changed = Senior { profile: edith() }
+  match each(0..3) {
+    0 => changed.profile.diet.excluded = ["lamb"]
+    1 => changed.profile.diet.salt_limit = 6.99
+    else => changed.is_paused = true
+  }
+
+  expect broken_by(:coordinator, db => db.seniors.put("edith", Private(charity, changed)))
+    .contains("still fits")
+  expect broken_by(:coordinator, db => db.menus.remove(next_week)).contains("still fits")
 }

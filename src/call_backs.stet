@@ -1,0 +1,65 @@
+// A coordinator's change is never refused because of an order. A confirmed week that it spoils is
+// taken out of the kitchen's totals instead, and put back if a later change makes it fit again.
+import time { Date }
+import server/backend { Staff }
+import server/private_rows
+import ../share/weeks { phase_on }
+import ./access
+import ./calendar
+import ./order_rules { fits }
+import ./state { Order, Stage, State }
+
+// Call this after any change to a senior or a menu.
+pub fn review(edit db: State, staff: Staff, now: Moment) {
+  claim identical(db, State { ..old db, orders: db.orders })
+  claim every key: (Date, Text) {
+    if calendar.phase(db, now, key.0) is :open {
+      order_rules.fits_if_confirmed(db, private_rows.read_as(state.charity), key)
+    }
+  }
+
+  // An order that changes is for an open week, and screens that showed it are now out of date.
+  claim every key: (Date, Text) {
+    identical(db.orders.row(key), (old db).orders.row(key))
+      or (calendar.phase(db, now, key.0) is :open
+        and db.orders.row(key) is some(saved)
+        and (old db).orders.row(key) is some(was)
+        and saved.revision == was.revision + 1)
+  }
+
+  (before, today) = (copy db, calendar.today(db, now))
+  keys = order_rules.open_keys(before, now)
+  for done, key in keys {
+    invariant identical(db, State { ..before, orders: db.orders })
+    invariant every other: (Date, Text) {
+      identical(
+        db.orders.row(other),
+        if keys[..done].has(other) {
+          reviewed(before, staff.role, today, other)
+        } else {
+          before.orders.row(other)
+        },
+      )
+    }
+
+    if reviewed(before, staff.role, today, key) is some(order)
+        and before.orders.get(key)?.stage != order.stage {
+      db.orders.put(key, order)
+    }
+  }
+}
+
+// The order as it should be now.
+fn reviewed(db: State, rank: Int, today: Date, key: (Date, Text)) -> Order? {
+  (week, senior_id) = key
+  order = try db.orders.get(key)
+  if phase_on(today, week) is not :open or order.stage is not :confirmed | :call_back {
+    return order
+  }
+
+  still_fits = db.seniors.get(senior_id) is some(stored)
+    and access.visible(rank, stored) is some(senior)
+    and fits(senior, db.menu(week), order.picks)
+  stage: Stage = if still_fits { :confirmed } else { :call_back }
+  if stage == order.stage { order } else { Order { ..order, stage, revision: order.revision + 1 } }
+}

@@ -1,0 +1,98 @@
+import calls { Edit, Seen }
+import server/scenarios { wait }
+import ../share/food { Diet, Recipe }
+import ./calling {
+  choose, chosen, confirm_week, correct, fresh, plain_week, set_diet, set_paused, set_up, sheet,
+}
+import ./main { play }
+import ./samples { dish_named, next_week, recipe }
+import ./orders
+import ./menus
+
+with scenarios
+
+test "a new exclusion takes back only the dinner that has it" {
+  play(() => {
+    (office, ann, edith) = set_up()
+    confirm_week(ann, edith)
+    set_diet(office, edith, Diet { excluded: ["egg"], salt_limit: 9 })
+    expect sheet(ann, edith).stage is :call_back
+    expect chosen(ann, edith).size == 6 and not chosen(ann, edith).has("Cheese omelette")
+    expect ann.send(Server.orders.confirm(fresh(ann, edith))) fails e and e.kind is :invalid
+    choose(ann, edith, ["Beef stew"])
+    ann.send(Server.orders.confirm(fresh(ann, edith)))
+    expect sheet(ann, edith).stage is :confirmed
+  })
+}
+
+test "a lower limit takes back the dinners that save the most salt, and no more" {
+  play(() => {
+    (office, ann, edith) = set_up()
+    confirm_week(ann, edith, ["Beef stew", "Macaroni cheese"])  // 8.4 g
+    set_diet(office, edith, Diet { ..samples.edith().diet, salt_limit: 8.40 })
+    expect sheet(ann, edith).stage is :confirmed
+    set_diet(office, edith, Diet { ..samples.edith().diet, salt_limit: 7.50 })
+    expect sheet(ann, edith).stage is :call_back
+    expect chosen(ann, edith).size == 6 and chosen(ann, edith).has("Beef stew")
+    set_diet(office, edith, Diet { ..samples.edith().diet, salt_limit: 7.49 })
+    expect chosen(ann, edith).size == 5
+  })
+}
+
+test "a mistyped dish costs nobody a call once it's put right" {
+  play(() => {
+    (office, ann, edith) = set_up()
+    confirm_week(ann, edith)
+    correct(office, recipe("Mushroom risotto", 10))
+    expect sheet(ann, edith).stage is :call_back
+    correct(office, recipe("Mushroom risotto", 1))
+    expect sheet(ann, edith).stage is :confirmed and chosen(ann, edith).size == 7
+  })
+}
+
+test "removing a dish unconfirms only a week that has it" {
+  play(() => {
+    (office, ann, edith) = set_up()
+    confirm_week(ann, edith)
+    office.send(Server.menus.remove_dish(next_week, Seen.of(dish_named(office, "Beef stew"))))
+    expect sheet(ann, edith).stage is :confirmed
+    office.send(Server.menus.remove_dish(next_week, Seen.of(dish_named(office, "Lentil soup"))))
+    expect sheet(ann, edith).stage is :call_back and chosen(ann, edith).size == 6
+  })
+}
+
+test "a week isn't confirmed with a dinner that was corrected after she heard it" {
+  play(() => {
+    (office, ann, edith) = set_up()
+    choose(ann, edith, plain_week)
+    read_back = fresh(ann, edith)
+    correct(office, recipe("Lentil soup", 1, "lentils, bacon"))
+    expect ann.send(Server.orders.confirm(read_back)) fails e and e.code == "changed_elsewhere"
+    expect sheet(ann, edith).stage is not :confirmed
+  })
+}
+
+test "a paused senior's week can't be changed, even by a coordinator" {
+  play(() => {
+    (office, ann, edith) = set_up()
+    confirm_week(ann, edith)
+    seen = fresh(ann, edith)
+    set_paused(office, edith, true)
+    for caller in [copy office, copy ann] {
+      expect caller.send(Server.orders.confirm(seen)) fails e and e.kind is :not_found
+    }
+
+    set_paused(office, edith, false)
+    expect sheet(ann, edith).stage is :confirmed
+  })
+}
+
+test "a week that has begun stays as it was ordered" {
+  play(() => {
+    (office, ann, edith) = set_up()
+    confirm_week(ann, edith)
+    wait(168h)
+    set_diet(office, edith, Diet { excluded: ["rice"], salt_limit: 1 })
+    expect sheet(ann, edith).stage is :confirmed and chosen(ann, edith).size == 7
+  })
+}
