@@ -8,6 +8,7 @@
 
 .short-form { max-width: 30rem }
 .form-dialog { width: 34rem }
+.two-lines { display: grid; padding-block: .15rem; overflow-wrap: anywhere }
 .chips { display: flex; flex-wrap: wrap; gap: .3rem }
 .doorstep { padding-top: 10vh }
 .doorstep > hgroup { text-align: center; justify-items: center }

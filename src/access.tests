@@ -14,6 +14,7 @@ test "each route keeps users apart" with scenarios {
     :shared("/_calls/account/join"),
     :shared("/_calls/reset/*"),
     // Any volunteer may take over any call.
+    :shared("/_calls/call_list/*"),
     :shared("/_calls/call_sheet/*"),
     :shared("/_calls/orders/*"),
   ])

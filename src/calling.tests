@@ -7,7 +7,7 @@ import ./account { joined, signed_in }
 import ./call_sheet { CallSheet }
 import ./menus
 import ./orders
-import ./samples { dish_named, edith, enter_menu, next_week }
+import ./samples { dish_named, edith, enter_menu, next_week, walter }
 import ./senior_week { Version }
 import ./seniors { ListedSenior }
 
@@ -17,6 +17,11 @@ pub fn set_up() -> (TestClient, TestClient, Text) {
   enter_menu(office)
   id = office.send(Server.seniors.add(edith()))
   (office, joined("ann"), id)
+}
+
+// Adds someone who can eat anything, and returns their id.
+pub fn add_senior(office: TestClient, name: Str) -> Text {
+  office.send(Server.seniors.add(Profile { ..walter(), name }))
 }
 
 pub fn sheet(caller: TestClient, id: Str) -> CallSheet {

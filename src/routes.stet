@@ -4,6 +4,7 @@ import server/http
 import ./account
 import ./account_mail
 import ./calendar
+import ./call_list
 import ./call_sheet
 import ./menus
 import ./orders
@@ -23,6 +24,7 @@ pub fn config() -> http.Config {
 pub fn add(edit router: backend.Router) {
   account.add_routes(edit router)
   calendar.add_routes(edit router)
+  call_list.add_routes(edit router)
   call_sheet.add_routes(edit router)
   menus.add_routes(edit router)
   orders.add_routes(edit router)

@@ -1,16 +1,20 @@
 // One senior's week, with all that decides what she may be offered.
 import calls
-import ../share/food { Dish, Menu }
+import fields
+import ../share/food { Dish, Menu, in_grams }
 import ../share/senior { Profile }
-import ../share/weeks { Phase, Week, every_day }
+import ../share/status { Status }
+import ../share/weeks { Phase, Week, day_name, every_day }
 import ./access
+import ./account
 import ./calendar
-import ./plan { Plan }
-import ./state { Order, State }
+import ./plan { Plan, no_picks, salt_in }
+import ./state { Order, Senior, State }
 
 pub data SeniorWeek {
   senior_id: Text,
   profile: Profile,
+  is_paused: Bool,
   week: Week,
   phase: Phase,
   menu: Menu,
@@ -20,11 +24,28 @@ pub data SeniorWeek {
 pub fn find(db: State, rank: Int, now: Moment, week: Week, senior_id: Str) -> SeniorWeek {
   senior = access.senior(db, rank, senior_id)
   if senior.is_paused { fail calls.not_found("That senior's dinners are paused.") }
+  SeniorWeek(db, week, calendar.phase(db, now, week), senior_id, senior)
+}
+
+// For a coordinator, this includes those who are paused.
+pub fn everyone(db: State, rank: Int, now: Moment, week: Week) -> List<SeniorWeek> {
+  phase = calendar.phase(db, now, week)
+  access.seniors(db, rank).map((id, senior) => SeniorWeek(db, week, phase, id, senior))
+}
+
+fn SeniorWeek.new(
+  db: State,
+  week: Week,
+  phase: Phase,
+  senior_id: Str,
+  senior: Senior,
+) -> SeniorWeek {
   SeniorWeek {
     senior_id,
     profile: senior.profile,
+    is_paused: senior.is_paused,
     week,
-    phase: calendar.phase(db, now, week),
+    phase,
     menu: db.menu(week),
     order: db.orders.get((week, senior_id)) else Order {},
   }
@@ -48,4 +69,39 @@ pub fn SeniorWeek.version(self) -> Version {
 pub fn SeniorWeek.dinners(self) -> List<Dish> {
   picks = @plan().picks
   every_day.filter_map(day => @menu.dishes.first_where(dish => picks[day] == dish.id))
+}
+
+pub fn SeniorWeek.status(self) -> Status {
+  match @order.stage {
+    :confirmed => :confirmed
+    :skipped => :skipped
+    _ if @phase is not :open => :missed
+    _ if every_day.any(day => @menu.on(day).is_empty()) => :no_menu
+    _ if @obstacle() is not none => :nothing_fits
+    :call_back => :call_back
+    :choosing => if @order.picks == no_picks { :to_call } else { :started }
+  }
+}
+
+// Why no week at all would work for her, whatever she picked.
+pub fn SeniorWeek.obstacle(self) -> Text? {
+  blank = Plan(@profile.diet, @menu, no_picks)
+  if blank.can_finish() { return none }
+  for day in every_day {
+    if @menu.on(day).is_empty() { return "{day_name(day)} has no dishes yet." }
+    if blank.lightest(day) is none {
+      return "Every dish on {day_name(day)} has an excluded ingredient."
+    }
+  }
+
+  least = salt_in(try blank.lightest_week())
+  "Even the lightest week has {in_grams(least)} of salt, and the limit is {in_grams(blank.limit)}."
+}
+
+pub data LastSave { by: Text, at: Moment }
+
+pub LastSave is fields.Fields
+
+pub fn SeniorWeek.last_save(self, db: State) -> LastSave? {
+  LastSave { by: account.name_of(db, @order.saved_by), at: try @order.saved_at }
 }

@@ -6,7 +6,7 @@ import ./samples { edith, enter_menu, walter }
 
 test "a coordinator adds a senior, and is told of a limit in milligrams" with scenarios, test_tabs {
   play(() => {
-    tab = signed_in("admin").open_tab("/")
+    tab = signed_in("admin").open_tab("/seniors")
     tab.click("Add a senior")
     tab.type("Name", "Edith Marsh")
     tab.type("Phone", "555-0101")
@@ -45,7 +45,7 @@ test "a coordinator edits, pauses and resumes a senior" with scenarios, test_tab
   play(() => {
     office = signed_in("admin")
     _ = office.send(Server.seniors.add(edith()))
-    tab = office.open_tab("/")
+    tab = office.open_tab("/seniors")
     tab.click("Edit Edith Marsh")
     tab.type("Excluded ingredients", "eggs")  // It counts even with no comma after it.
     tab.click("Save")
@@ -74,7 +74,7 @@ test "the form shows what each exclusion rules out, and warns of a typo" with sc
   play(() => {
     office = signed_in("admin")
     enter_menu(office)
-    tab = office.open_tab("/")
+    tab = office.open_tab("/seniors")
     tab.click("Add a senior")
     tab.type("Excluded ingredients", "nuts, celary,")
     expect tab.is_visible("“nuts” rules out Peanut butter, peanuts, walnuts.")

@@ -47,7 +47,10 @@ pub view Shell(children: view()) in Layout {
       <a class="brand" href="/"><Icon name={icons.soup}/>"Menu Call"</a>
       if @is_coordinator {
         <nav>
-          <a href="/" aria-current={current("")}><Icon name={icons.heart_handshake}/>"Seniors"</a>
+          <a href="/" aria-current={current("calls")}><Icon name={icons.phone}/>"Calls"</a>
+          <a href="/seniors" aria-current={current("seniors")}>
+            <Icon name={icons.heart_handshake}/>"Seniors"
+          </a>
           <a href="/menu" aria-current={current("menu")}><Icon name={icons.utensils}/>"Menu"</a>
           <a href="/people" aria-current={current("people")}><Icon name={icons.users}/>"People"</a>
         </nav>
@@ -65,7 +68,7 @@ pub view Shell(children: view()) in Layout {
 
 // Marks the link to the part of the app that's open.
 fn current(section: Str) -> Literal? {
-  if (router.segments().first() else "") == section { "page" } else { none }
+  if (router.segments().first() else "calls") == section { "page" } else { none }
 }
 
 // An input and its label. If what's typed is refused, Stet puts the reason after the label, inside

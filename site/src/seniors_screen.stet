@@ -32,7 +32,7 @@ fn row_for(listed: ListedSenior) -> SeniorRow {
   }
 }
 
-view SeniorsScreen() at "/" in Shell {
+view SeniorsScreen() at "/seniors" in Shell {
   live everyone = await Server.seniors.list()
   live columns = [
     column("name", "Senior"),
