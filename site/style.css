@@ -10,6 +10,10 @@
 .form-dialog { width: 34rem }
 .two-lines { display: grid; padding-block: .15rem; overflow-wrap: anywhere }
 .chips { display: flex; flex-wrap: wrap; gap: .3rem }
+
+/* Words for the volunteer to say aloud. */
+.script { font: italic 1.2rem/1.45 var(--font-heading); color: var(--primary-text) }
+
 .doorstep { padding-top: 10vh }
 .doorstep > hgroup { text-align: center; justify-items: center }
 .doorstep > hgroup svg { width: 3rem; height: 3rem; margin-inline: auto; color: var(--primary-text) }

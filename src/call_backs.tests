@@ -16,12 +16,12 @@ test "a new exclusion takes back only the dinner that has it" {
     (office, ann, edith) = set_up()
     confirm_week(ann, edith)
     set_diet(office, edith, Diet { excluded: ["egg"], salt_limit: 9 })
-    expect sheet(ann, edith).stage is :call_back
+    expect sheet(ann, edith).status is :call_back
     expect chosen(ann, edith).size == 6 and not chosen(ann, edith).has("Cheese omelette")
     expect ann.send(Server.orders.confirm(fresh(ann, edith))) fails e and e.kind is :invalid
     choose(ann, edith, ["Beef stew"])
     ann.send(Server.orders.confirm(fresh(ann, edith)))
-    expect sheet(ann, edith).stage is :confirmed
+    expect sheet(ann, edith).status is :confirmed
   })
 }
 
@@ -30,9 +30,9 @@ test "a lower limit takes back the dinners that save the most salt, and no more"
     (office, ann, edith) = set_up()
     confirm_week(ann, edith, ["Beef stew", "Macaroni cheese"])  // 8.4 g
     set_diet(office, edith, Diet { ..samples.edith().diet, salt_limit: 8.40 })
-    expect sheet(ann, edith).stage is :confirmed
+    expect sheet(ann, edith).status is :confirmed
     set_diet(office, edith, Diet { ..samples.edith().diet, salt_limit: 7.50 })
-    expect sheet(ann, edith).stage is :call_back
+    expect sheet(ann, edith).status is :call_back
     expect chosen(ann, edith).size == 6 and chosen(ann, edith).has("Beef stew")
     set_diet(office, edith, Diet { ..samples.edith().diet, salt_limit: 7.49 })
     expect chosen(ann, edith).size == 5
@@ -44,9 +44,9 @@ test "a mistyped dish costs nobody a call once it's put right" {
     (office, ann, edith) = set_up()
     confirm_week(ann, edith)
     correct(office, recipe("Mushroom risotto", 10))
-    expect sheet(ann, edith).stage is :call_back
+    expect sheet(ann, edith).status is :nothing_fits
     correct(office, recipe("Mushroom risotto", 1))
-    expect sheet(ann, edith).stage is :confirmed and chosen(ann, edith).size == 7
+    expect sheet(ann, edith).status is :confirmed and chosen(ann, edith).size == 7
   })
 }
 
@@ -55,9 +55,9 @@ test "removing a dish unconfirms only a week that has it" {
     (office, ann, edith) = set_up()
     confirm_week(ann, edith)
     office.send(Server.menus.remove_dish(next_week, Seen.of(dish_named(office, "Beef stew"))))
-    expect sheet(ann, edith).stage is :confirmed
+    expect sheet(ann, edith).status is :confirmed
     office.send(Server.menus.remove_dish(next_week, Seen.of(dish_named(office, "Lentil soup"))))
-    expect sheet(ann, edith).stage is :call_back and chosen(ann, edith).size == 6
+    expect sheet(ann, edith).status is :call_back and chosen(ann, edith).size == 6
   })
 }
 
@@ -68,7 +68,7 @@ test "a week isn't confirmed with a dinner that was corrected after she heard it
     read_back = fresh(ann, edith)
     correct(office, recipe("Lentil soup", 1, "lentils, bacon"))
     expect ann.send(Server.orders.confirm(read_back)) fails e and e.code == "changed_elsewhere"
-    expect sheet(ann, edith).stage is not :confirmed
+    expect sheet(ann, edith).status is not :confirmed
   })
 }
 
@@ -83,7 +83,7 @@ test "a paused senior's week can't be changed, even by a coordinator" {
     }
 
     set_paused(office, edith, false)
-    expect sheet(ann, edith).stage is :confirmed
+    expect sheet(ann, edith).status is :confirmed
   })
 }
 
@@ -93,6 +93,6 @@ test "a week that has begun stays as it was ordered" {
     confirm_week(ann, edith)
     wait(168h)
     set_diet(office, edith, Diet { excluded: ["rice"], salt_limit: 1 })
-    expect sheet(ann, edith).stage is :confirmed and chosen(ann, edith).size == 7
+    expect sheet(ann, edith).status is :confirmed and chosen(ann, edith).size == 7
   })
 }

@@ -32,10 +32,10 @@ test "a week is confirmed only with seven dinners, and a swap leaves it confirme
     expect ann.send(Server.orders.confirm(fresh(ann, edith))) fails e
       and e.message == "Pick a dinner for all seven days first."
     choose(ann, edith, ["Roast chicken"])
-    expect sheet(ann, edith).stage is not :confirmed
+    expect sheet(ann, edith).status is not :confirmed
     ann.send(Server.orders.confirm(fresh(ann, edith)))
     choose(ann, edith, ["Baked ham"])
-    expect sheet(ann, edith).stage is :confirmed and chosen(ann, edith)[0] == "Baked ham"
+    expect sheet(ann, edith).status is :confirmed and chosen(ann, edith)[0] == "Baked ham"
   })
 }
 

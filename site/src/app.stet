@@ -4,6 +4,7 @@ import calls { CallError }
 import site
 import ./layout { Doorstep }
 import ./account_screen
+import ./call/screen
 import ./calls_screen
 import ./menu_screen
 import ./people_screen
