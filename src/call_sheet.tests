@@ -122,3 +122,30 @@ test "a week that has begun can be read, but offers nothing" with test_tabs {
     expect tab.texts(css(".dinners strong")) == plain_week.map(name => Text(name))
   })
 }
+
+test "the meter shows the salt that's picked, kept for later and spare" with test_tabs {
+  play(() => {
+    (_, ann, edith) = set_up()
+    tab = open_call(ann, edith)
+    expect tab.texts(css(".chips .badge")) == ["Fish", "peanuts"] and says(tab, "Let it ring")
+    expect tab.texts(css(".salt strong")) == ["0 g", "7 g", "2 g"]
+    tab.click("Pick Baked ham")
+    expect tab.texts(css(".salt strong")) == ["2.5 g", "6 g", "0.5 g"]
+    expect (tab.attribute(css(".meter .picked"), "style") else "").contains("27%")
+    expect (tab.attribute(css(".meter .reserved"), "style") else "").contains("66%")
+  })
+}
+
+test "a volunteer leaves a note, skips the week and takes that back" with test_tabs {
+  play(() => {
+    (_, ann, edith) = set_up()
+    confirm_week(ann, edith)
+    tab = open_call(ann, edith)
+    tab.type("A new note", "At her daughter's")
+    for button in ["Save", "No dinners this week…", "Skip it", "All calls"] { tab.click(button) }
+    expect tab.is_visible("“At her daughter's”") and tab.texts(css("td .badge")) == ["Skipping"]
+    for button in ["Open Edith Marsh", "Pick dinners after all", "Clear"] { tab.click(button) }
+    expect sheet(ann, edith).status is :started and sheet(ann, edith).note == ""
+    expect tab.is_enabled("Confirm the week")
+  })
+}

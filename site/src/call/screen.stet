@@ -5,6 +5,7 @@ import router
 import widgets/tabs
 import widgets/toasts
 import ../../../share/food { Dish }
+import ../../../share/senior { Note }
 import ../../../share/weeks { Week }
 import ../../../src/call_sheet { CallSheet }
 import ../../../src/orders
@@ -12,6 +13,7 @@ import ../layout { Shell }
 import ../week_header { week_label }
 import ./day_step { DayStep }
 import ./read_back { DinnerList, ReadBack }
+import ./sidebar { Sidebar }
 import ./steps { StepTabs, next_step }
 
 view CallScreen(week: Week, senior_id: Text) at "/calls/{week}/{senior_id}" in Shell {
@@ -32,26 +34,22 @@ view CallScreen(week: Week, senior_id: Text) at "/calls/{week}/{senior_id}" in S
     router.push("/?week={week}")
   }
 
+  fn set_skipped(is_skipped: Bool) {
+    await Server.orders.set_skipped(@decision.seen, is_skipped) catch error { fail reworded(error) }
+  }
+
+  fn leave_note(note: Note) {
+    await Server.orders.leave_note(@decision.seen, note) catch error { fail reworded(error) }
+  }
+
   <title>"Calling {@sheet.profile.name}"</title>
   <CallHeader sheet={@sheet}/>
+  if not @sheet.profile.tips.is_blank() {
+    <p class="alert"><Icon name={icons.lightbulb}/>{@sheet.profile.tips}</p>
+  }
   <div class="call">
-    if not @sheet.is_open {
-      <div class="card stack">
-        <h2>"Orders for this week are closed"</h2>
-        if @sheet.status is :confirmed {
-          <DinnerList dinners={@sheet.version.dinners}/>
-        } else {
-          <p>"No dinners were ordered."</p>
-        }
-      </div>
-    } else if @sheet.obstacle is some(reason) {
-      <div class="card stack">
-        <h2>"There's nothing to offer yet"</h2>
-        <p>{reason}</p>
-        <p class="muted">
-          "The call can go ahead once the coordinator has added a dish that fits."
-        </p>
-      </div>
+    if not @sheet.is_open or @sheet.status is :skipped or @sheet.obstacle is not none {
+      <NothingToPick sheet={@sheet} on.reopen={await set_skipped(false)}/>
     } else {
       <div class="card guide">
         <StepTabs dinners={@sheet.version.dinners} step={edit @step}/>
@@ -67,6 +65,28 @@ view CallScreen(week: Week, senior_id: Text) at "/calls/{week}/{senior_id}" in S
           }
         </tabs.Panel>
       </div>
+    }
+    <Sidebar sheet={@sheet} on.note={await leave_note(value)} on.skip={await set_skipped(true)}/>
+  </div>
+}
+
+view NothingToPick(sheet: CallSheet, on.reopen) {
+  <div class="card stack">
+    if not sheet.is_open {
+      <h2>"Orders for this week are closed"</h2>
+      if sheet.status is :confirmed {
+        <DinnerList dinners={sheet.version.dinners}/>
+      } else {
+        <p>"No dinners were ordered."</p>
+      }
+    } else if sheet.status is :skipped {
+      <h2>"No dinners this week"</h2>
+      <p>"{sheet.profile.name} is skipping this week, and the kitchen won't cook for them."</p>
+      <p><button on.click={await on.reopen()}>"Pick dinners after all"</button></p>
+    } else if sheet.obstacle is some(reason) {
+      <h2>"There's nothing to offer yet"</h2>
+      <p>{reason}</p>
+      <p class="muted">"The call can go ahead once the coordinator has added a dish that fits."</p>
     }
   </div>
 }
