@@ -18,6 +18,8 @@
 .doorstep > hgroup { text-align: center; justify-items: center }
 .doorstep > hgroup svg { width: 3rem; height: 3rem; margin-inline: auto; color: var(--primary-text) }
 
+@media print { .screen-only { display: none } }
+
 .sign-in { width: 100%; max-width: 24rem; margin-inline: auto }
 .signed-out { visibility: hidden }
 .sign-in-again { width: 26rem; border: 0; background: none; box-shadow: none }

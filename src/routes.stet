@@ -6,6 +6,7 @@ import ./account_mail
 import ./calendar
 import ./call_list
 import ./call_sheet
+import ./kitchen
 import ./menus
 import ./orders
 import ./people
@@ -26,6 +27,7 @@ pub fn add(edit router: backend.Router) {
   calendar.add_routes(edit router)
   call_list.add_routes(edit router)
   call_sheet.add_routes(edit router)
+  kitchen.add_routes(edit router)
   menus.add_routes(edit router)
   orders.add_routes(edit router)
   people.add_routes(edit router)

@@ -6,6 +6,7 @@ import ./layout { Doorstep }
 import ./account_screen
 import ./call/screen
 import ./calls_screen
+import ./kitchen_screen
 import ./menu_screen
 import ./people_screen
 import ./reset_screens

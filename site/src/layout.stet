@@ -52,6 +52,9 @@ pub view Shell(children: view()) in Layout {
             <Icon name={icons.heart_handshake}/>"Seniors"
           </a>
           <a href="/menu" aria-current={current("menu")}><Icon name={icons.utensils}/>"Menu"</a>
+          <a href="/kitchen" aria-current={current("kitchen")}>
+            <Icon name={icons.chef_hat}/>"Kitchen"
+          </a>
           <a href="/people" aria-current={current("people")}><Icon name={icons.users}/>"People"</a>
         </nav>
       }

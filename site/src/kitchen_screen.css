@@ -1,0 +1,12 @@
+.days { display: grid; grid-template-columns: repeat(auto-fill, minmax(14rem, 1fr)); gap: 1rem }
+.day { display: grid; gap: .6rem; align-content: start; break-inside: avoid }
+.day h2 { display: flex; justify-content: space-between; align-items: baseline }
+.day h2 small { font-weight: 400 }
+.total { display: grid; grid-template-columns: 1fr auto; gap: .1rem .75rem; align-items: baseline; overflow-wrap: anywhere }
+.total strong { font-size: 1.25rem; font-variant-numeric: tabular-nums }
+.bar { grid-column: 1 / -1; overflow: hidden; border-radius: 3px; background: var(--muted) }
+.bar > div { height: 5px; background: var(--primary) }
+.uncounted { display: flex; flex-wrap: wrap; gap: .5rem 1.75rem; padding: 0; list-style: none }
+.uncounted > li { display: flex; align-items: center; gap: .4rem; margin: 0 }
+
+@media screen { .packing { max-height: 75vh } }
