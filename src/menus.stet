@@ -8,11 +8,16 @@ import ./calendar { ShownWeek }
 import ./call_backs
 import ./state { State }
 
-pub data MenuBoard { shown: ShownWeek, dishes: List<Dish> }
+pub data MenuBoard { shown: ShownWeek, dishes: List<Dish>, weeks_to_copy: List<Week> }
 
 export query board(_: Staff, db: State, now: Now, week: Week?) -> MenuBoard {
   shown = calendar.shown_week(db, now, week)
-  MenuBoard { shown, dishes: db.menu(shown.week).dishes }
+  recent = db.menus.all().reversed().limit(12).keys().filter_map(date => Week.of(date))
+  MenuBoard {
+    shown,
+    dishes: db.menu(shown.week).dishes,
+    weeks_to_copy: recent.filter(other => not db.menu(other).dishes.is_empty()),
+  }
 }
 
 // The newest recipe of each name from the last year of menus, for the forms to suggest.
@@ -44,6 +49,16 @@ export mutation add_dish(
   dish = Dish { id: tx.new_id(), day, recipe }
   check_name_is_free(menu, dish)
   menu.dishes.push(dish)
+  save(edit db, staff, tx.now, week, menu)
+}
+
+export mutation copy_week(staff: Staff, edit db: State, edit tx: Tx, week: Week, source: Week) {
+  if not open_menu(db, tx.now, week).dishes.is_empty() {
+    fail calls.invalid("This week already has dishes, so nothing was copied.")
+  }
+
+  var menu = db.menu(source)
+  for edit dish in menu.dishes { dish.id = tx.new_id() }
   save(edit db, staff, tx.now, week, menu)
 }
 

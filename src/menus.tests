@@ -1,6 +1,7 @@
 import test_tabs { css }
 import server/scenarios { wait }
 import ./account { joined, signed_in }
+import ./calling { correct, set_up }
 import ./main { play }
 import ./samples { dish_named, enter_menu, march, next_week, recipe }
 
@@ -102,5 +103,30 @@ test "a dish that has been served before needn't be typed again" with scenarios,
     tab.click("Save")
     added = office.send(Server.menus.board(march(15))).dishes
     expect added.map(dish => dish.recipe) == [dish_named(office, "Beef stew").recipe]
+  })
+}
+
+test "an empty week can start as a copy, which never replaces a menu" with scenarios, test_tabs {
+  play(() => {
+    office = signed_in("admin")
+    enter_menu(office)
+    tab = office.open_tab("/menu?week=2027-03-15")
+    tab.click("Copy it")
+    expect tab.count(css("h3")) == 16
+    expect tab.texts(css("[aria-label=Sunday] h3")) == ["Roast chicken", "Nut roast"]
+    expect office.send(Server.menus.copy_week(next_week, march(15))) fails e
+      and e.message.contains("already has dishes")
+    expect office.send(Server.menus.copy_week(march(1), next_week)) fails e
+      and e.message.contains("has begun")
+  })
+}
+
+test "the coordinator is told when the menu leaves someone with nothing" with scenarios, test_tabs {
+  play(() => {
+    (office, _, _) = set_up()
+    expect office.open_tab("/menu").count(css("p.alert")) == 0
+    correct(office, recipe("Vegetable curry", 1, "fish sauce"))
+    expect office.open_tab("/menu").texts(css("p.alert"))
+      == ["Nothing fits Edith Marsh. Every dish on Friday has an excluded ingredient."]
   })
 }

@@ -1,7 +1,6 @@
 // Where the coordinator enters each day's dishes.
 import calls
 import icons { Icon }
-import locale
 import widgets/dialog
 import ../../share/food { Dish, in_grams, most_dishes_a_day }
 import ../../share/weeks { Day, Week, day_name, every_day }
@@ -9,21 +8,21 @@ import ../../src/calendar { ShownWeek }
 import ../../src/menus
 import ./dish_forms { DishEditor, NewDishDialog }
 import ./layout { Shell }
+import ./menu_notices { CopyForm, EmptyDays, LeftOut, TimeZoneNotice }
 import ./week_header { WeekHeader, short_date }
 
 view MenuScreen(edit week: Week? = none) at "/menu" in Shell {
   live board = await Server.menus.board(@week)
   live time_zone = await Server.calendar.time_zone()
-  live empty_days = every_day.filter(day => not @board.dishes.any(dish => dish.day == day))
 
   <WeekHeader title="Menu" shown={@board.shown} on.move={@week = value}/>
   <TimeZoneNotice saved={@time_zone}/>
-  if @board.shown.phase is :open and not @empty_days.is_empty() {
-    names = locale.list(@empty_days.map(day => Text(day_name(day))))
-    <p class="alert">
-      "Calls can start once every day has a dish."
-      if @empty_days.size < 7 { " Still to do: {names}." }
-    </p>
+  if @board.shown.phase is :open {
+    <EmptyDays dishes={@board.dishes}/>
+    <LeftOut week={@board.shown.week}/>
+    if @board.dishes.is_empty() {
+      <CopyForm week={@board.shown.week} sources={@board.weeks_to_copy}/>
+    }
   }
   <div>
     for day in every_day {
@@ -34,19 +33,6 @@ view MenuScreen(edit week: Week? = none) at "/menu" in Shell {
         dishes={@board.dishes.filter(dish => dish.day == day)}
       />
     }
-  </div>
-}
-
-// A new server is on UTC, which would close a week's orders at an odd hour.
-view TimeZoneNotice(saved: Str) {
-  here = locale.zone_name() else return
-
-  if here == saved { return }
-  <div class="alert warning row">
-    <p>"Orders close at midnight in {saved}, but this device is in {here}."</p>
-    <button class="small end" on.click={await Server.calendar.set_time_zone(here)}>
-      "Use {here}"
-    </button>
   </div>
 }
 
