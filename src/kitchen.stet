@@ -56,10 +56,18 @@ export query sheet(staff: Staff, db: State, now: Now, week: Week?) -> KitchenShe
   }
 }
 
+// The week that's under way, if its sheet has any warnings.
+export query week_with_warnings(staff: Staff, db: State, now: Now) -> Week? {
+  today = calendar.today(db, now)
+  week = try Week.of(today.monday())
+  everyone = senior_week.everyone(db, staff.role, now, week)
+  if everyone.all(hers => warnings_for(hers, today).is_empty()) { none } else { week }
+}
+
 // Once a week has begun it's too late for a call back, so the kitchen has to act on a change.
 fn warnings_for(hers: SeniorWeek, today: Date) -> List<Text> {
   (name, diet) = (hers.profile.name, hers.profile.diet)
-  if hers.phase is not :under_way { return [] }
+  if hers.phase is not :under_way or hers.order.stage is not :confirmed { return [] }
   if hers.is_paused {
     return ["{name} has been paused. Don't send their remaining dinners."]
   }

@@ -66,11 +66,13 @@ test "once the week has begun, the kitchen is warned of what has changed" with t
     al = add_senior(office, "Al")
     for id in [copy edith, copy al] { confirm_week(ann, id) }
     wait(216h)  // It's Wednesday, so Tuesday's eggs have been eaten.
+    expect office.send(Server.kitchen.week_with_warnings()) is none
     set_diet(office, edith, Diet { excluded: ["eggs"], salt_limit: 9 })
     correct(office, recipe("Mushroom risotto", 3.25, "rice, egg yolk"))
     set_paused(office, al, true)
 
-    tab = office.open_tab("/kitchen?week=2027-03-08")
+    tab = office.open_tab("/seniors")
+    tab.click("See what to tell the kitchen")
     expect tab.texts(css(".stats dd")) == ["2", "14", "0"]
     expect tab.texts(css("p.alert")) == [
       "Don't send Wednesday's Mushroom risotto to Edith Marsh. It has egg yolk.",

@@ -7,6 +7,7 @@ import ../../share/weeks { Day, Week, day_name, every_day }
 import ../../src/calendar { ShownWeek }
 import ../../src/menus
 import ./dish_forms { DishEditor, NewDishDialog }
+import ./late_changes { LateChanges }
 import ./layout { Shell }
 import ./menu_notices { CopyForm, EmptyDays, LeftOut, TimeZoneNotice }
 import ./week_header { WeekHeader, short_date }
@@ -16,6 +17,7 @@ view MenuScreen(edit week: Week? = none) at "/menu" in Shell {
   live time_zone = await Server.calendar.time_zone()
 
   <WeekHeader title="Menu" shown={@board.shown} on.move={@week = value}/>
+  <LateChanges/>
   <TimeZoneNotice saved={@time_zone}/>
   if @board.shown.phase is :open {
     <EmptyDays dishes={@board.dishes}/>

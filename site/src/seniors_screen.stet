@@ -6,6 +6,7 @@ import extra/data_table { column }
 import widgets/dialog
 import ../../share/food { Grams, in_grams }
 import ../../src/seniors { ListedSenior }
+import ./late_changes { LateChanges }
 import ./layout { Shell }
 import ./senior_forms { NewSeniorDialog, SeniorEditor }
 
@@ -53,6 +54,7 @@ view SeniorsScreen() at "/seniors" in Shell {
       <Icon name={icons.plus}/>"Add a senior"
     </button>
   </header>
+  <LateChanges/>
   <data_table.Search table={@table} label="Find a senior"/>
   <data_table.Table
     table={@table}
