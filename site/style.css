@@ -6,6 +6,8 @@
 /* Volunteers read from the screen while they talk, so the text is a little larger than usual. */
 :root { --font-size: 16px; --font-heading: Georgia, "Iowan Old Style", "Noto Serif", serif; --radius: 10px }
 
+.alert { max-width: none }
+.shell > header .avatar { width: 1.75rem; height: 1.75rem }
 .short-form { max-width: 30rem }
 .form-dialog { width: 34rem }
 .two-lines { display: grid; padding-block: .15rem; overflow-wrap: anywhere }
@@ -17,6 +19,12 @@
 .doorstep { padding-top: 10vh }
 .doorstep > hgroup { text-align: center; justify-items: center }
 .doorstep > hgroup svg { width: 3rem; height: 3rem; margin-inline: auto; color: var(--primary-text) }
+
+@media (max-width: 40rem) {
+  .stats { grid-template-columns: repeat(3, 1fr); gap: .5rem .75rem }
+  .stats dt { font-size: .85rem }
+  .stats dd { font-size: 1.4rem }
+}
 
 @media print { .screen-only { display: none } }
 

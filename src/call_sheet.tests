@@ -74,7 +74,7 @@ test "a pick is refused if someone else's came first, whether or not it has show
     tab.set_network(:ok)
     wait(5s)
     tab.click("Pick Lentil soup")
-    expect chosen(ann, edith) == ["Lentil soup"]
+    expect chosen(ann, edith) == ["Lentil soup"] and not says(tab, "wasn't saved")
   })
 }
 

@@ -2,7 +2,7 @@
 // import that file here.
 import calls { CallError }
 import site
-import ./layout { Doorstep }
+import ./layout { Doorstep, Layout }
 import ./account_screen
 import ./call/screen
 import ./calls_screen
@@ -18,12 +18,14 @@ const config = site.Config {}
 
 // This takes a screen's place if there's no such address, or if a query that the screen awaits is
 // refused.
-view ErrorPage(error: CallError) at else in Doorstep {
+view ErrorPage(error: CallError) at else in Layout {
   // If a session has just ended, the layout is already offering a sign-in.
   if error.kind is :signed_out and not Server.session_ended {
-    <SignInForm/>
+    <Doorstep><SignInForm/></Doorstep>
   } else {
-    <h2>{error.message}</h2>
-    <a href="/">"Go to the first screen"</a>
+    <div class="empty">
+      <h2>{error.message}</h2>
+      <a class="button" href="/">"Go to the calls"</a>
+    </div>
   }
 }

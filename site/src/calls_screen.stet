@@ -90,7 +90,9 @@ view Latest(call: ListedCall) {
     if call.obstacle is some(reason) { <span>{reason}</span> }
     if not call.note.is_blank() { <span>"“{call.note}”"</span> }
     if call.last_save is some(last) {
-      <small class="muted">"{last.by}, " <RelativeTime at={last.at} is_past={true}/></small>
+      <small class="muted">
+        "Saved by {last.by}, " <RelativeTime at={last.at} is_past={true}/>
+      </small>
     }
   </div>
 }

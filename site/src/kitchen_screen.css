@@ -1,5 +1,6 @@
 .days { display: grid; grid-template-columns: repeat(auto-fill, minmax(14rem, 1fr)); gap: 1rem }
 .day { display: grid; gap: .6rem; align-content: start; break-inside: avoid }
+.day > * { margin-block: 0 }
 .day h2 { display: flex; justify-content: space-between; align-items: baseline }
 .day h2 small { font-weight: 400 }
 .total { display: grid; grid-template-columns: 1fr auto; gap: .1rem .75rem; align-items: baseline; overflow-wrap: anywhere }
@@ -10,3 +11,8 @@
 .uncounted > li { display: flex; align-items: center; gap: .4rem; margin: 0 }
 
 @media screen { .packing { max-height: 75vh } }
+
+/* All seven days have to fit across a sheet of paper. */
+@media print {
+  .packing :global(table) { min-width: 0 !important; table-layout: auto; font-size: .75rem }
+}

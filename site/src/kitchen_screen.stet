@@ -28,7 +28,7 @@ view KitchenScreen(edit week: Week? = none, edit part: Part = :totals) at "/kitc
   <dl class="stats">
     <div><dt>"Confirmed weeks"</dt><dd>"{@sheet.deliveries.size}"</dd></div>
     <div><dt>"Portions in all"</dt><dd>"{@sheet.totals.sum(total => total.portions)}"</dd></div>
-    <div><dt>"Seniors not counted"</dt><dd>"{@sheet.uncounted.size}"</dd></div>
+    <div><dt>"Not counted"</dt><dd>"{@sheet.uncounted.size}"</dd></div>
   </dl>
   <tabs.Tabs
     id="parts"
@@ -81,7 +81,7 @@ view DayTotals(week: Week, day: Day, totals: List<Total>) {
 }
 
 view PackingList(deliveries: List<Delivery>) {
-  live columns = [column("name", "Senior")] + every_day.map(
+  live columns = [column("name", "Senior", cell_class: "wrap")] + every_day.map(
     day => column(day_name(day), day_name(day), cell_class: "wrap", has_data: false)
   )
   live table = data_table.table(

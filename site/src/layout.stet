@@ -8,7 +8,7 @@ import ../../src/account
 import ./sign_in { SignInAgain }
 
 // Goes around every screen.
-view Layout(children: view()) {
+pub view Layout(children: view()) {
   <title>"The Weekly Menu Call"</title>
   if Server.session_ended { <SignInAgain/> }
 
@@ -24,7 +24,9 @@ view Layout(children: view()) {
 }
 
 // Goes around the screens that a visitor can reach.
-pub view Doorstep(children: view()) in Layout {
+pub view VisitorLayout(children: view()) in Layout { <Doorstep>children()</Doorstep> }
+
+pub view Doorstep(children: view()) {
   <main class="flow narrow doorstep">
     <hgroup>
       <Icon name={icons.soup}/>

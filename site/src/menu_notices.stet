@@ -49,7 +49,7 @@ pub view CopyForm(week: Week, sources: List<Week>) {
   if sources.is_empty() { return }
   <form class="row" on.submit={await Server.menus.copy_week(week, form)}>
     <label for="source">"Start from the menu of"</label>
-    <select id="source" name="source" style.width="auto">
+    <select id="source" name="source">
       for source in sources key source { <option value="{source}">{week_label(source)}</option> }
     </select>
     <button>"Copy it"</button>

@@ -73,6 +73,8 @@ view SeniorsScreen() at "/seniors" in Shell {
           <SeniorButtons listed={listed} on.edit={@editing_id = row.id}/>
         }
         "excluded" => <span class="chips">
+          if row.excluded.is_empty() { <span class="muted">"Nothing"</span> }
+
           for i, word in row.excluded key i { <span class="badge">{word}</span> }
         </span>
         "salt_limit" => "{in_grams(row.salt_limit)}"

@@ -1,4 +1,5 @@
 .part { display: grid; gap: .4rem; padding-bottom: 1rem; border-bottom: 1px solid var(--border) }
+.part > h3, .part > p, .part > .input { margin: 0 }
 .note { overflow-wrap: anywhere }
 .meter { display: flex; height: .9rem; margin-block: .2rem; overflow: hidden; border-radius: 1rem; background: var(--border) }
 .meter > span { transition: width .3s }

@@ -1,0 +1,1 @@
+form > label, form > select { flex: none; align-self: center; width: auto }
