@@ -6,6 +6,7 @@
 /* Volunteers read from the screen while they talk, so the text is a little larger than usual. */
 :root { --font-size: 16px; --font-heading: Georgia, "Iowan Old Style", "Noto Serif", serif; --radius: 10px }
 
+.brand { white-space: nowrap }
 .alert { max-width: none }
 .shell > header .avatar { width: 1.75rem; height: 1.75rem }
 .short-form { max-width: 30rem }
@@ -26,7 +27,12 @@
   .stats dd { font-size: 1.4rem }
 }
 
-@media print { .screen-only { display: none } }
+/* A tablet keeps the links in the top bar, but has no room for their icons or the user's name. */
+@media (min-width: 48rem) and (max-width: 64rem) {
+  .shell > header :is(nav svg, .wide-only) { display: none }
+}
+
+@media print { .shell > header, .screen-only { display: none } }
 
 .sign-in { width: 100%; max-width: 24rem; margin-inline: auto }
 .signed-out { visibility: hidden }

@@ -14,5 +14,6 @@
 
 /* All seven days have to fit across a sheet of paper. */
 @media print {
-  .packing :global(table) { min-width: 0 !important; table-layout: auto; font-size: .75rem }
+  .packing :global(table) { width: 100% !important; min-width: 0 !important; table-layout: fixed }
+  .packing :global(:is(col, th, td)) { width: auto !important; min-width: 0 !important; font-size: .8rem }
 }
