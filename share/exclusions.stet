@@ -3,30 +3,41 @@
 // ingredient, singular or plural, and "nuts" rules out walnuts and nutmeg alike.
 import text_search
 import unicode
-import ./food { Diet, Ingredient, Recipe }
+import ./food { Diet, Dish, Ingredient, Recipe }
 
 pub fn rules_out(exclusion: Str, ingredient: Str) -> Bool {
   claim if exclusion == ingredient { result }
 
-  text = simplified(ingredient)
-  exclusion == ingredient or spellings(simplified(exclusion)).any(word => text.contains(word))
+  mentions(ingredient, spellings(exclusion))
 }
 
 // The ingredients that keep someone on this diet from having the dish.
 pub fn offending(diet: Diet, recipe: Recipe) -> List<Ingredient> {
-  recipe.ingredients.filter(ingredient => is_excluded(diet, ingredient))
+  recipe.ingredients.filter(
+    ingredient => diet.excluded.any(exclusion => rules_out(exclusion, ingredient))
+  )
 }
 
-pub fn allows(diet: Diet, recipe: Recipe) -> Bool {
-  claim if result {
-    every ingredient in recipe.ingredients { not diet.excluded.has(ingredient) }
+pub spec fn has_nothing_excluded(diet: Diet, dish: Dish) -> Bool {
+  every ingredient in dish.recipe.ingredients {
+    every exclusion in diet.excluded { not rules_out(exclusion, ingredient) }
+  }
+}
+
+// The call list runs this for every senior, so it works out her spellings just once.
+pub fn allowed(diet: Diet, dishes: [Dish]) -> List<Dish> {
+  claim every dish in result { dishes.has(dish) and has_nothing_excluded(diet, dish) }
+  claim every dish in dishes {
+    if has_nothing_excluded(diet, dish) { result.has(dish) }
   }
 
-  recipe.ingredients.all(ingredient => not is_excluded(diet, ingredient))
+  words = diet.excluded.flat_map(exclusion => spellings(exclusion))
+  dishes.filter(dish => not dish.recipe.ingredients.any(ingredient => mentions(ingredient, words)))
 }
 
-fn is_excluded(diet: Diet, ingredient: Str) -> Bool {
-  diet.excluded.any(exclusion => rules_out(exclusion, ingredient))
+fn mentions(ingredient: Str, words: [Text]) -> Bool {
+  text = simplified(ingredient)
+  words.any(word => text.contains(word))
 }
 
 // Drops capitals, accents, spaces and hyphens, so that "Soy bean" is "soybean".
@@ -36,7 +47,10 @@ fn simplified(name: Str) -> Text {
 
 // The word, and what it may be in the singular or the plural. A plural that only adds letters
 // contains the word already.
-fn spellings(word: Str) -> List<Text> {
+fn spellings(exclusion: Str) -> List<Text> {
+  claim result.has(simplified(exclusion))
+
+  word = simplified(exclusion)
   var found: List<Text> = [word]
   for ending in endings {
     if word.strip_suffix(ending.0) is some(stem) { found.push("{stem}{ending.1}") }

@@ -17,8 +17,7 @@ pub type Plan {
 }
 
 pub fn Plan.new(diet: Diet, menu: Menu, picks: Picks) -> Plan {
-  dishes = menu.dishes.filter(dish => exclusions.allows(diet, dish.recipe))
-  Plan { dishes, limit: diet.salt_limit, picks }
+  Plan { dishes: exclusions.allowed(diet, menu.dishes), limit: diet.salt_limit, picks }
 }
 
 pub fn Plan.with_pick(self, day: Day, id: Text?) -> Plan {

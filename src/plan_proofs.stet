@@ -1,23 +1,16 @@
 // What a senior can rely on, proved for every diet, every menu and any picks so far.
-import ../share/exclusions { rules_out }
+import ../share/exclusions { allowed, has_nothing_excluded }
 import ../share/food { Diet, Dish, Menu }
 import ../share/weeks { Day }
 import ./plan { Picks, Plan }
 
-spec fn has_nothing_excluded(diet: Diet, dish: Dish) -> Bool {
-  every ingredient in dish.recipe.ingredients {
-    every exclusion in diet.excluded { not rules_out(exclusion, ingredient) }
-  }
-}
-
-// The brief's workable week, which says nothing of how one is found.
+// The brief's workable week, which says nothing of how one is found. `allowed` has its own claims,
+// that it gives just the menu's dishes with nothing excluded.
 spec fn is_workable(diet: Diet, menu: Menu, dinners: [Dish]) -> Bool {
   dinners.size == 7
     and dinners.sum(dish => dish.recipe.salt.units) <= diet.salt_limit.units
     and every day in 0..7 {
-      menu.dishes.has(dinners[day])
-        and dinners[day].day == day
-        and has_nothing_excluded(diet, dinners[day])
+      dinners[day].day == day and allowed(diet, menu.dishes).has(dinners[day])
     }
 }
 
@@ -83,23 +76,15 @@ pub proof fn a_finished_week_is_workable(diet: Diet, menu: Menu, picks: Picks) {
 
 // ## Lemmas
 
-spec fn is_plan_for(diet: Diet, menu: Menu, week: Plan) -> Bool {
-  week.limit == diet.salt_limit
-    and (every dish in week.dishes { menu.dishes.has(dish) and has_nothing_excluded(diet, dish) })
-    and (every dish in menu.dishes {
-      if has_nothing_excluded(diet, dish) { week.dishes.has(dish) }
-    })
-}
-
 proof fn lightest_week_is_workable(diet: Diet, menu: Menu, week: Plan) {
-  require is_plan_for(diet, menu, week) and week.can_finish()
+  require identical(week, Plan(diet, menu, week.picks)) and week.can_finish()
   claim week.lightest_week() is some(dinners)
     and is_workable(diet, menu, dinners)
     and keeps(week.picks, dinners)
 }
 
 proof fn any_workable_week_is_noticed(diet: Diet, menu: Menu, week: Plan, dinners: [Dish]) {
-  require is_plan_for(diet, menu, week)
+  require identical(week, Plan(diet, menu, week.picks))
     and is_workable(diet, menu, dinners)
     and keeps(week.picks, dinners)
   claim week.can_finish()

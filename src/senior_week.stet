@@ -67,7 +67,8 @@ pub fn SeniorWeek.version(self) -> Version {
 
 // The dinners that she has picked so far, from Monday on.
 pub fn SeniorWeek.dinners(self) -> List<Dish> {
-  picks = @plan().picks
+  needs_no_repair = @order.stage is :confirmed or @order.picks == no_picks
+  picks = if needs_no_repair { @order.picks } else { @plan().picks }
   every_day.filter_map(day => @menu.dishes.first_where(dish => picks[day] == dish.id))
 }
 
