@@ -1,13 +1,20 @@
+import calls { Edit, Seen }
 import server/access_test { Customer }
-import server/scenarios { anonymous }
+import server/scenarios { TestClient, anonymous }
 import server/two_worlds
 import ./account { joined, signed_in }
+import ./call_sheet
+import ./calling { add_senior, set_paused }
 import ./main { play }
+import ./menus
+import ./orders
 import ./people { invited }
+import ./samples { edith, next_week, sample_menu, walter }
+import ./senior_week { Version }
+import ./seniors
 
 // This fails if a user can see or change what's another's, or use what's only for staff. It finds
-// each export by itself, so keep it when you replace the example. If the app is meant to share
-// something, list that here.
+// each export by itself, so list here only what the app is meant to share.
 test "each route keeps users apart" with scenarios {
   set_time_limit(5m)
   access_test.run(play, set_up_users, [
@@ -21,8 +28,7 @@ test "each route keeps users apart" with scenarios {
 }
 
 // The test above lets a `:shared` route send anything. This one plays a scene twice, changing only
-// a secret, and fails if any route then sends an outsider something different. Copy it for each
-// thing that your app hides, such as a private title or a bid.
+// a secret, and fails if any route then sends an outsider something different.
 test "only a coordinator can tell what a volunteer's email address is" with scenarios {
   set_time_limit(5m)
   two_worlds.run(play, worlds => {
@@ -33,7 +39,37 @@ test "only a coordinator can tell what a volunteer's email address is" with scen
       () => admin.post_call(Server.people.invite("Ann", "ann@example.com", :volunteer)),
       () => admin.post_call(Server.people.invite("Ann", "amy@example.com", :volunteer)),
     )
+    try_hard_writes(bo, "nobody")
   })
+}
+
+test "only a coordinator can tell anything of a paused senior's details" with scenarios {
+  set_time_limit(5m)
+  two_worlds.run(play, worlds => {
+    (office, bo) = (signed_in("admin"), joined("bo"))
+    id = add_senior(office, walter().name)
+    set_paused(office, id, true)
+    _ = worlds.secretly(
+      owner: office,
+      outsiders: [bo, anonymous()],
+      () => office.post_call(Server.seniors.update(id, Edit.of(walter(), edith()))),
+    )
+    _ = bo.post_call(Server.call_sheet.get(next_week, id))
+    try_hard_writes(bo, id)
+  })
+}
+
+// Has the outsiders send the writes whose arguments `two_worlds` can't make up.
+fn try_hard_writes(volunteer: TestClient, senior_id: Str) {
+  dish = sample_menu().dishes[0]
+  seen = Seen.of(Version { senior_id, week: next_week, revision: 0, dinners: [] })
+  for outsider in [copy volunteer, anonymous()] {
+    _ = outsider.post_call(Server.menus.copy_week(next_week, next_week))
+    _ = outsider.post_call(
+      Server.menus.correct_dish(next_week, dish.id, Edit.of(dish.recipe, dish.recipe))
+    )
+    _ = outsider.post_call(Server.orders.pick(seen, dish))
+  }
 }
 
 // List what a lower role may use after `except`, so that a route that's added later is refused too.
