@@ -149,3 +149,19 @@ test "a volunteer leaves a note, skips the week and takes that back" with test_t
     expect tab.is_enabled("Confirm the week")
   })
 }
+
+test "going back to a day marks her pick, and swapping it frees salt for others" with test_tabs {
+  play(() => {
+    (_, ann, edith) = set_up()
+    choose(ann, edith, ["Baked ham"])
+    tab = open_call(ann, edith)
+    tab.click(css("[role=tab]:last-child"))
+    expect tab.is_visible("6 days still need a dinner.") and tab.is_disabled("Confirm the week")
+    tab.click(css("[role=tab]:first-child"))
+    expect tab.texts(css(".offer[aria-pressed=true] strong")) == ["Baked ham"]
+    expect tab.texts(css(".offer .badge")) == ["1 g salt", "2.5 g salt"]
+    expect tab.is_visible("ham, potatoes, parsley, milk")
+    tab.click("Pick Lentil soup")
+    expect offered(tab) == ["Cheese omelette", "Beef stew", "Sausage and mash"]
+  })
+}
