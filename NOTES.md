@@ -23,7 +23,8 @@ The dinners:
 - Once a week has begun, its orders don't change.
 
 ## Other rules
-- A week runs from Monday to Sunday.
+- A week runs from Monday to Sunday. Screens open at next week, and calls can start as soon as each of its days has a dish.
+- A portion has up to 30 g of salt and a weekly limit is up to 200 g, which catches milligrams that were typed as grams. A week may reach its limit exactly.
 - Midnight is the charity's. A new server is on UTC, and the Menu screen offers the coordinator's own time zone. A change of zone is refused while it would open or close a week.
 - A day has up to six dishes, with different names, and each lists at least one ingredient.
 - Dishes are added and removed until the week begins, and can be corrected until it's over.
