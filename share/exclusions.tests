@@ -31,3 +31,14 @@ test "an exclusion leaves other foods alone" {
 
   expect not rules_out(exclusion, ingredient)
 }
+
+test "the plural of chilli rules out the singular" {
+  (exclusion, ingredient) = each(
+    ("chillies", "chilli"),
+    ("chillies", "chilli powder"),
+    ("chilies", "chili"),
+    ("chilies", "Chili flakes"),
+  )
+
+  expect rules_out(exclusion, ingredient)
+}

@@ -1,0 +1,66 @@
+// These scenes follow an exclusion from the senior's form to her call and the kitchen's sheet.
+import server/scenarios { TestClient, wait }
+import ../share/food { Diet }
+import ../share/weeks { every_day }
+import ./account { joined, signed_in }
+import ./calling { add_senior, choose, fresh, set_diet, sheet }
+import ./kitchen
+import ./main { play }
+import ./menus
+import ./orders
+import ./samples { next_week, recipe }
+
+with scenarios
+
+// Enters next week's menu. Returns the coordinator and the volunteer Ann.
+fn set_up() -> (TestClient, TestClient) {
+  office = signed_in("admin")
+  for day in every_day {
+    office.send(Server.menus.add_dish(next_week, day, recipe("Broth {day}", 1, "water")))
+  }
+
+  mondays = [
+    recipe("Bean hotpot", 1, "kidney beans, chilli powder"),
+    recipe("Quiche", 1, "eggs, flour"),
+    recipe("Beet salad", 1, "beets, goat's cheese"),
+  ]
+  for dish in mondays { office.send(Server.menus.add_dish(next_week, 0, dish)) }
+  office.send(Server.menus.add_dish(next_week, 1, recipe("Dal", 1, "lentils, green chillies")))
+  (office, joined("ann"))
+}
+
+// Adds Walter, confirms his week with Monday's hotpot, and returns his id.
+fn order_hotpot(office: TestClient, ann: TestClient) -> Text {
+  walter = add_senior(office, "Walter")
+  choose(ann, walter, ["Bean hotpot"])
+  for day in 1..7 { choose(ann, walter, ["Broth {day}"]) }
+  ann.send(Server.orders.confirm(fresh(ann, walter)))
+  walter
+}
+
+fn hotpots(office: TestClient) -> Int? {
+  totals = office.send(Server.kitchen.sheet(next_week)).totals
+  totals.first_where(total => total.dish.recipe.name == "Bean hotpot")?.portions
+}
+
+test "excluding chillies takes back a confirmed dish with chilli powder" {
+  play(() => {
+    (office, ann) = set_up()
+    walter = order_hotpot(office, ann)
+    expect hotpots(office) == 1
+    set_diet(office, walter, Diet { excluded: ["chillies"], salt_limit: 20 })
+    expect sheet(ann, walter).status is :call_back and hotpots(office) == 0
+  })
+}
+
+test "excluding chillies once the week has begun warns the kitchen of chilli powder" {
+  play(() => {
+    (office, ann) = set_up()
+    walter = order_hotpot(office, ann)
+    wait(168h)
+    set_diet(office, walter, Diet { excluded: ["chillies"], salt_limit: 20 })
+    expect hotpots(office) == 1
+    expect office.send(Server.kitchen.sheet(next_week)).warnings
+      == ["Don't send Monday's Bean hotpot to Walter. It has chilli powder."]
+  })
+}
