@@ -42,3 +42,39 @@ test "the plural of chilli rules out the singular" {
 
   expect rules_out(exclusion, ingredient)
 }
+
+// ## Singular and plural
+
+// Each way of making a plural that's promised.
+const foods: [(Str, Str)] = [
+  ("egg", "eggs"),
+  ("olive", "olives"),
+  ("pie", "pies"),
+  ("cookie", "cookies"),
+  ("quiche", "quiches"),
+  ("sloe", "sloes"),
+  ("tomato", "tomatoes"),
+  ("peach", "peaches"),
+  ("radish", "radishes"),
+  ("berry", "berries"),
+  ("jelly", "jellies"),
+  ("chili", "chilies"),
+  ("chilli", "chillies"),
+  ("leaf", "leaves"),
+]
+
+test "a food is ruled out in the singular or the plural, within any longer name" (
+  before: Text,
+  kind: Text,
+  after: Text,
+) {
+  for (singular, plural) in foods {
+    for excluded in [singular, plural] {
+      for listed in [singular, plural] {
+        ingredient = "{before} {kind} {listed} {after}"
+        expect rules_out(excluded, ingredient)
+        expect rules_out("{kind} {excluded}", ingredient)
+      }
+    }
+  }
+}
