@@ -8,6 +8,12 @@ Open http://127.0.0.1:8081 and sign in. Enter next week's dishes under Menu, add
 
 The checks are `stet prove --thorough` and `stet test --thorough --scripts`. Running and testing need Node 22.15 or later, and some tests need Chromium. NOTES.md has the rules, and the questions that the brief left open.
 
+## What an exclusion rules out
+
+An exclusion rules out any ingredient that contains it, so "nuts" rules out walnuts and also nutmeg. The call, the senior's form and the kitchen's warnings all go by this one rule.
+- **It compares words, and not food groups.** "dairy" doesn't rule out cheddar, unless the dish lists "dairy" too. Nor does "cow's milk" rule out "milk", or one spelling another, as with "chili" and "chilli".
+- **Its last word may be singular or plural,** for the plurals that go like eggs, tomatoes, peaches, radishes, berries, leaves and chillies (-lies for -li). It stops there. "geese" doesn't rule out goose, "octopuses" octopus, "pierogies" pierogi, or "goats cheese" goat cheese. If in doubt, enter both.
+
 ## What's proved
 
 For any diet, menu and picks so far (src/plan_proofs.stet and share/exclusions.stet):

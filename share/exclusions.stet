@@ -64,6 +64,7 @@ const endings: [(Str, Str)] = [
   ("oes", "o"),
   ("ches", "ch"),
   ("shes", "sh"),
+  ("lies", "li"),  // Not any "ies", or "pies" would rule out spinach, and "cookies" cooking oil.
   ("ies", "y"),
   ("y", "ies"),
   ("ves", "f"),

@@ -9,6 +9,8 @@ test "an exclusion is found however either side is written" {
     ("radishes", "radish"),
     ("anchovies", "anchovy paste"),
     ("strawberry", "strawberries"),
+    ("berries", "berry"),
+    ("cookies", "cookie crumbs"),
     ("bay leaves", "bay leaf"),
     ("bay leaf", "bay leaves"),
     ("olives", "olive oil"),
@@ -26,6 +28,10 @@ test "an exclusion leaves other foods alone" {
     ("peanut butter", "butter"),
     ("chives", "chicken"),
     ("beef", "beets"),
+    ("chillies", "chicken"),
+    ("chillies", "chilled cream"),
+    ("pies", "spinach"),
+    ("cookies", "cooking oil"),
     ("dairy", "cheddar"),  // Food groups have to be listed on the dish.
   )
 
