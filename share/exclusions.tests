@@ -49,6 +49,19 @@ test "the plural of chilli rules out the singular" {
   expect rules_out(exclusion, ingredient)
 }
 
+test "a stray mark on either side doesn't hide an ingredient" {
+  (exclusion, ingredient) = each(
+    ("eggs.", "eggs"),
+    ("goats cheese", "goat's cheese"),
+    ("goat's cheese", "goat’s cheese"),
+    ("M.S.G.", "MSG"),
+    ("MSG", "M.S.G."),
+    ("milk\u{200b}", "milk"),
+  )
+
+  expect rules_out(exclusion, ingredient)
+}
+
 // ## Singular and plural
 
 // Each way of making a plural that's promised.

@@ -1,4 +1,6 @@
 // These scenes follow an exclusion from the senior's form to her call and the kitchen's sheet.
+import calls { Seen }
+import test_tabs { css }
 import server/scenarios { TestClient, wait }
 import ../share/food { Diet }
 import ../share/weeks { every_day }
@@ -8,7 +10,8 @@ import ./kitchen
 import ./main { play }
 import ./menus
 import ./orders
-import ./samples { next_week, recipe }
+import ./samples { dish_named, next_week, recipe }
+import ./seniors
 
 with scenarios
 
@@ -27,6 +30,39 @@ fn set_up() -> (TestClient, TestClient) {
   for dish in mondays { office.send(Server.menus.add_dish(next_week, 0, dish)) }
   office.send(Server.menus.add_dish(next_week, 1, recipe("Dal", 1, "lentils, green chillies")))
   (office, joined("ann"))
+}
+
+test "exclusions that are copied from a letter count on her form and in her call" with test_tabs {
+  play(() => {
+    (office, ann) = set_up()
+    form = office.open_tab("/seniors")
+    form.click("Add a senior")
+    form.type("Name", "Rose")
+    form.type("Phone", "555-0103")
+    form.type("Excluded ingredients", "chillies, goats cheese, eggs.")
+    form.type("Weekly salt limit, in grams", "20")
+    form.click("Save")
+    expect form.texts(css("td .badge")) == ["chillies", "goats cheese", "eggs."]
+
+    rose = office.send(Server.seniors.list())[0].id
+    call = ann.open_tab("/calls/{next_week}/{rose}")
+    expect call.texts(css(".offer strong")) == ["Broth 0"]
+    call.click("3 dishes aren't offered")
+    expect call.texts(css(".withheld"))
+      == ["Bean hotpot has chilli powder.", "Quiche has eggs.", "Beet salad has goat's cheese."]
+    call.click("Pick Broth 0")
+    expect call.texts(css(".offer strong")) == ["Broth 1"]
+    for name in ["Bean hotpot", "Quiche", "Beet salad"] {
+      expect ann.send(Server.orders.pick(fresh(ann, rose), dish_named(office, name))) fails e
+        and e.message.contains("isn't on offer")
+    }
+
+    form.click("Edit Rose")
+    expect form.is_visible("“chillies” rules out chilli powder, green chillies.")
+    expect form.is_visible("“goats cheese” rules out goat's cheese.")
+    expect form.is_visible("“eggs.” rules out eggs.")
+    expect form.count(css("small.warning")) == 0
+  })
 }
 
 // Adds Walter, confirms his week with Monday's hotpot, and returns his id.
