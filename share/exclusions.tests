@@ -1,3 +1,5 @@
+import unicode
+
 test "an exclusion is found however either side is written" {
   (exclusion, ingredient) = each(
     ("peanuts", "Peanut butter"),
@@ -94,6 +96,44 @@ test "a food is ruled out in the singular or the plural, within any longer name"
         expect rules_out(excluded, ingredient)
         expect rules_out("{kind} {excluded}", ingredient)
       }
+    }
+  }
+}
+
+// ## Punctuation
+
+// All of Unicode's punctuation, symbols, spaces and invisible characters.
+fn every_mark() -> List<Char> {
+  categories = ["P", "S", "Z", "Cc", "Cf", "Me", "No"]
+  var ranges = categories.flat_map(name => unicode.category_ranges(name) else panic("it's known"))
+  ranges.extend([0x2b9, 0x2ff])    // apostrophes and ticks, which Unicode calls letters
+  ranges.extend([0x3164, 0x3164])  // a blank, which it does too
+  ranges.extend([0xfe00, 0xfe0f])  // what follows an emoji
+  var marks = List<Char>()
+  for range in ranges.chunks(2) {
+    for code in range[0]..=range[1] {
+      marks.push(Char.of(u32(code)) else panic("it's a character"))
+    }
+  }
+
+  marks
+}
+
+fn punctuated(name: Str, mark: Char) -> Text {
+  var text = "{mark}"
+  for letter in name.chars { text.add("{letter}{mark}") }
+  text
+}
+
+test "no mark changes what's ruled out, on either side or anywhere in a word" {
+  for mark in every_mark() {
+    for (exclusion, ingredient, is_ruled_out) in [
+      ("berries", "berry jam", true),
+      ("E220", "e220", true),
+      ("E220", "E221", false),
+    ] {
+      expect rules_out(punctuated(exclusion, mark), ingredient) == is_ruled_out
+      expect rules_out(exclusion, punctuated(ingredient, mark)) == is_ruled_out
     }
   }
 }
