@@ -14,7 +14,7 @@ Who may see and do what:
 - An admin is a coordinator who also gives out roles.
 
 The dinners:
-- No dish that's offered contains an ingredient that the senior excludes.
+- No dish that's offered contains an ingredient that the senior excludes, however either is punctuated.
 - Every dish that's offered leaves a way to finish her week within her salt limit, and every dish that does is offered.
 - A week is only confirmed with seven dinners from its menu, none with an excluded ingredient, and together within her limit. That stays true until the week begins, whatever is changed meanwhile.
 - Each pick is saved as it's made, so any volunteer can resume a call where it stopped.
@@ -29,7 +29,7 @@ The dinners:
 - A day has up to six dishes, with different names, and each lists at least one ingredient.
 - Dishes are added and removed until the week begins, and can be corrected until it's over.
 - No two seniors have the same name and phone. A senior who leaves is paused, and not deleted.
-- An exclusion rules out any ingredient that contains it, singular or plural, ignoring capitals, accents, spaces and hyphens. So "nuts" rules out walnuts and also nutmeg. It doesn't work the other way round: "cow's milk" doesn't rule out "milk". The senior's form shows what each exclusion catches, and warns if that's nothing.
+- README.md says what an exclusion rules out. Letters of any script count, and so do the vowel signs of Hindi or Thai. The senior's form shows what each exclusion catches, and warns if that's nothing.
 - Swapping a dinner in a confirmed week leaves it confirmed.
 - A senior can skip a week. Her picks are kept, but have to be confirmed again if she changes her mind.
 - When a change spoils a week, only the dinners that no longer fit are taken back. If there's too much salt, those that save the most go first. If the change is undone before anyone picks again, the week is confirmed again by itself. Pausing and resuming a senior works in the same way.

@@ -12,6 +12,7 @@ The checks are `stet prove --thorough` and `stet test --thorough --scripts`. Run
 
 An exclusion rules out any ingredient that contains it, so "nuts" rules out walnuts and also nutmeg. The call, the senior's form and the kitchen's warnings all go by this one rule.
 - **It compares words, and not food groups.** "dairy" doesn't rule out cheddar, unless the dish lists "dairy" too. Nor does "cow's milk" rule out "milk", or one spelling another, as with "chili" and "chilli".
+- **Only letters and digits count,** on either side, without capitals or accents. So "M.S.G." and "msg" are the same. Both are still shown as typed. Commas separate exclusions, so "eggs/milk" is just one, and catches neither.
 - **Its last word may be singular or plural,** for the plurals that go like eggs, tomatoes, peaches, radishes, berries, leaves and chillies (-lies for -li). It stops there. "geese" doesn't rule out goose, "octopuses" octopus, "pierogies" pierogi, or "goats cheese" goat cheese. If in doubt, enter both.
 
 ## What's proved

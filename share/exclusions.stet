@@ -40,9 +40,24 @@ fn mentions(ingredient: Str, words: [Text]) -> Bool {
   words.any(word => text.contains(word))
 }
 
-// Drops capitals, accents, spaces and hyphens, so that "Soy bean" is "soybean".
+// Just the letters and digits, without capitals or accents, so that "Goat's milk" is "goatsmilk".
 fn simplified(name: Str) -> Text {
-  text_search.fold(unicode.trim(name)).replace(" ", "").replace("\u{a0}", "").replace("-", "")
+  var kept = ""
+  for character in text_search.fold(name).chars {
+    if is_letter_or_digit(character) { kept.push_char(character) }
+  }
+
+  kept
+}
+
+fn is_letter_or_digit(character: Char) -> Bool {
+  match character {
+    'a'..='z' | '0'..='9' => true  // Most are, and this saves looking them up.
+    '\u{2b9}'..='\u{2ff}' => false  // Unicode calls these apostrophes and ticks letters.
+    else => unicode.is_word_char(character)
+      and not unicode.is_default_ignorable(character)
+      and unicode.mark_category(character) != some(:enclosing_mark)
+  }
 }
 
 // The word, and what it may be in the singular or the plural. A plural that only adds letters

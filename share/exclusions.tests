@@ -17,6 +17,7 @@ test "an exclusion is found however either side is written" {
     ("bay leaf", "bay leaves"),
     ("olives", "olive oil"),
     ("creme fraiche", "Crème fraîche"),
+    ("豆腐", "豆腐"),
     ("soy beans", "soybean oil"),
     ("pine-nuts", "pine\u{a0}nuts"),
   )
@@ -34,6 +35,8 @@ test "an exclusion leaves other foods alone" {
     ("chillies", "chilled cream"),
     ("pies", "spinach"),
     ("cookies", "cooking oil"),
+    ("豆腐", "rice"),
+    ("ปู", "ปลา"),  // Crab and fish. A vowel sign is part of the spelling.
     ("dairy", "cheddar"),  // Food groups have to be listed on the dish.
   )
 
