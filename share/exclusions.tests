@@ -67,6 +67,10 @@ test "a stray mark on either side doesn't hide an ingredient" {
   expect rules_out(exclusion, ingredient)
 }
 
+test "a dash or a lone s doesn't rule out everything" {
+  expect not rules_out(each("-", "?", "s", "'s"), "rice")
+}
+
 // ## Singular and plural
 
 // Each way of making a plural that's promised.

@@ -1,6 +1,6 @@
 // These scenes follow an exclusion from the senior's form to her call and the kitchen's sheet.
 import calls { Seen }
-import test_tabs { css }
+import test_tabs { BrowserTab, css }
 import server/scenarios { TestClient, wait }
 import ../share/food { Diet }
 import ../share/weeks { every_day }
@@ -32,16 +32,21 @@ fn set_up() -> (TestClient, TestClient) {
   (office, joined("ann"))
 }
 
+fn add_rose(office: TestClient, excluded: Str) -> BrowserTab {
+  form = office.open_tab("/seniors")
+  form.click("Add a senior")
+  form.type("Name", "Rose")
+  form.type("Phone", "555-0103")
+  form.type("Excluded ingredients", excluded)
+  form.type("Weekly salt limit, in grams", "20")
+  form.click("Save")
+  form
+}
+
 test "exclusions that are copied from a letter count on her form and in her call" with test_tabs {
   play(() => {
     (office, ann) = set_up()
-    form = office.open_tab("/seniors")
-    form.click("Add a senior")
-    form.type("Name", "Rose")
-    form.type("Phone", "555-0103")
-    form.type("Excluded ingredients", "chillies, goats cheese, eggs.")
-    form.type("Weekly salt limit, in grams", "20")
-    form.click("Save")
+    form = add_rose(office, "chillies, goats cheese, eggs.")
     expect form.texts(css("td .badge")) == ["chillies", "goats cheese", "eggs."]
 
     rose = office.send(Server.seniors.list())[0].id
@@ -62,6 +67,33 @@ test "exclusions that are copied from a letter count on her form and in her call
     expect form.is_visible("“goats cheese” rules out goat's cheese.")
     expect form.is_visible("“eggs.” rules out eggs.")
     expect form.count(css("small.warning")) == 0
+  })
+}
+
+const refusal = "An exclusion needs a letter or a digit. Leave the field empty if there's none."
+
+test "a dash for no exclusions is refused, and an empty field excludes nothing" with test_tabs {
+  play(() => {
+    (office, ann) = set_up()
+    form = add_rose(office, "-")
+    expect form.is_visible(refusal) and office.send(Server.seniors.list()).is_empty()
+    form.click("Remove -")
+    form.click("Save")
+    rose = office.send(Server.seniors.list())[0].id
+    expect sheet(ann, rose).days.map(choices => choices.offers.size) == [4, 2, 1, 1, 1, 1, 1]
+  })
+}
+
+test "an edit that adds a question mark is refused, and saves nothing" with test_tabs {
+  play(() => {
+    (office, _) = set_up()
+    form = add_rose(office, "chillies, goats cheese, eggs.")
+    before = office.send(Server.seniors.list())
+    form.click("Edit Rose")
+    form.type("Phone", "555-0199")
+    form.type("Excluded ingredients", "?")
+    form.click("Save")
+    expect form.is_visible(refusal) and office.send(Server.seniors.list()) == before
   })
 }
 
