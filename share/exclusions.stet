@@ -7,9 +7,12 @@ import ./food { Diet, Dish, Ingredient, Recipe }
 
 pub fn rules_out(exclusion: Str, ingredient: Str) -> Bool {
   claim if exclusion == ingredient { result }
+  claim if has_letter_or_digit(ingredient) and not has_letter_or_digit(exclusion) { not result }
 
   mentions(ingredient, spellings(exclusion))
 }
+
+pub fn has_letter_or_digit(name: Str) -> Bool { not simplified(name).is_empty() }
 
 // The ingredients that keep someone on this diet from having the dish.
 pub fn offending(diet: Diet, recipe: Recipe) -> List<Ingredient> {
@@ -52,7 +55,7 @@ fn simplified(name: Str) -> Text {
 
 fn is_letter_or_digit(character: Char) -> Bool {
   match character {
-    'a'..='z' | '0'..='9' => true  // Most are, and this saves looking them up.
+    'a'..='z' | '0'..='9' => true   // Most are, and this saves looking them up.
     '\u{2b9}'..='\u{2ff}' => false  // Unicode calls these apostrophes and ticks letters.
     else => unicode.is_word_char(character)
       and not unicode.is_default_ignorable(character)

@@ -36,7 +36,7 @@ test "an exclusion leaves other foods alone" {
     ("pies", "spinach"),
     ("cookies", "cooking oil"),
     ("豆腐", "rice"),
-    ("ปู", "ปลา"),  // Crab and fish. A vowel sign is part of the spelling.
+    ("ปู", "ปลา"),          // Crab and fish. A vowel sign is part of the spelling.
     ("dairy", "cheddar"),  // Food groups have to be listed on the dish.
   )
 
@@ -142,5 +142,19 @@ test "no mark changes what's ruled out, on either side or anywhere in a word" {
       expect rules_out(punctuated(exclusion, mark), ingredient) == is_ruled_out
       expect rules_out(exclusion, punctuated(ingredient, mark)) == is_ruled_out
     }
+  }
+}
+
+// ## Ruling out too much
+
+// Any ending that's swapped for another is made of these letters.
+type Key = Int where 0 <= it < 14
+const keys = "cefhilosvy -.'"
+
+test "an exclusion never rules out a name that lacks its first letter" (typed: List<Key>) {
+  exclusion = typed.map(key => keys[key]).utf8_lossy()
+  first = exclusion.bytes.first_where(byte => byte is 'a'..='z')
+  for ingredient in ["rice", "olives", "anchovies", "fish", "soy", "water"] {
+    if rules_out(exclusion, ingredient) { expect first is some(letter) and ingredient.has(letter) }
   }
 }

@@ -5,6 +5,7 @@ import server/members
 import server/private_rows { Private }
 import server/saved_state
 import server/store
+import ../share/exclusions { has_letter_or_digit }
 import ../share/food { Menu }
 import ../share/senior { Note, Profile }
 import ./calendar
@@ -100,6 +101,17 @@ pub State is saved_state.Stored {
     proved require kept_deadline
 
     reader = private_rows.read_as(charity)
+
+    // This isn't a `where`, since rows from earlier releases may have "-", and still have to open.
+    are_words = seniors.all_changes(before.seniors, (_, old_row, new_row) => {
+      excluded = new_row?.read(reader)?.profile.diet.excluded else return true
+      old_row?.read(reader)?.profile.diet.excluded == excluded
+        or excluded.all(exclusion => has_letter_or_digit(exclusion))
+    })
+
+    kept_words = tx.keeps_rule("exclusions are only saved with a letter or a digit", are_words)
+    proved require kept_words
+
     saved_weeks_fit = orders.all_changes(before.orders, (key, old_order, new_order) => {
       is_same_week = old_order is some(was)
         and new_order is some(order)

@@ -45,6 +45,15 @@ test "only a coordinator changes a menu or the time zone" {
   expect broken_by(:volunteer, db => { db.time_zone = "Asia/Tokyo" }).contains("the time zone")
 }
 
+test "exclusions are only saved with a letter or a digit" {
+  var changed = Senior { profile: edith() }
+  changed.profile.diet.excluded = ["fish", "-"]
+  expect broken_by(
+    :coordinator,
+    db => db.seniors.put(each("edith", "new"), Private(charity, changed)),
+  ).contains("a letter or a digit")
+}
+
 fn save(edit db: State, order: Order) { db.orders.put((next_week, "edith"), order) }
 
 test "a save from an outdated screen is refused" {
