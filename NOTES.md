@@ -30,6 +30,7 @@ The dinners:
 - Dishes are added and removed until the week begins, and can be corrected until it's over.
 - No two seniors have the same name and phone. A senior who leaves is paused, and not deleted.
 - README.md says what an exclusion rules out. Letters of any script count, and so do the vowel signs of Hindi or Thai. The senior's form shows what each exclusion catches, and warns if that's nothing.
+- An exclusion with no letter or digit is refused, and nothing is saved. One that an earlier release saved rules out only an ingredient that has none either, and has to be removed when she's next edited. She can still be paused and resumed.
 - Swapping a dinner in a confirmed week leaves it confirmed.
 - A senior can skip a week. Her picks are kept, but have to be confirmed again if she changes her mind.
 - When a change spoils a week, only the dinners that no longer fit are taken back. If there's too much salt, those that save the most go first. If the change is undone before anyone picks again, the week is confirmed again by itself. Pausing and resuming a senior works in the same way.

@@ -18,7 +18,8 @@ An exclusion rules out any ingredient that contains it, so "nuts" rules out waln
 ## What's proved
 
 For any diet, menu and picks so far (src/plan_proofs.stet and share/exclusions.stet):
-- No offered dish has an ingredient that one of her exclusions rules out, and an exclusion always rules out an ingredient that's typed the same way. That it also catches plurals, capitals and longer names is only tested.
+- No offered dish has an ingredient that one of her exclusions rules out, and an exclusion always rules out an ingredient that's typed the same way. That it also catches plurals, capitals, other punctuation and longer names, and leaves other foods alone, is only tested.
+- An exclusion with no letter or digit never rules out an ingredient that has one. Which characters are letters or digits is only tested.
 - Each offered dish leaves a way to finish the week within her limit, keeping her other picks. Every dish that does so is offered.
 
 Those are about the function that works out the offers. That the screen shows its answer, for the right senior, is only tested.
@@ -28,6 +29,7 @@ For every mutation (`State.rules` in src/state.stet, which also checks each save
 - After a change to a senior or a menu, each week that's still confirmed and hasn't begun still fits.
 - Each change to an order takes its revision up by exactly one, and no order is deleted. That a save counts from the revision on its screen, so that an outdated one is refused, is only tested.
 - A week's orders don't change once it has begun. Working out when that is, in the charity's time zone, is only tested.
+- When a senior is added or her exclusions change, each of them has a letter or a digit.
 - Only a coordinator or an admin changes a senior, a menu or the time zone.
 
 ## What's only tested

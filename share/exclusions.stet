@@ -38,19 +38,16 @@ pub fn allowed(diet: Diet, dishes: [Dish]) -> List<Dish> {
   dishes.filter(dish => not dish.recipe.ingredients.any(ingredient => mentions(ingredient, words)))
 }
 
+// Every text contains the empty word, so that one has to match the whole ingredient.
 fn mentions(ingredient: Str, words: [Text]) -> Bool {
   text = simplified(ingredient)
-  words.any(word => text.contains(word))
+  words.any(word => if word.is_empty() { text.is_empty() } else { text.contains(word) })
 }
 
 // Just the letters and digits, without capitals or accents, so that "Goat's milk" is "goatsmilk".
 fn simplified(name: Str) -> Text {
-  var kept = ""
-  for character in text_search.fold(name).chars {
-    if is_letter_or_digit(character) { kept.push_char(character) }
-  }
-
-  kept
+  folded = text_search.fold(name)
+  unicode.split_where(folded, character => not is_letter_or_digit(character)).join("")
 }
 
 fn is_letter_or_digit(character: Char) -> Bool {
@@ -71,7 +68,9 @@ fn spellings(exclusion: Str) -> List<Text> {
   word = simplified(exclusion)
   var found: List<Text> = [word]
   for ending in endings {
-    if word.strip_suffix(ending.0) is some(stem) { found.push("{stem}{ending.1}") }
+    if word.strip_suffix(ending.0) is some(stem) and not stem.is_empty() {
+      found.push("{stem}{ending.1}")
+    }
   }
 
   found

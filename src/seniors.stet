@@ -3,6 +3,7 @@ import calls { Edit, Seen }
 import unicode
 import server/backend { Now, Staff, Tx }
 import server/private_rows { Private }
+import ../share/exclusions { has_letter_or_digit }
 import ../share/senior { digits_of, Profile }
 import ./access
 import ./call_backs
@@ -20,6 +21,7 @@ export query list(staff: Staff, db: State) -> List<ListedSenior> {
 
 export mutation add(staff: Staff, edit db: State, edit tx: Tx, profile: Profile) -> Text {
   id = tx.new_id()
+  check_exclusions(profile)
   check_not_listed(db, staff, id, profile)
   save(edit db, staff, tx.now, id, Senior { profile })
   id
@@ -34,6 +36,7 @@ export mutation update(
 ) -> Profile {
   saved = access.senior(db, staff.role, id)
   profile = change.over(saved.profile)
+  check_exclusions(profile)
   check_not_listed(db, staff, id, profile)
   save(edit db, staff, tx.now, id, Senior { ..saved, profile })
   profile
@@ -55,6 +58,14 @@ export mutation set_paused(
 fn save(edit db: State, staff: Staff, now: Moment, id: Str, take changed: Senior) {
   db.seniors.put(id, Private(charity, changed))
   call_backs.review(edit db, staff, now)
+}
+
+fn check_exclusions(profile: Profile) {
+  if not profile.diet.excluded.all(exclusion => has_letter_or_digit(exclusion)) {
+    fail calls.invalid(
+      "An exclusion needs a letter or a digit. Leave the field empty if there's none."
+    )
+  }
 }
 
 // Someone who was entered twice would be called twice, and cooked for twice. A couple can still

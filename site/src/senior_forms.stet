@@ -1,6 +1,6 @@
 // The dialogs in which a coordinator notes a senior's details.
 import editing { Draft }
-import ../../share/exclusions { rules_out }
+import ../../share/exclusions { has_letter_or_digit, rules_out }
 import ../../share/senior { Profile }
 import ../../src/menus
 import ../../src/seniors { ListedSenior }
@@ -69,7 +69,9 @@ view RuledOut(excluded: List<Text>) {
 
   for i, exclusion in excluded key i {
     caught = known.filter(ingredient => rules_out(exclusion, ingredient))
-    if caught.is_empty() {
+    if not has_letter_or_digit(exclusion) {
+      <small class="warning">"“{exclusion}” has no letter or digit. Please remove it."</small>
+    } else if caught.is_empty() {
       <small class="warning">
         "“{exclusion}” matches nothing on the menus so far. Check the spelling, or try a shorter word."
       </small>
