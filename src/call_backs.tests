@@ -1,9 +1,10 @@
 import calls { Edit, Seen }
-import server/scenarios { wait }
+import server/scenarios { TestClient, kill, move_clock, start, wait }
 import ../share/food { Diet, Recipe }
 import ./calling {
   choose, chosen, confirm_week, correct, fresh, plain_week, set_diet, set_paused, set_up, sheet,
 }
+import ./kitchen
 import ./main { play }
 import ./samples { dish_named, next_week, recipe }
 import ./orders
@@ -94,5 +95,28 @@ test "a week that has begun stays as it was ordered" {
     wait(168h)
     set_diet(office, edith, Diet { excluded: ["rice"], salt_limit: 1 })
     expect sheet(ann, edith).status is :confirmed and chosen(ann, edith).size == 7
+  })
+}
+
+// ## Starting on saved data
+
+// An earlier release may have confirmed a week that this one wouldn't. This saves one like it, by
+// changing her diet while the clock says that the week has begun.
+fn restart_with_diet(office: TestClient, id: Str, diet: Diet) {
+  move_clock(168h)
+  set_diet(office, id, diet)
+  kill()
+  move_clock(-168h)
+  start([])
+}
+
+test "a week that was confirmed before her exclusion caught a dinner becomes a call back" {
+  play(() => {
+    (office, ann, edith) = set_up()
+    confirm_week(ann, edith)
+    restart_with_diet(office, edith, Diet { excluded: ["eggs."], salt_limit: 9 })
+    expect sheet(ann, edith).is_open and sheet(ann, edith).status is :call_back
+    expect chosen(ann, edith).size == 6 and not chosen(ann, edith).has("Cheese omelette")
+    expect office.send(Server.kitchen.sheet(next_week)).totals.all(total => total.portions == 0)
   })
 }
