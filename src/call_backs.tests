@@ -1,8 +1,9 @@
 import calls { Edit, Seen }
 import server/scenarios { TestClient, kill, move_clock, start, wait }
-import ../share/food { Diet, Recipe }
+import ../share/food { Diet, Grams, Recipe }
 import ./calling {
-  choose, chosen, confirm_week, correct, fresh, plain_week, set_diet, set_paused, set_up, sheet,
+  add_senior, choose, chosen, confirm_week, correct, fresh, plain_week, set_diet, set_paused,
+  set_up, sheet,
 }
 import ./kitchen
 import ./main { play }
@@ -118,5 +119,20 @@ test "a week that was confirmed before her exclusion caught a dinner becomes a c
     expect sheet(ann, edith).is_open and sheet(ann, edith).status is :call_back
     expect chosen(ann, edith).size == 6 and not chosen(ann, edith).has("Cheese omelette")
     expect office.send(Server.kitchen.sheet(next_week)).totals.all(total => total.portions == 0)
+  })
+}
+
+test "after a start, a week is counted just if it fits, and one that fits isn't touched" {
+  (excluded, has_it) = each(("lentil", true), ("green beans", true), ("beef", false))
+  (salt_limit, is_over) = each((Grams(6.99), true), (Grams(7), false))
+  play(() => {
+    (office, ann, edith) = set_up()
+    al = add_senior(office, "Al")
+    for id in [copy edith, copy al] { confirm_week(ann, id) }
+    untouched = sheet(ann, al)
+    restart_with_diet(office, edith, Diet { excluded: [excluded], salt_limit })
+    counted = office.send(Server.kitchen.sheet(next_week)).deliveries.map(it => it.senior_id)
+    expect counted.has(edith) == not (has_it or is_over)
+    expect counted.has(al) and sheet(ann, al) == untouched
   })
 }
