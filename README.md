@@ -37,6 +37,7 @@ For every mutation (`State.rules` in src/state.stet, which also checks each save
 - The kitchen's totals, packing list and warnings. A senior has one row for each week, and the totals are counted from those rows each time.
 - Resuming a call, volunteers who save at once, lost replies, crashes and restarts.
 - Which dinners a change takes back, and that a week which still fits stays confirmed.
+- That starting the server takes back a saved week which no longer fits.
 - What volunteers and visitors can see, the accounts, and everything on the page.
 - A week of 300 seniors on the built server (test/full_size.sh).
 

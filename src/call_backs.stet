@@ -1,16 +1,23 @@
 // A coordinator's change is never refused because of an order. A confirmed week that it spoils is
 // taken out of the kitchen's totals instead, and put back if a later change makes it fit again.
 import time { Date }
-import server/backend { Staff }
 import server/private_rows
+import server/rules
 import ../share/weeks { phase_on }
 import ./access
 import ./calendar
 import ./order_rules { fits }
-import ./state { Order, Stage, State }
+import ./roles { Role }
+import ./state { Order, Stage, State, database }
+
+// An earlier release may have confirmed a dinner that this one rules out.
+pub fn review_at_start() {
+  database.change(rules.no_caller(), (db, tx) => review(edit db, Role.coordinator.rank(), tx.now))
+}
 
 // Call this after any change to a senior or a menu.
-pub fn review(edit db: State, staff: Staff, now: Moment) {
+pub fn review(edit db: State, rank: Int, now: Moment) {
+  require rank >= Role.coordinator.rank()
   claim identical(db, State { ..old db, orders: db.orders })
   claim every key: (Date, Text) {
     if calendar.phase(db, now, key.0) is :open {
@@ -35,14 +42,14 @@ pub fn review(edit db: State, staff: Staff, now: Moment) {
       identical(
         db.orders.row(other),
         if keys[..done].has(other) {
-          reviewed(before, staff.role, today, other)
+          reviewed(before, rank, today, other)
         } else {
           before.orders.row(other)
         },
       )
     }
 
-    if reviewed(before, staff.role, today, key) is some(order)
+    if reviewed(before, rank, today, key) is some(order)
         and before.orders.get(key)?.stage != order.stage {
       db.orders.put(key, order)
     }

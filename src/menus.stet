@@ -99,7 +99,7 @@ export mutation remove_dish(
 
 fn save(edit db: State, staff: Staff, now: Moment, week: Week, take menu: Menu) {
   db.menus.put(week, menu)
-  call_backs.review(edit db, staff, now)
+  call_backs.review(edit db, staff.role, now)
 }
 
 fn open_menu(db: State, now: Moment, week: Week) -> Menu {

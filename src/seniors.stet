@@ -57,7 +57,7 @@ export mutation set_paused(
 
 fn save(edit db: State, staff: Staff, now: Moment, id: Str, take changed: Senior) {
   db.seniors.put(id, Private(charity, changed))
-  call_backs.review(edit db, staff, now)
+  call_backs.review(edit db, staff.role, now)
 }
 
 fn check_exclusions(profile: Profile) {
