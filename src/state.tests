@@ -54,6 +54,16 @@ test "exclusions are only saved with a letter or a digit" {
   ).contains("a letter or a digit")
 }
 
+test "a senior who was saved with a dash by an earlier release can still be paused" {
+  var saved = Senior { profile: edith() }, before = State {}
+  saved.profile.diet.excluded = ["-"]
+  before.seniors.put("edith", Private(charity, saved))
+  var after = copy before, tx = saved_state.fake_tx("ann", Moment.epoch(), Role.coordinator.rank())
+  after.seniors.put("edith", Private(charity, Senior { ..saved, is_paused: true }))
+  saved_state.run_rules(before, after, edit tx)
+  expect tx.broken_rule is none
+}
+
 fn save(edit db: State, order: Order) { db.orders.put((next_week, "edith"), order) }
 
 test "a save from an outdated screen is refused" {
