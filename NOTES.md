@@ -1,10 +1,7 @@
 # Notes
 
 ## Open questions
-- **When do orders close?** The brief doesn't say. A call picks seven dinners, so a week closes as its Monday begins. Anyone who was missed is named on the kitchen's sheet, and has to be arranged by hand.
-- **Is salt counted as salt or as sodium?** It's grams of salt, to two decimal places. The forms say how to convert from sodium.
-- **Should "dairy" rule out cheese?** The app compares words, and knows no food groups. The coordinator has to list "dairy" on the dish, or exclude "cheese" too.
-- **What if a senior's needs or a dish change after she has confirmed?** The change is always accepted. If her week no longer fits, it leaves the kitchen's totals until someone calls her back. If the week has already begun, the totals stay, and the kitchen's sheet warns of each dinner that's affected.
+None.
 
 ## Rules that must always hold
 Who may see and do what:
@@ -15,6 +12,7 @@ Who may see and do what:
 
 The dinners:
 - No dish that's offered contains an ingredient that the senior excludes, however either is punctuated.
+- An exclusion that names a food still rules out all that it did in earlier releases.
 - Every dish that's offered leaves a way to finish her week within her salt limit, and every dish that does is offered.
 - A week is only confirmed with seven dinners from its menu, none with an excluded ingredient, and together within her limit. That stays true until the week begins, whatever is changed meanwhile.
 - Each pick is saved as it's made, so any volunteer can resume a call where it stopped.
@@ -24,6 +22,8 @@ The dinners:
 
 ## Other rules
 - A week runs from Monday to Sunday. Screens open at next week, and calls can start as soon as each of its days has a dish.
+- Orders close as the week's Monday begins. Anyone who was missed is named on the kitchen's sheet, and has to be arranged by hand.
+- Salt is in grams of salt, to two decimal places. The forms say how to convert from sodium.
 - A portion has up to 30 g of salt and a weekly limit is up to 200 g, which catches milligrams that were typed as grams. A week may reach its limit exactly.
 - Midnight is the charity's. A new server is on UTC, and the Menu screen offers the coordinator's own time zone. A change of zone is refused while it would open or close a week.
 - A day has up to six dishes, with different names, and each lists at least one ingredient.
@@ -33,6 +33,7 @@ The dinners:
 - An exclusion with no letter or digit is refused, and nothing is saved. One that an earlier release saved rules out only an ingredient that has none either, and has to be removed when she's next edited. She can still be paused and resumed.
 - Swapping a dinner in a confirmed week leaves it confirmed.
 - A senior can skip a week. Her picks are kept, but have to be confirmed again if she changes her mind.
+- A change to a senior or a dish is never refused because of an order. If her confirmed week no longer fits, it leaves the kitchen's totals until she's called back. If the week has already begun, the totals stay, and the kitchen's sheet warns of each dinner that's affected.
 - When a change spoils a week, only the dinners that no longer fit are taken back. If there's too much salt, those that save the most go first. If the change is undone before anyone picks again, the week is confirmed again by itself. Pausing and resuming a senior works in the same way.
 - Each start of the server checks the weeks that haven't begun in that way too, since an earlier release may have confirmed a dinner that this one rules out.
 - A dish that's reused or copied from another week is a separate dish. Correcting one doesn't change the other.
