@@ -164,14 +164,22 @@ test "an exclusion never rules out a name that lacks its first letter" (typed: L
 // Saved exclusions were checked against this rule, so whatever it caught has to stay caught.
 fn first_release_ruled_out(exclusion: Str, ingredient: Str) -> Bool {
   [word, text] = [exclusion, ingredient].map(
-    name => text_search.fold(unicode.trim(name)).replace(" ", "").replace("\u{a0}", "").replace("-", "")
+    name => text_search.fold(unicode.trim(name))
+      .replace(" ", "")
+      .replace("\u{a0}", "")
+      .replace("-", "")
   ) else never
-  swaps = [("", ""), ("s", ""), ("oes", "o"), ("ches", "ch"), ("shes", "sh"), ("ies", "y"), ("y", "ies"), ("ves", "f"), ("f", "ves")]
+  swaps = [
+    ("", ""), ("s", ""), ("oes", "o"), ("ches", "ch"), ("shes", "sh"), ("ies", "y"), ("y", "ies"),
+    ("ves", "f"), ("f", "ves"),
+  ]
   swaps.any(((from, to)) => word.strip_suffix(from) is some(stem) and text.contains("{stem}{to}"))
 }
 
 test "a food rules out all that it did in the first release" (before: Text, after: Text) {
-  tails = ["", "s", "o", "oes", "ch", "ches", "sh", "shes", "y", "ie", "ies", "f", "ves", "'s", "s."]
+  tails = [
+    "", "s", "o", "oes", "ch", "ches", "sh", "shes", "y", "ie", "ies", "f", "ves", "'s", "s.",
+  ]
   for excluded in tails {
     for listed in tails {
       exclusion = "{before}jell{excluded}"

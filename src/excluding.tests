@@ -78,8 +78,7 @@ test "a dash for no exclusions is refused, and an empty field excludes nothing" 
     form = add_rose(office, "-")
     expect form.is_visible(refusal) and office.send(Server.seniors.list()).is_empty()
     expect form.texts(css("small.warning")) == ["“-” has no letter or digit. Please remove it."]
-    form.press_in("Excluded ingredients", "backspace")  // This puts the dash back in the field.
-    form.type("Excluded ingredients", "")
+    form.click("Remove: -")
     form.click("Save")
     rose = office.send(Server.seniors.list())[0].id
     expect sheet(ann, rose).days.map(choices => choices.offers.size) == [4, 2, 1, 1, 1, 1, 1]
