@@ -6,7 +6,7 @@ A meal-ordering guide for volunteers who phone housebound seniors. A coordinator
 
 Open http://127.0.0.1:8081 and sign in. Enter next week's dishes under Menu, add the seniors, and invite volunteers under People. `stet run` prints each invitation in place of mailing it. Any admin can demote or disable another.
 
-The checks are `stet prove --thorough` and `stet test --thorough --scripts`. Running and testing need Node 22.15 or later, and some tests need Chromium. NOTES.md has the rules, and the questions that the brief left open.
+The checks are `stet prove --thorough` and `stet test --thorough --scripts`. Running and testing need Node 22.15 or later, and some tests need Chromium. NOTES.md has the rules.
 
 ## What an exclusion rules out
 
