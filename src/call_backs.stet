@@ -34,6 +34,22 @@ pub fn review(edit db: State, rank: Int, now: Moment) {
         and saved.revision == was.revision + 1)
   }
 
+  // It never alters a pick, or confirms a week that was skipped or that nobody had confirmed.
+  claim every key: (Date, Text) {
+    identical(db.orders.row(key), (old db).orders.row(key))
+      or order_rules.is_review((old db).orders.row(key), db.orders.row(key))
+  }
+
+  // A week that she has agreed to stays confirmed, or is confirmed again, just if it fits.
+  claim every key: (Date, Text) {
+    if calendar.phase(db, now, key.0) is :open
+        and (old db).orders.row(key) is some(was)
+        and was.stage is :confirmed | :call_back {
+      (db.orders.row(key)?.stage == some(:confirmed))
+        == order_rules.saved_week_fits(db, private_rows.read_as(state.charity), key)
+    }
+  }
+
   (before, today) = (copy db, calendar.today(db, now))
   keys = order_rules.open_keys(before, now)
   for done, key in keys {

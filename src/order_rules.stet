@@ -5,7 +5,7 @@ import ../share/food { Menu }
 import ../share/weeks { phase_on }
 import ./calendar
 import ./plan { Picks, Plan }
-import ./state { Senior, State }
+import ./state { Order, Senior, State }
 
 pub fn fits(senior: Senior, menu: Menu, picks: Picks) -> Bool {
   not senior.is_paused and Plan(senior.profile.diet, menu, picks).is_finished()
@@ -13,11 +13,23 @@ pub fn fits(senior: Senior, menu: Menu, picks: Picks) -> Bool {
 
 pub fn fits_if_confirmed(db: State, reader: Reader, key: (Date, Text)) -> Bool {
   order = db.orders.get(key) else return true
-  if order.stage is not :confirmed { return true }
+  order.stage is not :confirmed or saved_week_fits(db, reader, key)
+}
+
+pub fn saved_week_fits(db: State, reader: Reader, key: (Date, Text)) -> Bool {
   (week, senior_id) = key
+  order = db.orders.get(key) else return false
   stored = db.seniors.get(senior_id) else return false
   senior = stored.read(reader) else return false
   fits(senior, db.menu(week), order.picks)
+}
+
+// All that a review may do to an order is move it between confirmed and call back.
+pub fn is_review(old_order: Order?, new_order: Order?) -> Bool {
+  old_order is some(was)
+    and new_order is some(order)
+    and (was.stage, order.stage) is (:confirmed, :call_back) | (:call_back, :confirmed)
+    and order == Order { ..was, stage: order.stage, revision: order.revision }
 }
 
 // The keys of the orders for the weeks that haven't begun.

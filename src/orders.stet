@@ -78,6 +78,8 @@ fn week_to_change(db: State, user: User, now: Moment, seen: Seen<Version>) -> Se
 // The revision counts on from the one that the screen showed. So `State.rules` would refuse a save
 // from an outdated screen even if nothing else did.
 fn save(edit db: State, tx: Tx, seen: Version, take order: Order) {
+  require tx.user_id != ""
+
   saved = Order { ..order, revision: seen.revision + 1, saved_by: tx.user_id, saved_at: tx.now }
   db.orders.put((seen.week, seen.senior_id), saved)
 }

@@ -100,6 +100,16 @@ pub State is saved_state.Stored {
     kept_deadline = tx.keeps_rule("a week's orders don't change once it has begun", is_in_time)
     proved require kept_deadline
 
+    // The server's own changes, such as the review at each start, have no user.
+    may_be_call = is_same_setup and tx.user_id != ""
+    are_her_choices = orders.all_changes(before.orders, (_, old_order, new_order) => {
+      order_rules.is_review(old_order, new_order)
+        or (may_be_call and new_order?.saved_by == tx.user_id)
+    })
+
+    kept_choices = tx.keeps_rule("only a call picks, confirms or skips for her", are_her_choices)
+    proved require kept_choices
+
     reader = private_rows.read_as(charity)
 
     // This isn't a `where`, since rows from earlier releases may have "-", and still have to open.
@@ -131,5 +141,18 @@ pub State is saved_state.Stored {
       open_weeks_fit,
     )
     proved require kept_open_weeks
+
+    are_needed = orders.all_changes(before.orders, (key, old_order, new_order) => {
+      match (old_order?.stage, new_order?.stage) {
+        (some(:call_back), _) => true
+        (some(:confirmed), some(:call_back)) => not order_rules.saved_week_fits(after, reader, key)
+        (_, some(:call_back)) => false  // A review could go on to confirm it.
+        else => true
+      }
+    })
+
+    kept_call_backs =
+      tx.keeps_rule("only a confirmed week that no longer fits becomes a call back", are_needed)
+    proved require kept_call_backs
   }
 }

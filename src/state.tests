@@ -12,15 +12,20 @@ fn sample_state() -> State {
 }
 
 fn confirmed(revision: Int) -> Order {
-  var order = Order { stage: :confirmed, revision }
+  var order = Order { stage: :confirmed, revision, saved_by: "ann" }
   for day, name in plain_week { order.picks[day] = Text(name) }
   order
 }
 
 // Returns the name of the rule that Ann would break by this edit, or "" if it's allowed.
-fn broken_by(role: Role, now: Moment = Moment.epoch(), make_edit: fn(edit State)) -> Text {
-  before = sample_state()
-  var after = copy before, tx = saved_state.fake_tx("ann", now, role.rank())
+fn broken_by(
+  role: Role,
+  now: Moment = Moment.epoch(),
+  user_id: Str = "ann",
+  before: State = sample_state(),
+  make_edit: fn(edit State),
+) -> Text {
+  var after = copy before, tx = saved_state.fake_tx(user_id, now, role.rank())
   make_edit(edit after)
   saved_state.run_rules(before, after, edit tx)
   if tx.broken_rule is some(rule) { "{rule.text()}" } else { "" }
@@ -64,7 +69,9 @@ test "a senior who was saved with a dash by an earlier release can still be paus
   expect tx.broken_rule is none
 }
 
-fn save(edit db: State, order: Order) { db.orders.put((next_week, "edith"), order) }
+fn save(edit db: State, order: Order, saved_by: Str = "ann") {
+  db.orders.put((next_week, "edith"), Order { ..order, saved_by })
+}
 
 test "a save from an outdated screen is refused" {
   expect broken_by(:volunteer, db => save(edit db, confirmed(2))) == ""
@@ -97,4 +104,51 @@ test "a confirmed week still fits after a change to a senior or a menu" {
   expect broken_by(:coordinator, db => db.seniors.put("edith", Private(charity, changed)))
     .contains("still fits")
   expect broken_by(:coordinator, db => db.menus.remove(next_week)).contains("still fits")
+}
+
+test "only a call picks, confirms or skips for her" {
+  var order = confirmed(2)
+  match each(0..4) {
+    0 => order.picks[0] = "Baked ham"
+    1 => order.note = "No answer"
+    2 => order.stage = :choosing
+    else => order.stage = :skipped
+  }
+
+  expect broken_by(:volunteer, db => save(edit db, order)) == ""
+  expect broken_by(:volunteer, db => save(edit db, order, saved_by: "bo")).contains("only a call")
+  expect broken_by(:admin, user_id: "", db => save(edit db, order, saved_by: ""))
+    .contains("only a call")
+  with_new_menu = broken_by(:coordinator, db => {
+    db.menus.put(march(15), sample_menu())
+    save(edit db, order)
+  })
+
+  expect with_new_menu.contains("only a call")
+}
+
+// Returns the rule that's broken by moving Edith's week, which fits, from one stage to another.
+fn broken_by_moving(from: Stage, to: Stage, user_id: Str) -> Text {
+  var before = sample_state()
+  save(edit before, Order { ..confirmed(1), stage: from })
+  broken_by(:admin, user_id: user_id, before: before, db => save(edit db, Order {
+    ..confirmed(2),
+    stage: to,
+  }))
+}
+
+test "a start confirms only a week that she had confirmed" {
+  expect broken_by_moving(:call_back, :confirmed, "") == ""
+  expect broken_by_moving(each(Stage.choosing, :skipped), :confirmed, "").contains("only a call")
+}
+
+test "only a confirmed week that no longer fits becomes a call back" {
+  from = each(Stage.confirmed, :choosing, :skipped)
+  expect broken_by_moving(from, :call_back, "ann").contains("becomes a call back")
+  once_paused = broken_by(:coordinator, db => {
+    db.seniors.put("edith", Private(charity, Senior { profile: edith(), is_paused: true }))
+    save(edit db, Order { ..confirmed(2), stage: :call_back })
+  })
+
+  expect once_paused == ""
 }
