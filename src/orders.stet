@@ -4,11 +4,35 @@ import calls { Seen }
 import server/backend { Tx, User }
 import ../share/food { Dish }
 import ../share/senior { Note }
+import ./calendar
 import ./plan { Picks, Plan }
+import ./saved
 import ./senior_week { SeniorWeek, Version }
-import ./state { Order, State }
+import ./state { Order, Stage, State }
 
 export mutation pick(user: User, edit db: State, edit tx: Tx, seen: Seen<Version>, dish: Dish) {
+  spec was = her_order(old db, seen)
+  claim if succeeds { saved_only_hers(old db, db, seen) } else { identical(db, old db) }
+  claim succeeds
+    == (current_week(old db, old tx.now, seen) is some(shown)
+      and shown.plan().offers(dish.day).has(dish))
+  claim if succeeds {
+    her_order(db, seen).picks[dish.day] == dish.id and her_order(db, seen).note == was.note
+  }
+
+  // Her other days are kept, unless a coordinator's change has spoiled the week.
+  claim every day in 0..7 {
+    day == dish.day
+      or her_order(db, seen).picks[day] == was.picks[day]
+      or (her_order(db, seen).picks[day] is none and her_plan(old db, seen)?.can_finish() == false)
+  }
+
+  // A pick never confirms a week, and a swap never costs her one.
+  claim if her_order(db, seen).stage is :confirmed { was.stage is :confirmed }
+  claim if was.stage is :confirmed and her_plan(old db, seen)?.is_finished() == true {
+    her_order(db, seen).stage is :confirmed
+  }
+
   hers = week_to_change(db, user, tx.now, seen)
   if not hers.plan().offers(dish.day).has(dish) {
     fail calls.invalid(
@@ -25,6 +49,23 @@ export mutation pick(user: User, edit db: State, edit tx: Tx, seen: Seen<Version
 }
 
 export mutation confirm(user: User, edit db: State, edit tx: Tx, seen: Seen<Version>) {
+  spec was = her_order(old db, seen)
+  claim if succeeds { saved_only_hers(old db, db, seen) } else { identical(db, old db) }
+  claim succeeds
+    == (current_week(old db, old tx.now, seen) is not none
+      and her_plan(old db, seen)?.is_finished() == true)
+  claim if succeeds {
+    choices(her_order(db, seen)) == (was.picks, :confirmed, was.note)
+  }
+
+  // She gets the seven dinners that were read back to her, with the recipes that she heard.
+  spec heard = seen.value.dinners
+  claim if succeeds {
+    heard.size == 7 and every day, dinner in heard {
+      was.picks[day] == dinner.id and saved.menu(db, seen.value.week).dishes.has(dinner)
+    }
+  }
+
   hers = week_to_change(db, user, tx.now, seen)
   picks = hers.plan().picks
   if not is_finished(hers, picks) {
@@ -42,6 +83,15 @@ export mutation set_skipped(
   seen: Seen<Version>,
   is_skipped: Bool,
 ) {
+  spec was = her_order(old db, seen)
+  claim if succeeds { saved_only_hers(old db, db, seen) } else { identical(db, old db) }
+  claim succeeds == (current_week(old db, old tx.now, seen) is not none)
+  claim if succeeds { (her_order(db, seen).stage is :skipped) == is_skipped }
+  claim her_order(db, seen).picks == was.picks and her_order(db, seen).note == was.note
+  claim if not is_skipped {
+    (her_order(db, seen).stage is :confirmed) == (was.stage is :confirmed)
+  }
+
   hers = week_to_change(db, user, tx.now, seen)
   if is_skipped == (hers.order.stage is :skipped) { return }
   order = Order { ..hers.order, stage: if is_skipped { :skipped } else { :choosing } }
@@ -55,6 +105,11 @@ export mutation leave_note(
   seen: Seen<Version>,
   note: Note,
 ) {
+  spec was = her_order(old db, seen)
+  claim if succeeds { saved_only_hers(old db, db, seen) } else { identical(db, old db) }
+  claim succeeds == (current_week(old db, old tx.now, seen) is not none)
+  claim if succeeds { choices(her_order(db, seen)) == (was.picks, was.stage, note) }
+
   hers = week_to_change(db, user, tx.now, seen)
   save(edit db, tx, seen.value, Order { ..hers.order, note })
 }
@@ -79,7 +134,38 @@ fn week_to_change(db: State, user: User, now: Moment, seen: Seen<Version>) -> Se
 // from an outdated screen even if nothing else did.
 fn save(edit db: State, tx: Tx, seen: Version, take order: Order) {
   require tx.user_id != ""
+  proved require seen.revision == saved.order(db, seen.week, seen.senior_id).revision
 
-  saved = Order { ..order, revision: seen.revision + 1, saved_by: tx.user_id, saved_at: tx.now }
-  db.orders.put((seen.week, seen.senior_id), saved)
+  stamped = Order { ..order, revision: seen.revision + 1, saved_by: tx.user_id, saved_at: tx.now }
+  db.orders.put((seen.week, seen.senior_id), stamped)
+}
+
+// ## What the claims mean
+
+spec fn her_order(db: State, seen: Seen<Version>) -> Order {
+  saved.order(db, seen.value.week, seen.value.senior_id)
+}
+
+spec fn choices(order: Order) -> (Picks, Stage, Note) { (order.picks, order.stage, order.note) }
+
+spec fn her_plan(db: State, seen: Seen<Version>) -> Plan? {
+  diet = (try saved.senior(db, seen.value.senior_id)).profile.diet
+  Plan(diet, saved.menu(db, seen.value.week), her_order(db, seen).picks)
+}
+
+// The screen had her order's latest revision, and nothing but that order has changed.
+spec fn saved_only_hers(before: State, after: State, seen: Seen<Version>) -> Bool {
+  seen.value.revision == her_order(before, seen).revision
+    and identical(after, State { ..before, orders: after.orders })
+    and after.orders.differs_only_at(before.orders, (seen.value.week, seen.value.senior_id))
+}
+
+// Her week, if she's being served, it hasn't begun, and the screen shows it as it is now.
+spec fn current_week(db: State, now: Moment, seen: Seen<Version>) -> SeniorWeek? {
+  hers = try saved.week(db, now, seen.value.week, seen.value.senior_id)
+  if not hers.is_paused and hers.phase is :open and seen.value == hers.version() {
+    hers
+  } else {
+    none
+  }
 }

@@ -70,6 +70,11 @@ pub fn Plan.lightest(self, day: Day) -> Dish? {
 // those that save the most go first, so that she has the fewest days to choose again.
 pub fn Plan.repaired(self) -> Plan {
   claim if @can_finish() { result == self }
+  claim identical(result, Plan { ..self, picks: result.picks })
+  claim every day in 0..7 {
+    result.picks[day] is none or result.picks[day] == @picks[day]
+  }
+
   claim if (Plan { ..self, picks: no_picks }).can_finish() { result.can_finish() }
 
   if @can_finish() { return self }

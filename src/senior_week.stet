@@ -8,7 +8,8 @@ import ../share/weeks { Phase, Week, day_name, every_day }
 import ./access
 import ./account
 import ./calendar
-import ./plan { Plan, no_picks, salt_in }
+import ./plan { Picks, Plan, no_picks, salt_in }
+import ./saved
 import ./state { Order, Senior, State }
 
 pub data SeniorWeek {
@@ -22,6 +23,11 @@ pub data SeniorWeek {
 }
 
 pub fn find(db: State, rank: Int, now: Moment, week: Week, senior_id: Str) -> SeniorWeek {
+  claim succeeds == (saved.senior(db, senior_id)?.is_paused == false)
+  claim if succeeds {
+    identical(saved.week(db, now, week, senior_id), some(result))
+  }
+
   senior = access.senior(db, rank, senior_id)
   if senior.is_paused { fail calls.not_found("That senior's dinners are paused.") }
   SeniorWeek(db, week, calendar.phase(db, now, week), senior_id, senior)
@@ -67,9 +73,34 @@ pub fn SeniorWeek.version(self) -> Version {
 
 // The dinners that she has picked so far, from Monday on.
 pub fn SeniorWeek.dinners(self) -> List<Dish> {
+  claim if Plan(@profile.diet, @menu, @order.picks) returns as_saved and as_saved.is_finished() {
+    result.size == 7 and every day in 0..7 {
+      @order.picks[day] == result[day].id and @menu.dishes.has(result[day])
+    }
+  }
+
+  prove if Plan(@profile.diet, @menu, @order.picks) returns as_saved and as_saved.is_finished() {
+    every day in 0..7 {
+      as_saved.lightest(day) is some(dish)
+        and @menu.dishes.has(dish)
+        and @order.picks[day] == dish.id
+    }
+  }
+
   needs_no_repair = @order.stage is :confirmed or @order.picks == no_picks
-  picks = if needs_no_repair { @order.picks } else { @plan().picks }
-  every_day.filter_map(day => @menu.dishes.first_where(dish => picks[day] == dish.id))
+  picked_from(@menu, if needs_no_repair { @order.picks } else { @plan().picks })
+}
+
+fn picked_from(menu: Menu, picks: Picks) -> List<Dish> {
+  claim if every day in 0..7 {
+    any dish in menu.dishes { picks[day] == dish.id }
+  } {
+    result.size == 7 and every day in 0..7 {
+      picks[day] == result[day].id and menu.dishes.has(result[day])
+    }
+  }
+
+  every_day.filter_map(day => menu.dishes.first_where(dish => picks[day] == dish.id))
 }
 
 pub fn SeniorWeek.status(self) -> Status {

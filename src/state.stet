@@ -90,7 +90,7 @@ pub State is saved_state.Stored {
       new_order is some(order) and order.revision - 1 == (old_order?.revision else 0)
     })
 
-    kept_revisions = tx.keeps_rule("a save from an outdated screen is refused", follows_on)
+    kept_revisions = tx.keeps_rule("each change takes an order's revision up by one", follows_on)
     proved require kept_revisions
 
     is_in_time = orders.all_changes(
@@ -109,6 +109,12 @@ pub State is saved_state.Stored {
 
     kept_choices = tx.keeps_rule("only a call picks, confirms or skips for her", are_her_choices)
     proved require kept_choices
+
+    // Each order that changes adds one to the revisions' total.
+    is_one_week = orders.total_change(before.orders, order => order.revision) <= 1
+      or orders.all_changes(before.orders, (_, was, order) => order_rules.is_review(was, order))
+    kept_one_week = tx.keeps_rule("a call saves just one senior's week", is_one_week)
+    proved require kept_one_week
 
     reader = private_rows.read_as(charity)
 

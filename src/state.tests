@@ -73,11 +73,11 @@ fn save(edit db: State, order: Order, saved_by: Str = "ann") {
   db.orders.put((next_week, "edith"), Order { ..order, saved_by })
 }
 
-test "a save from an outdated screen is refused" {
+test "each change takes an order's revision up by one" {
   expect broken_by(:volunteer, db => save(edit db, confirmed(2))) == ""
   expect broken_by(:volunteer, db => save(edit db, Order { revision: each(1, 3) }))
-    .contains("outdated")
-  expect broken_by(:volunteer, db => db.orders.remove((next_week, "edith"))).contains("outdated")
+    .contains("up by one")
+  expect broken_by(:volunteer, db => db.orders.remove((next_week, "edith"))).contains("up by one")
 }
 
 test "a week's orders don't change once it has begun" {
@@ -151,4 +151,16 @@ test "only a confirmed week that no longer fits becomes a call back" {
   })
 
   expect once_paused == ""
+}
+
+test "a call saves just one senior's week" {
+  (week, senior_id) = each((next_week, "walter"), (march(15), "edith"))
+  other = Order { stage: :skipped, revision: 1, saved_by: "ann" }
+  expect broken_by(:volunteer, db => db.orders.put((week, senior_id), other)) == ""
+  with_both = broken_by(:volunteer, db => {
+    db.orders.put((week, senior_id), other)
+    save(edit db, confirmed(2))
+  })
+
+  expect with_both.contains("just one")
 }
