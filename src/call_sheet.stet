@@ -6,6 +6,8 @@ import ../share/senior { Profile }
 import ../share/status { Status }
 import ../share/weeks { Day, Week, every_day }
 import ./plan { Plan, salt_in }
+import ./plan_proofs { are_right_offers }
+import ./saved
 import ./senior_week { LastSave, SeniorWeek, Version }
 import ./state { State }
 
@@ -29,6 +31,41 @@ pub data DayChoices { key day: Day, offers: List<Dish>, withheld: List<Withheld>
 pub data Withheld { key name: Text, reason: Text }
 
 export query get(user: User, db: State, now: Now, week: Week, senior_id: Text) -> CallSheet {
+  claim succeeds == (saved.senior(db, senior_id)?.is_paused == false)
+  claim if succeeds {
+    result.days.size == 7 and every day in 0..7 { result.days[day].day == day }
+  }
+
+  // The sheet is hers, and a save that sends its version back is from a current screen.
+  claim if succeeds and saved.week(db, now, week, senior_id) is some(hers) {
+    result.profile == hers.profile
+      and result.version == hers.version()
+      and result.is_open == (hers.phase is :open)
+  }
+
+  // The offers are right for her saved diet and that week's menu, given the picks that still stand.
+  claim if succeeds and saved.week(db, now, week, senior_id) is some(hers) {
+    every day in 0..7 {
+      are_right_offers(
+        result.days[day].offers,
+        hers.profile.diet,
+        hers.menu,
+        hers.plan().picks,
+        day,
+      )
+    }
+  }
+
+  // She's never offered what she can't eat.
+  claim if succeeds and saved.senior(db, senior_id) is some(her) {
+    every choices in result.days {
+      every dish in choices.offers {
+        saved.menu(db, week).dishes.has(dish)
+          and exclusions.has_nothing_excluded(her.profile.diet, dish)
+      }
+    }
+  }
+
   hers = senior_week.find(db, user.role, now, week, senior_id)
   plan = hers.plan()
   days_left = every_day.filter(day => plan.picks[day] is none)
@@ -47,7 +84,16 @@ export query get(user: User, db: State, now: Now, week: Week, senior_id: Text) -
 }
 
 fn choices_for(hers: SeniorWeek, plan: Plan, day: Day) -> DayChoices {
+  proved require plan.is_for(hers.profile.diet, hers.menu)
+  claim result.day == day
+  claim every dish in result.offers {
+    hers.menu.dishes.has(dish) and exclusions.has_nothing_excluded(hers.profile.diet, dish)
+  }
+
+  claim are_right_offers(result.offers, hers.profile.diet, hers.menu, plan.picks, day)
+
   offers = plan.offers(day)
+  proof plan_proofs.the_offers_are_right(hers.profile.diet, hers.menu, plan, day)
   others = hers.menu.on(day).filter(dish => not offers.has(dish))
   DayChoices {
     day,

@@ -17,7 +17,15 @@ pub type Plan {
 }
 
 pub fn Plan.new(diet: Diet, menu: Menu, picks: Picks) -> Plan {
+  claim result.is_for(diet, menu) and result.picks == picks
+
   Plan { dishes: exclusions.allowed(diet, menu.dishes), limit: diet.salt_limit, picks }
+}
+
+pub spec fn Plan.is_for(self, diet: Diet, menu: Menu) -> Bool {
+  @limit == diet.salt_limit
+    and exclusions.allowed(diet, menu.dishes) returns _
+    and identical(@dishes, exclusions.allowed(diet, menu.dishes))
 }
 
 pub fn Plan.with_pick(self, day: Day, id: Text?) -> Plan {

@@ -18,8 +18,40 @@ spec fn keeps(picks: Picks, dinners: [Dish]) -> Bool {
   dinners.size == 7 and every day in 0..7 { picks[day] is none or picks[day] == dinners[day].id }
 }
 
-pub proof fn an_offer_is_safe(diet: Diet, menu: Menu, picks: Picks, day: Day, dish: Dish) {
-  require Plan(diet, menu, picks).offers(day).has(dish)
+// A workable week that keeps her picks for all the other days.
+spec fn finishes(diet: Diet, menu: Menu, picks: Picks, day: Day, dinners: [Dish]) -> Bool {
+  is_workable(diet, menu, dinners) and every other in 0..7 {
+    other == day or picks[other] is none or picks[other] == dinners[other].id
+  }
+}
+
+// The next three rules together, for the call sheet to claim.
+pub spec fn are_right_offers(
+  offers: [Dish],
+  diet: Diet,
+  menu: Menu,
+  picks: Picks,
+  day: Day,
+) -> Bool {
+  opaque
+
+  leave_a_way = every dish in offers {
+    any dinners: List<Dish> {
+      finishes(diet, menu, picks, day, dinners) and dinners[day].id == dish.id
+    }
+  }
+
+  are_all = every dinners: List<Dish> {
+    if finishes(diet, menu, picks, day, dinners) { offers.has(dinners[day]) }
+  }
+
+  leave_a_way
+    and are_all
+    and every dish in offers { dish.day == day and allowed(diet, menu.dishes).has(dish) }
+}
+
+pub proof fn an_offer_is_safe(diet: Diet, menu: Menu, week: Plan, day: Day, dish: Dish) {
+  require week.is_for(diet, menu) and week.offers(day).has(dish)
   claim menu.dishes.has(dish) and dish.day == day and has_nothing_excluded(diet, dish)
   claim every ingredient in dish.recipe.ingredients { not diet.excluded.has(ingredient) }
 }
@@ -27,18 +59,16 @@ pub proof fn an_offer_is_safe(diet: Diet, menu: Menu, picks: Picks, day: Day, di
 pub proof fn an_offer_leaves_a_way_to_finish(
   diet: Diet,
   menu: Menu,
-  picks: Picks,
+  week: Plan,
   day: Day,
   dish: Dish,
 ) {
-  require Plan(diet, menu, picks).offers(day).has(dish)
+  require week.is_for(diet, menu) and week.offers(day).has(dish)
+  claim week.with_pick(day, dish.id).lightest_week() is some(dinners)
+    and finishes(diet, menu, week.picks, day, dinners)
+    and dinners[day].id == dish.id
 
-  spec picked = Plan(diet, menu, picks).with_pick(day, dish.id)
-  claim picked.lightest_week() is some(dinners)
-    and is_workable(diet, menu, dinners)
-    and keeps(picked.picks, dinners)
-
-  lightest_week_is_workable(diet, menu, picked)
+  lightest_week_is_workable(diet, menu, week.with_pick(day, dish.id))
 }
 
 // Offering nothing would be safe too. This says that no dish is kept from her without a reason, and
@@ -46,23 +76,33 @@ pub proof fn an_offer_leaves_a_way_to_finish(
 pub proof fn every_workable_dish_is_offered(
   diet: Diet,
   menu: Menu,
-  picks: Picks,
+  week: Plan,
   day: Day,
   dinners: [Dish],
 ) {
-  require is_workable(diet, menu, dinners)
-  require every other in 0..7 {
-    other == day or picks[other] is none or picks[other] == dinners[other].id
+  require week.is_for(diet, menu) and finishes(diet, menu, week.picks, day, dinners)
+  claim week.offers(day).has(dinners[day])
+
+  any_workable_week_is_noticed(diet, menu, week.with_pick(day, dinners[day].id), dinners)
+}
+
+pub proof fn the_offers_are_right(diet: Diet, menu: Menu, week: Plan, day: Day) {
+  require week.is_for(diet, menu)
+  claim are_right_offers(week.offers(day), diet, menu, week.picks, day)
+
+  prove every dish in week.offers(day) {
+    any dinners: List<Dish> {
+      finishes(diet, menu, week.picks, day, dinners) and dinners[day].id == dish.id
+    }
+  } by {
+    an_offer_leaves_a_way_to_finish(diet, menu, week, day, dish)
   }
 
-  claim Plan(diet, menu, picks).offers(day).has(dinners[day])
-
-  any_workable_week_is_noticed(
-    diet,
-    menu,
-    Plan(diet, menu, picks).with_pick(day, dinners[day].id),
-    dinners,
-  )
+  prove every dinners: List<Dish> {
+    if finishes(diet, menu, week.picks, day, dinners) { week.offers(day).has(dinners[day]) }
+  } by {
+    every_workable_dish_is_offered(diet, menu, week, day, dinners)
+  }
 }
 
 pub proof fn a_finished_week_is_workable(diet: Diet, menu: Menu, picks: Picks) {
@@ -77,14 +117,14 @@ pub proof fn a_finished_week_is_workable(diet: Diet, menu: Menu, picks: Picks) {
 // ## Lemmas
 
 proof fn lightest_week_is_workable(diet: Diet, menu: Menu, week: Plan) {
-  require identical(week, Plan(diet, menu, week.picks)) and week.can_finish()
+  require week.is_for(diet, menu) and week.can_finish()
   claim week.lightest_week() is some(dinners)
     and is_workable(diet, menu, dinners)
     and keeps(week.picks, dinners)
 }
 
 proof fn any_workable_week_is_noticed(diet: Diet, menu: Menu, week: Plan, dinners: [Dish]) {
-  require identical(week, Plan(diet, menu, week.picks))
+  require week.is_for(diet, menu)
     and is_workable(diet, menu, dinners)
     and keeps(week.picks, dinners)
   claim week.can_finish()

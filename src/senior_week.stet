@@ -59,6 +59,15 @@ fn SeniorWeek.new(
 
 // A week that has closed is shown as it was ordered, whatever has changed since.
 pub fn SeniorWeek.plan(self) -> Plan {
+  claim result.is_for(@profile.diet, @menu)
+
+  // Her saved picks all stand, unless no week can be finished with them.
+  claim every day in 0..7 {
+    result.picks[day] is none or result.picks[day] == @order.picks[day]
+  }
+
+  claim if Plan(@profile.diet, @menu, @order.picks).can_finish() { result.picks == @order.picks }
+
   as_saved = Plan(@profile.diet, @menu, @order.picks)
   if @phase is :open { as_saved.repaired() } else { as_saved }
 }
