@@ -36,6 +36,13 @@ pub const most_dishes_a_day = 6
 
 pub fn Menu.on(self, day: Int) -> List<Dish> { @dishes.filter(dish => dish.day == day) }
 
+// A pick names its dish by id, so two dishes that shared one would both be cooked for her.
+pub fn Menu.has_distinct_ids(self) -> Bool {
+  every j, later in @dishes {
+    every i in 0..j { @dishes[i].id != later.id }
+  }
+}
+
 // Writes an amount as it's said aloud, so 1.50 is "1.5 g".
 pub fn in_grams(amount: Grams) -> Text {
   digits = "{amount}"

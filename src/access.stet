@@ -3,6 +3,7 @@
 import calls
 import server/private_rows { Private }
 import ./roles { Role }
+import ./saved
 import ./state { Senior, State }
 
 // Coordinators see every senior. Volunteers see only those who are being served.
@@ -21,10 +22,21 @@ pub fn senior(db: State, rank: Int, id: Str) -> Senior {
 
 // The seniors whom someone of this rank may see, by id.
 pub fn seniors(db: State, rank: Int) -> Map<Text, Senior> {
+  claim every id: Text { result.get(id) == seen_by(db, rank, id) }
+
   var found = Map<Text, Senior>()
   for row in db.seniors.all() {
+    invariant every id: Text {
+      found.get(id) == if _rest.rows_left().has(id) { none } else { seen_by(db, rank, id) }
+    }
+
     if visible(rank, row.value()) is some(shown) { found[row.key()] = shown }
   }
 
   found
+}
+
+spec fn seen_by(db: State, rank: Int, id: Str) -> Senior? {
+  found = try saved.senior(db, id)
+  if rank >= Role.coordinator.rank() or not found.is_paused { found } else { none }
 }

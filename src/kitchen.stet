@@ -1,14 +1,18 @@
 // What the kitchen cooks in a week, and for whom. Nothing here is saved. It's counted afresh from
 // the orders, of which each senior has one, so no sequence of saves can count her twice.
+part kitchen_lemmas
+
 import fields
 import time { Date }
 import server/backend { Now, Staff }
 import ../share/exclusions
-import ../share/food { Dish, in_grams }
+import ../share/food { Dish, Menu, in_grams }
 import ../share/status { Status }
 import ../share/weeks { Week, date_of, day_name }
 import ./calendar { ShownWeek }
 import ./plan { salt_in }
+import ./roles { Role }
+import ./saved
 import ./senior_week { SeniorWeek }
 import ./state { State }
 
@@ -31,6 +35,38 @@ pub Delivery is fields.Fields
 pub data Uncounted { key senior_id: Text, name: Text, status: Status }
 
 export query sheet(staff: Staff, db: State, now: Now, week: Week?) -> KitchenSheet {
+  require staff.role >= Role.coordinator.rank()
+  claim succeeds and (week is none or week == result.shown.week)
+
+  // The deliveries are to just the seniors who have confirmed the week, and nobody gets two.
+  claim succeeds and every delivery in result.deliveries {
+    has_confirmed(db, result.shown.week, delivery.senior_id)
+  }
+
+  claim succeeds and every id: Text {
+    if has_confirmed(db, result.shown.week, id) {
+      any delivery in result.deliveries { delivery.senior_id == id }
+    }
+  }
+
+  claim succeeds and every j, later in result.deliveries {
+    every i in 0..j { result.deliveries[i].senior_id != later.senior_id }
+  }
+
+  // Each dish on the menu has a total, which is the number of those seniors who picked it.
+  claim succeeds
+    and result.totals.map(total => total.dish) == saved.menu(db, result.shown.week).dishes
+  claim succeeds and every total in result.totals {
+    total.portions == result.deliveries.count(delivery => {
+      saved.order(db, result.shown.week, delivery.senior_id).picks[total.dish.day] == total.dish.id
+    })
+  }
+
+  // However many volunteers have saved her week, the kitchen never cooks her two dinners in a day.
+  claim if succeeds and saved.menu(db, result.shown.week).has_distinct_ids() {
+    every day in 0..7 { portions_on(result.totals, day) <= result.deliveries.size }
+  }
+
   (shown, today) = (calendar.shown_week(db, now, week), calendar.today(db, now))
   everyone = senior_week.everyone(db, staff.role, now, shown.week)
   confirmed = everyone.filter(hers => hers.order.stage is :confirmed)
@@ -38,10 +74,7 @@ export query sheet(staff: Staff, db: State, now: Now, week: Week?) -> KitchenShe
     everyone.filter(hers => not hers.is_paused and hers.order.stage is :choosing | :call_back)
   KitchenSheet {
     shown,
-    totals: db.menu(shown.week).dishes.map(dish => Total {
-      dish,
-      portions: confirmed.count(hers => hers.order.picks[dish.day] == dish.id),
-    }),
+    totals: totals_for(db.menu(shown.week), confirmed),
     deliveries: confirmed.map(hers => Delivery {
       senior_id: hers.senior_id,
       name: hers.profile.name,
@@ -54,6 +87,40 @@ export query sheet(staff: Staff, db: State, now: Now, week: Week?) -> KitchenShe
     }),
     warnings: confirmed.flat_map(hers => warnings_for(hers, today)),
   }
+}
+
+fn totals_for(menu: Menu, confirmed: [SeniorWeek]) -> List<Total> {
+  claim result.map(total => total.dish) == menu.dishes
+  claim every total in result {
+    total.portions == confirmed.count(hers => has_picked(hers, total.dish))
+  }
+
+  claim if menu.has_distinct_ids() {
+    every day in 0..7 { portions_on(result, day) <= confirmed.size }
+  }
+
+  totals = menu.dishes.map(dish => Total {
+    dish,
+    portions: confirmed.count(hers => has_picked(hers, dish)),
+  })
+
+  prove every day in 0..7 {
+    if menu.has_distinct_ids() { portions_on(totals, day) <= confirmed.size }
+  } by {
+    portions_add_up(totals, confirmed, day)
+  }
+
+  totals
+}
+
+fn has_picked(hers: SeniorWeek, dish: Dish) -> Bool { hers.order.picks[dish.day] == dish.id }
+
+spec fn portions_on(totals: [Total], day: Int) -> Int {
+  totals.sum(total => if total.dish.day == day { total.portions } else { 0 })
+}
+
+spec fn has_confirmed(db: State, week: Week, senior_id: Str) -> Bool {
+  saved.senior(db, senior_id) is not none and saved.order(db, week, senior_id).stage is :confirmed
 }
 
 // The week that's under way, if its sheet has any warnings.

@@ -9,6 +9,7 @@ import ./access
 import ./account
 import ./calendar
 import ./plan { Picks, Plan, no_picks, salt_in }
+import ./roles { Role }
 import ./saved
 import ./state { Order, Senior, State }
 
@@ -35,6 +36,17 @@ pub fn find(db: State, rank: Int, now: Moment, week: Week, senior_id: Str) -> Se
 
 // For a coordinator, this includes those who are paused.
 pub fn everyone(db: State, rank: Int, now: Moment, week: Week) -> List<SeniorWeek> {
+  claim every hers in result { saved.week(db, now, week, hers.senior_id) == hers }
+  claim every j in 0..result.size {
+    every i in 0..j { result[i].senior_id != result[j].senior_id }
+  }
+
+  claim every id: Text {
+    if rank >= Role.coordinator.rank() and saved.senior(db, id) is not none {
+      any hers in result { hers.senior_id == id }
+    }
+  }
+
   phase = calendar.phase(db, now, week)
   access.seniors(db, rank).map((id, senior) => SeniorWeek(db, week, phase, id, senior))
 }
