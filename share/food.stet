@@ -43,6 +43,13 @@ pub fn Menu.has_distinct_ids(self) -> Bool {
   }
 }
 
+// Whether the two differ in nothing but their recipes.
+pub fn Menu.has_same_places(self, other: Menu) -> Bool {
+  @dishes.size == other.dishes.size and every i, dish in @dishes {
+    dish.id == other.dishes[i].id and dish.day == other.dishes[i].day
+  }
+}
+
 // Writes an amount as it's said aloud, so 1.50 is "1.5 g".
 pub fn in_grams(amount: Grams) -> Text {
   digits = "{amount}"

@@ -100,6 +100,27 @@ pub State is saved_state.Stored {
     kept_deadline = tx.keeps_rule("a week's orders don't change once it has begun", is_in_time)
     proved require kept_deadline
 
+    is_same_monday = time_zone == before.time_zone
+      or calendar.today(after, tx.now).monday() == calendar.today(before, tx.now).monday()
+    kept_monday =
+      tx.keeps_rule("a change of time zone never opens or closes a week", is_same_monday)
+    proved require kept_monday
+
+    // It's too late for a call back, so a dish that left the menu would leave her with no dinner.
+    keeps_dishes = menus.all_changes(before.menus, (week, _, _) => {
+      calendar.phase(before, tx.now, week) is :open
+        or after.menu(week).has_same_places(before.menu(week))
+    })
+
+    kept_dishes =
+      tx.keeps_rule("once a week has begun, its dishes are only corrected", keeps_dishes)
+    proved require kept_dishes
+
+    // This isn't proved, since it rests on each `tx.new_id()` being new.
+    are_distinct =
+      menus.all_changes(before.menus, (week, _, _) => after.menu(week).has_distinct_ids())
+    tx.guard_rule("no two dishes in a week share an id", are_distinct)
+
     // The server's own changes, such as the review at each start, have no user.
     may_be_call = is_same_setup and tx.user_id != ""
     are_her_choices = orders.all_changes(before.orders, (_, old_order, new_order) => {
@@ -117,6 +138,11 @@ pub State is saved_state.Stored {
     proved require kept_one_week
 
     reader = private_rows.read_as(charity)
+
+    // The kitchen finds the orders by their seniors.
+    are_kept = seniors.all_changes(before.seniors, (_, _, row) => row?.owner == charity)
+    kept_seniors = tx.keeps_rule("a senior is never deleted or hidden", are_kept)
+    proved require kept_seniors
 
     // This isn't a `where`, since rows from earlier releases may have "-", and still have to open.
     are_words = seniors.all_changes(before.seniors, (_, old_row, new_row) => {

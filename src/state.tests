@@ -1,5 +1,6 @@
 // These tests break each rule in `State.rules` on purpose. The mutations never do, so nothing else
 // would notice if a rule were weakened or removed.
+import ../share/food { Dish }
 import ./calling { plain_week }
 import ./samples { edith, march, next_week, sample_menu }
 
@@ -163,4 +164,40 @@ test "a call saves just one senior's week" {
   })
 
   expect with_both.contains("just one")
+}
+
+test "a change of time zone never opens or closes a week" {
+  monday = next_week.start_of_day()
+  (zone, now) = each(("America/Chicago", monday + 1h), ("Asia/Tokyo", monday - 1h))
+  expect broken_by(:admin, now: now, db => { db.time_zone = zone }).contains("opens or closes")
+  expect broken_by(:admin, now: now + 48h, db => { db.time_zone = zone }) == ""
+}
+
+test "once a week has begun, its dishes are only corrected" {
+  monday = next_week.start_of_day()
+  var menu = sample_menu()
+  menu.dishes[1].recipe.salt = 3
+  expect broken_by(:admin, now: monday, db => db.menus.put(next_week, menu)) == ""
+  match each(0..4) {
+    0 => _ = menu.dishes.pop()
+    1 => menu.dishes.push(Dish { ..menu.dishes[1], id: "new" })
+    2 => menu.dishes[1].id = "new"
+    else => menu.dishes[1].day = 6
+  }
+
+  expect broken_by(:admin, now: monday - 1s, db => db.menus.put(next_week, menu)) == ""
+  expect broken_by(:admin, now: monday, db => db.menus.put(next_week, menu))
+    .contains("only corrected")
+}
+
+test "no two dishes in a week share an id" {
+  var menu = sample_menu()
+  menu.dishes[each(1, 15)].id = "Lentil soup"
+  expect broken_by(:admin, db => db.menus.put(march(15), menu)).contains("share an id")
+}
+
+test "a senior is never deleted or hidden" {
+  (monday, hidden) = (next_week.start_of_day(), Private("ann", Senior { profile: edith() }))
+  expect broken_by(:admin, now: monday, db => db.seniors.remove("edith")).contains("never deleted")
+  expect broken_by(:admin, now: monday, db => db.seniors.put("edith", hidden)).contains("or hidden")
 }
