@@ -9,6 +9,18 @@ pub fn rules_out(exclusion: Str, ingredient: Str) -> Bool {
   claim if exclusion == ingredient { result }
   claim if has_letter_or_digit(ingredient) and not has_letter_or_digit(exclusion) { not result }
 
+  // It's caught inside a longer name, in the singular or the plural, and nothing else is.
+  claim if has_letter_or_digit(exclusion) {
+    result == is_named_in(simplified(exclusion), simplified(ingredient))
+  }
+
+  // In ASCII, that's so whatever the capitals, spaces and punctuation. The rest is only tested.
+  claim if exclusion.bytes.is_ascii()
+      and ingredient.bytes.is_ascii()
+      and plain_letters(exclusion).size > 0 {
+    result == is_named_in(plain_letters(exclusion), plain_letters(ingredient))
+  }
+
   mentions(ingredient, spellings(exclusion))
 }
 
@@ -16,6 +28,10 @@ pub fn has_letter_or_digit(name: Str) -> Bool { not simplified(name).is_empty() 
 
 // The ingredients that keep someone on this diet from having the dish.
 pub fn offending(diet: Diet, recipe: Recipe) -> List<Ingredient> {
+  claim every ingredient in recipe.ingredients {
+    result.has(ingredient) == any exclusion in diet.excluded { rules_out(exclusion, ingredient) }
+  }
+
   recipe.ingredients.filter(
     ingredient => diet.excluded.any(exclusion => rules_out(exclusion, ingredient))
   )
@@ -46,6 +62,17 @@ fn mentions(ingredient: Str, words: [Text]) -> Bool {
 
 // Just the letters and digits, without capitals or accents, so that "Goat's milk" is "goatsmilk".
 fn simplified(name: Str) -> Text {
+  claim if name.bytes.is_ascii() { result == plain_letters(name) }
+
+  // Most names are ASCII, and a proof can't follow one through Unicode's tables.
+  if not name.bytes.is_ascii() { return simplified_in_any_script(name) }
+  letters = name.lower_ascii().bytes.filter(byte => byte is 'a'..='z' | '0'..='9')
+  proof utf8_ascii(letters)
+  prove letters == plain_letters(name)
+  letters.utf8_lossy()
+}
+
+fn simplified_in_any_script(name: Str) -> Text {
   folded = text_search.fold(name)
   unicode.split_where(folded, character => not is_letter_or_digit(character)).join("")
 }
@@ -64,6 +91,20 @@ fn is_letter_or_digit(character: Char) -> Bool {
 // contains the word already.
 fn spellings(exclusion: Str) -> List<Text> {
   claim result.has(simplified(exclusion))
+  claim every ending in endings {
+    if has_ending(simplified(exclusion), ending.0) {
+      any spelling in result {
+        spelling == swapped(simplified(exclusion), ending.0, ending.1)
+      }
+    }
+  }
+
+  claim every spelling in result {
+    spelling == simplified(exclusion) or any ending in endings {
+      has_ending(simplified(exclusion), ending.0)
+        and spelling == swapped(simplified(exclusion), ending.0, ending.1)
+    }
+  }
 
   word = simplified(exclusion)
   var found: List<Text> = [word]
@@ -87,3 +128,36 @@ const endings: [(Str, Str)] = [
   ("ves", "f"),
   ("f", "ves"),
 ]
+
+// ## What the claims mean
+
+spec fn plain_letters(name: [u8]) -> [u8] {
+  name.lower_ascii().filter(byte => 'a' <= byte <= 'z' or '0' <= byte <= '9')
+}
+
+// README.md's rule, which is written apart from `endings` so that a slip there is noticed. A plural
+// that only adds letters contains the word itself.
+spec fn is_named_in(word: [u8], text: [u8]) -> Bool {
+  text.contains(word)
+    or has_as(text, word, "s", "")       // eggs
+    or has_as(text, word, "oes", "o")    // tomatoes
+    or has_as(text, word, "ches", "ch")  // peaches
+    or has_as(text, word, "shes", "sh")  // radishes
+    or has_as(text, word, "lies", "li")  // chillies
+    or has_as(text, word, "ies", "y")    // berries
+    or has_as(text, word, "y", "ies")
+    or has_as(text, word, "ves", "f")  // leaves
+    or has_as(text, word, "f", "ves")
+}
+
+spec fn has_as(text: [u8], word: [u8], ending: [u8], other: [u8]) -> Bool {
+  has_ending(word, ending) and text.contains(swapped(word, ending, other))
+}
+
+spec fn has_ending(word: [u8], ending: [u8]) -> Bool {
+  word.size > ending.size and word.ends_with(ending)
+}
+
+spec fn swapped(word: [u8], ending: [u8], other: [u8]) -> [u8] {
+  word[..max(0, word.size - ending.size)] + other
+}

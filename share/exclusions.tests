@@ -145,6 +145,17 @@ test "no mark changes what's ruled out, on either side or anywhere in a word" {
   }
 }
 
+// Otherwise "creme" could miss "crème", since each is simplified in a different way.
+test "an ASCII name is simplified just as any other is" {
+  for first in 0..128 {
+    for second in 0..128 {
+      name = [u8(first), u8(second)].utf8_lossy()
+      expect simplified(name) == simplified_in_any_script(name)
+      expect simplified("{name}é{name}") == simplified("{name}e{name}")
+    }
+  }
+}
+
 // ## Ruling out too much
 
 // Any ending that's swapped for another is made of these letters.
