@@ -17,8 +17,10 @@ pub fn visible(rank: Int, stored: Private<Senior>) -> Senior? {
 
 pub fn senior(db: State, rank: Int, id: Str) -> Senior {
   if db.seniors.get(id) is some(stored) and visible(rank, stored) is some(found) { return found }
-  fail calls.not_found("That senior isn't on the list.")
+  fail not_listed()
 }
+
+pub fn not_listed() -> calls.CallError { calls.not_found("That senior isn't on the list.") }
 
 // The seniors whom someone of this rank may see, by id.
 pub fn seniors(db: State, rank: Int) -> Map<Text, Senior> {

@@ -4,6 +4,7 @@ import server/backend { Now, User }
 import ../share/status { Status }
 import ../share/weeks { Day, Week }
 import ./calendar { ShownWeek }
+import ./saved
 import ./senior_week { LastSave, SeniorWeek }
 import ./state { State }
 
@@ -23,6 +24,19 @@ pub data ListedCall {
 pub ListedCall is fields.Fields
 
 export query get(user: User, db: State, now: Now, week: Week?) -> CallList {
+  // It lists everyone who is being served, with her own name and phone, and nobody who is paused.
+  claim succeeds and every call in result.calls {
+    saved.senior(db, call.senior_id) is some(her)
+      and not her.is_paused
+      and (call.name, call.phone) == (her.profile.name, her.profile.phone)
+  }
+
+  claim succeeds and every id: Text {
+    if saved.senior(db, id)?.is_paused == false {
+      any call in result.calls { call.senior_id == id }
+    }
+  }
+
   shown = calendar.shown_week(db, now, week)
   served = senior_week.everyone(db, user.role, now, shown.week).filter(hers => not hers.is_paused)
   CallList { shown, calls: served.map(hers => listed(db, hers)) }

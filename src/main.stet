@@ -16,6 +16,7 @@ import ./access
 import ./call_backs
 import ./people
 import ./plan_proofs
+import ./privacy
 import ./routes
 import ./state { database }
 

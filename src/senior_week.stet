@@ -25,6 +25,10 @@ pub data SeniorWeek {
 
 pub fn find(db: State, rank: Int, now: Moment, week: Week, senior_id: Str) -> SeniorWeek {
   claim succeeds == (saved.senior(db, senior_id)?.is_paused == false)
+  claim if rank < Role.coordinator.rank() and fails refusal {
+    identical(refusal, access.not_listed())
+  }
+
   claim if succeeds {
     identical(saved.week(db, now, week, senior_id), some(result))
   }
@@ -42,7 +46,8 @@ pub fn everyone(db: State, rank: Int, now: Moment, week: Week) -> List<SeniorWee
   }
 
   claim every id: Text {
-    if rank >= Role.coordinator.rank() and saved.senior(db, id) is not none {
+    if saved.senior(db, id) is some(her)
+        and (rank >= Role.coordinator.rank() or not her.is_paused) {
       any hers in result { hers.senior_id == id }
     }
   }
