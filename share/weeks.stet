@@ -27,6 +27,8 @@ pub fn weeks_after(week: Date, count: Int) -> Week? { Week.of(try week.plus_days
 pub type Phase = open | under_way | over
 
 pub fn phase_on(today: Date, week: Date) -> Phase {
+  claim (result is :open) == (today < week)
+
   days_in = today.day_number() - week.day_number()
   if days_in < 0 { :open } else if days_in < 7 { :under_way } else { :over }
 }

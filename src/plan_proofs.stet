@@ -2,7 +2,9 @@
 import ../share/exclusions { allowed, has_nothing_excluded }
 import ../share/food { Diet, Dish, Menu }
 import ../share/weeks { Day }
+import ./order_rules { fits }
 import ./plan { Picks, Plan }
+import ./state { Senior }
 
 // The brief's workable week, which says nothing of how one is found. `allowed` has its own claims,
 // that it gives just the menu's dishes with nothing excluded.
@@ -112,6 +114,30 @@ pub proof fn a_finished_week_is_workable(diet: Diet, menu: Menu, picks: Picks) {
     and every day in 0..7 { picks[day] == dinners[day].id }
 
   lightest_week_is_workable(diet, menu, Plan(diet, menu, picks))
+}
+
+// The review and the store's rules both go by `fits`, so they'd agree even if it were wrong.
+pub proof fn a_week_that_fits_is_workable(senior: Senior, menu: Menu, picks: Picks) {
+  require fits(senior, menu, picks)
+  claim not senior.is_paused
+  claim Plan(senior.profile.diet, menu, picks).lightest_week() is some(dinners)
+    and is_workable(senior.profile.diet, menu, dinners)
+    and every day in 0..7 { picks[day] == dinners[day].id }
+
+  a_finished_week_is_workable(senior.profile.diet, menu, picks)
+}
+
+pub proof fn a_workable_week_fits(senior: Senior, menu: Menu, picks: Picks, dinners: [Dish]) {
+  require not senior.is_paused and is_workable(senior.profile.diet, menu, dinners)
+  require every day in 0..7 { picks[day] == dinners[day].id }
+  claim fits(senior, menu, picks) and Plan(senior.profile.diet, menu, picks).is_finished()
+
+  any_workable_week_is_noticed(
+    senior.profile.diet,
+    menu,
+    Plan(senior.profile.diet, menu, picks),
+    dinners,
+  )
 }
 
 // ## Lemmas
