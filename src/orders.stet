@@ -27,6 +27,13 @@ export mutation pick(user: User, edit db: State, edit tx: Tx, seen: Seen<Version
       or (her_order(db, seen).picks[day] is none and her_plan(old db, seen)?.can_finish() == false)
   }
 
+  // Even then, she keeps each pick that still stood on her sheet.
+  claim if succeeds and current_week(old db, old tx.now, seen) is some(shown) {
+    every day in 0..7 {
+      day == dish.day or her_order(db, seen).picks[day] == shown.plan().picks[day]
+    }
+  }
+
   // A pick never confirms a week, and a swap never costs her one.
   claim if her_order(db, seen).stage is :confirmed { was.stage is :confirmed }
   claim if was.stage is :confirmed and her_plan(old db, seen)?.is_finished() == true {
