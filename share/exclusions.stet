@@ -67,7 +67,6 @@ fn simplified(name: Str) -> Text {
   // Most names are ASCII, and a proof can't follow one through Unicode's tables.
   if not name.bytes.is_ascii() { return simplified_in_any_script(name) }
   letters = name.lower_ascii().bytes.filter(byte => byte is 'a'..='z' | '0'..='9')
-  proof utf8_ascii(letters)
   prove letters == plain_letters(name)
   letters.utf8_lossy()
 }
