@@ -17,6 +17,8 @@ The dinners:
 - A week is only confirmed with seven dinners from its menu, none with an excluded ingredient, and together within her limit. That stays true until the week begins, whatever is changed meanwhile.
 - Each pick is saved as it's made, so any volunteer can resume a call where it stopped.
 - A save from an outdated screen is refused, and changes nothing.
+- A call's save changes only that senior's order for that week, and a pick keeps her other days' dinners that still fit.
+- Only a call picks, confirms or skips for her. A coordinator's change or a start only moves a week between confirmed and call back, and one that still fits stays confirmed.
 - The kitchen counts only confirmed weeks, and counts each senior once a day.
 - Once a week has begun, its orders don't change.
 

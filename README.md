@@ -17,28 +17,59 @@ An exclusion rules out any ingredient that contains it, so "nuts" rules out waln
 
 ## What's proved
 
-For any diet, menu and picks so far (src/plan_proofs.stet and share/exclusions.stet):
-- No offered dish has an ingredient that one of her exclusions rules out, and an exclusion always rules out an ingredient that's typed the same way. That it also catches plurals, capitals, other punctuation and longer names, and leaves other foods alone, is only tested.
-- An exclusion with no letter or digit never rules out an ingredient that has one. Which characters are letters or digits is only tested.
-- Each offered dish leaves a way to finish the week within her limit, keeping her other picks. Every dish that does so is offered.
+The proofs are about the server's queries and mutations, for any saved data and any arguments. They take Stet's store and sign-in on trust, say nothing of a call that panics, and stop at the reply. What the page draws from it, and what it sends back, is only tested.
 
-Those are about the function that works out the offers. That the screen shows its answer, for the right senior, is only tested.
+What an exclusion rules out (share/exclusions.stet):
+- If an exclusion has a letter or a digit, and it and the ingredient are both ASCII, they match just as the section above says, including longer names, plurals, capitals and punctuation.
+- With any other character, such as an accent or a curly apostrophe, the same is proved once both are reduced to their letters and digits. That reduction is only tested.
+- An exclusion always rules out an ingredient that's typed the same way. One with no letter or digit never rules out an ingredient that has one.
 
-For every mutation (`State.rules` in src/state.stet, which also checks each save as it happens):
+The call sheet that the page gets (src/call_sheet.stet and src/plan_proofs.stet):
+- Each offer is on that week's menu for that day, and has nothing that her saved diet rules out.
+- Each leaves a way to finish the week within her limit, keeping her other picks that still stand. Every dish that does so is offered.
+- Her saved picks all stand if a week can be finished with them. Which ones are taken back when it can't is only tested.
+
+A pick, a confirmation, a skip or a note (src/orders.stet):
+- It's refused, and changes nothing, unless its screen had her order's latest revision and dinners, she's being served, and the week hasn't begun. A pick also has to be on offer, and a confirmation needs a full week that fits. Any other is accepted.
+- It changes nothing but that senior's order for that week.
+- A pick saves that dish, and keeps her other picks that still stand. It never confirms a week, and a swap in a confirmed week that fits leaves it confirmed.
+- The other three keep all her picks. A confirmation is for the seven dinners that its screen had, with the same recipes.
+
+The review, after a coordinator's change and at each start (src/call_backs.stet):
+- It only moves weeks between confirmed and call back. So it never alters a pick, or confirms a week that was skipped or is still being chosen.
+- Such a week that hasn't begun ends up confirmed just if she's being served and it fits. That a start runs the review is only tested.
+
+The kitchen's sheet (src/kitchen.stet):
+- It has one delivery for each senior whose week is confirmed, and no others.
+- Each dish on that week's menu has a total, which is the number of those seniors who picked it.
+- A day never has more portions than there are deliveries, provided that no two dishes share an id (see below).
+
+The call list has just the seniors who are being served (src/call_list.stet). If a volunteer asks for a paused senior's sheet, or saves for her, the refusal is the same as if she weren't on the list (src/privacy.stet).
+
+Every change, including the server's own and any mutation that's added later (`State.rules` in src/state.stet):
 - A week is only confirmed with seven dinners from its menu, with nothing excluded and within her limit.
-- After a change to a senior or a menu, each week that's still confirmed and hasn't begun still fits.
-- Each change to an order takes its revision up by exactly one, and no order is deleted. That a save counts from the revision on its screen, so that an outdated one is refused, is only tested.
-- A week's orders don't change once it has begun. Working out when that is, in the charity's time zone, is only tested.
+- After a change to a senior or a menu, each week that's still confirmed and hasn't begun still fits. Only a confirmed week that no longer fits becomes a call back.
+- Apart from moving weeks between those two, a change to the orders is for one senior's week, is saved under the name of whoever is signed in, and changes no senior or menu.
+- Each change to an order takes its revision up by exactly one. That alone wouldn't make a new mutation check its screen, so save through src/orders.stet.
+- No order or senior is deleted.
+- Once a week has begun, its orders don't change and its dishes are only corrected. A change of time zone never opens or closes a week. Working out today's date in that zone is only tested.
 - When a senior is added or her exclusions change, each of them has a letter or a digit.
 - Only a coordinator or an admin changes a senior, a menu or the time zone.
 
+## What's checked as it runs
+
+`State.rules` also checks each change before it's saved, though not the rows that an earlier release left. Two of its rules are only checked, and not proved:
+- No two dishes in a week share an id. A pick names its dish by id, so the proofs about picks rely on this.
+- Only a coordinator sets someone else's name.
+
 ## What's only tested
 
-- The kitchen's totals, packing list and warnings. A senior has one row for each week, and the totals are counted from those rows each time.
-- Resuming a call, volunteers who save at once, lost replies, crashes and restarts.
-- Which dinners a change takes back, and that a week which still fits stays confirmed.
-- That starting the server takes back a saved week which no longer fits.
-- What volunteers and visitors can see, the accounts, and everything on the page.
+- On the kitchen's sheet, the names and dinners in the packing list, the warnings, and who wasn't counted.
+- On the call sheet and the call list, the statuses, the dinners shown for an unfinished week, the salt meter, and why a dish isn't offered.
+- Which dinners a change takes back, and that a coordinator's forms save what was typed.
+- Resuming a call, lost replies, crashes and restarts.
+- Volunteers who save at once, and a confirmation or a swap that races a coordinator's change (src/racing.tests).
+- What else volunteers and visitors can see, such as email addresses, the accounts, and everything on the page.
 - A week of 300 seniors on the built server (test/full_size.sh).
 
 ## The code
