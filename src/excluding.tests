@@ -98,6 +98,22 @@ test "an edit that adds a question mark is refused, and saves nothing" with test
   })
 }
 
+test "two foods in one exclusion are refused, since it would catch neither" with test_tabs {
+  typed = each("eggs/chillies", `"eggs, chillies"`)
+  play(() => {
+    (office, ann) = set_up()
+    form = add_rose(office, typed)
+    expect office.send(Server.seniors.list()).is_empty()
+    expect form.has_text(css("dialog [role=alert]"), "Enter each food by itself")
+    expect form.has_text(css("small.warning"), "“{typed}” would be read as one long name")
+    form.click("Remove: {typed}")
+    form.type("Excluded ingredients", "eggs, chillies,")
+    form.click("Save")
+    monday = sheet(ann, office.send(Server.seniors.list())[0].id).days[0]
+    expect monday.withheld.map(dish => dish.name) == ["Bean hotpot", "Quiche"]
+  })
+}
+
 // Adds Walter, confirms his week with Monday's hotpot, and returns his id.
 fn order_hotpot(office: TestClient, ann: TestClient) -> Text {
   walter = add_senior(office, "Walter")
