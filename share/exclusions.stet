@@ -26,6 +26,20 @@ pub fn rules_out(exclusion: Str, ingredient: Str) -> Bool {
 
 pub fn has_letter_or_digit(name: Str) -> Bool { not simplified(name).is_empty() }
 
+// Marks don't count in a match, so "eggs/milk" would be one long name that catches neither food.
+pub fn is_one_name(exclusion: Str) -> Bool {
+  parts = unicode.split_where(exclusion, character => not belongs_in_name(character))
+  parts.count(part => has_letter_or_digit(part)) <= 1
+}
+
+fn belongs_in_name(character: Char) -> Bool {
+  match character {
+    ' ' | '\u{a0}' | '-' | '\u{2010}' | '\u{2011}' => true  // pine nuts, self-raising flour
+    '\'' | '‘' | '’' | '\u{2bc}' | '.' | '%' => true        // goat's cheese, M.S.G., 2% milk
+    else => is_letter_or_digit(character) or unicode.is_default_ignorable(character)
+  }
+}
+
 // The ingredients that keep someone on this diet from having the dish.
 pub fn offending(diet: Diet, recipe: Recipe) -> List<Ingredient> {
   claim every ingredient in recipe.ingredients {

@@ -156,6 +156,33 @@ test "an ASCII name is simplified just as any other is" {
   }
 }
 
+// ## Several foods in one exclusion
+
+test "a mark between two foods makes them two names, unless a name may have it" {
+  for mark in every_mark() {
+    expect is_one_name("{mark}Eggs{mark}")
+    if not is_one_name("eggs{mark}milk") { continue }
+    expect " \u{a0}-‐‑'‘’ʼ.%".contains("{mark}") or unicode.is_default_ignorable(mark)
+  }
+}
+
+test "a food's own marks don't make it two names" {
+  name = each(
+    "M.S.G.",
+    "goat’s cheese",
+    "St. John's wort",
+    "self-raising flour",
+    "2% milk",
+    "Crème fraîche",
+    "cre\u{300}me",
+    "pea\u{ad}nuts",
+    "豆腐",
+    "मूंगफली",
+  )
+
+  expect is_one_name(name)
+}
+
 // ## Ruling out too much
 
 // Any ending that's swapped for another is made of these letters.

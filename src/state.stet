@@ -5,7 +5,7 @@ import server/members
 import server/private_rows { Private }
 import server/saved_state
 import server/store
-import ../share/exclusions { has_letter_or_digit }
+import ../share/exclusions { has_letter_or_digit, is_one_name }
 import ../share/food { Menu }
 import ../share/senior { Note, Profile }
 import ./calendar
@@ -148,10 +148,10 @@ pub State is saved_state.Stored {
     are_words = seniors.all_changes(before.seniors, (_, old_row, new_row) => {
       excluded = new_row?.read(reader)?.profile.diet.excluded else return true
       old_row?.read(reader)?.profile.diet.excluded == excluded
-        or excluded.all(exclusion => has_letter_or_digit(exclusion))
+        or excluded.all(exclusion => has_letter_or_digit(exclusion) and is_one_name(exclusion))
     })
 
-    kept_words = tx.keeps_rule("exclusions are only saved with a letter or a digit", are_words)
+    kept_words = tx.keeps_rule("each exclusion is one name, with a letter or a digit", are_words)
     proved require kept_words
 
     saved_weeks_fit = orders.all_changes(before.orders, (key, old_order, new_order) => {

@@ -60,9 +60,18 @@ test "exclusions are only saved with a letter or a digit" {
   ).contains("a letter or a digit")
 }
 
-test "a senior who was saved with a dash by an earlier release can still be paused" {
+test "an exclusion is only saved if it's one name" {
+  var changed = Senior { profile: edith() }
+  changed.profile.diet.excluded = ["fish", "eggs/milk"]
+  expect broken_by(
+    :coordinator,
+    db => db.seniors.put(each("edith", "new"), Private(charity, changed)),
+  ).contains("one name")
+}
+
+test "a senior who was saved with a dash or a slash by an earlier release can still be paused" {
   var saved = Senior { profile: edith() }, before = State {}
-  saved.profile.diet.excluded = ["-"]
+  saved.profile.diet.excluded = [each("-", "eggs/milk")]
   before.seniors.put("edith", Private(charity, saved))
   var after = copy before, tx = saved_state.fake_tx("ann", Moment.epoch(), Role.coordinator.rank())
   after.seniors.put("edith", Private(charity, Senior { ..saved, is_paused: true }))
