@@ -12,7 +12,8 @@ The checks are `stet prove --thorough` and `stet test --thorough --scripts`. Run
 
 An exclusion rules out any ingredient that contains it, so "nuts" rules out walnuts and also nutmeg. The call, the senior's form and the kitchen's warnings all go by this one rule.
 - **It compares words, and not food groups.** "dairy" doesn't rule out cheddar, unless the dish lists "dairy" too. Nor does "cow's milk" rule out "milk", or one spelling another, as with "chili" and "chilli".
-- **Only letters and digits count,** on either side, without capitals or accents. So "M.S.G." and "msg" are the same. Both are still shown as typed. Commas separate exclusions, so "eggs/milk" is just one, and catches neither.
+- **Only letters and digits count,** on either side, without capitals or accents. So "M.S.G." and "msg" are the same. Both are still shown as typed.
+- **Each is one food.** Commas, semicolons and line breaks separate them. "eggs/milk" and "nuts (all)" are refused, since only a space, a hyphen, an apostrophe, a full stop or % may come between an exclusion's words. "eggs and milk" and "eggs. milk" are accepted and catch neither, which the form warns of.
 - **Its last word may be singular or plural,** for the plurals that go like eggs, tomatoes, peaches, radishes, berries, leaves and chillies (-lies for -li). It stops there. "geese" doesn't rule out goose, "octopuses" octopus, "pierogies" pierogi, or "goats cheese" goat cheese. If in doubt, enter both.
 
 ## What's proved
@@ -53,7 +54,7 @@ Every change, including the server's own and any mutation that's added later (`S
 - Each change to an order takes its revision up by exactly one. That alone wouldn't make a new mutation check its screen, so save through src/orders.stet.
 - No order or senior is deleted.
 - Once a week has begun, its orders don't change and its dishes are only corrected. A change of time zone never opens or closes a week. Working out today's date in that zone is only tested.
-- When a senior is added or her exclusions change, each of them has a letter or a digit.
+- When a senior is added or her exclusions change, each of them has a letter or a digit, and isn't joined as "eggs/milk" is. Which marks count as joining is only tested.
 - Only a coordinator or an admin changes a senior, a menu or the time zone.
 
 ## What's checked as it runs

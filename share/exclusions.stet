@@ -32,6 +32,10 @@ pub fn is_one_name(exclusion: Str) -> Bool {
   parts.count(part => has_letter_or_digit(part)) <= 1
 }
 
+pub fn advice_to_split(exclusion: Str) -> Text {
+  "“{exclusion}” would be read as one long name. Enter each food by itself, with no marks or notes."
+}
+
 fn belongs_in_name(character: Char) -> Bool {
   match character {
     ' ' | '\u{a0}' | '-' | '\u{2010}' | '\u{2011}' => true  // pine nuts, self-raising flour

@@ -3,7 +3,7 @@ import calls { Edit, Seen }
 import unicode
 import server/backend { Now, Staff, Tx }
 import server/private_rows { Private }
-import ../share/exclusions { has_letter_or_digit }
+import ../share/exclusions { advice_to_split, has_letter_or_digit, is_one_name }
 import ../share/senior { digits_of, Profile }
 import ./access
 import ./call_backs
@@ -65,6 +65,10 @@ fn check_exclusions(profile: Profile) {
     fail calls.invalid(
       "An exclusion needs a letter or a digit. Leave the field empty if there's none."
     )
+  }
+
+  if profile.diet.excluded.first_where(exclusion => not is_one_name(exclusion)) is some(joined) {
+    fail calls.invalid(advice_to_split(joined))
   }
 }
 

@@ -1,6 +1,6 @@
 // The dialogs in which a coordinator notes a senior's details.
 import editing { Draft }
-import ../../share/exclusions { has_letter_or_digit, rules_out }
+import ../../share/exclusions { advice_to_split, has_letter_or_digit, is_one_name, rules_out }
 import ../../share/senior { Profile }
 import ../../src/menus
 import ../../src/seniors { ListedSenior }
@@ -71,6 +71,8 @@ view RuledOut(excluded: List<Text>) {
     caught = known.filter(ingredient => rules_out(exclusion, ingredient))
     if not has_letter_or_digit(exclusion) {
       <small class="warning">"“{exclusion}” has no letter or digit. Please remove it."</small>
+    } else if not is_one_name(exclusion) {
+      <small class="warning">{advice_to_split(exclusion)}</small>
     } else if caught.is_empty() {
       <small class="warning">
         "“{exclusion}” matches nothing on the menus so far. Check the spelling, or try a shorter word."

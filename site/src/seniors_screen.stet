@@ -4,6 +4,7 @@ import fields
 import icons { Icon }
 import extra/data_table { column }
 import widgets/dialog
+import ../../share/exclusions { advice_to_split, is_one_name }
 import ../../share/food { Grams, in_grams }
 import ../../src/seniors { ListedSenior }
 import ./late_changes { LateChanges }
@@ -55,6 +56,7 @@ view SeniorsScreen() at "/seniors" in Shell {
     </button>
   </header>
   <LateChanges/>
+  for listed in @everyone { <JoinedExclusion listed={listed}/> }
   <data_table.Search table={@table} label="Find a senior"/>
   <data_table.Table
     table={@table}
@@ -87,6 +89,15 @@ view SeniorsScreen() at "/seniors" in Shell {
   if @everyone.first_where(it => it.id == @editing_id) is some(listed) {
     <SeniorEditor key={listed.id} listed={listed} on.close={@editing_id = none}/>
   }
+}
+
+// An earlier release may have saved "eggs/milk", which protects her from neither.
+view JoinedExclusion(listed: ListedSenior) {
+  joined = listed.profile.diet.excluded.first_where(it => not is_one_name(it)) else return
+
+  <p class="alert danger">
+    <Icon name={icons.triangle_alert}/>"Please edit {listed.profile.name}. {advice_to_split(joined)}"
+  </p>
 }
 
 view SeniorButtons(listed: ListedSenior, on.edit) {
