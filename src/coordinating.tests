@@ -1,0 +1,28 @@
+// In these scenes, two coordinators change the same list of foods at once.
+import test_tabs { css }
+import server/scenarios { wait }
+import ../share/food { Diet }
+import ./calling { set_diet, set_up }
+import ./main { play }
+
+with scenarios
+
+test "a coordinator is told that keeping her list would remove another's exclusion" with test_tabs {
+  play(() => {
+    (office, _, edith) = set_up()
+    tab = office.open_tab("/seniors")
+    tab.click("Edit Edith Marsh")
+    tab.type("Excluded ingredients", "milk,")
+    expect tab.count(css("small.warning")) == 0
+    set_diet(office, edith, Diet { excluded: ["Fish", "peanuts", "eggs"], salt_limit: 9 })
+    wait(5s)
+    tab.click("Save")
+    expect tab.is_visible("Keep mine")
+    expect tab.texts(css("small.warning")) == ["Saving this list would remove eggs."]
+    tab.click("Keep mine")
+    tab.type("Excluded ingredients", "eggs,")
+    expect tab.count(css("small.warning")) == 0
+    tab.click("Save")
+    expect tab.texts(css("td .badge")) == ["Fish", "peanuts", "milk", "eggs"]
+  })
+}
