@@ -2,8 +2,9 @@
 import test_tabs { css }
 import server/scenarios { wait }
 import ../share/food { Diet }
-import ./calling { set_diet, set_up }
+import ./calling { correct, set_diet, set_up }
 import ./main { play }
+import ./samples { recipe }
 
 with scenarios
 
@@ -24,5 +25,30 @@ test "a coordinator is told that keeping her list would remove another's exclusi
     expect tab.count(css("small.warning")) == 0
     tab.click("Save")
     expect tab.texts(css("td .badge")) == ["Fish", "peanuts", "milk", "eggs"]
+  })
+}
+
+test "each form names the saved foods that it would remove, whenever they came" with test_tabs {
+  (address, button, field) = each(
+    ("/seniors", "Edit Edith Marsh", "Excluded ingredients"),
+    ("/menu", "Correct Monday's Lentil soup", "Ingredients"),
+  )
+
+  has_pressed_save = each(false, true)
+  play(() => {
+    (office, _, edith) = set_up()
+    tab = office.open_tab(address)
+    tab.click(button)
+    tab.type(field, "milk,")
+    if has_pressed_save {
+      tab.set_network(:late_request(2s))
+      tab.click("Save")
+    }
+
+    theirs = recipe("Lentil soup", 1, "eggs, milk, wheat")
+    correct(office, theirs)
+    set_diet(office, edith, Diet { excluded: theirs.ingredients, salt_limit: 9 })
+    wait(10s)
+    expect tab.texts(css("small.warning")) == ["Saving this list would remove eggs, wheat."]
   })
 }
