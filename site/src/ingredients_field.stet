@@ -16,8 +16,11 @@ pub fn ingredients_in(recipes: [Recipe]) -> List<Text> {
   found.sorted_by(name => text_search.fold(name))
 }
 
-pub view IngredientsField(label: Str, edit value: Draft<Ingredients>, children: view()) {
+// If someone else changes the list meanwhile, the form asks whose to keep, but doesn't show theirs.
+// So this names whatever `saved` has that the draft lacks.
+pub view IngredientsField(label: Str, edit value: Draft<Ingredients>, saved: Ingredients, children: view()) {
   live chosen = @value.map(item => Option { value: item.text(), label: item.text() })
+  live removed = saved.filter(name => not @value.any(item => item.text() == name))
   var typed = ""
   live cookbook = Server.menus.cookbook()
   live known = ingredients_in(@cookbook else [])
@@ -42,6 +45,9 @@ pub view IngredientsField(label: Str, edit value: Draft<Ingredients>, children: 
       on.search={@typed = value}
       on.change={choose(value)}
     />
+    if not @removed.is_empty() {
+      <small class="warning">"Saving this list would remove {@removed.join(", ")}."</small>
+    }
     children()
   </div>
 }

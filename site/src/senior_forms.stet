@@ -20,7 +20,7 @@ pub view NewSeniorDialog(on.close) {
         on.close()
       }
     >
-      <ProfileFields profile={edit @draft}/>
+      <ProfileFields profile={edit @draft} saved={none}/>
       <SaveOrCancel on.cancel={on.close()}/>
     </form>
   </FormDialog>
@@ -39,16 +39,16 @@ pub view SeniorEditor(listed: ListedSenior, on.close) {
         on.close()
       }
     >
-      <ProfileFields profile={edit @draft}/>
+      <ProfileFields profile={edit @draft} saved={listed.profile}/>
       <SaveOrCancel on.cancel={on.close()}/>
     </form>
   </FormDialog>
 }
 
-view ProfileFields(edit profile: Draft<Profile>) {
+view ProfileFields(edit profile: Draft<Profile>, saved: Profile?) {
   <Field label="Name" value={edit @profile.name} required autocomplete="off"/>
   <Field label="Phone" type="tel" value={edit @profile.phone} required autocomplete="off"/>
-  <IngredientsField label="Excluded ingredients" value={edit @profile.diet.excluded}>
+  <IngredientsField label="Excluded ingredients" value={edit @profile.diet.excluded} saved={saved?.diet.excluded else []}>
     <RuledOut excluded={@profile.diet.excluded.map(item => item.text())}/>
   </IngredientsField>
   <Field
