@@ -2,7 +2,8 @@ import test_tabs { css }
 import server/scenarios
 import ./account { joined, signed_in }
 import ./main { play }
-import ./samples { edith, enter_menu, walter }
+import ./menus
+import ./samples { edith, enter_menu, next_week, recipe, walter }
 
 test "a coordinator adds a senior, and is told of a limit in milligrams" with scenarios, test_tabs {
   play(() => {
@@ -79,5 +80,17 @@ test "the form shows what each exclusion rules out, and warns of a typo" with sc
     tab.type("Excluded ingredients", "nuts, celary,")
     expect tab.is_visible("“nuts” rules out Peanut butter, peanuts, walnuts.")
     expect tab.has_text(css("small.warning"), "“celary” matches nothing")
+  })
+}
+
+test "the form finds a food in a dish whose name another day's has" with scenarios, test_tabs {
+  play(() => {
+    office = signed_in("admin")
+    office.send(Server.menus.add_dish(next_week, 0, recipe("Soup", 1, "leeks")))
+    office.send(Server.menus.add_dish(next_week, 1, recipe("Soup", 1, "celery")))
+    tab = office.open_tab("/seniors")
+    tab.click("Add a senior")
+    tab.type("Excluded ingredients", "celery,")
+    expect tab.is_visible("“celery” rules out celery.")
   })
 }
