@@ -1,9 +1,10 @@
 import test_tabs { css }
 import server/scenarios
+import ../share/weeks { every_day }
 import ./account { joined, signed_in }
 import ./main { play }
 import ./menus
-import ./samples { edith, enter_menu, next_week, recipe, walter }
+import ./samples { edith, enter_menu, march, next_week, recipe, walter }
 
 test "a coordinator adds a senior, and is told of a limit in milligrams" with scenarios, test_tabs {
   play(() => {
@@ -92,5 +93,26 @@ test "the form finds a food in a dish whose name another day's has" with scenari
     tab.click("Add a senior")
     tab.type("Excluded ingredients", "celery,")
     expect tab.is_visible("“celery” rules out celery.")
+  })
+}
+
+test "the form looks at every dish, whatever its name, day or week" with scenarios, test_tabs {
+  play(() => {
+    office = signed_in("admin")
+    var served = List<Text>()
+    for week in [march(8), march(15)] {
+      for day in every_day {
+        for name in ["Soup", "Pie"] {
+          food = "herb {10 + served.size}"
+          office.send(Server.menus.add_dish(week, day, recipe(name, 1, "{food}, herb 10")))
+          served.push(food)
+        }
+      }
+    }
+
+    tab = office.open_tab("/seniors")
+    tab.click("Add a senior")
+    tab.type("Excluded ingredients", "herbs,")
+    expect tab.is_visible("“herbs” rules out {served.join(", ")}.")
   })
 }
