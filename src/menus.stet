@@ -1,5 +1,6 @@
 // The coordinator's menu for each week.
 import calls { Edit, Seen }
+import text_search
 import unicode
 import server/backend { Now, Staff, Tx }
 import ../share/food { Dish, Menu, Recipe, most_dishes_a_day }
@@ -23,7 +24,7 @@ export query board(_: Staff, db: State, now: Now, week: Week?) -> MenuBoard {
 // The newest recipe of each name from the last year of menus, for the forms to suggest.
 export query cookbook(_: Staff, db: State) -> List<Recipe> {
   var by_name = Map<Text, Recipe>()
-  for menu in db.menus.all().reversed().limit(52).values() {
+  for menu in recent_menus(db) {
     for dish in menu.dishes {
       name = unicode.name_key(dish.recipe.name)
       if not by_name.has(name) { by_name[name] = dish.recipe }
@@ -32,6 +33,20 @@ export query cookbook(_: Staff, db: State) -> List<Recipe> {
 
   by_name.values()
 }
+
+// Everything in those menus' dishes. The cookbook has less, since two recipes may share a name.
+export query ingredients(_: Staff, db: State) -> List<Text> {
+  var found = Set<Text>()
+  for menu in recent_menus(db) {
+    for dish in menu.dishes {
+      for name in dish.recipe.ingredients { _ = found.add(name) }
+    }
+  }
+
+  found.keys().sorted_by(name => text_search.fold(name))
+}
+
+fn recent_menus(db: State) -> List<Menu> { db.menus.all().reversed().limit(52).values() }
 
 export mutation add_dish(
   staff: Staff,

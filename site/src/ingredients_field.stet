@@ -2,19 +2,8 @@
 import editing { Draft }
 import text_search
 import widgets/combobox { MultiSelect, Option }
-import ../../share/food { Ingredients, Recipe }
+import ../../share/food { Ingredients }
 import ../../src/menus
-
-pub fn ingredients_in(recipes: [Recipe]) -> List<Text> {
-  var found = List<Text>()
-  for recipe in recipes {
-    for name in recipe.ingredients {
-      if not found.has(name) { found.push(name) }
-    }
-  }
-
-  found.sorted_by(name => text_search.fold(name))
-}
 
 // If someone else changes the list meanwhile, the form asks whose to keep, but doesn't show theirs.
 // So this names whatever `saved` has that the draft lacks.
@@ -22,10 +11,9 @@ pub view IngredientsField(label: Str, edit value: Draft<Ingredients>, saved: Ing
   live chosen = @value.map(item => Option { value: item.text(), label: item.text() })
   live removed = saved.filter(name => not @value.any(item => item.text() == name))
   var typed = ""
-  live cookbook = Server.menus.cookbook()
-  live known = ingredients_in(@cookbook else [])
+  live known = Server.menus.ingredients()
   live suggested =
-    @known.filter(name => not @typed.is_blank() and text_search.contains(name, @typed.trim()))
+    (@known else []).filter(name => not @typed.is_blank() and text_search.contains(name, @typed.trim()))
 
   fn choose(options: [Option]) {
     @value.clear()

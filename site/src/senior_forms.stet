@@ -4,7 +4,7 @@ import ../../share/exclusions { advice_to_split, has_letter_or_digit, is_one_nam
 import ../../share/senior { Profile }
 import ../../src/menus
 import ../../src/seniors { ListedSenior }
-import ./ingredients_field { IngredientsField, ingredients_in }
+import ./ingredients_field { IngredientsField }
 import ./layout { Field, FormDialog, SaveOrCancel }
 
 pub view NewSeniorDialog(on.close) {
@@ -63,9 +63,9 @@ view ProfileFields(edit profile: Draft<Profile>, saved: Profile?) {
 
 // Shows what each exclusion catches, since a misspelled one would quietly catch nothing.
 view RuledOut(excluded: List<Text>) {
-  live cookbook = Server.menus.cookbook()
+  live ingredients = Server.menus.ingredients()
 
-  known = ingredients_in(@cookbook else return)
+  known = @ingredients else return
 
   for i, exclusion in excluded key i {
     caught = known.filter(ingredient => rules_out(exclusion, ingredient))
