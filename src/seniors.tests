@@ -116,3 +116,15 @@ test "the form looks at every dish, whatever its name, day or week" with scenari
     expect tab.is_visible("“herbs” rules out {served.join(", ")}.")
   })
 }
+
+test "the form warns of a typo that has no comma after it" with scenarios, test_tabs {
+  play(() => {
+    office = signed_in("admin")
+    enter_menu(office)
+    _ = office.send(Server.seniors.add(edith()))
+    tab = office.open_tab("/seniors")
+    tab.click("Edit Edith Marsh")
+    tab.type("Excluded ingredients", "celary")
+    expect tab.texts(css("small.warning")).any(line => line.starts_with("“celary” matches nothing"))
+  })
+}
