@@ -128,3 +128,21 @@ test "the form warns of a typo that has no comma after it" with scenarios, test_
     expect tab.texts(css("small.warning")).any(line => line.starts_with("“celary” matches nothing"))
   })
 }
+
+test "before Save is pressed, the form has a line on each exclusion that it saves"
+    with scenarios, test_tabs {
+  (entered, is_pasted) =
+    (each("celary", "eggs, celary ", "eggs; celary;", "eggs, eggs"), each(false, true))
+  play(() => {
+    office = signed_in("admin")
+    _ = office.send(Server.seniors.add(walter()))
+    tab = office.open_tab("/seniors")
+    tab.click("Edit Walter Okafor")
+    field = "Excluded ingredients"
+    if is_pasted { tab.paste(field, entered) } else { tab.type(field, entered) }
+    warned_of = tab.texts(css("small.warning")).map(line => Text(line.cut(' ').0))
+    tab.click("Save")
+    saved = office.send(Server.seniors.list())[0].profile.diet.excluded
+    expect not saved.is_empty() and warned_of == saved.map(exclusion => "“{exclusion}”")
+  })
+}
