@@ -146,3 +146,17 @@ test "before Save is pressed, the form has a line on each exclusion that it save
     expect not saved.is_empty() and warned_of == saved.map(exclusion => "“{exclusion}”")
   })
 }
+
+test "what was typed to find a suggestion stops counting once it's picked"
+    with scenarios, test_tabs {
+  play(() => {
+    office = signed_in("admin")
+    enter_menu(office)
+    tab = office.open_tab("/seniors")
+    tab.click("Add a senior")
+    tab.type("Excluded ingredients", "nuts")
+    expect tab.has_text(css("dialog"), "“nuts”")
+    tab.click(css("[role=option]", text: "walnuts"))
+    expect tab.has_text(css("dialog"), "“walnuts”") and not tab.has_text(css("dialog"), "“nuts”")
+  })
+}

@@ -76,9 +76,11 @@ view NameOrEarlierDish(edit recipe: Draft<Recipe>) {
 
 view IngredientsAndSalt(edit recipe: Draft<Recipe>, saved: Recipe?) {
   <IngredientsField label="Ingredients" value={edit @recipe.ingredients} saved={saved?.ingredients else []}>
-    <small class="muted">
-      "Exclusions go by these words, so name the food group too, as in “cod, fish” or “cheddar, dairy”."
-    </small>
+    view hint(_) {
+      <small class="muted">
+        "Exclusions go by these words, so name the food group too, as in “cod, fish” or “cheddar, dairy”."
+      </small>
+    }
   </IngredientsField>
   <Field
     label="Salt in a portion, in grams"

@@ -7,10 +7,11 @@ import ../../src/menus
 
 // If someone else changes the list meanwhile, the form asks whose to keep, but doesn't show theirs.
 // So this names whatever `saved` has that the draft lacks.
-pub view IngredientsField(label: Str, edit value: Draft<Ingredients>, saved: Ingredients, children: view()) {
+pub view IngredientsField(label: Str, edit value: Draft<Ingredients>, saved: Ingredients, hint: view(List<Text>)) {
   live chosen = @value.map(item => Option { value: item.text(), label: item.text() })
-  live removed = saved.filter(name => not @value.any(item => item.text() == name))
   var typed = ""
+  live entered = with_last(@value.map(item => item.text()), @typed.trim())
+  live removed = saved.filter(name => not @entered.has(name))
   live known = Server.menus.ingredients()
   live suggested =
     (@known else []).filter(name => not @typed.is_blank() and text_search.contains(name, @typed.trim()))
@@ -36,6 +37,12 @@ pub view IngredientsField(label: Str, edit value: Draft<Ingredients>, saved: Ing
     if not @removed.is_empty() {
       <small class="warning">"Saving this list would remove {@removed.join(", ")}."</small>
     }
-    children()
+    hint(@entered)
   </div>
+}
+
+// What's still being typed is saved too, so it counts before it becomes a chip.
+fn with_last(take names: List<Text>, last: Str) -> List<Text> {
+  if not last.is_empty() and not names.has(last) { names.push(last) }
+  names
 }

@@ -49,7 +49,7 @@ view ProfileFields(edit profile: Draft<Profile>, saved: Profile?) {
   <Field label="Name" value={edit @profile.name} required autocomplete="off"/>
   <Field label="Phone" type="tel" value={edit @profile.phone} required autocomplete="off"/>
   <IngredientsField label="Excluded ingredients" value={edit @profile.diet.excluded} saved={saved?.diet.excluded else []}>
-    <RuledOut excluded={@profile.diet.excluded.map(item => item.text())}/>
+    view hint(excluded) { <RuledOut excluded={excluded}/> }
   </IngredientsField>
   <Field
     label="Weekly salt limit, in grams"
