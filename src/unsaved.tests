@@ -20,3 +20,22 @@ test "confirming the week doesn't throw away a note that's been typed" with test
     expect sheet(ann, edith).note == "Her doctor says no more eggs"
   })
 }
+
+test "each form that's kept off the device asks before its typing is lost" with test_tabs {
+  (screen, button, field) = each(
+    ("Calls", "Call Edith Marsh", "A new note"),
+    ("Seniors", "Add a senior", "Name"),
+    ("Seniors", "Edit Edith Marsh", "Tips for whoever calls"),
+  )
+
+  has_typed = each(true, false)
+  play(() => {
+    tab = set_up().0.open_tab("/account")
+    tab.click(screen)
+    tab.click(button)
+    if has_typed { tab.type(field, "Rose") }
+    tab.back()
+    expect tab.browser_messages().size == Int(has_typed)
+    if has_typed { expect tab.value(field) == "Rose" } else { expect not tab.is_visible(field) }
+  })
+}
