@@ -35,6 +35,7 @@ The dinners:
 - An exclusion with no letter or digit is refused, and nothing is saved. One that an earlier release saved rules out only an ingredient that has none either, and has to be removed when she's next edited. She can still be paused and resumed.
 - An exclusion such as "eggs/milk" is refused too. One that an earlier release saved still catches neither food, and the Seniors screen asks for it to be put right.
 - The forms for a senior and a dish name each saved exclusion or ingredient that they would remove, including one that another coordinator has just added.
+- The page asks before leaving a note or a senior's form that hasn't been saved. Confirming a week goes back to the list, unless there's such a note.
 - Swapping a dinner in a confirmed week leaves it confirmed.
 - A senior can skip a week. Her picks are kept, but have to be confirmed again if she changes her mind.
 - A change to a senior or a dish is never refused because of an order. If her confirmed week no longer fits, it leaves the kitchen's totals until she's called back. If the week has already begun, the totals stay, and the kitchen's sheet warns of each dinner that's affected.

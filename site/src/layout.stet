@@ -1,5 +1,6 @@
 // What the screens share.
 import avatar { Avatar }
+import form_state
 import icons { Icon }
 import router
 import widgets/dialog
@@ -91,6 +92,15 @@ pub view FormDialog(title: Str, on.close, children: view()) {
     <h2>{title}</h2>
     children()
   </dialog.AlertDialog>
+}
+
+// For a form that says `data-never-store`, since the page can't put its typing back.
+pub view AskBeforeLeaving(form_id: Str) {
+  task ask {
+    run while form_state.is_dirty(form_id)
+
+    await router.ask_before_leaving("Leave without saving what you've typed?")
+  }
 }
 
 pub view SaveOrCancel(on.cancel) {

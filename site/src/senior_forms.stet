@@ -5,13 +5,15 @@ import ../../share/senior { Profile }
 import ../../src/menus
 import ../../src/seniors { ListedSenior }
 import ./ingredients_field { IngredientsField }
-import ./layout { Field, FormDialog, SaveOrCancel }
+import ./layout { AskBeforeLeaving, Field, FormDialog, SaveOrCancel }
 
 pub view NewSeniorDialog(on.close) {
   var draft = Draft<Profile>.blank()
 
   <FormDialog title="A new senior" on.close={on.close()}>
+    <AskBeforeLeaving form_id="senior"/>
     <form
+      id="senior"
       edits={edit @draft}
       key="new"
       data-never-store=""
@@ -30,7 +32,9 @@ pub view SeniorEditor(listed: ListedSenior, on.close) {
   var draft = Draft.of(listed.profile)
 
   <FormDialog title={listed.profile.name} on.close={on.close()}>
+    <AskBeforeLeaving form_id="senior"/>
     <form
+      id="senior"
       edits={edit @draft}
       key={listed.id}
       data-never-store=""

@@ -1,5 +1,6 @@
 // A call with one senior, which goes through the seven days and ends by reading the week back.
 import calls { CallError }
+import form_state
 import icons { Icon }
 import router
 import widgets/tabs
@@ -13,7 +14,7 @@ import ../layout { Shell }
 import ../week_header { week_label }
 import ./day_step { DayStep }
 import ./read_back { DinnerList, ReadBack }
-import ./sidebar { Sidebar }
+import ./sidebar { Sidebar, note_form }
 import ./steps { StepTabs, next_step }
 
 view CallScreen(week: Week, senior_id: Text) at "/calls/{week}/{senior_id}" in Shell {
@@ -31,7 +32,7 @@ view CallScreen(week: Week, senior_id: Text) at "/calls/{week}/{senior_id}" in S
   fn confirm() {
     await Server.orders.confirm(@decision.seen) catch error { fail reworded(error) }
     toasts.show("{@sheet.profile.name}'s week is confirmed.", kind: :success)
-    router.push("/?week={week}")
+    if not form_state.is_dirty(note_form) { router.push("/?week={week}") }
   }
 
   fn set_skipped(is_skipped: Bool) {

@@ -4,6 +4,9 @@ import widgets/relative_time { RelativeTime }
 import ../../../share/food { Grams, in_grams }
 import ../../../share/senior { Note, Profile }
 import ../../../src/call_sheet { CallSheet }
+import ../layout { AskBeforeLeaving }
+
+pub const note_form: Literal = "new-note"
 
 pub view Sidebar(sheet: CallSheet, on.note: Note, on.skip) {
   fn ask_to_skip() {
@@ -61,7 +64,9 @@ view SaltMeter(sheet: CallSheet) {
 view NoteForm(sheet: CallSheet, on.save: Note) {
   fn save(note: Note) { await on.save(note) }
 
+  <AskBeforeLeaving form_id={note_form}/>
   <form
+    id={note_form}
     class="part"
     data-never-store=""
     on.submit={
