@@ -67,6 +67,12 @@ test "a stray mark on either side doesn't hide an ingredient" {
   expect rules_out(exclusion, ingredient)
 }
 
+test "a letter is the same whether it's stored whole or in pieces" {
+  whole = each("땅콩", "우유", "エビ", "そば", "crème", "яйцо")
+  pieces = unicode.nfd(whole)
+  expect pieces != whole and rules_out(whole, pieces) and rules_out(pieces, whole)
+}
+
 test "a dash or a lone s doesn't rule out everything" {
   expect not rules_out(each("-", "?", "s", "'s"), "rice")
 }
