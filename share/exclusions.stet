@@ -91,7 +91,8 @@ fn simplified(name: Str) -> Text {
 
 fn simplified_in_any_script(name: Str) -> Text {
   folded = text_search.fold(name)
-  unicode.split_where(folded, character => not is_letter_or_digit(character)).join("")
+  letters = unicode.split_where(folded, character => not is_letter_or_digit(character)).join("")
+  unicode.nfc(letters)  // Pasted Korean or Japanese may have each letter in pieces.
 }
 
 fn is_letter_or_digit(character: Char) -> Bool {
