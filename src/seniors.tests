@@ -35,6 +35,15 @@ test "nobody is listed twice, though a couple can share a phone" with scenarios 
   })
 }
 
+test "a curly apostrophe doesn't make her a second senior" with scenarios {
+  play(() => {
+    office = signed_in("admin")
+    _ = office.send(Server.seniors.add(Profile { ..edith(), name: "Mary O'Neil" }))
+    expect office.send(Server.seniors.add(Profile { ..edith(), name: "Mary O’Neil" })) fails e
+      and e.message.contains("already on the list")
+  })
+}
+
 test "a volunteer can't list or add seniors" with scenarios {
   play(() => {
     ann = joined("ann")
