@@ -79,7 +79,7 @@ fn mentions(ingredient: Str, words: [Text]) -> Bool {
 }
 
 // Just the letters and digits, without capitals or accents, so that "Goat's milk" is "goatsmilk".
-fn simplified(name: Str) -> Text {
+pub fn simplified(name: Str) -> Text {
   claim if name.bytes.is_ascii() { result == plain_letters(name) }
 
   // Most names are ASCII, and a proof can't follow one through Unicode's tables.

@@ -3,6 +3,7 @@ import calls { Edit, Seen }
 import text_search
 import unicode
 import server/backend { Now, Staff, Tx }
+import ../share/exclusions { simplified }
 import ../share/food { Dish, Menu, Recipe, most_dishes_a_day }
 import ../share/weeks { Day, Week, day_name }
 import ./calendar { ShownWeek }
@@ -93,8 +94,8 @@ export mutation correct_dish(
   var menu = db.menu(week)
   place = place_of(menu, id)
   recipe = change.over(menu.dishes[place].recipe)
+  check_name_is_free(menu, Dish { ..menu.dishes[place], recipe })
   menu.dishes[place].recipe = recipe
-  check_name_is_free(menu, menu.dishes[place])
   save(edit db, staff, tx.now, week, menu)
   recipe
 }
@@ -132,9 +133,12 @@ fn place_of(menu: Menu, id: Str) -> Size {
 
 // Neither a senior nor the kitchen could tell two such dishes apart.
 fn check_name_is_free(menu: Menu, dish: Dish) {
-  name = unicode.name_key(dish.recipe.name)
-  others = menu.on(dish.day).filter(other => other.id != dish.id)
-  if others.any(other => unicode.name_key(other.recipe.name) == name) {
+  name = simplified(dish.recipe.name)
+  holders = menu.on(dish.day).filter(other => simplified(other.recipe.name) == name)
+
+  // A dish can always keep its name, even if an earlier release gave that to another too.
+  if holders.any(holder => holder.id == dish.id) { return }
+  if not holders.is_empty() {
     fail calls.invalid("{day_name(dish.day)} already has a dish with that name.")
   }
 }

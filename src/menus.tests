@@ -20,6 +20,13 @@ test "a day's menu is short, and its dishes have different names" with scenarios
   })
 }
 
+test "a dish that an earlier release listed twice can still be corrected" {
+  first = Dish { id: "first", day: 0, recipe: recipe("Shepherd's pie", 1) }
+  second = Dish { id: "second", day: 0, recipe: recipe("Shepherds pie", 1) }
+  corrected = Dish { ..first, recipe: recipe("Shepherd's pie", 1, "lamb, milk") }
+  check_name_is_free(Menu { dishes: [first, second] }, corrected)
+}
+
 test "once a week has begun its dishes can only be corrected, until it's over" with scenarios {
   play(() => {
     office = signed_in("admin")

@@ -1,9 +1,8 @@
 // The coordinator's list of seniors.
 import calls { Edit, Seen }
-import unicode
 import server/backend { Now, Staff, Tx }
 import server/private_rows { Private }
-import ../share/exclusions { advice_to_split, has_letter_or_digit, is_one_name }
+import ../share/exclusions { advice_to_split, has_letter_or_digit, is_one_name, simplified }
 import ../share/senior { digits_of, Profile }
 import ./access
 import ./call_backs
@@ -22,7 +21,7 @@ export query list(staff: Staff, db: State) -> List<ListedSenior> {
 export mutation add(staff: Staff, edit db: State, edit tx: Tx, profile: Profile) -> Text {
   id = tx.new_id()
   check_exclusions(profile)
-  check_not_listed(db, staff, id, profile)
+  check_not_listed(access.seniors(db, staff.role), id, profile)
   save(edit db, staff, tx.now, id, Senior { profile })
   id
 }
@@ -37,7 +36,7 @@ export mutation update(
   saved = access.senior(db, staff.role, id)
   profile = change.over(saved.profile)
   check_exclusions(profile)
-  check_not_listed(db, staff, id, profile)
+  check_not_listed(access.seniors(db, staff.role), id, profile)
   save(edit db, staff, tx.now, id, Senior { ..saved, profile })
   profile
 }
@@ -74,13 +73,16 @@ fn check_exclusions(profile: Profile) {
 
 // Someone who was entered twice would be called twice, and cooked for twice. A couple can still
 // share a phone.
-fn check_not_listed(db: State, staff: Staff, id: Str, profile: Profile) {
-  if access.seniors(db, staff.role)
-      .any((other_id, other) => other_id != id and identity(other.profile) == identity(profile)) {
+fn check_not_listed(everyone: Map<Text, Senior>, id: Str, profile: Profile) {
+  hers = identity(profile)
+
+  // Her diet can always be changed, even if an earlier release listed her twice.
+  if everyone.get(id) is some(saved) and identity(saved.profile) == hers { return }
+  if everyone.any((_, other) => identity(other.profile) == hers) {
     fail calls.invalid("Someone with that name and phone is already on the list.")
   }
 }
 
 fn identity(profile: Profile) -> (Text, Text) {
-  (unicode.name_key(profile.name), digits_of(profile.phone))
+  (simplified(profile.name), digits_of(profile.phone))
 }

@@ -44,6 +44,13 @@ test "a curly apostrophe doesn't make her a second senior" with scenarios {
   })
 }
 
+test "someone whom an earlier release listed twice can still be given an exclusion" {
+  var everyone = Map<Text, Senior>()
+  everyone["first"] = Senior { profile: walter() }
+  everyone["second"] = Senior { profile: Profile { ..walter(), name: "Walter  Okafor" } }
+  check_not_listed(everyone, "first", Profile { ..walter(), diet: edith().diet })
+}
+
 test "a volunteer can't list or add seniors" with scenarios {
   play(() => {
     ann = joined("ann")
