@@ -2,13 +2,15 @@ import tasks
 import test_tabs { css }
 import server/scenarios { becomes_true, wait }
 import ../share/food { Diet }
+import ../share/senior { Profile }
 import ./account { joined }
 import ./calling {
   add_senior, choose, confirm_week, correct, fresh, plain_week, set_diet, set_paused, set_up,
 }
 import ./main { play }
 import ./orders
-import ./samples { recipe }
+import ./samples { recipe, walter }
+import ./seniors
 
 with scenarios
 
@@ -79,6 +81,19 @@ test "once the week has begun, the kitchen is warned of what has changed" with t
       "Edith Marsh's week is now 0.25 g over their salt limit.",
       "Al has been paused. Don't send their remaining dinners.",
     ]
+  })
+}
+
+test "the packing list tells two seniors of the same name apart" with test_tabs {
+  play(() => {
+    (office, ann, edith) = set_up()
+    namesake = office.send(Server.seniors.add(Profile { ..walter(), name: "Edith Marsh" }))
+    confirm_week(ann, edith)
+    confirm_week(ann, namesake, ["Chicken satay"])
+    tab = office.open_tab("/kitchen?part=packing")
+    expect tab.texts(css("td strong")) == ["Edith Marsh (555-0101)", "Edith Marsh (555-0102)"]
+    dinners = tab.texts(css(".dinner"))
+    expect dinners[2] == "Mushroom risotto" and dinners[9] == "Chicken satay"
   })
 }
 
