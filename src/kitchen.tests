@@ -9,7 +9,7 @@ import ./calling {
 }
 import ./main { play }
 import ./orders
-import ./samples { recipe, walter }
+import ./samples { next_week, recipe, walter }
 import ./seniors
 
 with scenarios
@@ -94,6 +94,25 @@ test "the packing list tells two seniors of the same name apart" with test_tabs 
     expect tab.texts(css("td strong")) == ["Edith Marsh (555-0101)", "Edith Marsh (555-0102)"]
     dinners = tab.texts(css(".dinner"))
     expect dinners[2] == "Mushroom risotto" and dinners[9] == "Chicken satay"
+  })
+}
+
+test "wherever the sheet names a senior, that name is hers alone" {
+  (name, her_week) = (each("Edith Marsh", "édith  marsh."), each("confirmed", "missed", "paused"))
+  play(() => {
+    (office, ann, edith) = set_up()
+    (namesake, al) = (add_senior(office, name), add_senior(office, "Al"))
+    for id in [copy edith, al] { confirm_week(ann, id) }
+    if her_week == "confirmed" { confirm_week(ann, namesake) }
+    if her_week == "paused" { set_paused(office, namesake, true) }
+    wait(168h)
+    set_diet(office, edith, Diet { excluded: ["eggs"], salt_limit: 6 })
+
+    shown = office.send(Server.kitchen.sheet(next_week))
+    names = shown.deliveries.map(it => it.name) + shown.uncounted.map(it => it.name)
+    expected: List<Text> = ["Edith Marsh (555-0101)", "Al", "{name} (555-0102)"]
+    expect names.sorted() == expected[..if her_week == "paused" { 2 } else { 3 }].sorted()
+    expect shown.warnings.count(warning => warning.contains("Edith Marsh (555-0101)")) == 2
   })
 }
 
