@@ -32,6 +32,7 @@ The dinners:
 - Dishes are added and removed until the week begins, and can be corrected until it's over.
 - No two seniors have the same name and phone. A senior who leaves is paused, and not deleted.
 - Two seniors' or two dishes' names are the same if their letters and digits are, without capitals or accents. A pair that an earlier release let in stays, and can still be edited.
+- If two seniors share a name, the kitchen's sheet gives each one's phone after it.
 - README.md says what an exclusion rules out. Letters of any script count, and so do the vowel signs of Hindi or Thai. The senior's form shows what each exclusion catches, and warns if that's nothing.
 - An exclusion with no letter or digit is refused, and nothing is saved. One that an earlier release saved rules out only an ingredient that has none either, and has to be removed when she's next edited. She can still be paused and resumed.
 - An exclusion such as "eggs/milk" is refused too. One that an earlier release saved still catches neither food, and the Seniors screen asks for it to be put right.

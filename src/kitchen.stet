@@ -72,21 +72,40 @@ export query sheet(staff: Staff, db: State, now: Now, week: Week?) -> KitchenShe
   confirmed = everyone.filter(hers => hers.order.stage is :confirmed)
   undecided =
     everyone.filter(hers => not hers.is_paused and hers.order.stage is :choosing | :call_back)
+  name_counts = count_names(everyone)
   KitchenSheet {
     shown,
     totals: totals_for(db.menu(shown.week), confirmed),
     deliveries: confirmed.map(hers => Delivery {
       senior_id: hers.senior_id,
-      name: hers.profile.name,
+      name: name_on_sheet(hers, name_counts),
       dinners: hers.dinners().map(dish => Text(dish.recipe.name)),
     }),
     uncounted: undecided.map(hers => Uncounted {
       senior_id: hers.senior_id,
-      name: hers.profile.name,
+      name: name_on_sheet(hers, name_counts),
       status: hers.status(),
     }),
-    warnings: confirmed.flat_map(hers => warnings_for(hers, today)),
+    warnings: confirmed.flat_map(
+      hers => warnings_for(hers, name_on_sheet(hers, name_counts), today)
+    ),
   }
+}
+
+// Two seniors who share a name never share a phone, so that tells their dinners apart.
+fn name_on_sheet(hers: SeniorWeek, name_counts: Map<Text, Int>) -> Text {
+  name = hers.profile.name
+  is_hers_alone = name_counts.get(exclusions.simplified(name)) == 1
+  if is_hers_alone { name } else { "{name} ({hers.profile.phone})" }
+}
+
+fn count_names(everyone: [SeniorWeek]) -> Map<Text, Int> {
+  var counts = Map<Text, Int>()
+  for hers in everyone {
+    counts.get_or_insert(exclusions.simplified(hers.profile.name), 0) += 1
+  }
+
+  counts
 }
 
 fn totals_for(menu: Menu, confirmed: [SeniorWeek]) -> List<Total> {
@@ -128,12 +147,13 @@ export query week_with_warnings(staff: Staff, db: State, now: Now) -> Week? {
   today = calendar.today(db, now)
   week = try Week.of(today.monday())
   everyone = senior_week.everyone(db, staff.role, now, week)
-  if everyone.all(hers => warnings_for(hers, today).is_empty()) { none } else { week }
+  is_clear = everyone.all(hers => warnings_for(hers, hers.profile.name, today).is_empty())
+  if is_clear { none } else { week }
 }
 
 // Once a week has begun it's too late for a call back, so the kitchen has to act on a change.
-fn warnings_for(hers: SeniorWeek, today: Date) -> List<Text> {
-  (name, diet) = (hers.profile.name, hers.profile.diet)
+fn warnings_for(hers: SeniorWeek, name: Str, today: Date) -> List<Text> {
+  diet = hers.profile.diet
   if hers.phase is not :under_way or hers.order.stage is not :confirmed { return [] }
   if hers.is_paused {
     return ["{name} has been paused. Don't send their remaining dinners."]
