@@ -2,7 +2,7 @@
 import editing { Draft }
 import text_search
 import widgets/combobox { Combobox }
-import ../../share/food { Dish, Recipe, in_grams }
+import ../../share/food { Dish, Ingredients, Recipe, in_grams }
 import ../../share/weeks { Day, Week, day_name }
 import ../../src/menus
 import ./ingredients_field { IngredientsField }
@@ -21,7 +21,7 @@ pub view NewDishDialog(week: Week, day: Day, on.close) {
       }
     >
       <NameOrEarlierDish recipe={edit @draft}/>
-      <IngredientsAndSalt recipe={edit @draft} saved={none}/>
+      <IngredientsAndSalt recipe={edit @draft} saved={[]}/>
       <SaveOrCancel on.cancel={on.close()}/>
     </form>
   </FormDialog>
@@ -43,7 +43,7 @@ pub view DishEditor(week: Week, dish: Dish, on.close) {
       }
     >
       <Field label="Dish" value={edit @draft.name} required autocomplete="off"/>
-      <IngredientsAndSalt recipe={edit @draft} saved={dish.recipe}/>
+      <IngredientsAndSalt recipe={edit @draft} saved={dish.recipe.ingredients}/>
       <SaveOrCancel on.cancel={on.close()}/>
     </form>
   </FormDialog>
@@ -74,8 +74,8 @@ view NameOrEarlierDish(edit recipe: Draft<Recipe>) {
   </div>
 }
 
-view IngredientsAndSalt(edit recipe: Draft<Recipe>, saved: Recipe?) {
-  <IngredientsField label="Ingredients" value={edit @recipe.ingredients} saved={saved?.ingredients else []}>
+view IngredientsAndSalt(edit recipe: Draft<Recipe>, saved: Ingredients) {
+  <IngredientsField label="Ingredients" value={edit @recipe.ingredients} saved={saved}>
     view hint(_) {
       <small class="muted">
         "Exclusions go by these words, so name the food group too, as in “cod, fish” or “cheddar, dairy”."

@@ -1,6 +1,7 @@
 // The dialogs in which a coordinator notes a senior's details.
 import editing { Draft }
 import ../../share/exclusions { advice_to_split, has_letter_or_digit, is_one_name, rules_out }
+import ../../share/food { Ingredients }
 import ../../share/senior { Profile }
 import ../../src/menus
 import ../../src/seniors { ListedSenior }
@@ -22,7 +23,7 @@ pub view NewSeniorDialog(on.close) {
         on.close()
       }
     >
-      <ProfileFields profile={edit @draft} saved={none}/>
+      <ProfileFields profile={edit @draft} saved_exclusions={[]}/>
       <SaveOrCancel on.cancel={on.close()}/>
     </form>
   </FormDialog>
@@ -43,16 +44,16 @@ pub view SeniorEditor(listed: ListedSenior, on.close) {
         on.close()
       }
     >
-      <ProfileFields profile={edit @draft} saved={listed.profile}/>
+      <ProfileFields profile={edit @draft} saved_exclusions={listed.profile.diet.excluded}/>
       <SaveOrCancel on.cancel={on.close()}/>
     </form>
   </FormDialog>
 }
 
-view ProfileFields(edit profile: Draft<Profile>, saved: Profile?) {
+view ProfileFields(edit profile: Draft<Profile>, saved_exclusions: Ingredients) {
   <Field label="Name" value={edit @profile.name} required autocomplete="off"/>
   <Field label="Phone" type="tel" value={edit @profile.phone} required autocomplete="off"/>
-  <IngredientsField label="Excluded ingredients" value={edit @profile.diet.excluded} saved={saved?.diet.excluded else []}>
+  <IngredientsField label="Excluded ingredients" value={edit @profile.diet.excluded} saved={saved_exclusions}>
     view hint(excluded) { <RuledOut excluded={excluded}/> }
   </IngredientsField>
   <Field
