@@ -87,6 +87,20 @@ test "a coordinator adds, corrects and removes a dish" with scenarios, test_tabs
   })
 }
 
+test "a question mark doesn't count as a dish's ingredients" with scenarios, test_tabs {
+  play(() => {
+    office = signed_in("admin")
+    tab = office.open_tab("/menu")
+    tab.click("Add a dish to Tuesday")
+    tab.type("Dish", "Chicken satay")
+    tab.type("Ingredients", "?,")
+    tab.type("Salt in a portion, in grams", "1")
+    tab.click("Save")
+    expect office.send(Server.menus.board(next_week)).dishes.is_empty()
+    expect tab.has_text(css("dialog"), "Each ingredient needs a letter or a digit.")
+  })
+}
+
 test "each week has a menu of its own" with scenarios, test_tabs {
   play(() => {
     office = signed_in("admin")
