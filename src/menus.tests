@@ -20,6 +20,27 @@ test "a day's menu is short, and its dishes have different names" with scenarios
   })
 }
 
+test "a dish is added or corrected just if each of its ingredients has a letter or a digit"
+    with scenarios {
+  play(() => {
+    office = signed_in("admin")
+    office.send(Server.menus.add_dish(next_week, 0, recipe("Pie", 1)))
+    (marks, foods) = (["-", "?", "...", "—", "\u{a0}", "\u{200b}", "🥜"], ["E220.", "豆腐"])
+    for name in marks[..] + foods {
+      for listed in ["{name}", "flour, {name}"] {
+        (pie, changed) = (dish_named(office, "Pie"), recipe("Pie", 1, listed))
+        replies = [
+          office.post_call(Server.menus.add_dish(next_week, 1, recipe("Pie {listed}", 1, listed))),
+          office.post_call(
+            Server.menus.correct_dish(next_week, pie.id, Edit.of(pie.recipe, changed))
+          ),
+        ]
+        expect replies.all(reply => reply.status() == if foods.has(name) { 200 } else { 400 })
+      }
+    }
+  })
+}
+
 test "a dish that an earlier release listed twice can still be corrected" {
   first = Dish { id: "first", day: 0, recipe: recipe("Shepherd's pie", 1) }
   second = Dish { id: "second", day: 0, recipe: recipe("Shepherds pie", 1) }
