@@ -28,7 +28,7 @@ The dinners:
 - Salt is in grams of salt, to two decimal places. The forms say how to convert from sodium.
 - A portion has up to 30 g of salt and a weekly limit is up to 200 g, which catches milligrams that were typed as grams. A week may reach its limit exactly.
 - Midnight is the charity's. A new server is on UTC, and the Menu screen offers the coordinator's own time zone. A change of zone is refused while it would open or close a week.
-- A day has up to six dishes, with different names, and each lists at least one ingredient.
+- A day has up to six dishes, with different names, and each lists at least one ingredient. An ingredient with no letter or digit is refused. One that an earlier release saved stays, even in a copied week, until its dish is corrected.
 - Dishes are added and removed until the week begins, and can be corrected until it's over.
 - No two seniors have the same name and phone. A senior who leaves is paused, and not deleted.
 - Two seniors' or two dishes' names are the same if their letters and digits are, without capitals or accents. A pair that an earlier release let in stays, and can still be edited.

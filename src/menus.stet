@@ -3,7 +3,7 @@ import calls { Edit, Seen }
 import text_search
 import unicode
 import server/backend { Now, Staff, Tx }
-import ../share/exclusions { simplified }
+import ../share/exclusions { has_letter_or_digit, simplified }
 import ../share/food { Dish, Menu, Recipe, most_dishes_a_day }
 import ../share/weeks { Day, Week, day_name }
 import ./calendar { ShownWeek }
@@ -63,6 +63,7 @@ export mutation add_dish(
   }
 
   dish = Dish { id: tx.new_id(), day, recipe }
+  check_ingredients(recipe)
   check_name_is_free(menu, dish)
   menu.dishes.push(dish)
   save(edit db, staff, tx.now, week, menu)
@@ -94,6 +95,7 @@ export mutation correct_dish(
   var menu = db.menu(week)
   place = place_of(menu, id)
   recipe = change.over(menu.dishes[place].recipe)
+  check_ingredients(recipe)
   check_name_is_free(menu, Dish { ..menu.dishes[place], recipe })
   menu.dishes[place].recipe = recipe
   save(edit db, staff, tx.now, week, menu)
@@ -129,6 +131,13 @@ fn open_menu(db: State, now: Moment, week: Week) -> Menu {
 fn place_of(menu: Menu, id: Str) -> Size {
   menu.dishes.find_where(dish => dish.id == id)
     else fail calls.not_found("That dish is no longer on the menu.")
+}
+
+// A "?" in place of an ingredient would get past every exclusion.
+fn check_ingredients(recipe: Recipe) {
+  if not recipe.ingredients.all(ingredient => has_letter_or_digit(ingredient)) {
+    fail calls.invalid("Each ingredient needs a letter or a digit.")
+  }
 }
 
 // Neither a senior nor the kitchen could tell two such dishes apart.

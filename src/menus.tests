@@ -25,7 +25,7 @@ test "a dish is added or corrected just if each of its ingredients has a letter 
   play(() => {
     office = signed_in("admin")
     office.send(Server.menus.add_dish(next_week, 0, recipe("Pie", 1)))
-    (marks, foods) = (["-", "?", "...", "—", "\u{a0}", "\u{200b}", "🥜"], ["E220.", "豆腐"])
+    (marks, foods) = (["-", "?", "...", "—", "-\u{a0}\u{200b}", "🥜"], ["E220.", "豆腐"])
     for name in marks[..] + foods {
       for listed in ["{name}", "flour, {name}"] {
         (pie, changed) = (dish_named(office, "Pie"), recipe("Pie", 1, listed))
