@@ -7,14 +7,20 @@ import ../../src/menus
 
 // If someone else changes the list meanwhile, the form asks whose to keep, but doesn't show theirs.
 // So this names whatever `saved` has that the draft lacks.
-pub view IngredientsField(label: Str, edit value: Draft<Ingredients>, saved: Ingredients, hint: view(List<Text>)) {
+pub view IngredientsField(
+  label: Str,
+  edit value: Draft<Ingredients>,
+  saved: Ingredients,
+  hint: view(List<Text>),
+) {
   live chosen = @value.map(item => Option { value: item.text(), label: item.text() })
   var typed = ""
   live entered = with_last(@value.map(item => item.text()), @typed.trim())
   live removed = saved.filter(name => not @entered.has(name))
   live known = Server.menus.ingredients()
-  live suggested =
-    (@known else []).filter(name => not @typed.is_blank() and text_search.contains(name, @typed.trim()))
+  live suggested = (@known else []).filter(
+    name => not @typed.is_blank() and text_search.contains(name, @typed.trim())
+  )
 
   fn choose(options: [Option]) {
     @value.clear()

@@ -53,7 +53,11 @@ pub view SeniorEditor(listed: ListedSenior, on.close) {
 view ProfileFields(edit profile: Draft<Profile>, saved_exclusions: Ingredients) {
   <Field label="Name" value={edit @profile.name} required autocomplete="off"/>
   <Field label="Phone" type="tel" value={edit @profile.phone} required autocomplete="off"/>
-  <IngredientsField label="Excluded ingredients" value={edit @profile.diet.excluded} saved={saved_exclusions}>
+  <IngredientsField
+    label="Excluded ingredients"
+    value={edit @profile.diet.excluded}
+    saved={saved_exclusions}
+  >
     view hint(excluded) { <RuledOut excluded={excluded}/> }
   </IngredientsField>
   <Field

@@ -96,7 +96,8 @@ view JoinedExclusion(listed: ListedSenior) {
   joined = listed.profile.diet.excluded.first_where(it => not is_one_name(it)) else return
 
   <p class="alert danger">
-    <Icon name={icons.triangle_alert}/>"Please edit {listed.profile.name}. {advice_to_split(joined)}"
+    <Icon name={icons.triangle_alert}/>
+    "Please edit {listed.profile.name}. {advice_to_split(joined)}"
   </p>
 }
 
