@@ -42,6 +42,7 @@ The review, after a coordinator's change and at each start (src/call_backs.stet)
 
 The kitchen's sheet (src/kitchen.stet):
 - It has one delivery for each senior whose week is confirmed, and no others.
+- Each delivery names the dish that she picked for each day, provided that her picks are on the menu, as the rules below keep them.
 - Each dish on that week's menu has a total, which is the number of those seniors who picked it.
 - A day never has more portions than there are deliveries, provided that no two dishes share an id (see below).
 
@@ -65,7 +66,7 @@ Every change, including the server's own and any mutation that's added later (`S
 
 ## What's only tested
 
-- On the kitchen's sheet, the names and dinners in the packing list, the warnings, and who wasn't counted.
+- On the kitchen's sheet, the seniors' names, the warnings, and who wasn't counted.
 - On the call sheet and the call list, the statuses, the dinners shown for an unfinished week, the salt meter, and why a dish isn't offered.
 - Which dinners a change takes back, and that a coordinator's forms save what was typed.
 - Resuming a call, lost replies, crashes and restarts.

@@ -10,7 +10,7 @@ import ../share/food { Dish, Menu, in_grams }
 import ../share/status { Status }
 import ../share/weeks { Week, date_of, day_name }
 import ./calendar { ShownWeek }
-import ./plan { salt_in }
+import ./plan { Picks, salt_in }
 import ./roles { Role }
 import ./saved
 import ./senior_week { SeniorWeek }
@@ -53,6 +53,15 @@ export query sheet(staff: Staff, db: State, now: Now, week: Week?) -> KitchenShe
     every i in 0..j { result.deliveries[i].senior_id != later.senior_id }
   }
 
+  // The packing list names the dish that she picked for each day.
+  claim succeeds and every delivery in result.deliveries {
+    are_named(
+      delivery.dinners,
+      saved.menu(db, result.shown.week),
+      saved.order(db, result.shown.week, delivery.senior_id).picks,
+    )
+  }
+
   // Each dish on the menu has a total, which is the number of those seniors who picked it.
   claim succeeds
     and result.totals.map(total => total.dish) == saved.menu(db, result.shown.week).dishes
@@ -79,7 +88,7 @@ export query sheet(staff: Staff, db: State, now: Now, week: Week?) -> KitchenShe
     deliveries: confirmed.map(hers => Delivery {
       senior_id: hers.senior_id,
       name: name_on_sheet(hers, name_counts),
-      dinners: hers.dinners().map(dish => Text(dish.recipe.name)),
+      dinners: dinner_names(hers),
     }),
     uncounted: undecided.map(hers => Uncounted {
       senior_id: hers.senior_id,
@@ -106,6 +115,12 @@ fn count_names(everyone: [SeniorWeek]) -> Map<Text, Int> {
   }
 
   counts
+}
+
+fn dinner_names(hers: SeniorWeek) -> List<Text> {
+  claim if hers.order.stage is :confirmed { are_named(result, hers.menu, hers.order.picks) }
+
+  hers.dinners().map(dish => Text(dish.recipe.name))
 }
 
 fn totals_for(menu: Menu, confirmed: [SeniorWeek]) -> List<Total> {
@@ -136,6 +151,18 @@ fn has_picked(hers: SeniorWeek, dish: Dish) -> Bool { hers.order.picks[dish.day]
 
 spec fn portions_on(totals: [Total], day: Int) -> Int {
   totals.sum(total => if total.dish.day == day { total.portions } else { 0 })
+}
+
+// `State.rules` keeps a confirmed week's picks on its menu.
+spec fn are_named(names: [Text], menu: Menu, picks: Picks) -> Bool {
+  are_on_menu = every day in 0..7 {
+    any dish in menu.dishes { picks[day] == dish.id }
+  }
+
+  not are_on_menu
+    or (names.size == 7 and every day in 0..7 {
+      any dish in menu.dishes { picks[day] == dish.id and names[day] == dish.recipe.name }
+    })
 }
 
 spec fn has_confirmed(db: State, week: Week, senior_id: Str) -> Bool {
