@@ -77,3 +77,30 @@ test "the offers are those that trying all 128 weeks finds" (
   diet = Diet { excluded: ["egg"], salt_limit: Grams.units(limit) }
   expect Set.of(offered(Plan(diet, menu, picks), asked)) == expected
 }
+
+// The claims on `repaired` would let it take back every pick.
+test "a spoiled week keeps as many picks as any of the 128 ways to keep some" (
+  salts: [(Pinch, Pinch); 7],
+  day_with_eggs: Day?,
+  slack: Pinch,
+) {
+  var menu = Menu {}, picks = no_picks
+  for day in every_day {
+    (picked, other) = (Grams.units(salts[day].0), Grams.units(salts[day].1))
+    ingredients = if day == day_with_eggs { "eggs" } else { "flour" }
+    menu.dishes.push(Dish { id: "pie {day}", day, recipe: recipe("Pie", picked, ingredients) })
+    menu.dishes.push(Dish { id: "stew {day}", day, recipe: recipe("Stew", other) })
+    picks[day] = "pie {day}"
+  }
+
+  limit = max(1, salts.sum(pair => pair.1) + slack)
+  var most = 0
+  for way in 0..128 {
+    kept = every_day.filter(day => ((way >> day) & 1) == 1 and day != day_with_eggs)
+    salt = every_day.sum(day => if kept.has(day) { salts[day].0 } else { salts[day].1 })
+    if salt <= limit { most = max(most, kept.size) }
+  }
+
+  plan = Plan(Diet { excluded: ["egg"], salt_limit: Grams.units(limit) }, menu, picks).repaired()
+  expect plan.can_finish() and plan.picks.count(pick => pick is not none) == most
+}
