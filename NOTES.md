@@ -1,7 +1,12 @@
 # Notes
 
 ## Open questions
-None.
+The first four can each put an excluded food in front of a senior, so please settle them before the next release.
+- **Should a correction reach a dish's copies?** If celery is added to Monday's soup, the same soup on Tuesday or in a copied week is still offered to someone who excludes celery, and the form may go on suggesting the old recipe. The app could offer to correct each copy that's still to be served.
+- **Should an exclusion look at a dish's name too?** Someone who excludes "fish" is offered a Fish pie that lists only "cod". Matching names would catch that, but "nuts" would then hide a Nut-free roast.
+- **Should an exclusion that matches nothing have to be confirmed?** "eggs and milk", "no eggs", and "chili" for "chilli" protect her from nothing. The form warns and then saves, since it can't tell them from "sweet and sour sauce", or a food that isn't on a menu yet. It could ask first, or take exclusions from a fixed list.
+- **Should the packing list mark a dinner that mustn't be sent?** Once the week has begun, the warning is at the top of the sheet, and her row still names the dish, perhaps many pages later. Nobody is warned about an earlier day's dinner, though she may still have it.
+- **How far ahead may a call save?** A note or a skip is accepted for any week up to the year 2999, and is kept for good. So one volunteer's account could fill the server's memory. A limit such as a year would stop that.
 
 ## Rules that must always hold
 Who may see and do what:
@@ -40,7 +45,7 @@ The dinners:
 - The page asks before leaving a note or a senior's form that hasn't been saved. Confirming a week goes back to the list, unless there's such a note.
 - Swapping a dinner in a confirmed week leaves it confirmed.
 - A senior can skip a week. Her picks are kept, but have to be confirmed again if she changes her mind.
-- A change to a senior or a dish is never refused because of an order. If her confirmed week no longer fits, it leaves the kitchen's totals until she's called back. If the week has already begun, the totals stay, and the kitchen's sheet warns of each dinner that's affected.
+- A change to a senior or a dish is never refused because of an order. If her confirmed week no longer fits, it leaves the kitchen's totals until she's called back. If the week has already begun, the totals stay, and the kitchen's sheet warns of each dinner that's affected, from today's on.
 - When a change spoils a week, only the dinners that no longer fit are taken back. If there's too much salt, those that save the most go first. If the change is undone before anyone picks again, the week is confirmed again by itself. Pausing and resuming a senior works in the same way.
 - Each start of the server checks the weeks that haven't begun in that way too, since an earlier release may have confirmed a dinner that this one rules out.
 - A dish that's reused or copied from another week is a separate dish. Correcting one doesn't change the other.

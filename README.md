@@ -11,7 +11,7 @@ The checks are `stet prove --thorough` and `stet test --thorough --scripts`. Run
 ## What an exclusion rules out
 
 An exclusion rules out any ingredient that contains it, so "nuts" rules out walnuts and also nutmeg. The call, the senior's form and the kitchen's warnings all go by this one rule.
-- **It compares words, and not food groups.** "dairy" doesn't rule out cheddar, unless the dish lists "dairy" too. Nor does "cow's milk" rule out "milk", or one spelling another, as with "chili" and "chilli".
+- **It compares words, and not food groups.** "dairy" doesn't rule out cheddar, unless the dish lists "dairy" too. Nor does "cow's milk" rule out "milk", or one spelling another, as with "chili" and "chilli", or "SO2" and "SO₂". A dish's name isn't looked at.
 - **Only letters and digits count,** on either side, without capitals or accents. So "M.S.G." and "msg" are the same. Both are still shown as typed.
 - **Each is one food.** Commas, semicolons and line breaks separate them. "eggs/milk" and "nuts (all)" are refused, since only a space, a hyphen, an apostrophe, a full stop or % may come between an exclusion's words. "eggs and milk" and "eggs. milk" are accepted and catch neither, which the form warns of.
 - **Its last word may be singular or plural,** for the plurals that go like eggs, tomatoes, peaches, radishes, berries, leaves and chillies (-lies for -li). It stops there. "geese" doesn't rule out goose, "octopuses" octopus, "pierogies" pierogi, or "goats cheese" goat cheese. If in doubt, enter both.
@@ -38,7 +38,7 @@ A pick, a confirmation, a skip or a note (src/orders.stet):
 
 The review, after a coordinator's change and at each start (src/call_backs.stet):
 - It only moves weeks between confirmed and call back. So it never alters a pick, or confirms a week that was skipped or is still being chosen.
-- Such a week that hasn't begun ends up confirmed just if she's being served and it fits. That a start runs the review is only tested.
+- Such a week that hasn't begun ends up confirmed just if she's being served and it fits. That the review is run at a start, or after a change that mends a week, is only tested.
 
 The kitchen's sheet (src/kitchen.stet):
 - It has one delivery for each senior whose week is confirmed, and no others.
@@ -69,6 +69,8 @@ Every change, including the server's own and any mutation that's added later (`S
 - On the kitchen's sheet, the seniors' names, the warnings, and who wasn't counted.
 - On the call sheet and the call list, the statuses, the dinners shown for an unfinished week, the salt meter, and why a dish isn't offered.
 - Which dinners a change takes back, and that a coordinator's forms save what was typed.
+- That nobody is entered twice. The proofs count each entry once, and someone who is entered under two names or two phones is two seniors.
+- That each ingredient has a letter or a digit, and the forms' warnings.
 - Resuming a call, lost replies, crashes and restarts.
 - Volunteers who save at once, and a confirmation or a swap that races a coordinator's change (src/racing.tests).
 - What else volunteers and visitors can see, such as email addresses, the accounts, and everything on the page.
