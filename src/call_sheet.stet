@@ -93,6 +93,12 @@ fn choices_for(hers: SeniorWeek, plan: Plan, day: Day) -> DayChoices {
   claim are_right_offers(result.offers, hers.profile.diet, hers.menu, plan.picks, day)
 
   offers = plan.offers(day)
+  prove every dish in offers {
+    hers.menu.dishes.has(dish) and exclusions.has_nothing_excluded(hers.profile.diet, dish)
+  } by {
+    plan_proofs.an_offer_is_safe(hers.profile.diet, hers.menu, plan, day, dish)
+  }
+
   proof plan_proofs.the_offers_are_right(hers.profile.diet, hers.menu, plan, day)
   others = hers.menu.on(day).filter(dish => not offers.has(dish))
   DayChoices {

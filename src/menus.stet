@@ -98,6 +98,7 @@ export mutation correct_dish(
   check_ingredients(recipe)
   check_name_is_free(menu, Dish { ..menu.dishes[place], recipe })
   menu.dishes[place].recipe = recipe
+  prove menu.has_same_places(db.menu(week))
   save(edit db, staff, tx.now, week, menu)
   recipe
 }
