@@ -2,9 +2,10 @@ import test_tabs { css }
 import server/scenarios
 import ../share/weeks { every_day }
 import ./account { joined, signed_in }
+import ./earlier_release { EarlierState, play_on }
 import ./main { play }
 import ./menus
-import ./samples { edith, enter_menu, march, next_week, recipe, walter }
+import ./samples { edith, enter_menu, march, next_week, recipe, sample_menu, walter }
 
 test "a coordinator adds a senior, and is told of a limit in milligrams" with scenarios, test_tabs {
   play(() => {
@@ -49,6 +50,27 @@ test "someone whom an earlier release listed twice can still be given an exclusi
   everyone["first"] = Senior { profile: walter() }
   everyone["second"] = Senior { profile: Profile { ..walter(), name: "Walter  Okafor" } }
   check_not_listed(everyone, "first", Profile { ..walter(), diet: edith().diet })
+}
+
+test "the screen names a joined exclusion from an earlier release, until it's put right"
+    with scenarios, test_tabs {
+  var rose = Senior { profile: Profile { ..walter(), name: "Rose" } }, rows = EarlierState {}
+  rose.profile.diet.excluded = ["fish", "eggs/milk"]
+  rows.seniors.put("rose", Private(charity, rose))
+  rows.seniors.put("edith", Private(charity, Senior { profile: edith() }))
+  rows.menus.put(next_week, sample_menu())
+  play_on(rows, () => {
+    tab = signed_in("admin").open_tab("/seniors")
+    expect tab.texts(css("p.alert")) == [
+      "Please edit Rose. “eggs/milk” would be read as one long name. Enter each food by itself, with no marks or notes.",
+    ]
+    tab.click("Edit Rose")
+    tab.click("Remove: eggs/milk")
+    tab.type("Excluded ingredients", "eggs, milk,")
+    tab.click("Save")
+    expect tab.texts(css("td .badge")) == ["Fish", "peanuts", "fish", "eggs", "milk"]
+    expect tab.count(css("p.alert")) == 0
+  })
 }
 
 test "a volunteer can't list or add seniors" with scenarios {
