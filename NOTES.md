@@ -1,8 +1,7 @@
 # Notes
 
 ## Open questions
-The first four can each put an excluded food in front of a senior, so please settle them before the next release.
-- **Should a correction reach a dish's copies?** If celery is added to Monday's soup, the same soup on Tuesday or in a copied week is still offered to someone who excludes celery, and the form may go on suggesting the old recipe. The app could offer to correct each copy that's still to be served.
+The first three can each put an excluded food in front of a senior, so please settle them before the next release.
 - **Should an exclusion look at a dish's name too?** Someone who excludes "fish" is offered a Fish pie that lists only "cod". Matching names would catch that, but "nuts" would then hide a Nut-free roast.
 - **Should an exclusion that matches nothing have to be confirmed?** "eggs and milk", "no eggs", and "chili" for "chilli" protect her from nothing. The form warns and then saves, since it can't tell them from "sweet and sour sauce", or a food that isn't on a menu yet. It could ask first, or take exclusions from a fixed list.
 - **Should the packing list mark a dinner that mustn't be sent?** Once the week has begun, the warning is at the top of the sheet, and her row still names the dish, perhaps many pages later. Nobody is warned about an earlier day's dinner, though she may still have it.
@@ -25,7 +24,8 @@ The dinners:
 - A call's save changes only that senior's order for that week, and a pick keeps her other days' dinners that still fit.
 - Only a call picks, confirms or skips for her. A coordinator's change or a start only moves a week between confirmed and call back, and one that still fits stays confirmed.
 - The kitchen counts only confirmed weeks, and counts each senior once a day.
-- Once a week has begun, its orders don't change.
+- Once a week has begun, its orders don't change. Once it's over, nor does its menu.
+- A correction changes the dish and every ticked copy, or none of them, and never any other dish.
 
 ## Other rules
 - A week runs from Monday to Sunday. Screens open at next week, and calls can start as soon as each of its days has a dish.
@@ -48,4 +48,5 @@ The dinners:
 - A change to a senior or a dish is never refused because of an order. If her confirmed week no longer fits, it leaves the kitchen's totals until she's called back. If the week has already begun, the totals stay, and the kitchen's sheet warns of each dinner that's affected, from today's on.
 - When a change spoils a week, only the dinners that no longer fit are taken back. If there's too much salt, those that save the most go first. If the change is undone before anyone picks again, the week is confirmed again by itself. Pausing and resuming a senior works in the same way.
 - Each start of the server checks the weeks that haven't begun in that way too, since an earlier release may have confirmed a dinner that this one rules out.
-- A dish that's reused or copied from another week is a separate dish. Correcting one doesn't change the other.
+- A dish's copies are the other dishes of its name in any week that isn't over, including this week's earlier days. One starts ticked if it has the same salt and ingredients, in any order, capitals or punctuation, and someone else's change doesn't untick it.
+- If a ticked copy changes or goes while the form is open, the next save is refused, and the form shows it as it now is.

@@ -8,6 +8,10 @@ Open http://127.0.0.1:8081 and sign in. Enter next week's dishes under Menu, add
 
 The checks are `stet prove --thorough` and `stet test --thorough --scripts`. Running and testing need Node 22.15 or later, and some tests need Chromium. NOTES.md has the rules.
 
+## Correcting a dish
+
+The form lists every other dish of that name in the weeks that aren't over, and ticks those with the same ingredients and salt. Saving gives each ticked dish the whole corrected recipe, or saves nothing if one of them has changed, has gone or can't take the new name. **Finished weeks stay as they were served, so copying one brings back its old recipes.** Check those, or copy a week that has been corrected.
+
 ## What an exclusion rules out
 
 An exclusion rules out any ingredient that contains it, so "nuts" rules out walnuts and also nutmeg. The call, the senior's form and the kitchen's warnings all go by this one rule.
@@ -68,6 +72,7 @@ Every change, including the server's own and any mutation that's added later (`S
 
 - On the kitchen's sheet, the seniors' names, the warnings, and who wasn't counted.
 - On the call sheet and the call list, the statuses, the dinners shown for an unfinished week, the salt meter, and why a dish isn't offered.
+- Which copies a correction lists and ticks, and what it says they'd lose.
 - Which dinners a change takes back, and that a coordinator's forms save what was typed.
 - That nobody is entered twice. The proofs count each entry once, and someone who is entered under two names or two phones is two seniors.
 - That each ingredient has a letter or a digit, and the forms' warnings.

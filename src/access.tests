@@ -9,7 +9,7 @@ import ./main { play }
 import ./menus
 import ./orders
 import ./people { invited }
-import ./samples { edith, next_week, sample_menu, walter }
+import ./samples { edith, next_week, no_copies, sample_menu, walter }
 import ./senior_week { Version }
 import ./seniors
 
@@ -66,7 +66,7 @@ fn try_hard_writes(volunteer: TestClient, senior_id: Str) {
   for outsider in [copy volunteer, anonymous()] {
     _ = outsider.post_call(Server.menus.copy_week(next_week, next_week))
     _ = outsider.post_call(
-      Server.menus.correct_dish(next_week, dish.id, Edit.of(dish.recipe, dish.recipe))
+      Server.menus.correct_dish(next_week, dish.id, no_copies(), Edit.of(dish.recipe, dish.recipe))
     )
     _ = outsider.post_call(Server.orders.pick(seen, dish))
   }

@@ -7,7 +7,7 @@ import ./account { joined, signed_in }
 import ./call_sheet { CallSheet }
 import ./menus
 import ./orders
-import ./samples { dish_named, edith, enter_menu, next_week, walter }
+import ./samples { dish_named, edith, enter_menu, next_week, no_copies, walter }
 import ./senior_week { Version }
 import ./seniors { ListedSenior }
 
@@ -77,5 +77,7 @@ pub fn set_paused(office: TestClient, id: Str, is_paused: Bool) {
 // Replaces the recipe that has the same name.
 pub fn correct(office: TestClient, recipe: Recipe) {
   dish = dish_named(office, recipe.name)
-  _ = office.send(Server.menus.correct_dish(next_week, dish.id, Edit.of(dish.recipe, recipe)))
+  _ = office.send(
+    Server.menus.correct_dish(next_week, dish.id, no_copies(), Edit.of(dish.recipe, recipe))
+  )
 }

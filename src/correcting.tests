@@ -1,17 +1,19 @@
 // In these scenes a coordinator corrects a dish that's on the menus more than once.
-import test_tabs { BrowserTab }
-import server/scenarios { TestClient }
+import calls { Edit, ExportCall, Seen }
+import tasks
+import test_tabs { BrowserTab, css }
+import server/scenarios { TestClient, wait }
 import ../share/food { Dish, Menu, Recipe }
-import ../share/weeks { Week, weeks_after }
+import ../share/weeks { Day, Week, weeks_after }
 import ./account { signed_in }
 import ./calling { sheet }
 import ./earlier_release { EarlierState, play_on }
 import ./main { play }
-import ./menus
+import ./menus { Serving }
 import ./plain_menu {
   add_excluding, confirm_others_on, days_offering, other_portions, plain_menu_with, serve,
 }
-import ./samples { march, next_week, recipe }
+import ./samples { march, next_week, no_copies, recipe }
 
 with scenarios
 
@@ -44,6 +46,160 @@ test "celery that's added to Monday's soup keeps its copies from Rose too" with 
     expect days_offering(office, rose, next_week, "Lentil soup") == [4]
     expect days_offering(office, rose, march(15), "Lentil soup").is_empty()
     expect sheet(office, rose).status is :call_back and other_portions(office, 1) == 0
+  })
+}
+
+// The soups' ingredients in that week, from Monday on.
+fn soups(office: TestClient, week: Week) -> List<Text> {
+  dishes = office.send(Server.menus.board(week)).dishes.sorted_by(dish => dish.day)
+  dishes
+    .filter(dish => dish.recipe.name == "Lentil soup")
+    .map(dish => dish.recipe.ingredients.join(" "))
+}
+
+const dates: [Str] = [
+  "Tuesday, Mar 9, 2027",
+  "Friday, Mar 12, 2027",
+  "Monday, Mar 15, 2027",
+  "Tuesday, Mar 16, 2027",
+]
+
+test "the form lists the other soups, and names what a ticked one would lose" with test_tabs {
+  play(() => {
+    office = serve_soups()
+    form = add_celery(office)
+    expect form.texts(css(".copy label")) == dates.map(date => Text(date))
+    expect dates.map(date => form.is_checked(date)) == [true, false, true, true]
+    expect form.count(css("small.warning")) == 0
+    for date in [dates[1], dates[2]] { form.click(date) }
+    expect form.texts(css("small.warning")) == ["It would lose bacon."]
+    form.click("Save")
+    expect soups(office, next_week) == List.filled(3, Text("lentils onion celery"))
+    expect soups(office, march(15)) == ["lentils onion", "lentils onion celery"]
+  })
+}
+
+fn soup_on(office: TestClient, day: Day) -> Dish {
+  dishes = office.send(Server.menus.board(next_week)).dishes
+  dishes.first_where(dish => dish.day == day and dish.recipe.name == "Lentil soup") else never
+}
+
+// The call that would correct just that day's soup.
+fn correcting(office: TestClient, day: Day, name: Str, ingredients: Str) -> ExportCall<Recipe> {
+  soup = soup_on(office, day)
+  change = Edit.of(soup.recipe, recipe(name, 1, ingredients))
+  Server.menus.correct_dish(next_week, soup.id, no_copies(), change)
+}
+
+test "nothing is saved if a ticked soup has changed or gone, whether or not that has shown"
+    with test_tabs {
+  (theirs, has_shown) = (each("carrot", "renamed", "removed"), each(false, true))
+  play(() => {
+    office = serve_soups()
+    form = add_celery(office)
+    if not has_shown {
+      form.set_network(:late_request(2s))
+      form.click("Save")
+    }
+
+    match theirs {
+      "carrot" => _ = office.send(correcting(office, 1, "Lentil soup", "lentils, onion, carrot"))
+      "renamed" => _ = office.send(correcting(office, 1, "Dal", "lentils, onion"))
+      else => office.send(Server.menus.remove_dish(next_week, Seen.of(soup_on(office, 1))))
+    }
+
+    before = (soups(office, next_week), soups(office, march(15)))
+    wait(10s)
+    form.set_network(:ok)
+    if has_shown { form.click("Save") }
+    expect (soups(office, next_week), soups(office, march(15))) == before
+    expect form.has_text(css("dialog [role=alert]"), "changed")
+    if theirs == "carrot" {
+      expect form.is_checked(dates[0])
+      expect form.texts(css("small.warning")) == ["It would lose carrot."]
+    }
+
+    form.click("Save")
+    expect soups(office, march(15)) == List.filled(2, Text("lentils onion celery"))
+  })
+}
+
+test "a change to a soup that isn't ticked stops nothing, and stays" with test_tabs {
+  play(() => {
+    office = serve_soups()
+    form = add_celery(office)
+    _ = office.send(correcting(office, 4, "Lentil soup", "lentils, onion"))
+    wait(10s)
+    form.click("Save")
+    expect soups(office, next_week)
+      == ["lentils onion celery", "lentils onion celery", "lentils onion"]
+  })
+}
+
+test "a week that's copied while the form is open is listed and corrected too" with test_tabs {
+  play(() => {
+    office = serve_soups()
+    form = add_celery(office)
+    office.send(Server.menus.copy_week(march(22), march(15)))
+    wait(10s)
+    form.click("Save")
+    expect form.has_text(css("dialog [role=alert]"), "changed")
+    expect form.is_checked("Monday, Mar 22, 2027") and form.is_checked("Tuesday, Mar 23, 2027")
+    form.click("Save")
+    expect soups(office, march(22)) == List.filled(2, Text("lentils onion celery"))
+  })
+}
+
+test "no soup is renamed if a ticked one can't take the name" with test_tabs {
+  play(() => {
+    office = serve_soups()
+    serve(office, march(15), 1, "Dal", "split peas")
+    form = add_celery(office)
+    form.type("Dish", "Dal")
+    form.click("Save")
+    expect form.has_text(css("dialog"), "Tuesday 2027-03-16 already has a dish with that name")
+    expect soups(office, next_week) == ["lentils onion", "lentils onion", "lentils bacon"]
+    expect soups(office, march(15)) == ["lentils onion", "lentils onion"]
+    form.click(dates[3])
+    form.click("Save")
+    expect soups(office, next_week) == ["lentils bacon"]
+    expect soups(office, march(15)) == ["lentils onion"]
+  })
+}
+
+test "a soup in a week that's over, or a dish of another name, can't be passed off as a copy" {
+  play(() => {
+    office = serve_soups()
+    served = Serving { week: next_week, dish: soup_on(office, 1) }
+    wait(336h)
+    [plain, .., monday, tuesday] = office.send(Server.menus.board(march(15))).dishes else never
+    expect office.send(Server.menus.copies(march(15), monday.id)).map(it => it.dish) == [tuesday]
+    change = Edit.of(monday.recipe, recipe("Lentil soup", 1, "celery"))
+    for forged in [served, Serving { week: march(15), dish: plain }] {
+      ticked: List<Serving> = [forged]
+      expect office.send(
+        Server.menus.correct_dish(march(15), monday.id, Seen.of(ticked), change)
+      ) fails e and e.code == "changed_elsewhere"
+    }
+  })
+}
+
+test "of two coordinators who correct all the soups at once, just one succeeds" {
+  play(() => {
+    office = serve_soups()
+    foods = ["celery", "carrot"]
+    corrections = List.filled_by(2, i => {
+      soup = soup_on(office, [0, 1][i])
+      ticked = Seen.of(office.send(Server.menus.copies(next_week, soup.id)))
+      change = Edit.of(soup.recipe, recipe("Lentil soup", 1, foods[i]))
+      Server.menus.correct_dish(next_week, soup.id, ticked, change)
+    })
+
+    replies = simulate(only: [], () => tasks.map_index(2, i => office.post_call(corrections[i])))
+    expect replies.count(reply => reply.status() == 200) == 1
+    winner = replies.find_where(reply => reply.status() == 200) else never
+    expect soups(office, next_week) + soups(office, march(15))
+      == List.filled(5, Text(foods[winner]))
   })
 }
 

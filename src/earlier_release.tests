@@ -29,7 +29,11 @@ pub EarlierState is saved_state.Stored {
 
 // Like `play`, but each start of the server finds these rows on its disk.
 pub fn play_on(rows: EarlierState, scene: fn()) {
-  scenarios.run(() => save_and_serve(rows) catch e { panic("{e}") }, settings: test_settings(), scene)
+  scenarios.run(
+    () => save_and_serve(rows) catch e { panic("{e}") },
+    settings: test_settings(),
+    scene,
+  )
 }
 
 fn save_and_serve(rows: EarlierState) -> u8 {

@@ -5,7 +5,7 @@ import unicode
 import server/backend { Now, Staff, Tx }
 import ../share/exclusions { has_letter_or_digit, simplified }
 import ../share/food { Dish, Menu, Recipe, most_dishes_a_day }
-import ../share/weeks { Day, Week, day_name }
+import ../share/weeks { Day, Week, date_of, day_name }
 import ./calendar { ShownWeek }
 import ./call_backs
 import ./state { State }
@@ -79,28 +79,69 @@ export mutation copy_week(staff: Staff, edit db: State, edit tx: Tx, week: Week,
   save(edit db, staff, tx.now, week, menu)
 }
 
+// A dish on some week's menu.
+pub data Serving { week: Week, dish: Dish }
+
+// The other dishes of this one's name that can still be corrected, in the order of their dates.
+export query copies(_: Staff, db: State, now: Now, week: Week, id: Text) -> List<Serving> {
+  copies_of(db, now, dish_in(db.menu(week), id))
+}
+
+fn copies_of(db: State, now: Moment, original: Dish) -> List<Serving> {
+  name = simplified(original.recipe.name)
+  dates = db.menus.all().from(calendar.today(db, now).monday()).keys()
+  dates.filter_map(date => Week.of(date)).flat_map(week => {
+    db.menu(week).dishes
+      .filter(dish => dish.id != original.id and simplified(dish.recipe.name) == name)
+      .sorted_by(dish => dish.day)
+      .map(dish => Serving { week, dish })
+  })
+}
+
 // This works while the week is under way too, since a forgotten ingredient matters most then.
+// `ticked` has those of its copies that get the same recipe.
 export mutation correct_dish(
   staff: Staff,
   edit db: State,
   edit tx: Tx,
   week: Week,
   id: Text,
+  ticked: Seen<List<Serving>>,
   change: Edit<Recipe>,
 ) -> Recipe {
   if calendar.phase(db, tx.now, week) is :over {
     fail calls.invalid("That week is over, so its menu can't change.")
   }
 
-  var menu = db.menu(week)
-  place = place_of(menu, id)
-  recipe = change.over(menu.dishes[place].recipe)
+  dish = dish_in(db.menu(week), id)
+  recipe = change.over(dish.recipe)
   check_ingredients(recipe)
-  check_name_is_free(menu, Dish { ..menu.dishes[place], recipe })
-  menu.dishes[place].recipe = recipe
-  prove menu.has_same_places(db.menu(week))
-  save(edit db, staff, tx.now, week, menu)
+  ticked.check_unchanged(
+    copies_of(db, tx.now, dish)
+      .filter(current => ticked.value.any(shown => shown.dish.id == current.dish.id))
+  )
+
+  check_name_is_free(db.menu(week), Dish { ..dish, recipe })
+  set_recipe(edit db, week, id, recipe)
+  for other in ticked.value {
+    check_name_is_free(db.menu(other.week), Dish { ..other.dish, recipe: copy recipe }) catch _ {
+      date = date_of(other.week, other.dish.day)
+      fail calls.invalid(
+        "{day_name(other.dish.day)} {date} already has a dish with that name, so nothing was saved."
+      )
+    }
+
+    set_recipe(edit db, other.week, other.dish.id, recipe)
+  }
+
+  call_backs.review(edit db, staff.role, tx.now)
   recipe
+}
+
+fn set_recipe(edit db: State, week: Week, id: Str, recipe: Recipe) {
+  dishes =
+    db.menu(week).dishes.map(dish => if dish.id == id { Dish { ..dish, recipe } } else { dish })
+  db.menus.put(week, Menu { dishes })
 }
 
 export mutation remove_dish(
@@ -128,6 +169,8 @@ fn open_menu(db: State, now: Moment, week: Week) -> Menu {
 
   db.menu(week)
 }
+
+fn dish_in(menu: Menu, id: Str) -> Dish { menu.dishes[place_of(menu, id)] }
 
 fn place_of(menu: Menu, id: Str) -> Size {
   menu.dishes.find_where(dish => dish.id == id)

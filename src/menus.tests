@@ -3,7 +3,7 @@ import server/scenarios { wait }
 import ./account { joined, signed_in }
 import ./calling { correct, set_up }
 import ./main { play }
-import ./samples { dish_named, enter_menu, march, next_week, recipe }
+import ./samples { dish_named, enter_menu, march, next_week, no_copies, recipe }
 
 test "a day's menu is short, and its dishes have different names" with scenarios {
   play(() => {
@@ -32,7 +32,7 @@ test "a dish is added or corrected just if each of its ingredients has a letter 
         replies = [
           office.post_call(Server.menus.add_dish(next_week, 1, recipe("Pie {listed}", 1, listed))),
           office.post_call(
-            Server.menus.correct_dish(next_week, pie.id, Edit.of(pie.recipe, changed))
+            Server.menus.correct_dish(next_week, pie.id, no_copies(), Edit.of(pie.recipe, changed))
           ),
         ]
         expect replies.all(reply => reply.status() == if foods.has(name) { 200 } else { 400 })
@@ -59,9 +59,11 @@ test "once a week has begun its dishes can only be corrected, until it's over" w
     expect office.send(Server.menus.remove_dish(next_week, Seen.of(pie))) fails e
       and e.message.contains("has begun")
     saltier = Recipe { ..pie.recipe, salt: 3 }
-    _ = office.send(Server.menus.correct_dish(next_week, pie.id, Edit.of(pie.recipe, saltier)))
+    _ = office.send(
+      Server.menus.correct_dish(next_week, pie.id, no_copies(), Edit.of(pie.recipe, saltier))
+    )
     wait(168h)
-    late = Server.menus.correct_dish(next_week, pie.id, Edit.of(saltier, pie.recipe))
+    late = Server.menus.correct_dish(next_week, pie.id, no_copies(), Edit.of(saltier, pie.recipe))
     expect office.send(late) fails e and e.message.contains("is over")
     expect office.send(Server.menus.board(none)).shown.week == march(22)
   })
@@ -75,7 +77,7 @@ test "a volunteer can't change a menu" with scenarios {
     change = Edit.of(pie.recipe, recipe("Pie", 0))
     expect ann.send(Server.menus.add_dish(next_week, 0, pie.recipe)) fails e
       and e.kind is :forbidden
-    expect ann.send(Server.menus.correct_dish(next_week, pie.id, change)) fails e
+    expect ann.send(Server.menus.correct_dish(next_week, pie.id, no_copies(), change)) fails e
       and e.kind is :forbidden
     expect ann.send(Server.menus.remove_dish(next_week, Seen.of(pie))) fails e
       and e.kind is :forbidden

@@ -6,7 +6,7 @@ import ./account { signed_in }
 import ./calling { add_senior }
 import ./main { play }
 import ./menus
-import ./samples { dish_named, next_week, recipe, walter }
+import ./samples { dish_named, next_week, no_copies, recipe, walter }
 import ./seniors
 
 with scenarios
@@ -29,7 +29,9 @@ test "no way of typing a name gets a senior or a dish listed twice" {
           office.post_call(Server.seniors.add(profile)),
           office.post_call(Server.seniors.update(other, Edit.of(walter(), profile))),
           office.post_call(Server.menus.add_dish(next_week, 0, dish)),
-          office.post_call(Server.menus.correct_dish(next_week, pie.id, Edit.of(pie.recipe, dish))),
+          office.post_call(
+            Server.menus.correct_dish(next_week, pie.id, no_copies(), Edit.of(pie.recipe, dish))
+          ),
         ]
         expect replies.all(reply => reply.status() == 400 and reply.body.contains("already"))
       }

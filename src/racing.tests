@@ -12,7 +12,7 @@ import ./kitchen
 import ./main { play }
 import ./menus
 import ./orders
-import ./samples { dish_named, next_week, recipe }
+import ./samples { dish_named, next_week, no_copies, recipe }
 import ./seniors { ListedSenior }
 
 with scenarios
@@ -84,7 +84,7 @@ test "a week that's confirmed just as a dish is corrected is cooked only if it s
     choose(ann, edith, plain_week)
     soup = dish_named(office, "Lentil soup")
     change = Edit.of(soup.recipe, recipe("Lentil soup", 1, ingredients))
-    correction = Server.menus.correct_dish(next_week, soup.id, change)
+    correction = Server.menus.correct_dish(next_week, soup.id, no_copies(), change)
     was_confirmed = race(office, correction, ann, Server.orders.confirm(fresh(ann, edith)))
     expect sheet(ann, edith).status == match (was_confirmed, still_fits) {
       (true, true) => :confirmed

@@ -1,10 +1,11 @@
 // The people and the food that the tests share.
+import calls { Seen }
 import time { Date }
 import server/scenarios { TestClient }
 import ../share/food { Diet, Dish, DishSalt, Ingredient, Menu, Recipe }
 import ../share/senior { Profile }
 import ../share/weeks { Day, Week }
-import ./menus
+import ./menus { Serving }
 
 pub fn march(day: Int) -> Week { Date { year: 2027, month: 3, day } }
 
@@ -58,6 +59,9 @@ pub fn dish_named(office: TestClient, name: Str) -> Dish {
   dishes = office.send(Server.menus.board(next_week)).dishes
   dishes.first_where(listed => listed.recipe.name == name) else panic("it isn't on the menu")
 }
+
+// For correcting a dish by itself.
+pub fn no_copies() -> Seen<List<Serving>> { Seen.of(List<Serving>()) }
 
 pub fn edith() -> Profile {
   Profile {

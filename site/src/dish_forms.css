@@ -1,0 +1,2 @@
+.copy { display: grid; overflow-wrap: anywhere }
+.copy > small { margin-inline-start: 1.75rem }
