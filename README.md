@@ -44,6 +44,11 @@ The review, after a coordinator's change and at each start (src/call_backs.stet)
 - It only moves weeks between confirmed and call back. So it never alters a pick, or confirms a week that was skipped or is still being chosen.
 - Such a week that hasn't begun ends up confirmed just if she's being served and it fits. That the review is run at a start, or after a change that mends a week, is only tested.
 
+A correction (src/menus.stet):
+- If it's accepted, the dish and each ticked copy get the same recipe, and every other dish stays as it was. That a refusal saves nothing is the store's promise, and is tested.
+- It's only accepted if each ticked copy is still on its menu just as it was shown.
+- A dish's copies are just the other dishes of its name in the weeks that aren't over.
+
 The kitchen's sheet (src/kitchen.stet):
 - It has one delivery for each senior whose week is confirmed, and no others.
 - Each delivery names the dish that she picked for each day, provided that her picks are on the menu, as the rules below keep them.
@@ -58,7 +63,7 @@ Every change, including the server's own and any mutation that's added later (`S
 - Apart from moving weeks between those two, a change to the orders is for one senior's week, is saved under the name of whoever is signed in, and changes no senior or menu.
 - Each change to an order takes its revision up by exactly one. That alone wouldn't make a new mutation check its screen, so save through src/orders.stet.
 - No order or senior is deleted.
-- Once a week has begun, its orders don't change and its dishes are only corrected. A change of time zone never opens or closes a week. Working out today's date in that zone is only tested.
+- Once a week has begun, its orders don't change and its dishes are only corrected. Once it's over, its menu doesn't change. A change of time zone never opens or closes a week. Working out today's date in that zone is only tested.
 - When a senior is added or her exclusions change, each of them has a letter or a digit, and isn't joined as "eggs/milk" is. Which marks count as joining is only tested.
 - Only a coordinator or an admin changes a senior, a menu or the time zone.
 
@@ -72,7 +77,7 @@ Every change, including the server's own and any mutation that's added later (`S
 
 - On the kitchen's sheet, the seniors' names, the warnings, and who wasn't counted.
 - On the call sheet and the call list, the statuses, the dinners shown for an unfinished week, the salt meter, and why a dish isn't offered.
-- Which copies a correction lists and ticks, and what it says they'd lose.
+- Which copies a correction's form ticks, what it says they'd lose, and that each can take the new name.
 - Which dinners a change takes back, and that a coordinator's forms save what was typed.
 - That nobody is entered twice. The proofs count each entry once, and someone who is entered under two names or two phones is two seniors.
 - That each ingredient has a letter or a digit, and the forms' warnings.

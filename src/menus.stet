@@ -1,13 +1,15 @@
 // The coordinator's menu for each week.
 import calls { Edit, Seen }
 import text_search
+import time { Date }
 import unicode
 import server/backend { Now, Staff, Tx }
 import ../share/exclusions { has_letter_or_digit, simplified }
 import ../share/food { Dish, Menu, Recipe, most_dishes_a_day }
-import ../share/weeks { Day, Week, date_of, day_name }
+import ../share/weeks { Day, Week, date_of, day_name, phase_on }
 import ./calendar { ShownWeek }
 import ./call_backs
+import ./saved
 import ./state { State }
 
 pub data MenuBoard { shown: ShownWeek, dishes: List<Dish>, weeks_to_copy: List<Week> }
@@ -84,18 +86,39 @@ pub data Serving { week: Week, dish: Dish }
 
 // The other dishes of this one's name that can still be corrected, in the order of their dates.
 export query copies(_: Staff, db: State, now: Now, week: Week, id: Text) -> List<Serving> {
-  copies_of(db, now, dish_in(db.menu(week), id))
+  copies_of(db, calendar.today(db, now), dish_in(db.menu(week), id))
 }
 
-fn copies_of(db: State, now: Moment, original: Dish) -> List<Serving> {
-  name = simplified(original.recipe.name)
-  dates = db.menus.all().from(calendar.today(db, now).monday()).keys()
-  dates.filter_map(date => Week.of(date)).flat_map(week => {
-    db.menu(week).dishes
-      .filter(dish => dish.id != original.id and simplified(dish.recipe.name) == name)
-      .sorted_by(dish => dish.day)
-      .map(dish => Serving { week, dish })
-  })
+fn copies_of(db: State, today: Date, original: Dish) -> List<Serving> {
+  claim every other: Serving { result.has(other) == is_copy(db, today, original, other) }
+
+  var found = List<Serving>()
+  dates = db.menus.all().keys()
+  for done, date in dates {
+    invariant every other: Serving {
+      found.has(other) == (dates[..done].has(other.week) and is_copy(db, today, original, other))
+    }
+
+    if phase_on(today, date) is not :over and Week.of(date) is some(week) {
+      found.append(namesakes(db.menu(week), week, original))
+    }
+  }
+
+  found
+}
+
+fn namesakes(menu: Menu, week: Week, original: Dish) -> List<Serving> {
+  claim every other: Serving {
+    result.has(other)
+      == (other.week == week and menu.dishes.has(other.dish) and is_namesake(other.dish, original))
+  }
+
+  dishes = menu.dishes.filter(dish => is_namesake(dish, original))
+  dishes.sorted_by(dish => dish.day).map(dish => Serving { week, dish })
+}
+
+fn is_namesake(dish: Dish, original: Dish) -> Bool {
+  dish.id != original.id and simplified(dish.recipe.name) == simplified(original.recipe.name)
 }
 
 // This works while the week is under way too, since a forgotten ingredient matters most then.
@@ -109,6 +132,18 @@ export mutation correct_dish(
   ticked: Seen<List<Serving>>,
   change: Edit<Recipe>,
 ) -> Recipe {
+  // This dish and each ticked one get the recipe, and every other dish stays as it was.
+  claim if succeeds {
+    every monday: Date {
+      is_corrected(old db, db, monday, (week, id), ticked.value, result)
+    }
+  }
+
+  // Each ticked dish was still on its menu as it had been shown.
+  claim if succeeds {
+    every shown in ticked.value { saved.menu(old db, shown.week).dishes.has(shown.dish) }
+  }
+
   if calendar.phase(db, tx.now, week) is :over {
     fail calls.invalid("That week is over, so its menu can't change.")
   }
@@ -117,13 +152,24 @@ export mutation correct_dish(
   recipe = change.over(dish.recipe)
   check_ingredients(recipe)
   ticked.check_unchanged(
-    copies_of(db, tx.now, dish)
+    copies_of(db, calendar.today(db, tx.now), dish)
       .filter(current => ticked.value.any(shown => shown.dish.id == current.dish.id))
   )
 
   check_name_is_free(db.menu(week), Dish { ..dish, recipe })
   set_recipe(edit db, week, id, recipe)
-  for other in ticked.value {
+  for done, other in ticked.value {
+    invariant identical(db, State { ..old db, menus: db.menus })
+    invariant every monday: Date {
+      if calendar.phase(old db, tx.now, monday) is :over {
+        identical(db.menus.row(monday), (old db).menus.row(monday))
+      }
+    }
+
+    invariant every monday: Date {
+      is_corrected(old db, db, monday, (week, id), ticked.value[..done], recipe)
+    }
+
     check_name_is_free(db.menu(other.week), Dish { ..other.dish, recipe: copy recipe }) catch _ {
       date = date_of(other.week, other.dish.day)
       fail calls.invalid(
@@ -193,5 +239,30 @@ fn check_name_is_free(menu: Menu, dish: Dish) {
   if holders.any(holder => holder.id == dish.id) { return }
   if not holders.is_empty() {
     fail calls.invalid("{day_name(dish.day)} already has a dish with that name.")
+  }
+}
+
+// ## What the claims mean
+
+spec fn is_copy(db: State, today: Date, original: Dish, other: Serving) -> Bool {
+  saved.menu(db, other.week).dishes.has(other.dish)
+    and phase_on(today, other.week) is not :over
+    and other.dish.id != original.id
+    and simplified(other.dish.recipe.name) == simplified(original.recipe.name)
+}
+
+spec fn is_corrected(
+  before: State,
+  after: State,
+  week: Date,
+  original: (Date, Text),
+  ticked: [Serving],
+  recipe: Recipe,
+) -> Bool {
+  (was, now) = (saved.menu(before, week).dishes, saved.menu(after, week).dishes)
+  now.size == was.size and every i, dish in was {
+    is_chosen = (week, dish.id) == original
+      or any other in ticked { other.week == week and other.dish.id == dish.id }
+    now[i] == if is_chosen { Dish { ..dish, recipe } } else { dish }
   }
 }

@@ -116,6 +116,13 @@ pub State is saved_state.Stored {
       tx.keeps_rule("once a week has begun, its dishes are only corrected", keeps_dishes)
     proved require kept_dishes
 
+    are_to_serve = menus.all_changes(
+      before.menus,
+      (week, _, _) => calendar.phase(before, tx.now, week) is not :over,
+    )
+    kept_served = tx.keeps_rule("a week that's over keeps the menu that it served", are_to_serve)
+    proved require kept_served
+
     // This isn't proved, since it rests on each `tx.new_id()` being new.
     are_distinct =
       menus.all_changes(before.menus, (week, _, _) => after.menu(week).has_distinct_ids())

@@ -199,6 +199,15 @@ test "once a week has begun, its dishes are only corrected" {
     .contains("only corrected")
 }
 
+test "a week that's over keeps the menu that it served" {
+  monday_after = march(15).start_of_day()
+  var menu = sample_menu()
+  menu.dishes[1].recipe.salt = 3
+  expect broken_by(:admin, now: monday_after - 1s, db => db.menus.put(next_week, menu)) == ""
+  expect broken_by(:admin, now: monday_after, db => db.menus.put(next_week, menu))
+    .contains("that it served")
+}
+
 test "no two dishes in a week share an id" {
   var menu = sample_menu()
   menu.dishes[each(1, 15)].id = "Lentil soup"
