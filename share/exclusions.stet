@@ -56,8 +56,9 @@ pub fn offending(diet: Diet, recipe: Recipe) -> List<Ingredient> {
 }
 
 pub spec fn has_nothing_excluded(diet: Diet, dish: Dish) -> Bool {
-  every ingredient in dish.recipe.ingredients {
-    every exclusion in diet.excluded { not rules_out(exclusion, ingredient) }
+  every exclusion in diet.excluded {
+    not is_in_name(exclusion, dish.recipe.name)
+      and every ingredient in dish.recipe.ingredients { not rules_out(exclusion, ingredient) }
   }
 }
 
@@ -87,6 +88,13 @@ pub fn simplified(name: Str) -> Text {
   letters = name.lower_ascii().bytes.filter(byte => byte is 'a'..='z' | '0'..='9')
   prove letters == plain_letters(name)
   letters.utf8_lossy()
+}
+
+// Each run of letters and digits, simplified, so that "Goat's milk" has "goat", "s" and "milk".
+fn words_in(name: Str) -> List<Text> {
+  parts =
+    unicode.split_where(text_search.fold(name), character => not is_letter_or_digit(character))
+  parts.filter(part => not part.is_empty()).map(part => unicode.nfc(part))
 }
 
 fn simplified_in_any_script(name: Str) -> Text {
@@ -166,6 +174,23 @@ spec fn is_named_in(word: [u8], text: [u8]) -> Bool {
     or has_as(text, word, "y", "ies")
     or has_as(text, word, "ves", "f")  // leaves
     or has_as(text, word, "f", "ves")
+}
+
+// README.md's rule for a dish's name. `spellings` is held to the plurals above by `rules_out`.
+spec fn is_in_name(exclusion: Str, name: Str) -> Bool {
+  words = words_in(name)
+  any start in 0..words.size {
+    any last in start..words.size {
+      is_form_of(exclusion, words[start..last + 1].join(""))
+        and (last + 1 == words.size or words[last + 1] != "free")
+    }
+  }
+}
+
+spec fn is_form_of(exclusion: Str, run: Str) -> Bool {
+  any word in spellings(exclusion) {
+    not word.is_empty() and (run == word or run == "{word}s" or run == "{word}es")
+  }
 }
 
 spec fn has_as(text: [u8], word: [u8], ending: [u8], other: [u8]) -> Bool {

@@ -113,6 +113,50 @@ test "a food is ruled out in the singular or the plural, within any longer name"
   }
 }
 
+// ## A dish's name
+
+fn is_kept_from(exclusion: Str, name: Str, ingredient: Str = "water") -> Bool {
+  dish = Dish { id: "dish", day: 0, recipe: Recipe { name, ingredients: [ingredient], salt: 1 } }
+  allowed(Diet { excluded: [exclusion], salt_limit: 20 }, [dish]).is_empty()
+}
+
+type Food = Int where 0 <= it < 14
+type NameWord = singular | plural | within_word | starting_word | green | free | other
+type Gap = space | hyphen | apostrophe | comma | dash
+
+test "a name rules a dish out just if it has the food's whole words, and not before free" (
+  food: Food,
+  is_plural: Bool,
+  is_green: Bool,
+  drawn: [(NameWord, Gap, Bool); 5],
+) {
+  (singular, plural) = foods[food]
+  var name = "", has_it = false
+  for i, part in drawn {
+    (kind, gap, is_capital) = part
+    word: Text = match kind {
+      :singular => singular
+      :plural => plural
+      :within_word => "big{singular}"
+      :starting_word => "{plural}2"
+      :green => "gréen"
+      :free => "free"
+      :other => "freezer"
+    }
+
+    name.add(if is_capital { word.upper_ascii() } else { word })
+    name.add([" ", "-", "’", ", ", " — "][Int(gap)])
+    if kind is :singular | :plural
+        and (not is_green or (i > 0 and drawn[i - 1].0 is :green))
+        and drawn.get(i + 1)?.0 != some(:free) {
+      has_it = true
+    }
+  }
+
+  exclusion = "{if is_green { "green " } else { "" }}{if is_plural { plural } else { singular }}"
+  expect is_kept_from(exclusion, name) == has_it
+}
+
 // ## Punctuation
 
 // All of Unicode's punctuation, symbols, spaces and invisible characters.
