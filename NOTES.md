@@ -1,8 +1,7 @@
 # Notes
 
 ## Open questions
-The first three can each put an excluded food in front of a senior, so please settle them before the next release.
-- **Should an exclusion look at a dish's name too?** Someone who excludes "fish" is offered a Fish pie that lists only "cod". Matching names would catch that, but "nuts" would then hide a Nut-free roast.
+The first two can each put an excluded food in front of a senior, so please settle them before the next release.
 - **Should an exclusion that matches nothing have to be confirmed?** "eggs and milk", "no eggs", and "chili" for "chilli" protect her from nothing. The form warns and then saves, since it can't tell them from "sweet and sour sauce", or a food that isn't on a menu yet. It could ask first, or take exclusions from a fixed list.
 - **Should the packing list mark a dinner that mustn't be sent?** Once the week has begun, the warning is at the top of the sheet, and her row still names the dish, perhaps many pages later. Nobody is warned about an earlier day's dinner, though she may still have it.
 - **How far ahead may a call save?** A note or a skip is accepted for any week up to the year 2999, and is kept for good. So one volunteer's account could fill the server's memory. A limit such as a year would stop that.
@@ -15,10 +14,10 @@ Who may see and do what:
 - An admin is a coordinator who also gives out roles.
 
 The dinners:
-- No dish that's offered contains an ingredient that the senior excludes, however either is punctuated.
+- No dish is offered, or stays confirmed in a week that hasn't begun, if its ingredients or its name has something that the senior excludes, however either is punctuated.
 - An exclusion that names a food still rules out all that it did in earlier releases.
 - Every dish that's offered leaves a way to finish her week within her salt limit, and every dish that does is offered.
-- A week is only confirmed with seven dinners from its menu, none with an excluded ingredient, and together within her limit. That stays true until the week begins, whatever is changed meanwhile.
+- A week is only confirmed with seven dinners from its menu, none with anything excluded, and together within her limit. That stays true until the week begins, whatever is changed meanwhile.
 - Each pick is saved as it's made, so any volunteer can resume a call where it stopped.
 - A save from an outdated screen is refused, and changes nothing.
 - A call's save changes only that senior's order for that week, and a pick keeps her other days' dinners that still fit.
@@ -39,6 +38,7 @@ The dinners:
 - Two seniors' or two dishes' names are the same if their letters and digits are, without capitals or accents. A pair that an earlier release let in stays, and can still be edited.
 - If two seniors share a name, the kitchen's sheet gives each one's phone after it.
 - README.md says what an exclusion rules out. Letters of any script count, and so do the vowel signs of Hindi or Thai. The senior's form shows what each exclusion catches, and warns if that's nothing.
+- The reason for ruling out a dish gives its excluded ingredients, and then its name for any exclusion that's only there, as in "Fish pie has “fish” in its name".
 - An exclusion with no letter or digit is refused, and nothing is saved. One that an earlier release saved rules out only an ingredient that has none either, and has to be removed when she's next edited. She can still be paused and resumed.
 - An exclusion such as "eggs/milk" is refused too. One that an earlier release saved still catches neither food, and the Seniors screen asks for it to be put right.
 - The forms for a senior and a dish name each saved exclusion or ingredient that they would remove, including one that another coordinator has just added.

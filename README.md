@@ -14,11 +14,16 @@ The form lists every other dish of that name in the weeks that aren't over, and 
 
 ## What an exclusion rules out
 
-An exclusion rules out any ingredient that contains it, so "nuts" rules out walnuts and also nutmeg. The call, the senior's form and the kitchen's warnings all go by this one rule.
-- **It compares words, and not food groups.** "dairy" doesn't rule out cheddar, unless the dish lists "dairy" too. Nor does "cow's milk" rule out "milk", or one spelling another, as with "chili" and "chilli", or "SO2" and "SO₂". A dish's name isn't looked at.
+An exclusion rules out any ingredient that contains it, so "nuts" rules out walnuts and also nutmeg. It also rules out a dish by its name, as below. The call, the senior's form and the kitchen's sheet all go by the same rules.
+- **It compares words, and not food groups.** "dairy" doesn't rule out cheddar, unless the dish lists "dairy" too. Nor does "cow's milk" rule out "milk", or one spelling another, as with "chili" and "chilli", or "SO2" and "SO₂".
 - **Only letters and digits count,** on either side, without capitals or accents. So "M.S.G." and "msg" are the same. Both are still shown as typed.
 - **Each is one food.** Commas, semicolons and line breaks separate them. "eggs/milk" and "nuts (all)" are refused, since only a space, a hyphen, an apostrophe, a full stop or % may come between an exclusion's words. "eggs and milk" and "eggs. milk" are accepted and catch neither, which the form warns of.
 - **Its last word may be singular or plural,** for the plurals that go like eggs, tomatoes, peaches, radishes, berries, leaves and chillies (-lies for -li). It stops there. "geese" doesn't rule out goose, "octopuses" octopus, "pierogies" pierogi, or "goats cheese" goat cheese. If in doubt, enter both.
+
+In a dish's name, an exclusion has to be a whole word or a run of whole words, and doesn't count if the next word is "free". A word is a run of letters and digits, and capitals, accents, punctuation and plurals go as above. So "fish" rules out Fish pie and "Fish-free pie with fish sauce", but not Fish-free pie, and "goats cheese" rules out Goat's cheese tart. That's the whole rule for names, so the ingredients still have to be complete.
+- **It doesn't look inside a word.** "fish" doesn't rule out Fishcakes, nor "nuts" Walnut cake, nor "豆腐" 麻婆豆腐, unless their ingredients do.
+- **Only the very next word "free" counts, whatever it means.** "egg" rules out "Egg and nut free cake", "No-egg cake" and "Vegan egg salad". "chicken" doesn't rule out "Chicken, free range".
+- **A name never excuses an ingredient.** "nuts" rules out a Nut-free roast that lists walnuts.
 
 ## What's proved
 
@@ -28,6 +33,8 @@ What an exclusion rules out (share/exclusions.stet):
 - If an exclusion has a letter or a digit, and it and the ingredient are both ASCII, they match just as the section above says, including longer names, plurals, capitals and punctuation.
 - With any other character, such as an accent or a curly apostrophe, the same is proved once both are reduced to their letters and digits. That reduction is only tested.
 - An exclusion always rules out an ingredient that's typed the same way. One with no letter or digit never rules out an ingredient that has one.
+- It rules out a name just if one of the name's runs of words is the exclusion, in the singular or the plural. Finding those runs, and leaving out any before "free", is only tested.
+- Wherever a proof below says that a dish is or isn't ruled out, that's by both its ingredients and its name.
 
 The call sheet that the page gets (src/call_sheet.stet and src/plan_proofs.stet):
 - Each offer is on that week's menu for that day, and has nothing that her saved diet rules out.

@@ -1,6 +1,7 @@
-// Which ingredients an exclusion rules out. Both are typed by hand, and hiding a harmless dish is
-// far better than offering a harmful one. So an exclusion counts wherever it appears in an
-// ingredient, singular or plural, and "nuts" rules out walnuts and nutmeg alike.
+// Which dishes an exclusion rules out. Both are typed by hand, and hiding a harmless dish is far
+// better than offering a harmful one. So an exclusion counts wherever it appears in an ingredient,
+// singular or plural, and "nuts" rules out walnuts and nutmeg alike. In a dish's name it only
+// counts as whole words, so that "nuts" leaves Butternut soup alone.
 import text_search
 import unicode
 import ./food { Diet, Dish, Ingredient, Recipe }
@@ -24,6 +25,13 @@ pub fn rules_out(exclusion: Str, ingredient: Str) -> Bool {
   mentions(ingredient, spellings(exclusion))
 }
 
+pub fn rules_out_name(exclusion: Str, name: Str) -> Bool {
+  claim result == is_in_name(exclusion, name)
+
+  forms = with_plurals(spellings(exclusion))
+  phrases_in(name).any(phrase => forms.has(phrase))
+}
+
 pub fn has_letter_or_digit(name: Str) -> Bool { not simplified(name).is_empty() }
 
 // Marks don't count in a match, so "eggs/milk" would be one long name that catches neither food.
@@ -44,8 +52,28 @@ fn belongs_in_name(character: Char) -> Bool {
   }
 }
 
-// The ingredients that keep someone on this diet from having the dish.
-pub fn offending(diet: Diet, recipe: Recipe) -> List<Ingredient> {
+// What the dish has that keeps someone on this diet from it, as in "milk, and “fish” in its name".
+pub fn objection(diet: Diet, dish: Dish) -> Text? {
+  claim (result is none) == has_nothing_excluded(diet, dish)
+
+  ingredients = offending(diet, dish.recipe)
+
+  // The name is only given for an exclusion that no ingredient accounts for.
+  named = diet.excluded.filter(exclusion => {
+    rules_out_name(exclusion, dish.recipe.name)
+      and not ingredients.any(ingredient => rules_out(exclusion, ingredient))
+  })
+
+  in_name = "“{named.join("”, “")}” in its name"
+  match (ingredients.is_empty(), named.is_empty()) {
+    (true, true) => none
+    (true, false) => in_name
+    (false, true) => ingredients.join(", ")
+    (false, false) => "{ingredients.join(", ")}, and {in_name}"
+  }
+}
+
+fn offending(diet: Diet, recipe: Recipe) -> List<Ingredient> {
   claim every ingredient in recipe.ingredients {
     result.has(ingredient) == any exclusion in diet.excluded { rules_out(exclusion, ingredient) }
   }
@@ -70,7 +98,56 @@ pub fn allowed(diet: Diet, dishes: [Dish]) -> List<Dish> {
   }
 
   words = diet.excluded.flat_map(exclusion => spellings(exclusion))
-  dishes.filter(dish => not dish.recipe.ingredients.any(ingredient => mentions(ingredient, words)))
+  forms = with_plurals(words)
+  prove every ingredient: Text {
+    mentions(ingredient, words)
+      == any exclusion in diet.excluded { rules_out(exclusion, ingredient) }
+  }
+
+  prove every phrase: Text {
+    forms.has(phrase) == any exclusion in diet.excluded { is_form_of(exclusion, phrase) }
+  }
+
+  dishes.filter(dish => {
+    not dish.recipe.ingredients.any(ingredient => mentions(ingredient, words))
+      and not phrases_in(dish.recipe.name).any(phrase => forms.has(phrase))
+  })
+}
+
+// A whole word has to match to its end, so here the plurals that only add letters are spelled out.
+fn with_plurals(words: [Text]) -> Set<Text> {
+  claim every form: Text {
+    result.has(form) == any word in words { is_or_adds_plural(form, word) }
+  }
+
+  var forms = Set<Text>()
+  for done, word in words {
+    invariant every form: Text {
+      forms.has(form) == any earlier in words[..done] { is_or_adds_plural(form, earlier) }
+    }
+
+    if word.is_empty() { continue }
+    _ = forms.add(word)
+    _ = forms.add("{word}s")
+    _ = forms.add("{word}es")
+  }
+
+  forms
+}
+
+// Each run of the name's words that isn't followed by "free", put together without its spaces.
+fn phrases_in(name: Str) -> List<Text> {
+  var phrases = List<Text>()
+  words = words_in(name)
+  for start in 0..words.size {
+    var phrase = ""
+    for last in start..words.size {
+      phrase.add(words[last])
+      if words.get(last + 1) != "free" { phrases.push(copy phrase) }
+    }
+  }
+
+  phrases
 }
 
 // Every text contains the empty word, so that one has to match the whole ingredient.
@@ -176,21 +253,17 @@ spec fn is_named_in(word: [u8], text: [u8]) -> Bool {
     or has_as(text, word, "f", "ves")
 }
 
-// README.md's rule for a dish's name. `spellings` is held to the plurals above by `rules_out`.
+// `rules_out` holds `spellings` to the plurals above. Finding a name's phrases is only tested.
 spec fn is_in_name(exclusion: Str, name: Str) -> Bool {
-  words = words_in(name)
-  any start in 0..words.size {
-    any last in start..words.size {
-      is_form_of(exclusion, words[start..last + 1].join(""))
-        and (last + 1 == words.size or words[last + 1] != "free")
-    }
-  }
+  any phrase in phrases_in(name) { is_form_of(exclusion, phrase) }
 }
 
-spec fn is_form_of(exclusion: Str, run: Str) -> Bool {
-  any word in spellings(exclusion) {
-    not word.is_empty() and (run == word or run == "{word}s" or run == "{word}es")
-  }
+spec fn is_form_of(exclusion: Str, phrase: Str) -> Bool {
+  any word in spellings(exclusion) { is_or_adds_plural(phrase, word) }
+}
+
+spec fn is_or_adds_plural(form: Str, word: Str) -> Bool {
+  not word.is_empty() and (form == word or form == "{word}s" or form == "{word}es")
 }
 
 spec fn has_as(text: [u8], word: [u8], ending: [u8], other: [u8]) -> Bool {

@@ -1,4 +1,5 @@
 import unicode
+import ./food { Ingredients }
 
 test "an exclusion is found however either side is written" {
   (exclusion, ingredient) = each(
@@ -118,6 +119,53 @@ test "a food is ruled out in the singular or the plural, within any longer name"
 fn is_kept_from(exclusion: Str, name: Str, ingredient: Str = "water") -> Bool {
   dish = Dish { id: "dish", day: 0, recipe: Recipe { name, ingredients: [ingredient], salt: 1 } }
   allowed(Diet { excluded: [exclusion], salt_limit: 20 }, [dish]).is_empty()
+}
+
+test "an exclusion counts in a name as whole words, unless the next is free" {
+  for (exclusion, name, is_ruled_out) in [
+    ("fish", "Fish pie", true),
+    ("fish", "Fish-free pie with fish sauce", true),
+    ("fish", "Fish-free pie", false),
+    ("fish", "Fishcakes", false),
+    ("egg", "Scrambled EGGS", true),
+    ("egg", "Veggie burger", false),
+    ("nuts", "Nut roast", true),
+    ("nuts", "Nut free roast", false),
+    ("nuts", "Butternut soup", false),
+    ("goats cheese", "Goat's cheese tart", true),
+    ("tomato", "Stuffed tomatoes", true),
+    ("mangos", "Sliced mangoes", true),
+    ("octopus", "Baby octopuses", true),
+    ("soy beans", "Soybean stew", true),
+    ("M.S.G.", "Noodles with MSG", true),
+    ("creme fraiche", "Cre\u{300}me fraîche tart", true),
+    ("땅콩", unicode.nfd("땅콩 조림"), true),
+    ("-", "Shepherd's pie", false),  // An earlier release may have saved a dash.
+    ("fish", "???", false),
+    // README.md says that the rule stops here.
+    ("egg", "Egg and nut free cake", true),
+    ("chicken", "Chicken, free range", false),
+    ("豆腐", "麻婆豆腐", false),
+  ] {
+    expect is_kept_from(exclusion, name) == is_ruled_out
+  }
+
+  expect is_kept_from("nuts", "Nut-free roast", ingredient: "walnuts")
+}
+
+test "the reason has the ingredients, and the name where they don't account for it" {
+  recipe = Recipe { name: "Fish and egg pie", ingredients: ["cod", "eggs", "milk"], salt: 1 }
+  cases: [(Ingredients, Text?)] = [
+    (["ham"], none),
+    (["fish"], "“fish” in its name"),
+    (["fish", "pies"], "“fish”, “pies” in its name"),
+    (["egg", "milk"], "eggs, milk"),
+    (["fish", "milk"], "milk, and “fish” in its name"),
+  ]
+  for (excluded, reason) in cases {
+    expect objection(Diet { excluded, salt_limit: 20 }, Dish { id: "pie", day: 0, recipe })
+      == reason
+  }
 }
 
 type Food = Int where 0 <= it < 14

@@ -113,8 +113,7 @@ fn choices_for(hers: SeniorWeek, plan: Plan, day: Day) -> DayChoices {
 }
 
 fn why_withheld(diet: Diet, plan: Plan, dish: Dish) -> Text {
-  offending = exclusions.offending(diet, dish.recipe)
-  if not offending.is_empty() { return "has {offending.join(", ")}" }
+  if exclusions.objection(diet, dish) is some(excluded) { return "has {excluded}" }
   lightest =
     plan.with_pick(dish.day, dish.id).lightest_week() else return "leaves another day with nothing"
   "would put the week {in_grams(salt_in(lightest) - plan.limit)} over the salt limit"

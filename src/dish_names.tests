@@ -1,10 +1,23 @@
 // These scenes follow an exclusion that's in a dish's name, and not among its ingredients.
-import server/scenarios
+import calls { Edit }
+import test_tabs { css }
+import server/private_rows { Private }
+import server/scenarios { TestClient, wait }
+import ../share/food { Diet, Dish, Menu, Recipe }
+import ../share/senior { Profile }
+import ../share/weeks { every_day }
+import ./account { signed_in }
+import ./calling { fresh, sheet }
+import ./earlier_release { EarlierState, play_on }
+import ./kitchen
 import ./main { play }
+import ./menus
 import ./orders
-import ./calling { fresh }
-import ./plain_menu { add_excluding, days_offering, plain_menu_with }
-import ./samples { dish_named, next_week }
+import ./plain_menu {
+  add_excluding, confirm_others_on, days_offering, other_portions, plain_menu_with,
+}
+import ./samples { dish_named, next_week, no_copies, recipe, walter }
+import ./state { Order, Senior, charity }
 
 with scenarios
 
@@ -16,5 +29,59 @@ test "someone who excludes fish can't have a Fish pie that lists only cod" {
     expect office.send(
       Server.orders.pick(fresh(office, rose), dish_named(office, "Fish pie"))
     ) fails e and e.message.contains("isn't on offer")
+  })
+}
+
+test "her call and her form both give the name as the reason" with test_tabs {
+  play(() => {
+    office = plain_menu_with([(0, "Fish pie", "cod, potato")])
+    rose = add_excluding(office, "Rose", ["fish"])
+    call = office.open_tab("/calls/{next_week}/{rose}")
+    call.click("1 dish isn't offered")
+    expect call.texts(css(".withheld")) == ["Fish pie has “fish” in its name."]
+    form = office.open_tab("/seniors")
+    form.click("Edit Rose")
+    expect form.is_visible("“fish” rules out Fish pie.") and form.count(css("small.warning")) == 0
+  })
+}
+
+test "a Fish pie that the last release confirmed for her is a call back once this one starts" {
+  var menu = Menu {}, order = Order { stage: :confirmed, revision: 8 }, rows = EarlierState {}
+  for day in every_day {
+    menu.dishes.push(Dish { id: "plain {day}", day, recipe: recipe("Plain", 1, "water") })
+    order.picks[day] = "plain {day}"
+  }
+
+  menu.dishes.push(Dish { id: "pie", day: 4, recipe: recipe("Fish pie", 1, "cod, potato") })
+  order.picks[4] = "pie"
+  rose = Profile { ..walter(), name: "Rose", diet: Diet { excluded: ["fish"], salt_limit: 20 } }
+  rows.seniors.put("rose", Private(charity, Senior { profile: rose }))
+  rows.menus.put(next_week, menu)
+  rows.orders.put((next_week, "rose"), order)
+  play_on(rows, () => {
+    office = signed_in("admin")
+    expect sheet(office, "rose").status is :call_back and other_portions(office, 4) == 0
+  })
+}
+
+fn rename(office: TestClient, from: Str, to: Str) {
+  dish = dish_named(office, from)
+  change = Edit.of(dish.recipe, Recipe { ..dish.recipe, name: to })
+  _ = office.send(Server.menus.correct_dish(next_week, dish.id, no_copies(), change))
+}
+
+test "renaming her dinner takes it back, or warns the kitchen if the week has begun" {
+  play(() => {
+    office = plain_menu_with([(4, "Cod pie", "cod, potato")])
+    rose = add_excluding(office, "Rose", ["fish"])
+    confirm_others_on(office, rose, [4])
+    rename(office, "Cod pie", "Fish pie")
+    expect sheet(office, rose).status is :call_back and other_portions(office, 4) == 0
+    rename(office, "Fish pie", "Cod pie")
+    expect sheet(office, rose).status is :confirmed and other_portions(office, 4) == 1
+    wait(168h)
+    rename(office, "Cod pie", "Fish pie")
+    expect office.send(Server.kitchen.sheet(next_week)).warnings
+      == ["Don't send Friday's Fish pie to Rose. It has “fish” in its name."]
   })
 }

@@ -189,10 +189,10 @@ fn warnings_for(hers: SeniorWeek, name: Str, today: Date) -> List<Text> {
   var warnings = List<Text>()
   dinners = hers.dinners()
   for dish in dinners {
-    offending = exclusions.offending(diet, dish.recipe).join(", ")
-    if offending.is_empty() or date_of(hers.week, dish.day) < today { continue }
+    excluded = exclusions.objection(diet, dish) else continue
+    if date_of(hers.week, dish.day) < today { continue }
     warnings.push(
-      "Don't send {day_name(dish.day)}'s {dish.recipe.name} to {name}. It has {offending}."
+      "Don't send {day_name(dish.day)}'s {dish.recipe.name} to {name}. It has {excluded}."
     )
   }
 

@@ -49,6 +49,11 @@ export query ingredients(_: Staff, db: State) -> List<Text> {
   found.keys().sorted_by(name => text_search.fold(name))
 }
 
+export query dish_names(_: Staff, db: State) -> List<Text> {
+  names = recent_menus(db).flat_map(menu => menu.dishes.map(dish => Text(dish.recipe.name)))
+  Set.of(names).keys().sorted_by(name => text_search.fold(name))
+}
+
 fn recent_menus(db: State) -> List<Menu> { db.menus.all().reversed().limit(52).values() }
 
 export mutation add_dish(

@@ -117,7 +117,7 @@ test "the form shows what each exclusion rules out, and warns of a typo" with sc
     tab = office.open_tab("/seniors")
     tab.click("Add a senior")
     tab.type("Excluded ingredients", "nuts, celary,")
-    expect tab.is_visible("“nuts” rules out Peanut butter, peanuts, walnuts.")
+    expect tab.is_visible("“nuts” rules out Peanut butter, peanuts, walnuts, Nut roast.")
     expect tab.has_text(css("small.warning"), "“celary” matches nothing")
   })
 }

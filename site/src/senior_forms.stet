@@ -1,6 +1,8 @@
 // The dialogs in which a coordinator notes a senior's details.
 import editing { Draft }
-import ../../share/exclusions { advice_to_split, has_letter_or_digit, is_one_name, rules_out }
+import ../../share/exclusions {
+  advice_to_split, has_letter_or_digit, is_one_name, rules_out, rules_out_name,
+}
 import ../../share/food { Ingredients }
 import ../../share/senior { Profile }
 import ../../src/menus
@@ -73,11 +75,13 @@ view ProfileFields(edit profile: Draft<Profile>, saved_exclusions: Ingredients) 
 // Shows what each exclusion catches, since a misspelled one would quietly catch nothing.
 view RuledOut(excluded: List<Text>) {
   live ingredients = Server.menus.ingredients()
+  live dish_names = Server.menus.dish_names()
 
-  known = @ingredients else return
+  (some(known), some(names)) = (@ingredients, @dish_names) else return
 
   for i, exclusion in excluded key i {
     caught = known.filter(ingredient => rules_out(exclusion, ingredient))
+      + names.filter(name => rules_out_name(exclusion, name))
     if not has_letter_or_digit(exclusion) {
       <small class="warning">"“{exclusion}” has no letter or digit. Please remove it."</small>
     } else if not is_one_name(exclusion) {
