@@ -1,0 +1,61 @@
+// In these scenes something changes once the week has begun, and the packers work from the rows.
+import test_tabs { BrowserTab, css }
+import server/scenarios { TestClient, wait }
+import ../share/food { Diet }
+import ./calling { set_diet, set_paused }
+import ./main { play }
+import ./plain_menu { add_excluding, confirm_others_on, plain_menu_with }
+import ./samples { next_week }
+
+with scenarios
+
+// Edith and Al have the omelette and the pie. Returns the coordinator and their ids, on Wednesday.
+fn reach_wednesday() -> (TestClient, Text, Text) {
+  office = plain_menu_with([
+    (1, "Cheese omelette", "eggs, cheese"),
+    (3, "Shepherd's pie", "lamb, potato"),
+  ])
+  (edith, al) = (add_excluding(office, "Edith", []), add_excluding(office, "Al", []))
+  for id in [copy edith, copy al] { confirm_others_on(office, id, [1, 3]) }
+  wait(216h)
+  (office, edith, al)
+}
+
+fn open_packing_list(office: TestClient) -> BrowserTab {
+  office.open_tab("/kitchen?week={next_week}&part=packing")
+}
+
+// Each row's days from Monday on, with an x for a dinner that says not to send it. Al's is first.
+fn marks(tab: BrowserTab) -> List<Text> {
+  days = tab.texts(css(".dinner")).map(cell => if cell.contains("Don't send") { "x" } else { "." })
+  days.chunks(7).map(row => row.join(""))
+}
+
+test "the packing list marks each dinner that mustn't go, on paper too" with test_tabs {
+  play(() => {
+    (office, edith, al) = reach_wednesday()
+    tab = open_packing_list(office)
+    set_diet(office, edith, Diet { excluded: ["eggs", "lamb"], salt_limit: 20 })
+    set_paused(office, al, true)
+    wait(5s)
+    expect marks(tab) == ["..xxxxx", ".x.x..."]
+    expect tab.texts(css("p.alert")) == [
+      "If Tuesday's Cheese omelette was sent, phone Edith and ask them not to eat it. It has eggs.",
+      "Don't send Thursday's Shepherd's pie to Edith. It has lamb.",
+      "Al has been paused. Don't send their remaining dinners.",
+    ]
+    expect tab.texts(css(".stats dd")) == ["2", "14", "0"]
+    tab.set_printing(true)
+    expect marks(tab) == ["..xxxxx", ".x.x..."] and tab.count(css("p.alert")) == 3
+  })
+}
+
+test "too much salt is warned of, and marks no dinner" with test_tabs {
+  play(() => {
+    (office, edith, _) = reach_wednesday()
+    set_diet(office, edith, Diet { excluded: [], salt_limit: 6 })
+    tab = open_packing_list(office)
+    expect tab.texts(css("p.alert")) == ["Edith's week is now 1 g over their salt limit."]
+    expect marks(tab) == [".......", "......."]
+  })
+}
