@@ -26,8 +26,11 @@ pub data KitchenSheet {
 
 pub data Total { dish: Dish, portions: Int }
 
-// A confirmed week, with its dinners' names from Monday on.
-pub data Delivery { key senior_id: Text, name: Text, dinners: List<Text> }
+// A confirmed week, with its dinners from Monday on.
+pub data Delivery { key senior_id: Text, name: Text, dinners: List<Dinner> }
+
+// One that's held mustn't be sent, though it's still in the totals.
+pub data Dinner { name: Text, is_held: Bool }
 
 pub Delivery is fields.Fields
 
@@ -53,13 +56,11 @@ export query sheet(staff: Staff, db: State, now: Now, week: Week?) -> KitchenShe
     every i in 0..j { result.deliveries[i].senior_id != later.senior_id }
   }
 
-  // The packing list names the dish that she picked for each day.
+  // The packing list names the dish that she picked for each day, and holds just those that she
+  // mustn't be sent.
   claim succeeds and every delivery in result.deliveries {
-    are_named(
-      delivery.dinners,
-      saved.menu(db, result.shown.week),
-      saved.order(db, result.shown.week, delivery.senior_id).picks,
-    )
+    saved.week(db, now, result.shown.week, delivery.senior_id) is some(hers)
+      and are_her_dinners(delivery.dinners, hers, calendar.today(db, now))
   }
 
   // Each dish on the menu has a total, which is the number of those seniors who picked it.
@@ -88,7 +89,7 @@ export query sheet(staff: Staff, db: State, now: Now, week: Week?) -> KitchenShe
     deliveries: confirmed.map(hers => Delivery {
       senior_id: hers.senior_id,
       name: name_on_sheet(hers, name_counts),
-      dinners: dinner_names(hers),
+      dinners: dinners_to_pack(hers, today),
     }),
     uncounted: undecided.map(hers => Uncounted {
       senior_id: hers.senior_id,
@@ -117,10 +118,10 @@ fn count_names(everyone: [SeniorWeek]) -> Map<Text, Int> {
   counts
 }
 
-fn dinner_names(hers: SeniorWeek) -> List<Text> {
-  claim if hers.order.stage is :confirmed { are_named(result, hers.menu, hers.order.picks) }
+fn dinners_to_pack(hers: SeniorWeek, today: Date) -> List<Dinner> {
+  claim if hers.order.stage is :confirmed { are_her_dinners(result, hers, today) }
 
-  hers.dinners().map(dish => Text(dish.recipe.name))
+  hers.dinners().map(dish => Dinner { name: dish.recipe.name, is_held: false })
 }
 
 fn totals_for(menu: Menu, confirmed: [SeniorWeek]) -> List<Total> {
@@ -154,15 +155,24 @@ spec fn portions_on(totals: [Total], day: Int) -> Int {
 }
 
 // `State.rules` keeps a confirmed week's picks on its menu.
-spec fn are_named(names: [Text], menu: Menu, picks: Picks) -> Bool {
+spec fn are_her_dinners(dinners: [Dinner], hers: SeniorWeek, today: Date) -> Bool {
   are_on_menu = every day in 0..7 {
-    any dish in menu.dishes { picks[day] == dish.id }
+    any dish in hers.menu.dishes { hers.order.picks[day] == dish.id }
   }
 
   not are_on_menu
-    or (names.size == 7 and every day in 0..7 {
-      any dish in menu.dishes { picks[day] == dish.id and names[day] == dish.recipe.name }
+    or (dinners.size == 7 and every day in 0..7 {
+      any dish in hers.menu.dishes {
+        hers.order.picks[day] == dish.id
+          and dinners[day].name == dish.recipe.name
+          and dinners[day].is_held == (hers.phase is :under_way and not may_go(hers, dish, today))
+      }
     })
+}
+
+spec fn may_go(hers: SeniorWeek, dish: Dish, today: Date) -> Bool {
+  exclusions.has_nothing_excluded(hers.profile.diet, dish)
+    and (not hers.is_paused or hers.week.day_number() + dish.day < today.day_number())
 }
 
 spec fn has_confirmed(db: State, week: Week, senior_id: Str) -> Bool {

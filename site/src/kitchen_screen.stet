@@ -100,7 +100,7 @@ view PackingList(deliveries: List<Delivery>) {
   >
     view cell(delivery, field) {
       if every_day.first_where(it => day_name(it) == field) is some(day) {
-        <span class="dinner">{delivery.dinners[day]}</span>
+        <span class="dinner">{delivery.dinners[day].name}</span>
       } else {
         <strong>{delivery.name}</strong>
       }
