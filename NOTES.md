@@ -1,9 +1,8 @@
 # Notes
 
 ## Open questions
-The first two can each put an excluded food in front of a senior, so please settle them before the next release.
+The first can put an excluded food in front of a senior, so please settle it before the next release.
 - **Should an exclusion that matches nothing have to be confirmed?** "eggs and milk", "no eggs", and "chili" for "chilli" protect her from nothing. The form warns and then saves, since it can't tell them from "sweet and sour sauce", or a food that isn't on a menu yet. It could ask first, or take exclusions from a fixed list.
-- **Should the packing list mark a dinner that mustn't be sent?** Once the week has begun, the warning is at the top of the sheet, and her row still names the dish, perhaps many pages later. Nobody is warned about an earlier day's dinner, though she may still have it.
 - **How far ahead may a call save?** A note or a skip is accepted for any week up to the year 2999, and is kept for good. So one volunteer's account could fill the server's memory. A limit such as a year would stop that.
 
 ## Rules that must always hold
@@ -23,6 +22,7 @@ The dinners:
 - A call's save changes only that senior's order for that week, and a pick keeps her other days' dinners that still fit.
 - Only a call picks, confirms or skips for her. A coordinator's change or a start only moves a week between confirmed and call back, and one that still fits stays confirmed.
 - The kitchen counts only confirmed weeks, and counts each senior once a day.
+- In a week under way, the packing list never shows a ruled-out dinner without its mark.
 - Once a week has begun, its orders don't change. Once it's over, nor does its menu.
 - A correction changes the dish and every ticked copy, or none of them, and never any other dish.
 
@@ -45,7 +45,9 @@ The dinners:
 - The page asks before leaving a note or a senior's form that hasn't been saved. Confirming a week goes back to the list, unless there's such a note.
 - Swapping a dinner in a confirmed week leaves it confirmed.
 - A senior can skip a week. Her picks are kept, but have to be confirmed again if she changes her mind.
-- A change to a senior or a dish is never refused because of an order. If her confirmed week no longer fits, it leaves the kitchen's totals until she's called back. If the week has already begun, the totals stay, and the kitchen's sheet warns of each dinner that's affected, from today's on.
+- A change to a senior or a dish is never refused because of an order. If her confirmed week no longer fits, it leaves the kitchen's totals until she's called back. If the week has already begun, her order and the totals stay.
+- In a week under way, the packing list says "Don't send" beside each ruled-out dinner, whatever its day, and beside a paused senior's from today on. Too much salt is warned of, and marks no dinner.
+- The top of the sheet warns of each ruled-out dinner, or of her pause in place of those from today on. For an earlier day's it says to phone her, even if she's paused. A week that's over has no marks or warnings.
 - When a change spoils a week, only the dinners that no longer fit are taken back. If there's too much salt, those that save the most go first. If the change is undone before anyone picks again, the week is confirmed again by itself. Pausing and resuming a senior works in the same way.
 - Each start of the server checks the weeks that haven't begun in that way too, since an earlier release may have confirmed a dinner that this one rules out.
 - A dish's copies are the other dishes of its name in any week that isn't over, including this week's earlier days. One starts ticked if it has the same salt and ingredients, in any order, capitals or punctuation, and someone else's change doesn't untick it.

@@ -59,6 +59,7 @@ A correction (src/menus.stet):
 The kitchen's sheet (src/kitchen.stet):
 - It has one delivery for each senior whose week is confirmed, and no others.
 - Each delivery names the dish that she picked for each day, provided that her picks are on the menu, as the rules below keep them.
+- On the same terms, a dinner is held just if its week is under way and it's ruled out for her, or she's paused and it's for today or later. That the page then prints "Don't send" is only tested.
 - Each dish on that week's menu has a total, which is the number of those seniors who picked it.
 - A day never has more portions than there are deliveries, provided that no two dishes share an id (see below).
 

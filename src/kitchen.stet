@@ -121,8 +121,18 @@ fn count_names(everyone: [SeniorWeek]) -> Map<Text, Int> {
 fn dinners_to_pack(hers: SeniorWeek, today: Date) -> List<Dinner> {
   claim if hers.order.stage is :confirmed { are_her_dinners(result, hers, today) }
 
-  hers.dinners().map(dish => Dinner { name: dish.recipe.name, is_held: false })
+  hers.dinners().map(dish => Dinner { name: dish.recipe.name, is_held: is_held(hers, dish, today) })
 }
+
+fn is_held(hers: SeniorWeek, dish: Dish, today: Date) -> Bool {
+  claim result == (hers.phase is :under_way and not may_go(hers, dish, today))
+
+  hers.phase is :under_way
+    and (exclusions.objection(hers.profile.diet, dish) is not none
+      or (hers.is_paused and not is_past(hers, dish, today)))
+}
+
+fn is_past(hers: SeniorWeek, dish: Dish, today: Date) -> Bool { date_of(hers.week, dish.day) < today }
 
 fn totals_for(menu: Menu, confirmed: [SeniorWeek]) -> List<Total> {
   claim result.map(total => total.dish) == menu.dishes
@@ -156,6 +166,8 @@ spec fn portions_on(totals: [Total], day: Int) -> Int {
 
 // `State.rules` keeps a confirmed week's picks on its menu.
 spec fn are_her_dinners(dinners: [Dinner], hers: SeniorWeek, today: Date) -> Bool {
+  opaque
+
   are_on_menu = every day in 0..7 {
     any dish in hers.menu.dishes { hers.order.picks[day] == dish.id }
   }
@@ -171,6 +183,8 @@ spec fn are_her_dinners(dinners: [Dinner], hers: SeniorWeek, today: Date) -> Boo
 }
 
 spec fn may_go(hers: SeniorWeek, dish: Dish, today: Date) -> Bool {
+  opaque
+
   exclusions.has_nothing_excluded(hers.profile.diet, dish)
     and (not hers.is_paused or hers.week.day_number() + dish.day < today.day_number())
 }
@@ -192,22 +206,24 @@ export query week_with_warnings(staff: Staff, db: State, now: Now) -> Week? {
 fn warnings_for(hers: SeniorWeek, name: Str, today: Date) -> List<Text> {
   diet = hers.profile.diet
   if hers.phase is not :under_way or hers.order.stage is not :confirmed { return [] }
-  if hers.is_paused {
-    return ["{name} has been paused. Don't send their remaining dinners."]
-  }
-
   var warnings = List<Text>()
   dinners = hers.dinners()
   for dish in dinners {
     excluded = exclusions.objection(diet, dish) else continue
-    if date_of(hers.week, dish.day) < today { continue }
-    warnings.push(
-      "Don't send {day_name(dish.day)}'s {dish.recipe.name} to {name}. It has {excluded}."
-    )
+    dinner = "{day_name(dish.day)}'s {dish.recipe.name}"
+    if is_past(hers, dish, today) {
+      warnings.push(
+        "If {dinner} was sent, phone {name} and ask them not to eat it. It has {excluded}."
+      )
+    } else if not hers.is_paused {
+      warnings.push("Don't send {dinner} to {name}. It has {excluded}.")
+    }
   }
 
   excess = salt_in(dinners) - diet.salt_limit
-  if excess > 0 {
+  if hers.is_paused {
+    warnings.push("{name} has been paused. Don't send their remaining dinners.")
+  } else if excess > 0 {
     warnings.push("{name}'s week is now {in_grams(excess)} over their salt limit.")
   }
 

@@ -67,7 +67,7 @@ test "once the week has begun, the kitchen is warned of what has changed" with t
     (office, ann, edith) = set_up()
     al = add_senior(office, "Al")
     for id in [copy edith, copy al] { confirm_week(ann, id) }
-    wait(216h)  // It's Wednesday, so Tuesday's eggs have been eaten.
+    wait(216h)  // It's Wednesday, so Tuesday's eggs have been sent.
     expect office.send(Server.kitchen.week_with_warnings()) is none
     set_diet(office, edith, Diet { excluded: ["eggs"], salt_limit: 9 })
     correct(office, recipe("Mushroom risotto", 3.25, "rice, egg yolk"))
@@ -77,6 +77,7 @@ test "once the week has begun, the kitchen is warned of what has changed" with t
     tab.click("See what to tell the kitchen")
     expect tab.texts(css(".stats dd")) == ["2", "14", "0"]
     expect tab.texts(css("p.alert")) == [
+      "If Tuesday's Cheese omelette was sent, phone Edith Marsh and ask them not to eat it. It has eggs.",
       "Don't send Wednesday's Mushroom risotto to Edith Marsh. It has egg yolk.",
       "Edith Marsh's week is now 0.25 g over their salt limit.",
       "Al has been paused. Don't send their remaining dinners.",

@@ -3,6 +3,7 @@ import test_tabs { BrowserTab, css }
 import server/scenarios { TestClient, wait }
 import ../share/food { Diet }
 import ./calling { set_diet, set_paused }
+import ./kitchen
 import ./main { play }
 import ./plain_menu { add_excluding, confirm_others_on, plain_menu_with }
 import ./samples { next_week }
@@ -57,5 +58,24 @@ test "too much salt is warned of, and marks no dinner" with test_tabs {
     tab = open_packing_list(office)
     expect tab.texts(css("p.alert")) == ["Edith's week is now 1 g over their salt limit."]
     expect marks(tab) == [".......", "......."]
+  })
+}
+
+test "a ruled-out dinner is held all week, and she's to be phoned once its day has passed" {
+  is_paused = each(false, true)
+  play(() => {
+    (office, edith, _) = reach_wednesday()
+    set_diet(office, edith, Diet { excluded: ["pie"], salt_limit: 20 })
+    set_paused(office, edith, is_paused)
+    for today in 2..=7 {
+      shown = office.send(Server.kitchen.sheet(next_week))
+      hers = shown.deliveries.first_where(delivery => delivery.senior_id == edith) else never
+      for day, dinner in hers.dinners {
+        expect dinner.is_held == (today < 7 and (day == 3 or (is_paused and day >= today)))
+      }
+
+      expect shown.warnings.count(warning => warning.contains("phone Edith")) == Int(3 < today < 7)
+      wait(24h)
+    }
   })
 }

@@ -10,6 +10,9 @@
 .uncounted { display: flex; flex-wrap: wrap; gap: .5rem 1.75rem; padding: 0; list-style: none }
 .uncounted > li { display: flex; align-items: center; gap: .4rem; margin: 0 }
 
+/* The border and the weight still show on a black and white printer. */
+.held { display: inline-block; padding-inline: .3em; border: 2px solid; border-radius: 4px; color: var(--destructive) }
+
 @media screen { .packing { max-height: 75vh } }
 
 /* All seven days have to fit across a sheet of paper. */

@@ -100,7 +100,12 @@ view PackingList(deliveries: List<Delivery>) {
   >
     view cell(delivery, field) {
       if every_day.first_where(it => day_name(it) == field) is some(day) {
-        <span class="dinner">{delivery.dinners[day].name}</span>
+        dinner = delivery.dinners[day]
+
+        <span class="dinner">
+          {dinner.name}
+          if dinner.is_held { " " <b class="held">"Don't send"</b> }
+        </span>
       } else {
         <strong>{delivery.name}</strong>
       }
