@@ -1,8 +1,8 @@
 // In these scenes a coordinator enters an exclusion that rules out nothing on the menus.
 import test_tabs { BrowserTab, css }
-import server/scenarios { TestClient }
+import server/scenarios { TestClient, wait }
 import ./main { play }
-import ./plain_menu { plain_menu_with }
+import ./plain_menu { add_excluding, plain_menu_with }
 import ./seniors
 
 with scenarios
@@ -44,5 +44,42 @@ test "the form asks before it saves “eggs and milk”, and not again afterward
     tab.type("Phone", "555-0199")
     tab.click("Save")
     expect question(tab) is none and tab.is_visible("555-0199")
+  })
+}
+
+test "each form asks about just the new exclusions that catch nothing, however they're entered"
+    with test_tabs {
+  (typed, unmatched) = each(
+    ("egg, fish,", none),  // The pie has eggs, and fish in its name.
+    ("celary", some("“celary”")),
+    ("no eggs, milk, fis", some("“no eggs” or “fis”")),
+  )
+
+  // On a slow line, Save is pressed before the form has heard what's on the menus.
+  (is_new, is_slow) = (each(true, false), each(false, true))
+  play(() => {
+    office = serve_eggs_and_milk()
+    if not is_new { _ = add_excluding(office, "Rose", ["kiwi"]) }
+    before = saved_exclusions(office)
+    tab = office.open_tab("/seniors")
+    if is_slow { tab.set_network(:late_request(3s)) }
+    if is_new { fill_in_rose(tab) } else { tab.click("Edit Rose") }
+    tab.type("Excluded ingredients", typed)
+    tab.click("Save")
+    wait(20s)
+    expect question(tab)
+      == unmatched.map(names => "Nothing on the menus matches {names}. Save anyway?")
+    if unmatched is not none {
+      tab.press("escape")
+      wait(20s)
+      expect saved_exclusions(office) == before
+      tab.click("Save")
+      wait(20s)
+      tab.click("Save anyway")
+      wait(20s)
+    }
+
+    entered = typed.split(',').list().map(name => Text(name.trim())).filter(name => name != "")
+    expect saved_exclusions(office) == before + entered
   })
 }
