@@ -1,8 +1,6 @@
 # Notes
 
 ## Open questions
-The first can put an excluded food in front of a senior, so please settle it before the next release.
-- **Should an exclusion that matches nothing have to be confirmed?** "eggs and milk", "no eggs", and "chili" for "chilli" protect her from nothing. The form warns and then saves, since it can't tell them from "sweet and sour sauce", or a food that isn't on a menu yet. It could ask first, or take exclusions from a fixed list.
 - **How far ahead may a call save?** A note or a skip is accepted for any week up to the year 2999, and is kept for good. So one volunteer's account could fill the server's memory. A limit such as a year would stop that.
 
 ## Rules that must always hold
@@ -38,6 +36,7 @@ The dinners:
 - Two seniors' or two dishes' names are the same if their letters and digits are, without capitals or accents. A pair that an earlier release let in stays, and can still be edited.
 - If two seniors share a name, the kitchen's sheet gives each one's phone after it.
 - README.md says what an exclusion rules out. Letters of any script count, and so do the vowel signs of Hindi or Thai. The senior's form shows what each exclusion catches, and warns if that's nothing.
+- Before saving, that form asks about each new exclusion that rules out no ingredient or name on the latest 52 menus, past or future. One that's typed exactly as she already has it isn't new. Declining saves nothing, and keeps what was typed.
 - The reason for ruling out a dish gives its excluded ingredients, and then its name for any exclusion that's only there, as in "Fish pie has “fish” in its name".
 - An exclusion with no letter or digit is refused, and nothing is saved. One that an earlier release saved rules out only an ingredient that has none either, and has to be removed when she's next edited. She can still be paused and resumed.
 - An exclusion such as "eggs/milk" is refused too. One that an earlier release saved still catches neither food, and the Seniors screen asks for it to be put right.

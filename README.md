@@ -17,7 +17,7 @@ The form lists every other dish of that name in the weeks that aren't over, and 
 An exclusion rules out any ingredient that contains it, so "nuts" rules out walnuts and also nutmeg. It also rules out a dish by its name, as below. The call, the senior's form and the kitchen's sheet all go by the same rules.
 - **It compares words, and not food groups.** "dairy" doesn't rule out cheddar, unless the dish lists "dairy" too. Nor does "cow's milk" rule out "milk", or one spelling another, as with "chili" and "chilli", or "SO2" and "SO₂".
 - **Only letters and digits count,** on either side, without capitals or accents. So "M.S.G." and "msg" are the same. Both are still shown as typed.
-- **Each is one food.** Commas, semicolons and line breaks separate them. "eggs/milk" and "nuts (all)" are refused, since only a space, a hyphen, an apostrophe, a full stop or % may come between an exclusion's words. "eggs and milk" and "eggs. milk" are accepted and catch neither, which the form warns of.
+- **Each is one food.** Commas, semicolons and line breaks separate them. "eggs/milk" and "nuts (all)" are refused, since only a space, a hyphen, an apostrophe, a full stop or % may come between an exclusion's words. "eggs and milk" and "eggs. milk" catch neither, so the form asks before it saves them, as it does for any new exclusion that matches nothing on the menus.
 - **Its last word may be singular or plural,** for the plurals that go like eggs, tomatoes, peaches, radishes, berries, leaves and chillies (-lies for -li). It stops there. "geese" doesn't rule out goose, "octopuses" octopus, "pierogies" pierogi, or "goats cheese" goat cheese. If in doubt, enter both.
 
 In a dish's name, an exclusion has to be a whole word or a run of whole words, and doesn't count if the next word is "free". A word is a run of letters and digits, and capitals, accents, punctuation and plurals go as above. So "fish" rules out Fish pie and "Fish-free pie with fish sauce", but not Fish-free pie, and "goats cheese" rules out Goat's cheese tart. That's the whole rule for names, so the ingredients still have to be complete.
@@ -88,7 +88,7 @@ Every change, including the server's own and any mutation that's added later (`S
 - Which copies a correction's form ticks, what it says they'd lose, and that each can take the new name.
 - Which dinners a change takes back, and that a coordinator's forms save what was typed.
 - That nobody is entered twice. The proofs count each entry once, and someone who is entered under two names or two phones is two seniors.
-- That each ingredient has a letter or a digit, and the forms' warnings.
+- That each ingredient has a letter or a digit, the forms' warnings and questions, and the notice of a joined exclusion from an earlier release.
 - Resuming a call, lost replies, crashes and restarts.
 - Volunteers who save at once, and a confirmation or a swap that races a coordinator's change (src/racing.tests).
 - What else volunteers and visitors can see, such as email addresses, the accounts, and everything on the page.

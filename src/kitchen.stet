@@ -132,7 +132,9 @@ fn is_held(hers: SeniorWeek, dish: Dish, today: Date) -> Bool {
       or (hers.is_paused and not is_past(hers, dish, today)))
 }
 
-fn is_past(hers: SeniorWeek, dish: Dish, today: Date) -> Bool { date_of(hers.week, dish.day) < today }
+fn is_past(hers: SeniorWeek, dish: Dish, today: Date) -> Bool {
+  date_of(hers.week, dish.day) < today
+}
 
 fn totals_for(menu: Menu, confirmed: [SeniorWeek]) -> List<Total> {
   claim result.map(total => total.dish) == menu.dishes

@@ -18,7 +18,7 @@ test "a coordinator adds a senior, and is told of a limit in milligrams" with sc
     tab.click("Save")
     expect tab.is_visible("Enter the week's limit in grams, above 0 and up to 200.")
     tab.type("Weekly salt limit, in grams", "9.5")
-    tab.click("Save")
+    for button in ["Save", "Save anyway"] { tab.click(button) }
     expect tab.texts(css("td .badge")) == ["fish", "peanuts"]
     expect tab.is_visible("Edith Marsh") and tab.is_visible("555-0101") and tab.is_visible("9.5 g")
   })
@@ -88,7 +88,7 @@ test "a coordinator edits, pauses and resumes a senior" with scenarios, test_tab
     tab = office.open_tab("/seniors")
     tab.click("Edit Edith Marsh")
     tab.type("Excluded ingredients", "eggs")  // It counts even with no comma after it.
-    tab.click("Save")
+    for button in ["Save", "Save anyway"] { tab.click(button) }
     expect tab.texts(css("td .badge")) == ["Fish", "peanuts", "eggs"]
     tab.click("Pause Edith Marsh")
     tab.click("Pause dinners")
@@ -179,7 +179,7 @@ test "before Save is pressed, the form has a line on each exclusion that it save
     field = "Excluded ingredients"
     if is_pasted { tab.paste(field, entered) } else { tab.type(field, entered) }
     warned_of = tab.texts(css("small.warning")).map(line => Text(line.cut(' ').0))
-    tab.click("Save")
+    for button in ["Save", "Save anyway"] { tab.click(button) }
     saved = office.send(Server.seniors.list())[0].profile.diet.excluded
     expect not saved.is_empty() and warned_of == saved.map(exclusion => "“{exclusion}”")
   })

@@ -1,6 +1,8 @@
 // In these scenes a coordinator enters an exclusion that rules out nothing on the menus.
 import test_tabs { BrowserTab, css }
 import server/scenarios { TestClient, wait }
+import ../share/food { Diet }
+import ./calling { set_diet }
 import ./main { play }
 import ./plain_menu { add_excluding, plain_menu_with }
 import ./seniors
@@ -81,5 +83,35 @@ test "each form asks about just the new exclusions that catch nothing, however t
 
     entered = typed.split(',').list().map(name => Text(name.trim())).filter(name => name != "")
     expect saved_exclusions(office) == before + entered
+  })
+}
+
+test "an exclusion that's added elsewhere while the question is open isn't erased" with test_tabs {
+  play(() => {
+    office = serve_eggs_and_milk()
+    rose = add_excluding(office, "Rose", [])
+    tab = office.open_tab("/seniors")
+    tab.click("Edit Rose")
+    tab.type("Excluded ingredients", "kiwi,")
+    tab.click("Save")
+    set_diet(office, rose, Diet { excluded: ["eggs"], salt_limit: 20 })
+    wait(5s)
+    tab.click("Save anyway")
+    expect saved_exclusions(office) == ["eggs"] and tab.is_visible("Keep mine")
+  })
+}
+
+test "after going back from the question, the page still asks before it's left" with test_tabs {
+  is_new = each(true, false)
+  play(() => {
+    office = serve_eggs_and_milk()
+    _ = add_excluding(office, "Al", [])
+    tab = office.open_tab("/account")
+    tab.click("Seniors")
+    if is_new { fill_in_rose(tab) } else { tab.click("Edit Al") }
+    tab.type("Excluded ingredients", "kiwi,")
+    for button in ["Save", "Go back"] { tab.click(button) }
+    tab.back()
+    expect tab.browser_messages().size == 1 and tab.is_visible("Remove: kiwi")
   })
 }

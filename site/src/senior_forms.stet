@@ -1,5 +1,7 @@
 // The dialogs in which a coordinator notes a senior's details.
 import editing { Draft }
+import locale
+import widgets/dialog
 import ../../share/exclusions {
   advice_to_split, has_letter_or_digit, is_one_name, rules_out, rules_out_name,
 }
@@ -21,8 +23,10 @@ pub view NewSeniorDialog(on.close) {
       key="new"
       data-never-store=""
       on.submit={
-        _ = await Server.seniors.add(form)
-        on.close()
+        if await ask_if_unmatched([], form) {
+          _ = await Server.seniors.add(form)
+          on.close()
+        }
       }
     >
       <ProfileFields profile={edit @draft} saved_exclusions={[]}/>
@@ -42,14 +46,43 @@ pub view SeniorEditor(listed: ListedSenior, on.close) {
       key={listed.id}
       data-never-store=""
       on.submit={
-        await Server.seniors.update(listed.id, form)
-        on.close()
+        if await ask_if_unmatched(listed.profile.diet.excluded, form) {
+          await Server.seniors.update(listed.id, form)
+          on.close()
+        }
       }
     >
       <ProfileFields profile={edit @draft} saved_exclusions={listed.profile.diet.excluded}/>
       <SaveOrCancel on.cancel={on.close()}/>
     </form>
   </FormDialog>
+}
+
+// Returns whether to save. The server refuses an exclusion that isn't one name, so that isn't asked
+// about.
+fn ask_if_unmatched(saved: Ingredients, profile: Profile) -> Bool {
+  added = profile.diet.excluded.filter(
+    exclusion => not saved.has(exclusion)
+      and has_letter_or_digit(exclusion)
+      and is_one_name(exclusion)
+  )
+  if added.is_empty() { return true }
+  ingredients = await Server.menus.ingredients()
+  dish_names = await Server.menus.dish_names()
+  unmatched = added.filter(exclusion => caught_by(exclusion, ingredients, dish_names).is_empty())
+  if unmatched.is_empty() { return true }
+  names = locale.list(unmatched.map(exclusion => "“{exclusion}”"), :disjunction)
+  await dialog.confirm(
+    "Nothing on the menus matches {names}. Save anyway?",
+    detail: "That's fine for a food that hasn't been served yet. Otherwise check the spelling, and enter each food by itself.",
+    accept: "Save anyway",
+    decline: "Go back",
+  )
+}
+
+fn caught_by(exclusion: Str, ingredients: [Text], dish_names: [Text]) -> List<Text> {
+  ingredients.filter(ingredient => rules_out(exclusion, ingredient))
+    + dish_names.filter(name => rules_out_name(exclusion, name))
 }
 
 view ProfileFields(edit profile: Draft<Profile>, saved_exclusions: Ingredients) {
@@ -80,8 +113,7 @@ view RuledOut(excluded: List<Text>) {
   (some(known), some(names)) = (@ingredients, @dish_names) else return
 
   for i, exclusion in excluded key i {
-    caught = known.filter(ingredient => rules_out(exclusion, ingredient))
-      + names.filter(name => rules_out_name(exclusion, name))
+    caught = caught_by(exclusion, known, names)
     if not has_letter_or_digit(exclusion) {
       <small class="warning">"“{exclusion}” has no letter or digit. Please remove it."</small>
     } else if not is_one_name(exclusion) {
