@@ -1,8 +1,11 @@
 // These scenes call the server directly, as anyone could.
 import tasks
-import server/scenarios { anonymous, kill, start, wait }
+import time { Date }
+import server/scenarios { TestClient, anonymous, kill, move_clock, start, wait }
 import ../share/food { Recipe }
+import ../share/weeks { Week }
 import ./account { joined }
+import ./call_sheet
 import ./calling { choose, chosen, confirm_week, fresh, picking, plain_week, set_up, sheet }
 import ./main { play }
 import ./samples { dish_named }
@@ -100,6 +103,30 @@ test "nothing is saved once the week has begun" {
       Server.orders.leave_note(seen, "Late"),
     ] {
       expect ann.send(late) fails e and e.message.contains("orders are closed")
+    }
+  })
+}
+
+fn seen_in(caller: TestClient, id: Str, week: Week) -> Seen<Version> {
+  Seen.of(caller.send(Server.call_sheet.get(week, id)).version)
+}
+
+test "a call saves for up to 52 weeks after this week's Monday" {
+  play(() => {
+    kill()
+    move_clock(-52 * 24h)  // It's Friday, January 8, 2027.
+    start([])
+    (_, ann, edith) = set_up()
+    for (today, day, is_accepted) in [(8, 3, true), (8, 10, false), (11, 10, true)] {
+      if today == 11 { wait(72h) }
+      week: Week = Date { year: 2028, month: 1, day }
+      replies = [
+        ann.post_call(Server.orders.leave_note(seen_in(ann, edith, week), "No answer")),
+        ann.post_call(Server.orders.set_skipped(seen_in(ann, edith, week), true)),
+      ]
+      expect replies.all(reply => reply.status() == if is_accepted { 200 } else { 400 })
+      expect is_accepted or replies.all(reply => reply.body.contains("more than 52 weeks"))
+      expect seen_in(ann, edith, week).value.revision == if is_accepted { 2 } else { 0 }
     }
   })
 }
