@@ -15,6 +15,13 @@ fn today_in(zone_name: Str, now: Moment) -> Date {
 
 pub fn phase(db: State, now: Moment, week: Date) -> Phase { weeks.phase_on(today(db, now), week) }
 
+// Orders are never deleted, so without a limit one account could fill the server's memory.
+pub const most_weeks_ahead = 52
+
+pub fn is_too_far_off(db: State, now: Moment, week: Date) -> Bool {
+  week.day_number() - today(db, now).monday().day_number() > 7 * most_weeks_ahead
+}
+
 // The week that a screen is about. That's next week, unless it asks for another.
 pub data ShownWeek { week: Week, phase: Phase, is_next: Bool }
 

@@ -167,10 +167,12 @@ spec fn saved_only_hers(before: State, after: State, seen: Seen<Version>) -> Boo
     and after.orders.differs_only_at(before.orders, (seen.value.week, seen.value.senior_id))
 }
 
-// Her week, if she's being served, it hasn't begun, and the screen shows it as it is now.
+// Her week, if she's being served, it hasn't begun, it starts at most 52 weeks after this week's
+// Monday, and the screen shows it as it is now.
 spec fn current_week(db: State, now: Moment, seen: Seen<Version>) -> SeniorWeek? {
   hers = try saved.week(db, now, seen.value.week, seen.value.senior_id)
-  if not hers.is_paused and hers.phase is :open and seen.value == hers.version() {
+  is_near = hers.week.day_number() <= calendar.today(db, now).monday().day_number() + 52 * 7
+  if not hers.is_paused and hers.phase is :open and is_near and seen.value == hers.version() {
     hers
   } else {
     none

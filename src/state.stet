@@ -100,6 +100,14 @@ pub State is saved_state.Stored {
     kept_deadline = tx.keeps_rule("a week's orders don't change once it has begun", is_in_time)
     proved require kept_deadline
 
+    // An order that an earlier release saved further ahead still has to be reviewed.
+    are_near = orders.all_changes(before.orders, (key, was, order) => {
+      order_rules.is_review(was, order) or not calendar.is_too_far_off(before, tx.now, key.0)
+    })
+
+    kept_horizon = tx.keeps_rule("a call saves no more than 52 weeks ahead", are_near)
+    proved require kept_horizon
+
     is_same_monday = time_zone == before.time_zone
       or calendar.today(after, tx.now).monday() == calendar.today(before, tx.now).monday()
     kept_monday =

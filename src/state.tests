@@ -18,10 +18,12 @@ fn confirmed(revision: Int) -> Order {
   order
 }
 
+const week_before = march(1).start_of_day()
+
 // Returns the name of the rule that Ann would break by this edit, or "" if it's allowed.
 fn broken_by(
   role: Role,
-  now: Moment = Moment.epoch(),
+  now: Moment = week_before,
   user_id: Str = "ann",
   before: State = sample_state(),
   make_edit: fn(edit State),
@@ -94,6 +96,19 @@ test "a week's orders don't change once it has begun" {
   monday = next_week.start_of_day()
   expect broken_by(:admin, now: monday - 1s, db => save(edit db, confirmed(2))) == ""
   expect broken_by(:admin, now: monday, db => save(edit db, confirmed(2))).contains("has begun")
+}
+
+test "a call saves no more than 52 weeks ahead, though a review still does" {
+  year_before = next_week.start_of_day() - 52 * 168h
+  expect broken_by(:volunteer, now: year_before, db => save(edit db, confirmed(2))) == ""
+  expect broken_by(:volunteer, now: year_before - 1s, db => save(edit db, confirmed(2)))
+    .contains("52 weeks")
+  once_paused = broken_by(:coordinator, now: year_before - 1s, db => {
+    db.seniors.put("edith", Private(charity, Senior { profile: edith(), is_paused: true }))
+    save(edit db, Order { ..confirmed(2), stage: :call_back })
+  })
+
+  expect once_paused == ""
 }
 
 test "a week is only confirmed if it fits" {
