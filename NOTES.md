@@ -1,7 +1,7 @@
 # Notes
 
 ## Open questions
-- **How far ahead may a call save?** A note or a skip is accepted for any week up to the year 2999, and is kept for good. So one volunteer's account could fill the server's memory. A limit such as a year would stop that.
+There are none.
 
 ## Rules that must always hold
 Who may see and do what:
@@ -27,6 +27,7 @@ The dinners:
 ## Other rules
 - A week runs from Monday to Sunday. Screens open at next week, and calls can start as soon as each of its days has a dish.
 - Orders close as the week's Monday begins. Anyone who was missed is named on the kitchen's sheet, and has to be arranged by hand.
+- A pick, a confirmation, a skip or a note is refused for a week that starts more than 52 weeks after this week's Monday. An order that's already saved further ahead stays, and can still become a call back. Menus have no such limit.
 - Salt is in grams of salt, to two decimal places. The forms say how to convert from sodium.
 - A portion has up to 30 g of salt and a weekly limit is up to 200 g, which catches milligrams that were typed as grams. A week may reach its limit exactly.
 - Midnight is the charity's. A new server is on UTC, and the Menu screen offers the coordinator's own time zone. A change of zone is refused while it would open or close a week.

@@ -42,7 +42,7 @@ The call sheet that the page gets (src/call_sheet.stet and src/plan_proofs.stet)
 - Her saved picks all stand if a week can be finished with them. Which ones are taken back when it can't is only tested.
 
 A pick, a confirmation, a skip or a note (src/orders.stet):
-- It's refused, and changes nothing, unless its screen had her order's latest revision and dinners, she's being served, and the week hasn't begun. A pick also has to be on offer, and a confirmation needs a full week that fits. Any other is accepted.
+- It's refused, and changes nothing, unless its screen had her order's latest revision and dinners, she's being served, and the week hasn't begun but starts within 52 weeks of this week's Monday. A pick also has to be on offer, and a confirmation needs a full week that fits. Any other is accepted.
 - It changes nothing but that senior's order for that week.
 - A pick saves that dish, and keeps her other picks that still stand. It never confirms a week, and a swap in a confirmed week that fits leaves it confirmed.
 - The other three keep all her picks. A confirmation is for the seven dinners that its screen had, with the same recipes.
@@ -70,7 +70,7 @@ Every change, including the server's own and any mutation that's added later (`S
 - After a change to a senior or a menu, each week that's still confirmed and hasn't begun still fits. Only a confirmed week that no longer fits becomes a call back.
 - Apart from moving weeks between those two, a change to the orders is for one senior's week, is saved under the name of whoever is signed in, and changes no senior or menu.
 - Each change to an order takes its revision up by exactly one. That alone wouldn't make a new mutation check its screen, so save through src/orders.stet.
-- No order or senior is deleted.
+- No order or senior is deleted. Apart from a review, no order is saved more than 52 weeks ahead.
 - Once a week has begun, its orders don't change and its dishes are only corrected. Once it's over, its menu doesn't change. A change of time zone never opens or closes a week. Working out today's date in that zone is only tested.
 - When a senior is added or her exclusions change, each of them has a letter or a digit, and isn't joined as "eggs/milk" is. Which marks count as joining is only tested.
 - Only a coordinator or an admin changes a senior, a menu or the time zone.

@@ -133,6 +133,12 @@ fn week_to_change(db: State, user: User, now: Moment, seen: Seen<Version>) -> Se
     )
   }
 
+  if calendar.is_too_far_off(db, now, hers.week) {
+    fail calls.invalid(
+      "That week is more than {calendar.most_weeks_ahead} weeks away, so nothing can be saved for it yet."
+    )
+  }
+
   seen.check_unchanged(hers.version())
   hers
 }

@@ -2,11 +2,13 @@
 import tasks
 import time { Date }
 import server/scenarios { TestClient, anonymous, kill, move_clock, start, wait }
-import ../share/food { Recipe }
+import ../share/food { Diet, Recipe }
 import ../share/weeks { Week }
-import ./account { joined }
+import ./account { joined, signed_in }
 import ./call_sheet
-import ./calling { choose, chosen, confirm_week, fresh, picking, plain_week, set_up, sheet }
+import ./calling {
+  choose, chosen, confirm_week, fresh, picking, plain_week, set_diet, set_up, sheet,
+}
 import ./main { play }
 import ./samples { dish_named }
 
@@ -128,5 +130,24 @@ test "a call saves for up to 52 weeks after this week's Monday" {
       expect is_accepted or replies.all(reply => reply.body.contains("more than 52 weeks"))
       expect seen_in(ann, edith, week).value.revision == if is_accepted { 2 } else { 0 }
     }
+  })
+}
+
+test "a week that's already saved further ahead stays, and is still reviewed" {
+  play(() => {
+    (_, ann, edith) = set_up()
+    confirm_week(ann, edith)
+    (before, ham) = (sheet(ann, edith), picking(ann, edith, "Baked ham"))
+    kill()
+    move_clock(-52 * 168h)
+    start([])
+    office = signed_in("admin")
+    for early in [ham, Server.orders.confirm(fresh(office, edith))] {
+      expect office.send(early) fails e and e.message.contains("more than 52 weeks")
+    }
+
+    expect sheet(office, edith) == before
+    set_diet(office, edith, Diet { excluded: ["lamb"], salt_limit: 9 })
+    expect sheet(office, edith).status is :call_back
   })
 }

@@ -35,7 +35,9 @@ for (let tries = 0; tries < 300; tries++) {
 }
 
 await call("account/sign_in", { email: "admin@example.com", password: "a-password" });
-const { week } = (await call("menus/board", { week: "2999-01-07" })).shown;
+// Next week could begin while this runs, so it takes the one after.
+const next = (await call("menus/board")).shown.week;
+const week = new Date(Date.parse(next) + 7 * 86400000).toISOString().slice(0, 10);
 const range = count => [...Array(count).keys()];
 const food = n => `food ${100 + (n % 400)}`;
 
