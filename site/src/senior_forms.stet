@@ -46,6 +46,7 @@ pub view SeniorEditor(listed: ListedSenior, on.close) {
       key={listed.id}
       data-never-store=""
       on.submit={
+        // allow(unchecked-edit): this only asks, and the update below takes the Edit.
         if await ask_if_unmatched(listed.profile.diet.excluded, form) {
           await Server.seniors.update(listed.id, form)
           on.close()
