@@ -56,6 +56,8 @@ fn belongs_in_name(character: Char) -> Bool {
 pub fn objection(diet: Diet, dish: Dish) -> Text? {
   claim (result is none) == has_nothing_excluded(diet, dish)
 
+  // The kitchen's sheet asks this of every dinner, and for most the quicker test settles it.
+  if not allowed(diet, [dish]).is_empty() { return none }
   ingredients = offending(diet, dish.recipe)
 
   // The name is only given for an exclusion that no ingredient accounts for.
@@ -65,12 +67,8 @@ pub fn objection(diet: Diet, dish: Dish) -> Text? {
   })
 
   in_name = "“{named.join("”, “")}” in its name"
-  match (ingredients.is_empty(), named.is_empty()) {
-    (true, true) => none
-    (true, false) => in_name
-    (false, true) => ingredients.join(", ")
-    (false, false) => "{ingredients.join(", ")}, and {in_name}"
-  }
+  if ingredients.is_empty() { return in_name }
+  if named.is_empty() { ingredients.join(", ") } else { "{ingredients.join(", ")}, and {in_name}" }
 }
 
 fn offending(diet: Diet, recipe: Recipe) -> List<Ingredient> {

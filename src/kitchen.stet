@@ -128,7 +128,7 @@ fn is_held(hers: SeniorWeek, dish: Dish, today: Date) -> Bool {
   claim result == (hers.phase is :under_way and not may_go(hers, dish, today))
 
   hers.phase is :under_way
-    and (exclusions.objection(hers.profile.diet, dish) is not none
+    and (exclusions.allowed(hers.profile.diet, [dish]).is_empty()
       or (hers.is_paused and not is_past(hers, dish, today)))
 }
 
