@@ -57,7 +57,7 @@ pub fn objection(diet: Diet, dish: Dish) -> Text? {
   claim (result is none) == has_nothing_excluded(diet, dish)
 
   // The kitchen's sheet asks this of every dinner, and for most the quicker test settles it.
-  if not allowed(diet, [dish]).is_empty() { return none }
+  if is_allowed(diet, dish) { return none }
   ingredients = offending(diet, dish.recipe)
 
   // The name is only given for an exclusion that no ingredient accounts for.
@@ -110,6 +110,12 @@ pub fn allowed(diet: Diet, dishes: [Dish]) -> List<Dish> {
     not dish.recipe.ingredients.any(ingredient => mentions(ingredient, words))
       and not phrases_in(dish.recipe.name).any(phrase => forms.has(phrase))
   })
+}
+
+pub fn is_allowed(diet: Diet, dish: Dish) -> Bool {
+  claim result == has_nothing_excluded(diet, dish)
+
+  allowed(diet, [dish]).has(dish)
 }
 
 // A whole word has to match to its end, so here the plurals that only add letters are spelled out.

@@ -128,7 +128,7 @@ fn is_held(hers: SeniorWeek, dish: Dish, today: Date) -> Bool {
   claim result == (hers.phase is :under_way and not may_go(hers, dish, today))
 
   hers.phase is :under_way
-    and (exclusions.allowed(hers.profile.diet, [dish]).is_empty()
+    and (not exclusions.is_allowed(hers.profile.diet, dish)
       or (hers.is_paused and not is_past(hers, dish, today)))
 }
 
