@@ -71,7 +71,7 @@ pub fn objection(diet: Diet, dish: Dish) -> Text? {
   if named.is_empty() { ingredients.join(", ") } else { "{ingredients.join(", ")}, and {in_name}" }
 }
 
-fn offending(diet: Diet, recipe: Recipe) -> List<Ingredient> {
+pub fn offending(diet: Diet, recipe: Recipe) -> List<Ingredient> {
   claim every ingredient in recipe.ingredients {
     result.has(ingredient) == any exclusion in diet.excluded { rules_out(exclusion, ingredient) }
   }

@@ -1,5 +1,5 @@
 // These scenes follow an exclusion that's in a dish's name, and not among its ingredients.
-import calls { Edit }
+import calls { Edit, Seen }
 import test_tabs { css }
 import server/private_rows { Private }
 import server/scenarios { TestClient, wait }
@@ -42,6 +42,17 @@ test "her call and her form both give the name as the reason" with test_tabs {
     form = office.open_tab("/seniors")
     form.click("Edit Rose")
     expect form.is_visible("“fish” rules out Fish pie.") and form.count(css("small.warning")) == 0
+  })
+}
+
+test "if a name leaves her nothing on a day, the reason says so" {
+  play(() => {
+    office = plain_menu_with([(4, "Fish pie", "cod, potato")])
+    rose = add_excluding(office, "Rose", ["fish"])
+    plain = office.send(Server.menus.board(next_week)).dishes[4]
+    office.send(Server.menus.remove_dish(next_week, Seen.of(plain)))
+    expect sheet(office, rose).obstacle
+      == "Every dish on Friday has an excluded ingredient or name."
   })
 }
 

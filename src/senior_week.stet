@@ -1,6 +1,7 @@
 // One senior's week, with all that decides what she may be offered.
 import calls
 import fields
+import ../share/exclusions { offending }
 import ../share/food { Dish, Menu, in_grams }
 import ../share/senior { Profile }
 import ../share/status { Status }
@@ -148,7 +149,9 @@ pub fn SeniorWeek.obstacle(self) -> Text? {
   for day in every_day {
     if @menu.on(day).is_empty() { return "{day_name(day)} has no dishes yet." }
     if blank.lightest(day) is none {
-      return "Every dish on {day_name(day)} has an excluded ingredient."
+      needs_name = @menu.on(day).any(dish => offending(@profile.diet, dish.recipe).is_empty())
+      what = if needs_name { "an excluded ingredient or name" } else { "an excluded ingredient" }
+      return "Every dish on {day_name(day)} has {what}."
     }
   }
 
