@@ -21,7 +21,7 @@ An exclusion rules out any ingredient that contains it, so "nuts" rules out waln
 - **Its last word may be singular or plural,** for the plurals that go like eggs, tomatoes, peaches, radishes, berries, leaves and chillies (-lies for -li). It stops there. "geese" doesn't rule out goose, "octopuses" octopus, "pierogies" pierogi, or "goats cheese" goat cheese. If in doubt, enter both.
 
 In a dish's name, an exclusion has to be a whole word or a run of whole words, and doesn't count if the next word is "free". A word is a run of letters and digits, and capitals, accents, punctuation and plurals go as above. So "fish" rules out Fish pie and "Fish-free pie with fish sauce", but not Fish-free pie, and "goats cheese" rules out Goat's cheese tart. That's the whole rule for names, so the ingredients still have to be complete.
-- **It doesn't look inside a word.** "fish" doesn't rule out Fishcakes, nor "nuts" Walnut cake, nor "豆腐" 麻婆豆腐, unless their ingredients do.
+- **It doesn't look inside a word,** beyond a plural's -s or -es. "fish" doesn't rule out Fishcakes, nor "nuts" Walnut cake, nor "豆腐" 麻婆豆腐, unless their ingredients do.
 - **Only the very next word "free" counts, whatever it means.** "egg" rules out "Egg and nut free cake", "No-egg cake" and "Vegan egg salad". "chicken" doesn't rule out "Chicken, free range".
 - **A name never excuses an ingredient.** "nuts" rules out a Nut-free roast that lists walnuts.
 
@@ -33,7 +33,7 @@ What an exclusion rules out (share/exclusions.stet):
 - If an exclusion has a letter or a digit, and it and the ingredient are both ASCII, they match just as the section above says, including longer names, plurals, capitals and punctuation.
 - With any other character, such as an accent or a curly apostrophe, the same is proved once both are reduced to their letters and digits. That reduction is only tested.
 - An exclusion always rules out an ingredient that's typed the same way. One with no letter or digit never rules out an ingredient that has one.
-- It rules out a name just if one of the name's runs of words is the exclusion, in the singular or the plural. Finding those runs, and leaving out any before "free", is only tested.
+- It rules out a name just if one of the name's runs of words is the exclusion, in the singular or the plural as above, or with -s or -es added. Finding those runs, and leaving out any before "free", is only tested.
 - Wherever a proof below says that a dish is or isn't ruled out, that's by both its ingredients and its name.
 
 The call sheet that the page gets (src/call_sheet.stet and src/plan_proofs.stet):
@@ -54,7 +54,7 @@ The review, after a coordinator's change and at each start (src/call_backs.stet)
 A correction (src/menus.stet):
 - If it's accepted, the dish and each ticked copy get the same recipe, and every other dish stays as it was. That a refusal saves nothing is the store's promise, and is tested.
 - It's only accepted if each ticked copy is still on its menu just as it was shown.
-- A dish's copies are just the other dishes of its name in the weeks that aren't over.
+- The copies that the server finds are just the other dishes of its name in the weeks that aren't over. That no other dish can be ticked is only tested.
 
 The kitchen's sheet (src/kitchen.stet):
 - It has one delivery for each senior whose week is confirmed, and no others.
@@ -100,7 +100,7 @@ Every change, including the server's own and any mutation that's added later (`S
 - site/src/ is the page, with the call itself in call/.
 - share/ has the types and functions that both use.
 
-The page uses Stet's look, data table, combobox, dialogs, tabs, toasts and icons. The menu and the portion totals are a card for each dish or day, and not tables, since there are at most six dishes a day and nothing to sort. People keeps the starter's list. Menus, tooltips and shortcuts are left out, since an occasional volunteer is better served by a few buttons in plain view.
+The page uses Stet's look, data table, combobox, dialogs, tabs, toasts and icons. The menu and the portion totals are a card for each dish or day, and not tables, since there are at most six dishes a day and nothing to sort. A correction's copies are plain tick boxes, so that each can show what it would lose. People keeps the starter's list. Menus, tooltips and shortcuts are left out, since an occasional volunteer is better served by a few buttons in plain view.
 
 ## Putting it online
 Stet's pages are experimental.

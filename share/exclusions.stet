@@ -257,6 +257,18 @@ spec fn is_named_in(word: [u8], text: [u8]) -> Bool {
     or has_as(text, word, "f", "ves")
 }
 
+spec fn has_as(text: [u8], word: [u8], ending: [u8], other: [u8]) -> Bool {
+  has_ending(word, ending) and text.contains(swapped(word, ending, other))
+}
+
+spec fn has_ending(word: [u8], ending: [u8]) -> Bool {
+  word.size > ending.size and word.ends_with(ending)
+}
+
+spec fn swapped(word: [u8], ending: [u8], other: [u8]) -> [u8] {
+  word[..max(0, word.size - ending.size)] + other
+}
+
 // `rules_out` holds `spellings` to the plurals above. Finding a name's phrases is only tested.
 spec fn is_in_name(exclusion: Str, name: Str) -> Bool {
   any phrase in phrases_in(name) { is_form_of(exclusion, phrase) }
@@ -268,16 +280,4 @@ spec fn is_form_of(exclusion: Str, phrase: Str) -> Bool {
 
 spec fn is_or_adds_plural(form: Str, word: Str) -> Bool {
   not word.is_empty() and (form == word or form == "{word}s" or form == "{word}es")
-}
-
-spec fn has_as(text: [u8], word: [u8], ending: [u8], other: [u8]) -> Bool {
-  has_ending(word, ending) and text.contains(swapped(word, ending, other))
-}
-
-spec fn has_ending(word: [u8], ending: [u8]) -> Bool {
-  word.size > ending.size and word.ends_with(ending)
-}
-
-spec fn swapped(word: [u8], ending: [u8], other: [u8]) -> [u8] {
-  word[..max(0, word.size - ending.size)] + other
 }

@@ -29,10 +29,10 @@ pub data Total { dish: Dish, portions: Int }
 // A confirmed week, with its dinners from Monday on.
 pub data Delivery { key senior_id: Text, name: Text, dinners: List<Dinner> }
 
+pub Delivery is fields.Fields
+
 // One that's held mustn't be sent, though it's still in the totals.
 pub data Dinner { name: Text, is_held: Bool }
-
-pub Delivery is fields.Fields
 
 // Someone who has neither confirmed the week nor skipped it.
 pub data Uncounted { key senior_id: Text, name: Text, status: Status }

@@ -68,7 +68,7 @@ view CorrectionDialog(week: Week, dish: Dish, copies: List<Serving>, on.close) {
       <Field label="Dish" value={edit @draft.name} required autocomplete="off"/>
       <IngredientsAndSalt recipe={edit @draft} saved={dish.recipe.ingredients}/>
       if not copies.is_empty() {
-        <fieldset class="copies">
+        <fieldset>
           <legend>"Give the same recipe to"</legend>
           for other in copies key other.dish.id {
             <CopyRow
