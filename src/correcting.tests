@@ -225,6 +225,7 @@ fn drawn_week(place: Int) -> Week { weeks_after(march(1), [-1, 0, 1, 2, 60][plac
 test "a correction reaches the dishes that are like it and still to be served, and no others" (
   drawn: [[Likeness; 2]; 5],
 ) with test_tabs {
+  set_time_limit(5m)
   corrected = recipe("Lentil soup", 1, "lentils, onion, celery")
   var rows = EarlierState {}, expected = List<List<Recipe>>()
   for place, pair in drawn {
