@@ -1,22 +1,25 @@
 # Notes
 
 ## Open questions
-There are none.
+- Should clearing an ingredient also clear a dish of the same name, as with coconut milk? For now each is cleared by itself, which withholds more.
+- A group can miss a name that her word catches. "octopus" names the group "octopuses", whose name doesn't match Octopus stew. Only a clearance may let a dish through, so for now her word still rules it out.
 
 ## Rules that must always hold
 Who may see and do what:
 - A visitor sees nothing and changes nothing. Nobody joins without an invitation.
 - A volunteer sees the seniors who are being served, and picks and confirms their dinners. A volunteer can't see a paused senior, the kitchen's sheet or anyone's email address.
-- Only a coordinator changes a menu, a senior's details or the time zone. Coordinators can also make calls, and invite and disable volunteers.
+- Only a coordinator changes a menu, a senior's details, a food group or the time zone. Coordinators can also make calls, and invite and disable volunteers.
 - An admin is a coordinator who also gives out roles.
 
 The dinners:
-- No dish is offered, or stays confirmed in a week that hasn't begun, if its ingredients or its name has something that the senior excludes, however either is punctuated.
-- An exclusion that names a food still rules out all that it did in earlier releases.
+- No dish is offered, or stays confirmed in a week that hasn't begun, if its ingredients or its name has something that the senior excludes, however either is punctuated, unless it's cleared for each group that the exclusion names.
+- A senior who excludes a group is never offered an ingredient that no coordinator has cleared for it, nor stays confirmed with one in a week that hasn't begun.
+- A clearance excuses only that ingredient or name, and only from that group. With no groups, every answer is as it was before there were any.
+- An exclusion that names a food still rules out all that it did in earlier releases, apart from what a clearance lets through.
 - Every dish that's offered leaves a way to finish her week within her salt limit, and every dish that does is offered.
 - A week is only confirmed with seven dinners from its menu, none with anything excluded, and together within her limit. That stays true until the week begins, whatever is changed meanwhile.
 - Each pick is saved as it's made, so any volunteer can resume a call where it stopped.
-- A save from an outdated screen is refused, and changes nothing.
+- A save from an outdated screen is refused, and changes nothing. For a food group, that's any screen that hadn't shown the group's latest change.
 - A call's save changes only that senior's order for that week, and a pick keeps her other days' dinners that still fit.
 - Only a call picks, confirms or skips for her. A coordinator's change or a start only moves a week between confirmed and call back, and one that still fits stays confirmed.
 - The kitchen counts only confirmed weeks, and counts each senior once a day.
@@ -37,7 +40,7 @@ The dinners:
 - Two seniors' or two dishes' names are the same if their letters and digits are, without capitals or accents. A pair that an earlier release let in stays, and can still be edited.
 - If two seniors share a name, the kitchen's sheet gives each one's phone after it.
 - README.md says what an exclusion rules out. Letters of any script count, and so do the vowel signs of Hindi or Thai. The senior's form shows what each exclusion catches, and warns if that's nothing.
-- Before saving, that form asks about each new exclusion that rules out no ingredient or name on the latest 52 menus, past or future. One that's typed exactly as she already has it isn't new. Declining saves nothing, and keeps what was typed.
+- Before saving, that form asks about each new exclusion that names no group, and rules out no ingredient or name on the latest 52 menus, past or future. One that's typed exactly as she already has it isn't new. Declining saves nothing, and keeps what was typed.
 - The reason for ruling out a dish gives its excluded ingredients, and then its name for any exclusion that's only there, as in "Fish pie has “fish” in its name".
 - An exclusion with no letter or digit is refused, and nothing is saved. One that an earlier release saved rules out only an ingredient that has none either, and has to be removed when she's next edited. She can still be paused and resumed.
 - An exclusion such as "eggs/milk" is refused too. One that an earlier release saved still catches neither food, and the Seniors screen asks for it to be put right.
@@ -45,10 +48,23 @@ The dinners:
 - The page asks before leaving a note or a senior's form that hasn't been saved. Confirming a week goes back to the list, unless there's such a note.
 - Swapping a dinner in a confirmed week leaves it confirmed.
 - A senior can skip a week. Her picks are kept, but have to be confirmed again if she changes her mind.
-- A change to a senior or a dish is never refused because of an order. If her confirmed week no longer fits, it leaves the kitchen's totals until she's called back. If the week has already begun, her order and the totals stay.
+- A change to a senior, a dish or a food group is never refused because of an order. If her confirmed week no longer fits, it leaves the kitchen's totals until she's called back. If the week has already begun, her order and the totals stay.
 - In a week under way, the packing list says "Don't send" beside each ruled-out dinner, whatever its day, and beside a paused senior's from today on. Too much salt is warned of, and marks no dinner.
 - The top of the sheet warns of each ruled-out dinner, or of her pause in place of those from today on. For an earlier day's it says to phone her, even if she's paused. A week that's over has no marks or warnings.
 - When a change spoils a week, only the dinners that no longer fit are taken back. If there's too much salt, those that save the most go first. If the change is undone before anyone picks again, the week is confirmed again by itself. Pausing and resuming a senior works in the same way.
 - Each start of the server checks the weeks that haven't begun in that way too, since an earlier release may have confirmed a dinner that this one rules out.
 - A dish's copies are the other dishes of its name in any week that isn't over, including this week's earlier days. One starts ticked if it has the same salt and ingredients, in any order, capitals or punctuation, and someone else's change doesn't untick it.
 - If a ticked copy changes or goes while the form is open, the next save is refused, and the form shows it as it now is.
+
+Food groups:
+- There are up to 30, each with one to ten names and up to 300 foods. A name is typed like an exclusion, and a food like an ingredient. No two first names are the same, even as singular and plural.
+- An exclusion that names a group rules out the dishes whose name is in it, or that have an ingredient that's in it or unchecked. README.md says what those mean.
+- A group's own food or name can't be cleared, in the singular or the plural.
+- Adding a food or a name withdraws the clearances that it matches, by the rule for ingredients or for names. Retyping one with other capitals or marks isn't adding it.
+- Clearing all the unchecked ingredients clears just those that were shown, and leaves out any that the same save puts in the group. What's in is cleared one at a time.
+- A group's screen covers the weeks that aren't over. It also lists the clearances that are on none of those menus, so that any can be withdrawn.
+- An ingredient with no letter or digit, which an earlier release may have saved, can't be made a food. Its clearance covers just what's typed the same way.
+- The Menu screen counts each unchecked ingredient once, however many dishes or groups it's unchecked for. A week that's over has no such notice.
+- A reason calls a group by its first name, as in "has mature cheddar, which counts as dairy" or "has stock, which hasn't been checked for dairy". If groups leave her nothing on a day, it gives one of that day's dishes as an example.
+- The senior's form suggests the groups' names, and says which groups each exclusion names.
+- Before a group or one of its names is removed, the screen names each senior whose exclusion uses it, even if she's paused, and asks. Declining saves nothing. The save is refused if someone else has come to use it since.
