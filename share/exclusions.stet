@@ -4,7 +4,6 @@
 // counts as whole words, so that "nuts" leaves Butternut soup alone.
 import text_search
 import unicode
-import ./food { Diet, Dish, Ingredient, Recipe }
 
 pub fn rules_out(exclusion: Str, ingredient: Str) -> Bool {
   claim if exclusion == ingredient { result }
@@ -52,70 +51,27 @@ fn belongs_in_name(character: Char) -> Bool {
   }
 }
 
-// What the dish has that keeps someone on this diet from it, as in "milk, and “fish” in its name".
-pub fn objection(diet: Diet, dish: Dish) -> Text? {
-  claim (result is none) == has_nothing_excluded(diet, dish)
+// Several exclusions, with their spellings worked out just once.
+pub type Matcher { pub readonly foods: List<Text>, words: List<Text>, forms: Set<Text> }
+  claim is_spelled_out(@foods, @words, @forms)
 
-  // The kitchen's sheet asks this of every dinner, and for most the quicker test settles it.
-  if is_allowed(diet, dish) { return none }
-  ingredients = offending(diet, dish.recipe)
+pub fn Matcher.new(foods: [Text]) -> Matcher {
+  claim result.foods == foods
 
-  // The name is only given for an exclusion that no ingredient accounts for.
-  named = diet.excluded.filter(exclusion => {
-    rules_out_name(exclusion, dish.recipe.name)
-      and not ingredients.any(ingredient => rules_out(exclusion, ingredient))
-  })
-
-  in_name = "“{named.join("”, “")}” in its name"
-  if ingredients.is_empty() { return in_name }
-  if named.is_empty() { ingredients.join(", ") } else { "{ingredients.join(", ")}, and {in_name}" }
+  words = foods.flat_map(food => spellings(food))
+  Matcher { foods, words, forms: with_plurals(words) }
 }
 
-pub fn offending(diet: Diet, recipe: Recipe) -> List<Ingredient> {
-  claim every ingredient in recipe.ingredients {
-    result.has(ingredient) == any exclusion in diet.excluded { rules_out(exclusion, ingredient) }
-  }
+pub fn Matcher.catches(self, ingredient: Str) -> Bool {
+  claim result == any food in @foods { rules_out(food, ingredient) }
 
-  recipe.ingredients.filter(
-    ingredient => diet.excluded.any(exclusion => rules_out(exclusion, ingredient))
-  )
+  mentions(ingredient, @words)
 }
 
-pub spec fn has_nothing_excluded(diet: Diet, dish: Dish) -> Bool {
-  every exclusion in diet.excluded {
-    not is_in_name(exclusion, dish.recipe.name)
-      and every ingredient in dish.recipe.ingredients { not rules_out(exclusion, ingredient) }
-  }
-}
+pub fn Matcher.catches_name(self, name: Str) -> Bool {
+  claim result == any food in @foods { is_in_name(food, name) }
 
-// The call list runs this for every senior, so it works out her spellings just once.
-pub fn allowed(diet: Diet, dishes: [Dish]) -> List<Dish> {
-  claim every dish in result { dishes.has(dish) and has_nothing_excluded(diet, dish) }
-  claim every dish in dishes {
-    if has_nothing_excluded(diet, dish) { result.has(dish) }
-  }
-
-  words = diet.excluded.flat_map(exclusion => spellings(exclusion))
-  forms = with_plurals(words)
-  prove every ingredient: Text {
-    mentions(ingredient, words)
-      == any exclusion in diet.excluded { rules_out(exclusion, ingredient) }
-  }
-
-  prove every phrase: Text {
-    forms.has(phrase) == any exclusion in diet.excluded { is_form_of(exclusion, phrase) }
-  }
-
-  dishes.filter(dish => {
-    not dish.recipe.ingredients.any(ingredient => mentions(ingredient, words))
-      and not phrases_in(dish.recipe.name).any(phrase => forms.has(phrase))
-  })
-}
-
-pub fn is_allowed(diet: Diet, dish: Dish) -> Bool {
-  claim result == has_nothing_excluded(diet, dish)
-
-  allowed(diet, [dish]).has(dish)
+  phrases_in(name).any(phrase => @forms.has(phrase))
 }
 
 // A whole word has to match to its end, so here the plurals that only add letters are spelled out.
@@ -269,8 +225,20 @@ spec fn swapped(word: [u8], ending: [u8], other: [u8]) -> [u8] {
   word[..max(0, word.size - ending.size)] + other
 }
 
+spec fn is_spelled_out(foods: [Text], words: [Text], forms: Set<Text>) -> Bool {
+  opaque
+
+  has_words = every ingredient: Text {
+    mentions(ingredient, words) == any food in foods { rules_out(food, ingredient) }
+  }
+
+  has_words and every phrase: Text {
+    forms.has(phrase) == any food in foods { is_form_of(food, phrase) }
+  }
+}
+
 // `rules_out` holds `spellings` to the plurals above. Finding a name's phrases is only tested.
-spec fn is_in_name(exclusion: Str, name: Str) -> Bool {
+pub spec fn is_in_name(exclusion: Str, name: Str) -> Bool {
   any phrase in phrases_in(name) { is_form_of(exclusion, phrase) }
 }
 

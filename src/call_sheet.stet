@@ -1,7 +1,7 @@
 // What a volunteer reads from during a call.
 import server/backend { Now, User }
-import ../share/exclusions
-import ../share/food { Diet, Dish, Grams, in_grams }
+import ../share/food { Dish, Grams, in_grams }
+import ../share/needs { Needs, has_nothing_excluded }
 import ../share/senior { Profile }
 import ../share/status { Status }
 import ../share/weeks { Day, Week, every_day }
@@ -46,13 +46,7 @@ export query get(user: User, db: State, now: Now, week: Week, senior_id: Text) -
   // The offers are right for her saved diet and that week's menu, given the picks that still stand.
   claim if succeeds and saved.week(db, now, week, senior_id) is some(hers) {
     every day in 0..7 {
-      are_right_offers(
-        result.days[day].offers,
-        hers.profile.diet,
-        hers.menu,
-        hers.plan().picks,
-        day,
-      )
+      are_right_offers(result.days[day].offers, hers.needs, hers.menu, hers.plan().picks, day)
     }
   }
 
@@ -60,8 +54,7 @@ export query get(user: User, db: State, now: Now, week: Week, senior_id: Text) -
   claim if succeeds and saved.senior(db, senior_id) is some(her) {
     every choices in result.days {
       every dish in choices.offers {
-        saved.menu(db, week).dishes.has(dish)
-          and exclusions.has_nothing_excluded(her.profile.diet, dish)
+        saved.menu(db, week).dishes.has(dish) and has_nothing_excluded(her.profile.diet, dish)
       }
     }
   }
@@ -84,36 +77,36 @@ export query get(user: User, db: State, now: Now, week: Week, senior_id: Text) -
 }
 
 fn choices_for(hers: SeniorWeek, plan: Plan, day: Day) -> DayChoices {
-  proved require plan.is_for(hers.profile.diet, hers.menu)
+  proved require plan.is_for(hers.needs, hers.menu)
   claim result.day == day
   claim every dish in result.offers {
-    hers.menu.dishes.has(dish) and exclusions.has_nothing_excluded(hers.profile.diet, dish)
+    hers.menu.dishes.has(dish) and has_nothing_excluded(hers.needs.diet, dish)
   }
 
-  claim are_right_offers(result.offers, hers.profile.diet, hers.menu, plan.picks, day)
+  claim are_right_offers(result.offers, hers.needs, hers.menu, plan.picks, day)
 
   offers = plan.offers(day)
   prove every dish in offers {
-    hers.menu.dishes.has(dish) and exclusions.has_nothing_excluded(hers.profile.diet, dish)
+    hers.menu.dishes.has(dish) and has_nothing_excluded(hers.needs.diet, dish)
   } by {
-    plan_proofs.an_offer_is_safe(hers.profile.diet, hers.menu, plan, day, dish)
+    plan_proofs.an_offer_is_safe(hers.needs, hers.menu, plan, day, dish)
   }
 
-  proof plan_proofs.the_offers_are_right(hers.profile.diet, hers.menu, plan, day)
+  proof plan_proofs.the_offers_are_right(hers.needs, hers.menu, plan, day)
   others = hers.menu.on(day).filter(dish => not offers.has(dish))
   DayChoices {
     day,
     offers,
     withheld: others.map(dish => Withheld {
       name: dish.recipe.name,
-      reason: why_withheld(hers.profile.diet, plan, dish),
+      reason: why_withheld(hers.needs, plan, dish),
     }),
     lost_pick: hers.order.picks[day] != plan.picks[day],
   }
 }
 
-fn why_withheld(diet: Diet, plan: Plan, dish: Dish) -> Text {
-  if exclusions.objection(diet, dish) is some(excluded) { return "has {excluded}" }
+fn why_withheld(needs: Needs, plan: Plan, dish: Dish) -> Text {
+  if needs.objection(dish) is some(excluded) { return "has {excluded}" }
   lightest =
     plan.with_pick(dish.day, dish.id).lightest_week() else return "leaves another day with nothing"
   "would put the week {in_grams(salt_in(lightest) - plan.limit)} over the salt limit"

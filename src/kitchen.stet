@@ -7,6 +7,7 @@ import time { Date }
 import server/backend { Now, Staff }
 import ../share/exclusions
 import ../share/food { Dish, Menu, in_grams }
+import ../share/needs { has_nothing_excluded }
 import ../share/status { Status }
 import ../share/weeks { Week, date_of, day_name }
 import ./calendar { ShownWeek }
@@ -128,8 +129,7 @@ fn is_held(hers: SeniorWeek, dish: Dish, today: Date) -> Bool {
   claim result == (hers.phase is :under_way and not may_go(hers, dish, today))
 
   hers.phase is :under_way
-    and (not exclusions.is_allowed(hers.profile.diet, dish)
-      or (hers.is_paused and not is_past(hers, dish, today)))
+    and (not hers.needs.allows(dish) or (hers.is_paused and not is_past(hers, dish, today)))
 }
 
 fn is_past(hers: SeniorWeek, dish: Dish, today: Date) -> Bool {
@@ -187,7 +187,7 @@ spec fn are_her_dinners(dinners: [Dinner], hers: SeniorWeek, today: Date) -> Boo
 spec fn may_go(hers: SeniorWeek, dish: Dish, today: Date) -> Bool {
   opaque
 
-  exclusions.has_nothing_excluded(hers.profile.diet, dish)
+  has_nothing_excluded(hers.needs.diet, dish)
     and (not hers.is_paused or hers.week.day_number() + dish.day < today.day_number())
 }
 
@@ -206,12 +206,11 @@ export query week_with_warnings(staff: Staff, db: State, now: Now) -> Week? {
 
 // Once a week has begun it's too late for a call back, so the kitchen has to act on a change.
 fn warnings_for(hers: SeniorWeek, name: Str, today: Date) -> List<Text> {
-  diet = hers.profile.diet
   if hers.phase is not :under_way or hers.order.stage is not :confirmed { return [] }
   var warnings = List<Text>()
   dinners = hers.dinners()
   for dish in dinners {
-    excluded = exclusions.objection(diet, dish) else continue
+    excluded = hers.needs.objection(dish) else continue
     dinner = "{day_name(dish.day)}'s {dish.recipe.name}"
     if is_past(hers, dish, today) {
       warnings.push(
@@ -222,7 +221,7 @@ fn warnings_for(hers: SeniorWeek, name: Str, today: Date) -> List<Text> {
     }
   }
 
-  excess = salt_in(dinners) - diet.salt_limit
+  excess = salt_in(dinners) - hers.profile.diet.salt_limit
   if hers.is_paused {
     warnings.push("{name} has been paused. Don't send their remaining dinners.")
   } else if excess > 0 {

@@ -2,13 +2,14 @@
 import time { Date }
 import server/private_rows { Reader }
 import ../share/food { Menu }
+import ../share/needs { Needs }
 import ../share/weeks { phase_on }
 import ./calendar
 import ./plan { Picks, Plan }
 import ./state { Order, Senior, State }
 
 pub fn fits(senior: Senior, menu: Menu, picks: Picks) -> Bool {
-  not senior.is_paused and Plan(senior.profile.diet, menu, picks).is_finished()
+  not senior.is_paused and Plan(Needs(senior.profile.diet), menu, picks).is_finished()
 }
 
 pub fn fits_if_confirmed(db: State, reader: Reader, key: (Date, Text)) -> Bool {

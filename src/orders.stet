@@ -3,6 +3,7 @@
 import calls { Seen }
 import server/backend { Tx, User }
 import ../share/food { Dish }
+import ../share/needs { Needs }
 import ../share/senior { Note }
 import ./calendar
 import ./plan { Picks, Plan }
@@ -122,7 +123,7 @@ export mutation leave_note(
 }
 
 fn is_finished(hers: SeniorWeek, picks: Picks) -> Bool {
-  Plan(hers.profile.diet, hers.menu, picks).is_finished()
+  Plan(hers.needs, hers.menu, picks).is_finished()
 }
 
 fn week_to_change(db: State, user: User, now: Moment, seen: Seen<Version>) -> SeniorWeek {
@@ -163,7 +164,7 @@ spec fn choices(order: Order) -> (Picks, Stage, Note) { (order.picks, order.stag
 
 spec fn her_plan(db: State, seen: Seen<Version>) -> Plan? {
   diet = (try saved.senior(db, seen.value.senior_id)).profile.diet
-  Plan(diet, saved.menu(db, seen.value.week), her_order(db, seen).picks)
+  Plan(Needs(diet), saved.menu(db, seen.value.week), her_order(db, seen).picks)
 }
 
 // The screen had her order's latest revision, and nothing but that order has changed.

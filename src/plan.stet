@@ -1,7 +1,7 @@
 // Which dishes still fit a senior's week. Days only affect each other through the salt limit, so a
 // week can be finished just when it fits with the lightest dish on every day that's left.
-import ../share/exclusions
-import ../share/food { Diet, Dish, Grams, Menu, SaltLimit }
+import ../share/food { Dish, Grams, Menu, SaltLimit }
+import ../share/needs { Needs, allowed }
 import ../share/weeks { Day, every_day }
 
 // The id of the dish that's been picked for each day.
@@ -16,16 +16,16 @@ pub type Plan {
   pub readonly picks: Picks,
 }
 
-pub fn Plan.new(diet: Diet, menu: Menu, picks: Picks) -> Plan {
-  claim result.is_for(diet, menu) and result.picks == picks
+pub fn Plan.new(needs: Needs, menu: Menu, picks: Picks) -> Plan {
+  claim result.is_for(needs, menu) and result.picks == picks
 
-  Plan { dishes: exclusions.allowed(diet, menu.dishes), limit: diet.salt_limit, picks }
+  Plan { dishes: allowed(needs, menu.dishes), limit: needs.diet.salt_limit, picks }
 }
 
-pub spec fn Plan.is_for(self, diet: Diet, menu: Menu) -> Bool {
-  @limit == diet.salt_limit
-    and exclusions.allowed(diet, menu.dishes) returns _
-    and identical(@dishes, exclusions.allowed(diet, menu.dishes))
+pub spec fn Plan.is_for(self, needs: Needs, menu: Menu) -> Bool {
+  @limit == needs.diet.salt_limit
+    and allowed(needs, menu.dishes) returns _
+    and identical(@dishes, allowed(needs, menu.dishes))
 }
 
 pub fn Plan.with_pick(self, day: Day, id: Text?) -> Plan {

@@ -3,6 +3,7 @@
 import time { Date }
 import server/private_rows
 import ../share/food { Menu }
+import ../share/needs { Needs }
 import ../share/weeks { Week }
 import ./calendar
 import ./senior_week { SeniorWeek }
@@ -24,6 +25,7 @@ pub spec fn week(db: State, now: Moment, monday: Week, senior_id: Str) -> Senior
   SeniorWeek {
     senior_id,
     profile: found.profile,
+    needs: Needs(found.profile.diet),
     is_paused: found.is_paused,
     week: monday,
     phase: calendar.phase(db, now, monday),

@@ -1,8 +1,8 @@
 // One senior's week, with all that decides what she may be offered.
 import calls
 import fields
-import ../share/exclusions { offending }
 import ../share/food { Dish, Menu, in_grams }
+import ../share/needs { Needs }
 import ../share/senior { Profile }
 import ../share/status { Status }
 import ../share/weeks { Phase, Week, day_name, every_day }
@@ -17,6 +17,7 @@ import ./state { Order, Senior, State }
 pub data SeniorWeek {
   senior_id: Text,
   profile: Profile,
+  needs: Needs,
   is_paused: Bool,
   week: Week,
   phase: Phase,
@@ -67,6 +68,7 @@ fn SeniorWeek.new(
   SeniorWeek {
     senior_id,
     profile: senior.profile,
+    needs: Needs(senior.profile.diet),
     is_paused: senior.is_paused,
     week,
     phase,
@@ -77,16 +79,16 @@ fn SeniorWeek.new(
 
 // A week that has closed is shown as it was ordered, whatever has changed since.
 pub fn SeniorWeek.plan(self) -> Plan {
-  claim result.is_for(@profile.diet, @menu)
+  claim result.is_for(@needs, @menu)
 
   // Her saved picks all stand, unless no week can be finished with them.
   claim every day in 0..7 {
     result.picks[day] is none or result.picks[day] == @order.picks[day]
   }
 
-  claim if Plan(@profile.diet, @menu, @order.picks).can_finish() { result.picks == @order.picks }
+  claim if Plan(@needs, @menu, @order.picks).can_finish() { result.picks == @order.picks }
 
-  as_saved = Plan(@profile.diet, @menu, @order.picks)
+  as_saved = Plan(@needs, @menu, @order.picks)
   if @phase is :open { as_saved.repaired() } else { as_saved }
 }
 
@@ -100,13 +102,13 @@ pub fn SeniorWeek.version(self) -> Version {
 
 // The dinners that she has picked so far, from Monday on.
 pub fn SeniorWeek.dinners(self) -> List<Dish> {
-  claim if Plan(@profile.diet, @menu, @order.picks) returns as_saved and as_saved.is_finished() {
+  claim if Plan(@needs, @menu, @order.picks) returns as_saved and as_saved.is_finished() {
     result.size == 7 and every day in 0..7 {
       @order.picks[day] == result[day].id and @menu.dishes.has(result[day])
     }
   }
 
-  prove if Plan(@profile.diet, @menu, @order.picks) returns as_saved and as_saved.is_finished() {
+  prove if Plan(@needs, @menu, @order.picks) returns as_saved and as_saved.is_finished() {
     every day in 0..7 {
       as_saved.lightest(day) is some(dish)
         and @menu.dishes.has(dish)
@@ -144,12 +146,12 @@ pub fn SeniorWeek.status(self) -> Status {
 
 // Why no week at all would work for her, whatever she picked.
 pub fn SeniorWeek.obstacle(self) -> Text? {
-  blank = Plan(@profile.diet, @menu, no_picks)
+  blank = Plan(@needs, @menu, no_picks)
   if blank.can_finish() { return none }
   for day in every_day {
     if @menu.on(day).is_empty() { return "{day_name(day)} has no dishes yet." }
     if blank.lightest(day) is none {
-      needs_name = @menu.on(day).any(dish => offending(@profile.diet, dish.recipe).is_empty())
+      needs_name = @menu.on(day).any(dish => @needs.offending(dish.recipe).is_empty())
       what = if needs_name { "an excluded ingredient or name" } else { "an excluded ingredient" }
       return "Every dish on {day_name(day)} has {what}."
     }
