@@ -51,7 +51,7 @@ fn belongs_in_name(character: Char) -> Bool {
   }
 }
 
-// Several exclusions, with their spellings worked out just once.
+// Several exclusions or foods, with their spellings worked out just once.
 pub type Matcher { pub readonly foods: List<Text>, words: List<Text>, forms: Set<Text> }
   claim is_spelled_out(@foods, @words, @forms)
 
@@ -71,7 +71,14 @@ pub fn Matcher.catches(self, ingredient: Str) -> Bool {
 pub fn Matcher.catches_name(self, name: Str) -> Bool {
   claim result == any food in @foods { is_in_name(food, name) }
 
-  phrases_in(name).any(phrase => @forms.has(phrase))
+  phrases_in(name).any(phrase => @has_form(phrase))
+}
+
+// Whether these simplified words are just one of the foods, in the singular or the plural.
+pub fn Matcher.has_form(self, phrase: Str) -> Bool {
+  claim result == any food in @foods { is_form_of(food, phrase) }
+
+  @forms.has(phrase)
 }
 
 // A whole word has to match to its end, so here the plurals that only add letters are spelled out.

@@ -1,0 +1,173 @@
+// A food group, such as dairy. No list of foods is ever complete, so a group also has what a
+// coordinator has cleared for it, and any other ingredient is unchecked.
+import ./exclusions { Matcher, is_in_name, rules_out, simplified }
+import ./food { DishName, Ingredient }
+
+pub const most_groups = 30
+
+pub type GroupNames = List<Ingredient> where 1 <= it.size <= 10, "Give it from one to ten names."
+pub type GroupFoods = List<Ingredient> where it.size <= 300, "List up to 300 foods."
+
+pub data Definition { names: GroupNames, foods: GroupFoods }
+
+// What can be cleared. An ingredient and a dish that are called the same are two items.
+pub type Item = ingredient(Ingredient) | dish_name(DishName)
+
+pub data FoodGroup { definition: Definition, cleared: List<Item> = [], revision: Int = 0 }
+
+pub fn Definition.title(self) -> Text { @names[0] }
+
+pub fn Definition.names_and_foods(self) -> List<Text> {
+  claim every food: Text { result.has(food) == (@names.has(food) or @foods.has(food)) }
+
+  @names.map(name => Text(name)) + @foods.map(food => Text(food))
+}
+
+pub fn Item.text(self) -> Text {
+  match self {
+    :ingredient(text) => text
+    :dish_name(text) => text
+  }
+}
+
+// Items that are only typed differently have the same key.
+pub data Key { is_dish_name: Bool, text: Text }
+
+pub fn Item.key(self) -> Key {
+  letters = simplified(@text())
+
+  // An earlier release may have saved "🥕" and "🧀", and clearing one mustn't clear the other.
+  Key {
+    is_dish_name: self is :dish_name(_),
+    text: if letters.is_empty() { @text() } else { letters },
+  }
+}
+
+fn is_caught(item: Item, foods: Matcher) -> Bool {
+  claim result == any food in foods.foods { matches(food, item) }
+
+  match item {
+    :ingredient(text) => foods.catches(text)
+    :dish_name(text) => foods.catches_name(text)
+  }
+}
+
+// ## Checking
+
+pub type Standing = unchecked | inside | cleared
+
+// A group, made ready for checking many items.
+pub type Checker { pub readonly group: FoodGroup, pub readonly foods: Matcher, cleared: Set<Key> }
+  claim @foods.foods == @group.definition.names_and_foods()
+  claim every key: Key {
+    @cleared.has(key) == any item in @group.cleared { item.key() == key }
+  }
+
+pub fn Checker.new(group: FoodGroup) -> Checker {
+  claim result.group == group
+
+  Checker {
+    group,
+    foods: Matcher(group.definition.names_and_foods()),
+    cleared: Set.of(group.cleared.map(item => item.key())),
+  }
+}
+
+pub fn Checker.has_cleared(self, key: Key) -> Bool {
+  claim result == any item in @group.cleared { item.key() == key }
+
+  @cleared.has(key)
+}
+
+// This is none for a dish's name that has none of the foods, since a name is never unchecked.
+pub fn Checker.standing(self, item: Item) -> Standing? {
+  claim (result == some(:cleared)) == is_cleared(@group, item)
+  claim (result == some(:inside)) == (not is_cleared(@group, item) and has_food(@group, item))
+  claim if item is :ingredient(_) { result is not none } else { result != some(:unchecked) }
+
+  if @has_cleared(item.key()) { return :cleared }
+  if is_caught(item, @foods) { return :inside }
+  if item is :ingredient(_) { :unchecked } else { none }
+}
+
+pub fn Checker.is_own_food(self, item: Item) -> Bool { @foods.has_form(simplified(item.text())) }
+
+// ## Changing a group
+
+// Whoever cleared "coconut milk" didn't know that "coconut" would be added.
+pub fn FoodGroup.redefine(edit self, definition: Definition) {
+  spec was = old @definition
+  claim @definition == definition and @revision == old @revision
+  claim every item: Item {
+    @cleared.has(item)
+      == ((old @cleared).has(item)
+        and not adds_match(was.names, definition.names, item)
+        and not adds_match(was.foods, definition.foods, item))
+  }
+
+  added = Matcher(
+    new_in(definition.names, @definition.names) + new_in(definition.foods, @definition.foods)
+  )
+  @cleared = @cleared.filter(item => not is_caught(item, added))
+  @definition = definition
+}
+
+fn new_in(listed: [Ingredient], earlier: [Ingredient]) -> List<Text> {
+  claim every food: Text {
+    result.has(food)
+      == (listed.has(food) and every other in earlier { simplified(other) != simplified(food) })
+  }
+
+  known = Set.of(earlier.map(food => simplified(food)))
+  listed.map(food => Text(food)).filter(food => not known.has(simplified(food)))
+}
+
+// What's in the group is left out, since that's only cleared one at a time.
+pub fn FoodGroup.clear_unchecked(edit self, shown: [Ingredient]) {
+  claim @definition == old @definition and @revision == old @revision
+  claim every item: Item {
+    @cleared.has(item)
+      == ((old @cleared).has(item)
+        or (item is :ingredient(text)
+          and shown.has(text)
+          and not is_cleared(old self, item)
+          and not has_food(old self, item)))
+  }
+
+  checker = Checker(self)
+  items = shown.map(text => Item.ingredient(text))
+  @cleared.append(items.filter(item => checker.standing(item) == some(:unchecked)))
+}
+
+pub fn FoodGroup.withdraw(edit self, item: Item) {
+  claim @definition == old @definition and @revision == old @revision
+  claim every other: Item {
+    is_cleared(self, other) == (is_cleared(old self, other) and other.key() != item.key())
+  }
+
+  @cleared = @cleared.filter(other => other.key() != item.key())
+}
+
+// ## What the claims mean
+
+pub spec fn is_cleared(group: FoodGroup, item: Item) -> Bool {
+  any other in group.cleared { other.key() == item.key() }
+}
+
+pub spec fn has_food(group: FoodGroup, item: Item) -> Bool {
+  has_name = any name in group.definition.names { matches(name, item) }
+  has_name or any food in group.definition.foods { matches(food, item) }
+}
+
+spec fn matches(food: Str, item: Item) -> Bool {
+  match item {
+    :ingredient(text) => rules_out(food, text)
+    :dish_name(text) => is_in_name(food, text)
+  }
+}
+
+spec fn adds_match(earlier: [Ingredient], listed: [Ingredient], item: Item) -> Bool {
+  any food in listed {
+    matches(food, item) and every other in earlier { simplified(other) != simplified(food) }
+  }
+}
