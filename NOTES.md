@@ -65,6 +65,6 @@ Food groups:
 - A group's screen covers the weeks that aren't over. It also lists the clearances that are on none of those menus, so that any can be withdrawn.
 - An ingredient with no letter or digit, which an earlier release may have saved, can't be made a food. Its clearance covers just what's typed the same way.
 - The Menu screen counts each unchecked ingredient once, however many dishes or groups it's unchecked for. A week that's over has no such notice.
-- A reason calls a group by its first name, as in "has mature cheddar, which counts as dairy" or "has stock, which hasn't been checked for dairy". If groups leave her nothing on a day, it gives one of that day's dishes as an example.
+- A reason calls a group by its first name, as in "has mature cheddar (dairy)" or "has stock, which hasn't been checked for dairy". If groups leave her nothing on a day, it gives one of that day's dishes as an example, and prefers one that's only unchecked.
 - The senior's form suggests the groups' names, and says which groups each exclusion names.
 - Before a group or one of its names is removed, the screen names each senior whose exclusion uses it, even if she's paused, and asks. Declining saves nothing. The save is refused if someone else has come to use it since.

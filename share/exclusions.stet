@@ -52,14 +52,20 @@ fn belongs_in_name(character: Char) -> Bool {
 }
 
 // Several exclusions or foods, with their spellings worked out just once.
-pub type Matcher { pub readonly foods: List<Text>, words: List<Text>, forms: Set<Text> }
+pub type Matcher {
+  pub readonly foods: List<Text>,
+  letters: List<Text>,
+  words: List<Text>,
+  forms: Set<Text>,
+}
+  claim @letters == @foods.map(food => simplified(food))
   claim is_spelled_out(@foods, @words, @forms)
 
 pub fn Matcher.new(foods: [Text]) -> Matcher {
   claim result.foods == foods
 
   words = foods.flat_map(food => spellings(food))
-  Matcher { foods, words, forms: with_plurals(words) }
+  Matcher { foods, letters: foods.map(food => simplified(food)), words, forms: with_plurals(words) }
 }
 
 pub fn Matcher.catches(self, ingredient: Str) -> Bool {
@@ -79,6 +85,14 @@ pub fn Matcher.has_form(self, phrase: Str) -> Bool {
   claim result == any food in @foods { is_form_of(food, phrase) }
 
   @forms.has(phrase)
+}
+
+pub fn Matcher.shares_food(self, other: Matcher) -> Bool {
+  claim result == any mine in @foods {
+    any theirs in other.foods { is_same_food(mine, theirs) }
+  }
+
+  @letters.any(name => other.has_form(name)) or other.letters.any(name => @has_form(name))
 }
 
 // A whole word has to match to its end, so here the plurals that only add letters are spelled out.
@@ -103,7 +117,7 @@ fn with_plurals(words: [Text]) -> Set<Text> {
 }
 
 // Each run of the name's words that isn't followed by "free", put together without its spaces.
-fn phrases_in(name: Str) -> List<Text> {
+pub fn phrases_in(name: Str) -> List<Text> {
   var phrases = List<Text>()
   words = words_in(name)
   for start in 0..words.size {
@@ -247,6 +261,10 @@ spec fn is_spelled_out(foods: [Text], words: [Text], forms: Set<Text>) -> Bool {
 // `rules_out` holds `spellings` to the plurals above. Finding a name's phrases is only tested.
 pub spec fn is_in_name(exclusion: Str, name: Str) -> Bool {
   any phrase in phrases_in(name) { is_form_of(exclusion, phrase) }
+}
+
+pub spec fn is_same_food(one: Str, other: Str) -> Bool {
+  is_form_of(one, simplified(other)) or is_form_of(other, simplified(one))
 }
 
 spec fn is_form_of(exclusion: Str, phrase: Str) -> Bool {

@@ -119,7 +119,7 @@ test "a food is ruled out in the singular or the plural, within any longer name"
 
 fn is_kept_from(exclusion: Str, name: Str, ingredient: Str = "water") -> Bool {
   dish = Dish { id: "dish", day: 0, recipe: Recipe { name, ingredients: [ingredient], salt: 1 } }
-  allowed(Needs(Diet { excluded: [exclusion], salt_limit: 20 }), [dish]).is_empty()
+  allowed(Needs(Diet { excluded: [exclusion], salt_limit: 20 }, []), [dish]).is_empty()
 }
 
 test "an exclusion counts in a name as whole words, unless the next is free" {
@@ -164,7 +164,8 @@ test "the reason has the ingredients, and the name where they don't account for 
     (["fish", "milk"], "milk, and “fish” in its name"),
   ]
   for (excluded, reason) in cases {
-    expect Needs(Diet { excluded, salt_limit: 20 }).objection(Dish { id: "pie", day: 0, recipe })
+    expect Needs(Diet { excluded, salt_limit: 20 }, [])
+        .objection(Dish { id: "pie", day: 0, recipe })
       == reason
   }
 }

@@ -1,6 +1,6 @@
 // A food group, such as dairy. No list of foods is ever complete, so a group also has what a
 // coordinator has cleared for it, and any other ingredient is unchecked.
-import ./exclusions { Matcher, is_in_name, rules_out, simplified }
+import ./exclusions { Matcher, is_in_name, is_same_food, rules_out, simplified }
 import ./food { DishName, Ingredient }
 
 pub const most_groups = 30
@@ -57,17 +57,27 @@ fn is_caught(item: Item, foods: Matcher) -> Bool {
 pub type Standing = unchecked | inside | cleared
 
 // A group, made ready for checking many items.
-pub type Checker { pub readonly group: FoodGroup, pub readonly foods: Matcher, cleared: Set<Key> }
+pub type Checker {
+  pub readonly group: FoodGroup,
+  pub readonly names: Matcher,
+  pub readonly foods: Matcher,
+  cleared: Set<Key>,
+}
+  claim @names.foods == @group.definition.names
   claim @foods.foods == @group.definition.names_and_foods()
   claim every key: Key {
     @cleared.has(key) == any item in @group.cleared { item.key() == key }
   }
+
+// One for each group. A request makes them once, and shares them among its seniors.
+pub type Checkers = List<Frozen<Checker>>
 
 pub fn Checker.new(group: FoodGroup) -> Checker {
   claim result.group == group
 
   Checker {
     group,
+    names: Matcher(group.definition.names),
     foods: Matcher(group.definition.names_and_foods()),
     cleared: Set.of(group.cleared.map(item => item.key())),
   }
@@ -149,6 +159,12 @@ pub fn FoodGroup.withdraw(edit self, item: Item) {
 }
 
 // ## What the claims mean
+
+pub spec fn groups_of(checkers: Checkers) -> [FoodGroup] { checkers.map(checker => checker.group) }
+
+pub spec fn is_named_by(group: FoodGroup, exclusion: Str) -> Bool {
+  any name in group.definition.names { is_same_food(name, exclusion) }
+}
 
 pub spec fn is_cleared(group: FoodGroup, item: Item) -> Bool {
   any other in group.cleared { other.key() == item.key() }

@@ -3,6 +3,7 @@
 import time { Date }
 import server/private_rows
 import server/rules
+import ../share/food_group { Checkers }
 import ../share/weeks { phase_on }
 import ./access
 import ./calendar
@@ -15,13 +16,13 @@ pub fn review_at_start() {
   database.change(rules.no_caller(), (db, tx) => review(edit db, Role.coordinator.rank(), tx.now))
 }
 
-// Call this after any change to a senior or a menu.
+// Call this after any change to a senior, a menu or a food group.
 pub fn review(edit db: State, rank: Int, now: Moment) {
   require rank >= Role.coordinator.rank()
   claim identical(db, State { ..old db, orders: db.orders })
   claim every key: (Date, Text) {
     if calendar.phase(db, now, key.0) is :open {
-      order_rules.fits_if_confirmed(db, private_rows.read_as(state.charity), key)
+      order_rules.fits_if_confirmed(db, db.checkers(), private_rows.read_as(state.charity), key)
     }
   }
 
@@ -46,11 +47,11 @@ pub fn review(edit db: State, rank: Int, now: Moment) {
         and (old db).orders.row(key) is some(was)
         and was.stage is :confirmed | :call_back {
       (db.orders.row(key)?.stage == some(:confirmed))
-        == order_rules.saved_week_fits(db, private_rows.read_as(state.charity), key)
+        == order_rules.saved_week_fits(db, db.checkers(), private_rows.read_as(state.charity), key)
     }
   }
 
-  (before, today) = (copy db, calendar.today(db, now))
+  (before, checkers, today) = (copy db, db.checkers(), calendar.today(db, now))
   keys = order_rules.open_keys(before, now)
   for done, key in keys {
     invariant identical(db, State { ..before, orders: db.orders })
@@ -58,14 +59,14 @@ pub fn review(edit db: State, rank: Int, now: Moment) {
       identical(
         db.orders.row(other),
         if keys[..done].has(other) {
-          reviewed(before, rank, today, other)
+          reviewed(before, checkers, rank, today, other)
         } else {
           before.orders.row(other)
         },
       )
     }
 
-    if reviewed(before, rank, today, key) is some(order)
+    if reviewed(before, checkers, rank, today, key) is some(order)
         and before.orders.get(key)?.stage != order.stage {
       db.orders.put(key, order)
     }
@@ -73,7 +74,7 @@ pub fn review(edit db: State, rank: Int, now: Moment) {
 }
 
 // The order as it should be now.
-fn reviewed(db: State, rank: Int, today: Date, key: (Date, Text)) -> Order? {
+fn reviewed(db: State, checkers: Checkers, rank: Int, today: Date, key: (Date, Text)) -> Order? {
   (week, senior_id) = key
   order = try db.orders.get(key)
   if phase_on(today, week) is not :open or order.stage is not :confirmed | :call_back {
@@ -82,7 +83,7 @@ fn reviewed(db: State, rank: Int, today: Date, key: (Date, Text)) -> Order? {
 
   still_fits = db.seniors.get(senior_id) is some(stored)
     and access.visible(rank, stored) is some(senior)
-    and fits(senior, db.menu(week), order.picks)
+    and fits(senior, checkers, db.menu(week), order.picks)
   stage: Stage = if still_fits { :confirmed } else { :call_back }
   if stage == order.stage { order } else { Order { ..order, stage, revision: order.revision + 1 } }
 }

@@ -54,7 +54,8 @@ export query get(user: User, db: State, now: Now, week: Week, senior_id: Text) -
   claim if succeeds and saved.senior(db, senior_id) is some(her) {
     every choices in result.days {
       every dish in choices.offers {
-        saved.menu(db, week).dishes.has(dish) and has_nothing_excluded(her.profile.diet, dish)
+        saved.menu(db, week).dishes.has(dish)
+          and has_nothing_excluded(her.profile.diet, saved.groups(db), dish)
       }
     }
   }
@@ -79,16 +80,12 @@ export query get(user: User, db: State, now: Now, week: Week, senior_id: Text) -
 fn choices_for(hers: SeniorWeek, plan: Plan, day: Day) -> DayChoices {
   proved require plan.is_for(hers.needs, hers.menu)
   claim result.day == day
-  claim every dish in result.offers {
-    hers.menu.dishes.has(dish) and has_nothing_excluded(hers.needs.diet, dish)
-  }
+  claim every dish in result.offers { hers.menu.dishes.has(dish) and hers.needs.are_met_by(dish) }
 
   claim are_right_offers(result.offers, hers.needs, hers.menu, plan.picks, day)
 
   offers = plan.offers(day)
-  prove every dish in offers {
-    hers.menu.dishes.has(dish) and has_nothing_excluded(hers.needs.diet, dish)
-  } by {
+  prove every dish in offers { hers.menu.dishes.has(dish) and hers.needs.are_met_by(dish) } by {
     plan_proofs.an_offer_is_safe(hers.needs, hers.menu, plan, day, dish)
   }
 

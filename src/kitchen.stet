@@ -7,7 +7,6 @@ import time { Date }
 import server/backend { Now, Staff }
 import ../share/exclusions
 import ../share/food { Dish, Menu, in_grams }
-import ../share/needs { has_nothing_excluded }
 import ../share/status { Status }
 import ../share/weeks { Week, date_of, day_name }
 import ./calendar { ShownWeek }
@@ -187,7 +186,7 @@ spec fn are_her_dinners(dinners: [Dinner], hers: SeniorWeek, today: Date) -> Boo
 spec fn may_go(hers: SeniorWeek, dish: Dish, today: Date) -> Bool {
   opaque
 
-  has_nothing_excluded(hers.needs.diet, dish)
+  hers.needs.are_met_by(dish)
     and (not hers.is_paused or hers.week.day_number() + dish.day < today.day_number())
 }
 

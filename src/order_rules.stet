@@ -2,27 +2,29 @@
 import time { Date }
 import server/private_rows { Reader }
 import ../share/food { Menu }
+import ../share/food_group { Checkers }
 import ../share/needs { Needs }
 import ../share/weeks { phase_on }
 import ./calendar
 import ./plan { Picks, Plan }
 import ./state { Order, Senior, State }
 
-pub fn fits(senior: Senior, menu: Menu, picks: Picks) -> Bool {
-  not senior.is_paused and Plan(Needs(senior.profile.diet), menu, picks).is_finished()
+pub fn fits(senior: Senior, checkers: Checkers, menu: Menu, picks: Picks) -> Bool {
+  not senior.is_paused and Plan(Needs(senior.profile.diet, checkers), menu, picks).is_finished()
 }
 
-pub fn fits_if_confirmed(db: State, reader: Reader, key: (Date, Text)) -> Bool {
+// `checkers` has to be `db.checkers()`, which is too slow to make for each order.
+pub fn fits_if_confirmed(db: State, checkers: Checkers, reader: Reader, key: (Date, Text)) -> Bool {
   order = db.orders.get(key) else return true
-  order.stage is not :confirmed or saved_week_fits(db, reader, key)
+  order.stage is not :confirmed or saved_week_fits(db, checkers, reader, key)
 }
 
-pub fn saved_week_fits(db: State, reader: Reader, key: (Date, Text)) -> Bool {
+pub fn saved_week_fits(db: State, checkers: Checkers, reader: Reader, key: (Date, Text)) -> Bool {
   (week, senior_id) = key
   order = db.orders.get(key) else return false
   stored = db.seniors.get(senior_id) else return false
   senior = stored.read(reader) else return false
-  fits(senior, db.menu(week), order.picks)
+  fits(senior, checkers, db.menu(week), order.picks)
 }
 
 // All that a review may do to an order is move it between confirmed and call back.

@@ -164,7 +164,7 @@ spec fn choices(order: Order) -> (Picks, Stage, Note) { (order.picks, order.stag
 
 spec fn her_plan(db: State, seen: Seen<Version>) -> Plan? {
   diet = (try saved.senior(db, seen.value.senior_id)).profile.diet
-  Plan(Needs(diet), saved.menu(db, seen.value.week), her_order(db, seen).picks)
+  Plan(Needs(diet, db.checkers()), saved.menu(db, seen.value.week), her_order(db, seen).picks)
 }
 
 // The screen had her order's latest revision, and nothing but that order has changed.

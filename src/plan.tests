@@ -5,7 +5,7 @@ import ./samples { edith, recipe, sample_menu }
 fn offered(plan: Plan, day: Day) -> List<Text> { plan.offers(day).map(dish => dish.id) }
 
 test "a dish that fits today isn't offered if it would leave too little for the rest" {
-  plan = Plan(Needs(edith().diet), sample_menu(), no_picks)
+  plan = Plan(Needs(edith().diet, []), sample_menu(), no_picks)
   expect offered(plan, 0) == ["Lentil soup", "Baked ham"]
 
   // The hash would fit if she could have the fish on Friday, or the satay.
@@ -13,13 +13,13 @@ test "a dish that fits today isn't offered if it would leave too little for the 
 }
 
 test "a week may reach its limit exactly" {
-  plan = Plan(Needs(edith().diet), sample_menu(), no_picks).with_pick(0, "Baked ham")
+  plan = Plan(Needs(edith().diet, []), sample_menu(), no_picks).with_pick(0, "Baked ham")
   expect offered(plan, 1) == ["Cheese omelette", "Beef stew"]
   expect offered(plan.with_pick(1, "Beef stew"), 6) == ["Roast chicken"]
 }
 
 test "a day's own pick doesn't count against changing it" {
-  plan = Plan(Needs(edith().diet), sample_menu(), no_picks)
+  plan = Plan(Needs(edith().diet, []), sample_menu(), no_picks)
     .with_pick(1, "Beef stew")
     .with_pick(3, "Macaroni cheese")
   expect offered(plan.with_pick(6, "Roast chicken"), 1).size == 3
@@ -27,7 +27,7 @@ test "a day's own pick doesn't count against changing it" {
 }
 
 test "nothing is offered on any day if one day has nothing for her" {
-  plan = Plan(Needs(Diet { excluded: ["rice"], salt_limit: 200 }), sample_menu(), no_picks)
+  plan = Plan(Needs(Diet { excluded: ["rice"], salt_limit: 200 }, []), sample_menu(), no_picks)
   expect every_day.all(day => plan.offers(day).is_empty())
 }
 
@@ -76,7 +76,7 @@ test "the offers are those that trying all 128 weeks finds" (
   }
 
   diet = Diet { excluded: ["egg"], salt_limit: Grams.units(limit) }
-  expect Set.of(offered(Plan(Needs(diet), menu, picks), asked)) == expected
+  expect Set.of(offered(Plan(Needs(diet, []), menu, picks), asked)) == expected
 }
 
 // The claims on `repaired` would let it take back every pick.
@@ -102,7 +102,7 @@ test "a spoiled week keeps as many picks as any of the 128 ways to keep some" (
     if salt <= limit { most = max(most, kept.size) }
   }
 
-  plan =
-    Plan(Needs(Diet { excluded: ["egg"], salt_limit: Grams.units(limit) }), menu, picks).repaired()
+  plan = Plan(Needs(Diet { excluded: ["egg"], salt_limit: Grams.units(limit) }, []), menu, picks)
+    .repaired()
   expect plan.can_finish() and plan.picks.count(pick => pick is not none) == most
 }

@@ -1,6 +1,7 @@
 // What a senior can rely on, proved for every diet, every menu and any picks so far.
 import ../share/food { Dish, Menu }
-import ../share/needs { Needs, allowed, has_nothing_excluded }
+import ../share/food_group { Checkers, is_cleared, is_named_by }
+import ../share/needs { Needs, allowed }
 import ../share/weeks { Day }
 import ./order_rules { fits }
 import ./plan { Picks, Plan }
@@ -54,8 +55,14 @@ pub spec fn are_right_offers(
 
 pub proof fn an_offer_is_safe(needs: Needs, menu: Menu, week: Plan, day: Day, dish: Dish) {
   require week.is_for(needs, menu) and week.offers(day).has(dish)
-  claim menu.dishes.has(dish) and dish.day == day and has_nothing_excluded(needs.diet, dish)
-  claim every ingredient in dish.recipe.ingredients { not needs.diet.excluded.has(ingredient) }
+  claim menu.dishes.has(dish) and dish.day == day and needs.are_met_by(dish)
+
+  // An ingredient that's typed just like one of her exclusions only gets through by a clearance.
+  claim every ingredient in dish.recipe.ingredients {
+    not needs.diet.excluded.has(ingredient) or any checker in needs.checkers {
+      is_named_by(checker.group, ingredient) and is_cleared(checker.group, :ingredient(ingredient))
+    }
+  }
 }
 
 pub proof fn an_offer_leaves_a_way_to_finish(
@@ -117,25 +124,37 @@ pub proof fn a_finished_week_is_workable(needs: Needs, menu: Menu, picks: Picks)
 }
 
 // The review and the store's rules both go by `fits`, so they'd agree even if it were wrong.
-pub proof fn a_week_that_fits_is_workable(senior: Senior, menu: Menu, picks: Picks) {
-  require fits(senior, menu, picks)
+pub proof fn a_week_that_fits_is_workable(
+  senior: Senior,
+  checkers: Checkers,
+  menu: Menu,
+  picks: Picks,
+) {
+  require fits(senior, checkers, menu, picks)
   claim not senior.is_paused
-  claim Plan(Needs(senior.profile.diet), menu, picks).lightest_week() is some(dinners)
-    and is_workable(Needs(senior.profile.diet), menu, dinners)
+  claim Plan(Needs(senior.profile.diet, checkers), menu, picks).lightest_week() is some(dinners)
+    and is_workable(Needs(senior.profile.diet, checkers), menu, dinners)
     and every day in 0..7 { picks[day] == dinners[day].id }
 
-  a_finished_week_is_workable(Needs(senior.profile.diet), menu, picks)
+  a_finished_week_is_workable(Needs(senior.profile.diet, checkers), menu, picks)
 }
 
-pub proof fn a_workable_week_fits(senior: Senior, menu: Menu, picks: Picks, dinners: [Dish]) {
-  require not senior.is_paused and is_workable(Needs(senior.profile.diet), menu, dinners)
+pub proof fn a_workable_week_fits(
+  senior: Senior,
+  checkers: Checkers,
+  menu: Menu,
+  picks: Picks,
+  dinners: [Dish],
+) {
+  require not senior.is_paused and is_workable(Needs(senior.profile.diet, checkers), menu, dinners)
   require every day in 0..7 { picks[day] == dinners[day].id }
-  claim fits(senior, menu, picks) and Plan(Needs(senior.profile.diet), menu, picks).is_finished()
+  claim fits(senior, checkers, menu, picks)
+    and Plan(Needs(senior.profile.diet, checkers), menu, picks).is_finished()
 
   any_workable_week_is_noticed(
-    Needs(senior.profile.diet),
+    Needs(senior.profile.diet, checkers),
     menu,
-    Plan(Needs(senior.profile.diet), menu, picks),
+    Plan(Needs(senior.profile.diet, checkers), menu, picks),
     dinners,
   )
 }

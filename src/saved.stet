@@ -3,6 +3,7 @@
 import time { Date }
 import server/private_rows
 import ../share/food { Menu }
+import ../share/food_group { FoodGroup }
 import ../share/needs { Needs }
 import ../share/weeks { Week }
 import ./calendar
@@ -16,6 +17,8 @@ pub spec fn senior(db: State, id: Str) -> Senior? {
 
 pub spec fn menu(db: State, week: Date) -> Menu { db.menus.row(week) else Menu {} }
 
+pub spec fn groups(db: State) -> [FoodGroup] { db.food_groups.entries().map(entry => entry.1) }
+
 pub spec fn order(db: State, week: Date, senior_id: Str) -> Order {
   db.orders.row((week, senior_id)) else Order {}
 }
@@ -25,7 +28,7 @@ pub spec fn week(db: State, now: Moment, monday: Week, senior_id: Str) -> Senior
   SeniorWeek {
     senior_id,
     profile: found.profile,
-    needs: Needs(found.profile.diet),
+    needs: Needs(found.profile.diet, db.checkers()),
     is_paused: found.is_paused,
     week: monday,
     phase: calendar.phase(db, now, monday),

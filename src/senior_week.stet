@@ -2,10 +2,11 @@
 import calls
 import fields
 import ../share/food { Dish, Menu, in_grams }
+import ../share/food_group { Checkers }
 import ../share/needs { Needs }
 import ../share/senior { Profile }
 import ../share/status { Status }
-import ../share/weeks { Phase, Week, day_name, every_day }
+import ../share/weeks { Day, Phase, Week, day_name, every_day }
 import ./access
 import ./account
 import ./calendar
@@ -37,7 +38,7 @@ pub fn find(db: State, rank: Int, now: Moment, week: Week, senior_id: Str) -> Se
 
   senior = access.senior(db, rank, senior_id)
   if senior.is_paused { fail calls.not_found("That senior's dinners are paused.") }
-  SeniorWeek(db, week, calendar.phase(db, now, week), senior_id, senior)
+  SeniorWeek(db, db.checkers(), week, calendar.phase(db, now, week), senior_id, senior)
 }
 
 // For a coordinator, this includes those who are paused.
@@ -54,12 +55,13 @@ pub fn everyone(db: State, rank: Int, now: Moment, week: Week) -> List<SeniorWee
     }
   }
 
-  phase = calendar.phase(db, now, week)
-  access.seniors(db, rank).map((id, senior) => SeniorWeek(db, week, phase, id, senior))
+  (checkers, phase) = (db.checkers(), calendar.phase(db, now, week))
+  access.seniors(db, rank).map((id, senior) => SeniorWeek(db, checkers, week, phase, id, senior))
 }
 
 fn SeniorWeek.new(
   db: State,
+  checkers: Checkers,
   week: Week,
   phase: Phase,
   senior_id: Str,
@@ -68,7 +70,7 @@ fn SeniorWeek.new(
   SeniorWeek {
     senior_id,
     profile: senior.profile,
-    needs: Needs(senior.profile.diet),
+    needs: Needs(senior.profile.diet, checkers),
     is_paused: senior.is_paused,
     week,
     phase,
@@ -138,7 +140,7 @@ pub fn SeniorWeek.status(self) -> Status {
     :skipped => :skipped
     _ if @phase is not :open => :missed
     _ if every_day.any(day => @menu.on(day).is_empty()) => :no_menu
-    _ if @obstacle() is not none => :nothing_fits
+    _ if not Plan(@needs, @menu, no_picks).can_finish() => :nothing_fits
     :call_back => :call_back
     :choosing => if @order.picks == no_picks { :to_call } else { :started }
   }
@@ -150,15 +152,26 @@ pub fn SeniorWeek.obstacle(self) -> Text? {
   if blank.can_finish() { return none }
   for day in every_day {
     if @menu.on(day).is_empty() { return "{day_name(day)} has no dishes yet." }
-    if blank.lightest(day) is none {
-      needs_name = @menu.on(day).any(dish => @needs.offending(dish.recipe).is_empty())
-      what = if needs_name { "an excluded ingredient or name" } else { "an excluded ingredient" }
-      return "Every dish on {day_name(day)} has {what}."
-    }
+    if blank.lightest(day) is none { return @why_nothing_on(day) }
   }
 
   least = salt_in(try blank.lightest_week())
   "Even the lightest week has {in_grams(least)} of salt, and the limit is {in_grams(blank.limit)}."
+}
+
+fn SeniorWeek.why_nothing_on(self, day: Day) -> Text {
+  dishes = @menu.on(day)
+  in_groups = dishes.filter(dish => @needs.words_allow(dish.recipe))
+
+  // One that's only unchecked is the likeliest way out.
+  example = in_groups.first_where(dish => @needs.is_in_no_group(dish.recipe)) else in_groups.first()
+  if example is some(dish) and @needs.objection(dish) is some(excluded) {
+    return "Every dish on {day_name(day)} is ruled out. For example, {dish.recipe.name} has {excluded}."
+  }
+
+  needs_name = dishes.any(dish => @needs.offending(dish.recipe).is_empty())
+  what = if needs_name { "an excluded ingredient or name" } else { "an excluded ingredient" }
+  "Every dish on {day_name(day)} has {what}."
 }
 
 pub data LastSave { by: Text, at: Moment }

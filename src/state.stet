@@ -7,6 +7,7 @@ import server/saved_state
 import server/store
 import ../share/exclusions { has_letter_or_digit, is_one_name }
 import ../share/food { Menu }
+import ../share/food_group { Checker, Checkers, FoodGroup }
 import ../share/senior { Note, Profile }
 import ./calendar
 import ./order_rules
@@ -45,11 +46,18 @@ pub type State {
   // By week and senior's id, so nobody can have two orders for a week.
   pub orders: store.Table<(Date, Text), Order> = store.Table(),
   pub time_zone: Text = "UTC",
+  pub food_groups: store.Table<Text, FoodGroup> = store.Table(),  // by id
 }
 
 pub State is store.Tables
 
 pub fn State.menu(self, week: Date) -> Menu { @menus.get(week) else Menu {} }
+
+pub fn State.checkers(self) -> Checkers { checkers_for(@food_groups) }
+
+fn checkers_for(groups: store.Table<Text, FoodGroup>) -> Checkers {
+  groups.all().values().map(group => Frozen.of(Checker(group)))
+}
 
 pub const database = saved_state.Database<State>.new()
 
@@ -72,7 +80,7 @@ pub State is saved_state.Stored {
   // This runs after every change, whichever mutation, job or sign-up made it. If a rule is broken,
   // nothing is saved. state.tests breaks each one on purpose.
   fn rules(before: State, after: State, edit tx: saved_state.Tx) {
-    State { names, seniors, menus, orders, time_zone } = after
+    State { names, seniors, menus, orders, time_zone, food_groups } = after
     is_coordinator = tx.role >= Role.coordinator.rank()
 
     only_own_name = names.all_changes(before.names, (member_id, _, _) => member_id == tx.user_id)
@@ -80,8 +88,9 @@ pub State is saved_state.Stored {
 
     is_same_setup = seniors.all_changes(before.seniors, (_, _, _) => false)
       and menus.all_changes(before.menus, (_, _, _) => false)
+      and food_groups.all_changes(before.food_groups, (_, _, _) => false)
     kept_setup = tx.keeps_rule(
-      "only a coordinator changes a senior, a menu or the time zone",
+      "only a coordinator changes a senior, a menu, a food group or the time zone",
       is_coordinator or (is_same_setup and time_zone == before.time_zone),
     )
     proved require kept_setup
@@ -169,12 +178,13 @@ pub State is saved_state.Stored {
     kept_words = tx.keeps_rule("each exclusion is one name, with a letter or a digit", are_words)
     proved require kept_words
 
+    checkers = after.checkers()
     saved_weeks_fit = orders.all_changes(before.orders, (key, old_order, new_order) => {
       is_same_week = old_order is some(was)
         and new_order is some(order)
         and order.stage == was.stage
         and order.picks == was.picks
-      is_same_week or order_rules.fits_if_confirmed(after, reader, key)
+      is_same_week or order_rules.fits_if_confirmed(after, checkers, reader, key)
     })
 
     kept_fit = tx.keeps_rule("a week is only confirmed if it fits", saved_weeks_fit)
@@ -182,9 +192,9 @@ pub State is saved_state.Stored {
 
     open_weeks_fit = is_same_setup
       or order_rules.open_keys(after, tx.now)
-        .all(key => order_rules.fits_if_confirmed(after, reader, key))
+        .all(key => order_rules.fits_if_confirmed(after, checkers, reader, key))
     kept_open_weeks = tx.keeps_rule(
-      "a confirmed week still fits after a change to a senior or a menu",
+      "a confirmed week still fits after a change to a senior, a menu or a food group",
       open_weeks_fit,
     )
     proved require kept_open_weeks
@@ -192,7 +202,8 @@ pub State is saved_state.Stored {
     are_needed = orders.all_changes(before.orders, (key, old_order, new_order) => {
       match (old_order?.stage, new_order?.stage) {
         (some(:call_back), _) => true
-        (some(:confirmed), some(:call_back)) => not order_rules.saved_week_fits(after, reader, key)
+        (some(:confirmed), some(:call_back)) =>
+          not order_rules.saved_week_fits(after, checkers, reader, key)
         (_, some(:call_back)) => false  // A review could go on to confirm it.
         else => true
       }

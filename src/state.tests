@@ -1,6 +1,7 @@
 // These tests break each rule in `State.rules` on purpose. The mutations never do, so nothing else
 // would notice if a rule were weakened or removed.
 import ../share/food { Dish }
+import ../share/food_group { Definition }
 import ./calling { plain_week }
 import ./samples { edith, march, next_week, sample_menu }
 
@@ -51,6 +52,22 @@ test "only a coordinator changes a menu or the time zone" {
   expect broken_by(:coordinator, db => db.menus.put(march(15), sample_menu())) == ""
   expect broken_by(:volunteer, db => db.menus.remove(next_week)).contains("a menu")
   expect broken_by(:volunteer, db => { db.time_zone = "Asia/Tokyo" }).contains("the time zone")
+}
+
+// It has cleared nothing, so it rules out every dish for whoever excludes it.
+fn group_named(name: Str, revision: Int = 1) -> FoodGroup {
+  FoodGroup { definition: Definition { names: [name], foods: [] }, revision }
+}
+
+test "only a coordinator changes a food group" {
+  expect broken_by(:coordinator, db => db.food_groups.put("a", group_named("dairy"))) == ""
+  expect broken_by(:volunteer, db => db.food_groups.put("a", group_named("dairy")))
+    .contains("a food group")
+}
+
+test "a confirmed week still fits after a change to a food group" {
+  expect broken_by(:coordinator, db => db.food_groups.put("a", group_named("fish")))
+    .contains("still fits")
 }
 
 test "exclusions are only saved with a letter or a digit" {
