@@ -23,6 +23,10 @@ pub fn Definition.names_and_foods(self) -> List<Text> {
   @names.map(name => Text(name)) + @foods.map(food => Text(food))
 }
 
+pub fn Definition.names_lost_in(self, later: Definition) -> List<Ingredient> {
+  missing_from(later.names, @names)
+}
+
 pub fn Item.text(self) -> Text {
   match self {
     :ingredient(text) => text
@@ -116,20 +120,22 @@ pub fn FoodGroup.redefine(edit self, definition: Definition) {
   }
 
   added = Matcher(
-    new_in(definition.names, @definition.names) + new_in(definition.foods, @definition.foods)
+    missing_from(@definition.names, definition.names)
+      + missing_from(@definition.foods, definition.foods)
   )
   @cleared = @cleared.filter(item => not is_caught(item, added))
   @definition = definition
 }
 
-fn new_in(listed: [Ingredient], earlier: [Ingredient]) -> List<Text> {
-  claim every food: Text {
+// A food isn't missing if it's only typed another way.
+fn missing_from(known: [Ingredient], listed: [Ingredient]) -> List<Ingredient> {
+  claim every food: Ingredient {
     result.has(food)
-      == (listed.has(food) and every other in earlier { simplified(other) != simplified(food) })
+      == (listed.has(food) and every other in known { simplified(other) != simplified(food) })
   }
 
-  known = Set.of(earlier.map(food => simplified(food)))
-  listed.map(food => Text(food)).filter(food => not known.has(simplified(food)))
+  letters = Set.of(known.map(food => simplified(food)))
+  listed.filter(food => not letters.has(simplified(food)))
 }
 
 // What's in the group is left out, since that's only cleared one at a time.

@@ -90,7 +90,7 @@ fn set_up_users(name: Str) -> Customer {
     staff: [copy admin, copy clerk],  // They may see every user's data.
     staff_only: [
       "/_calls/people/*", "/_calls/seniors/*", "/_calls/menus/*", "/_calls/kitchen/*",
-      "/_calls/calendar/*",
+      "/_calls/calendar/*", "/_calls/food_groups/*", "/_calls/group_board/*",
     ],
     refused: [(signed_out, "/_calls/account/my_name"), (clerk, only_for_admins)],
     leavers: [(leaver, admin.new_call(Server.people.set_disabled(leaver_id, true)))],

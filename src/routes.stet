@@ -6,6 +6,8 @@ import ./account_mail
 import ./calendar
 import ./call_list
 import ./call_sheet
+import ./food_groups
+import ./group_board
 import ./kitchen
 import ./menus
 import ./orders
@@ -27,6 +29,8 @@ pub fn add(edit router: backend.Router) {
   calendar.add_routes(edit router)
   call_list.add_routes(edit router)
   call_sheet.add_routes(edit router)
+  food_groups.add_routes(edit router)
+  group_board.add_routes(edit router)
   kitchen.add_routes(edit router)
   menus.add_routes(edit router)
   orders.add_routes(edit router)

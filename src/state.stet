@@ -102,6 +102,15 @@ pub State is saved_state.Stored {
     kept_revisions = tx.keeps_rule("each change takes an order's revision up by one", follows_on)
     proved require kept_revisions
 
+    groups_follow_on = food_groups.all_changes(before.food_groups, (_, old_group, new_group) => {
+      group = new_group else return true
+      group.revision - 1 == (old_group?.revision else 0)
+    })
+
+    kept_group_revisions =
+      tx.keeps_rule("each change takes a food group's revision up by one", groups_follow_on)
+    proved require kept_group_revisions
+
     is_in_time = orders.all_changes(
       before.orders,
       (key, _, _) => calendar.phase(before, tx.now, key.0) is :open,

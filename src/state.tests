@@ -65,6 +65,19 @@ test "only a coordinator changes a food group" {
     .contains("a food group")
 }
 
+test "each change takes a food group's revision up by one" {
+  var before = sample_state()
+  before.food_groups.put("a", group_named("dairy"))
+  for revision in 1..=3 {
+    broken = broken_by(
+      :coordinator,
+      before: before,
+      db => db.food_groups.put("a", group_named("milk", revision: revision)),
+    )
+    expect if revision == 2 { broken == "" } else { broken.contains("group's revision") }
+  }
+}
+
 test "a confirmed week still fits after a change to a food group" {
   expect broken_by(:coordinator, db => db.food_groups.put("a", group_named("fish")))
     .contains("still fits")
