@@ -8,6 +8,8 @@ import ./account { joined }
 import ./calling {
   choose, chosen, confirm_week, fresh, picking, plain_week, set_paused, set_up, sheet,
 }
+import ./dairy { add_group, latest }
+import ./food_groups
 import ./kitchen
 import ./main { play }
 import ./menus
@@ -117,5 +119,18 @@ test "a dinner that's swapped in just as she excludes it isn't cooked" {
     was_swapped = race(office, no_ham, ann, picking(ann, edith, "Baked ham"))
     expect sheet(ann, edith).status == if was_swapped { :call_back } else { :confirmed }
     expect cooked(office) == if was_swapped { [] } else { plain_week.map(name => Text(name)) }
+  })
+}
+
+test "a week that's confirmed just as a clearance is withdrawn isn't cooked" {
+  play(() => {
+    (office, ann, edith) = set_up()
+    everything = samples.sample_menu().dishes.map(dish => dish.recipe.ingredients.join(","))
+    fish = add_group(office, "fish", "", cleared: everything.join(","))
+    choose(ann, edith, plain_week)
+    withdrawal = Server.food_groups.withdraw(latest(office, fish), :ingredient("celery"))
+    was_confirmed = race(office, withdrawal, ann, Server.orders.confirm(fresh(ann, edith)))
+    expect sheet(ann, edith).status == if was_confirmed { :call_back } else { :started }
+    expect cooked(office).is_empty()
   })
 }
