@@ -34,6 +34,10 @@ pub fn Item.text(self) -> Text {
   }
 }
 
+pub fn Item.as_ingredient(self) -> Ingredient? {
+  if self is :ingredient(text) { text } else { none }
+}
+
 // Items that are only typed differently have the same key.
 pub data Key { is_dish_name: Bool, text: Text }
 

@@ -2,6 +2,7 @@
 import fields
 import text_search
 import server/backend { Now, Staff }
+import ../share/food { Ingredient }
 import ../share/food_group { Checker, Definition, Item, Key, Standing }
 import ./calendar
 import ./food_groups { GroupVersion }
@@ -54,6 +55,13 @@ export query list(_: Staff, db: State, now: Now) -> List<ListedGroup> {
       unchecked: entries.count((_, entry) => entry.standing is :unchecked),
     }
   })
+}
+
+// What a new group has to be checked against.
+export query ingredients(_: Staff, db: State, now: Now) -> List<Ingredient> {
+  var by_key = Map<Key, Item>()
+  for item in items_to_come(db, now) { _ = by_key.get_or_insert(item.key(), item) }
+  by_key.values().filter_map(item => item.as_ingredient())
 }
 
 fn entries_for(checker: Checker, items: [Item]) -> Map<Key, Entry> {

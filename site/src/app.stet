@@ -6,6 +6,8 @@ import ./layout { Doorstep, Layout }
 import ./account_screen
 import ./call/screen
 import ./calls_screen
+import ./group_screen
+import ./groups_screen
 import ./kitchen_screen
 import ./menu_screen
 import ./people_screen

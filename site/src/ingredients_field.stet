@@ -2,48 +2,68 @@
 import editing { Draft }
 import text_search
 import widgets/combobox { MultiSelect, Option }
-import ../../share/food { Ingredients }
+import ../../share/food { Ingredient, Ingredients }
 import ../../src/menus
 
-// If someone else changes the list meanwhile, the form asks whose to keep, but doesn't show theirs.
-// So this names whatever `saved` has that the draft lacks.
 pub view IngredientsField(
   label: Str,
   edit value: Draft<Ingredients>,
   saved: Ingredients,
   hint: view(List<Text>),
 ) {
-  live chosen = @value.map(item => Option { value: item.text(), label: item.text() })
+  fn choose(names: [Text]) {
+    @value.clear()
+    for name in names { editing.enter(edit @value.add(), name) }
+  }
+
+  <FoodChips
+    id="ingredients"
+    label={label}
+    form-part={edit @value}
+    listed={@value.map(item => Text(item.text()))}
+    saved={saved}
+    on.choose={choose(value)}
+  >
+    view below(entered) { hint(entered) }
+  </FoodChips>
+}
+
+// If someone else changes the list meanwhile, the form asks whose to keep, but doesn't show theirs.
+// So this names whatever `saved` has that the draft lacks.
+pub view FoodChips(
+  id: HtmlName,
+  label: Str,
+  listed: List<Text>,
+  saved: List<Ingredient>,
+  on.choose: List<Text>,
+  below: view(List<Text>),
+  ...MultiSelect,
+) {
   var typed = ""
-  live entered = with_last(@value.map(item => item.text()), @typed.trim())
+  live entered = with_last(listed, @typed.trim())
   live removed = saved.filter(name => not @entered.has(name))
   live known = Server.menus.ingredients()
   live suggested = (@known else []).filter(
     name => not @typed.is_blank() and text_search.contains(name, @typed.trim())
   )
 
-  fn choose(options: [Option]) {
-    @value.clear()
-    for option in options { editing.enter(edit @value.add(), option.value) }
-  }
-
   <div class="stack" style.gap="0.35rem">
-    <label for="ingredients">{label}</label>
+    <label for={id}>{label}</label>
     <MultiSelect
-      id="ingredients"
+      id={id}
       placeholder="Type one, then a comma"
       allows_custom={true}
       no_options=""
-      form-part={edit @value}
-      chosen={@chosen}
+      chosen={listed.map(name => Option { value: name, label: name })}
       options={@suggested.map(name => Option { value: name, label: name })}
       on.search={@typed = value}
-      on.change={choose(value)}
+      on.change={on.choose(value.map(option => copy option.value))}
+      ...
     />
     if not @removed.is_empty() {
       <small class="warning">"Saving this list would remove {@removed.join(", ")}."</small>
     }
-    hint(@entered)
+    below(@entered)
   </div>
 }
 

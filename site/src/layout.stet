@@ -55,6 +55,7 @@ pub view Shell(children: view()) in Layout {
             <Icon name={icons.heart_handshake}/>"Seniors"
           </a>
           <a href="/menu" aria-current={current("menu")}><Icon name={icons.utensils}/>"Menu"</a>
+          <a href="/groups" aria-current={current("groups")}><Icon name={icons.wheat}/>"Groups"</a>
           <a href="/kitchen" aria-current={current("kitchen")}>
             <Icon name={icons.chef_hat}/>"Kitchen"
           </a>

@@ -1,0 +1,124 @@
+// The dialogs in which a coordinator gives a food group its names and foods.
+import editing { Draft }
+import router
+import ../../share/exclusions { Matcher }
+import ../../share/food { Ingredient }
+import ../../share/food_group { Definition }
+import ../../src/food_groups
+import ../../src/group_board
+import ./ingredients_field { FoodChips }
+import ./layout { FormDialog, SaveOrCancel }
+
+pub view NewGroupDialog(on.close) {
+  var draft = Draft<Definition>.blank()
+  var to_clear = Set<Ingredient>()
+  live ingredients = Server.group_board.ingredients()
+
+  <FormDialog title="A new food group" on.close={on.close()}>
+    <form
+      edits={edit @draft}
+      key="new"
+      on.submit={
+        id = await Server.food_groups.add(@to_clear.keys(), form)
+        router.push("/groups/{id}")
+      }
+    >
+      <GroupFields
+        definition={edit @draft}
+        saved={none}
+        uncleared={@ingredients else []}
+        to_clear={edit @to_clear}
+      />
+      <SaveOrCancel on.cancel={on.close()}/>
+    </form>
+  </FormDialog>
+}
+
+view GroupFields(
+  edit definition: Draft<Definition>,
+  saved: Definition?,
+  uncleared: List<Ingredient>,
+  edit to_clear: Set<Ingredient>,
+) {
+  live names = @definition.names.map(name => Text(name.text()))
+  live foods = @definition.foods.map(food => Text(food.text()))
+  live matcher = Matcher(@names + @foods)
+  live unchecked = uncleared.filter(ingredient => not @matcher.catches(ingredient))
+
+  fn choose_names(chosen: [Text]) {
+    @definition.names.clear()
+    for name in chosen { editing.enter(edit @definition.names.add(), name) }
+  }
+
+  fn choose_foods(chosen: [Text]) {
+    @definition.foods.clear()
+    for food in chosen { editing.enter(edit @definition.foods.add(), food) }
+  }
+
+  <FoodChips
+    id="names"
+    label="Names"
+    form-part={edit @definition.names}
+    listed={@names}
+    saved={saved?.names else []}
+    on.choose={choose_names(value)}
+  >
+    view below(_) {
+      <small class="muted">
+        "What a referral might call it, as in “dairy, milk”. These count as foods too."
+      </small>
+    }
+  </FoodChips>
+  <FoodChips
+    id="foods"
+    label="Foods"
+    form-part={edit @definition.foods}
+    listed={@foods}
+    saved={saved?.foods else []}
+    on.choose={choose_foods(value)}
+  >
+    view below(_) {
+      <small class="muted">
+        "Any ingredient that contains one is in the group. Adding one withdraws the clearances that it matches."
+      </small>
+    }
+  </FoodChips>
+  if not @unchecked.is_empty() {
+    <TicksToClear unchecked={@unchecked} ticked={edit @to_clear}/>
+  }
+}
+
+// An ingredient that reaches the menu after "Tick all" isn't ticked, since nobody has read it.
+view TicksToClear(unchecked: List<Ingredient>, edit ticked: Set<Ingredient>) {
+  live are_all_ticked = unchecked.all(ingredient => @ticked.has(ingredient))
+
+  fn tick(ingredient: Ingredient, is_ticked: Bool) {
+    if is_ticked { _ = @ticked.add(ingredient) } else { _ = @ticked.swap_remove(ingredient) }
+  }
+
+  <fieldset>
+    <legend>"Unchecked ingredients"</legend>
+    <div class="row">
+      <small class="muted">"Tick those that aren't in this group, to clear them."</small>
+      <button
+        type="button"
+        class="small end"
+        on.click={@ticked = if @are_all_ticked { Set() } else { Set.of(unchecked) }}
+      >
+        if @are_all_ticked { "Untick all" } else { "Tick all" }
+      </button>
+    </div>
+    <div class="ticks">
+      for ingredient in unchecked key ingredient {
+        <label>
+          <input
+            type="checkbox"
+            checked={@ticked.has(ingredient)}
+            on.change={tick(ingredient, checked)}
+          />
+          {ingredient}
+        </label>
+      }
+    </div>
+  </fieldset>
+}

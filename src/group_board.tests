@@ -1,0 +1,106 @@
+// In these scenes a coordinator checks the menus' ingredients on the page.
+import test_tabs { BrowserTab, css }
+import server/scenarios { wait }
+import ./dairy { dairy_and, having, offered, put_in }
+import ./main { play }
+import ./plain_menu { plain_menu_with, serve }
+import ./samples { march, next_week }
+
+with scenarios
+
+// What's unchecked, what's in the group and what's cleared.
+pub fn lists(tab: BrowserTab) -> List<Text> {
+  ["unchecked", "inside", "cleared"].map(id => tab.texts(css("#{id} > ul .item")).join(", "))
+}
+
+test "one save makes a group, and clears the ticked ingredients that aren't in it" with test_tabs {
+  play(() => {
+    office = plain_menu_with([(0, "Fish pie", "smoked salmon, stock, Water"), (1, "Soup", "leeks")])
+    tab = office.open_tab("/")
+    tab.click("Groups")
+    expect tab.is_visible("Add a group, so that an exclusion such as “dairy” rules out cheddar.")
+    for button in ["Add a group", "Tick all", "stock", "Save"] { tab.click(button) }
+    expect tab.is_visible("Give it from one to ten names.")
+    tab.type("Names", "fish, seafood,")
+    tab.type("Foods", "salmon,")
+    serve(office, next_week, 2, "Fool", "cream")
+    wait(5s)
+    expect tab.texts(css(".ticks label")) == ["cream", "leeks", "stock", "water"]
+    tab.click("Save")
+    expect lists(tab) == ["cream, stock", "smoked salmon, Fish pie", "leeks, water"]
+    tab.click("All groups")
+    expect tab.texts(css("tbody :is(td, th)")) == ["fish", "seafood", "2", "2", "2"]
+  })
+}
+
+test "each ingredient or name is put in, cleared or withdrawn by itself" with test_tabs {
+  play(() => {
+    (office, id, rose) =
+      dairy_and([(1, "Butter bean pie", "butter beans"), (4, "Saag", "spinach, paneer, Butter")])
+    tab = office.open_tab("/groups/{id}")
+    expect lists(tab) == ["paneer, spinach", "Butter, butter beans, Butter bean pie", "water"]
+    expect not tab.is_visible("Clear: Butter")
+    for button in [
+      "Put in: paneer",
+      "Clear: spinach",
+      "Clear: butter beans",
+      "Clear: the name “Butter bean pie”",
+    ] {
+      tab.click(button)
+      wait(1s)
+    }
+
+    expect lists(tab) == ["", "Butter, paneer", "butter beans, spinach, water, Butter bean pie"]
+    expect tab.texts(css(".definition dd")) == ["dairy, milk", "butter, cheddar, paneer"]
+    expect offered(office, rose, 1) == ["Plain", "Butter bean pie"]
+    for button in ["Withdraw: spinach", "3 more, not on these menus", "Withdraw: potato"] {
+      tab.click(button)
+      wait(1s)
+    }
+
+    expect lists(tab)[0] == "spinach" and tab.texts(css("details .item")) == ["eggs", "rice"]
+  })
+}
+
+test "the screen covers the week under way and later ones, but not one that's over" with test_tabs {
+  play(() => {
+    (office, id, _) = dairy_and([(0, "Dal", "ghee")])
+    serve(office, march(29), 0, "Soup", "leeks")
+    wait(326h)  // Sunday evening
+    tab = office.open_tab("/groups/{id}")
+    expect lists(tab) == ["ghee, leeks", "", "water"]
+    wait(2h)
+    tab.reload()
+    expect lists(tab) == ["leeks", "", ""]
+  })
+}
+
+test "Clear all takes just those that it asked about, unless the group has changed" with test_tabs {
+  (is_group_changed, has_shown) = (each(true, false), each(true, false))
+  play(() => {
+    (office, id, _) = dairy_and([(0, "Dal", "ghee, leeks")])
+    tab = office.open_tab("/groups/{id}")
+    tab.click("Clear all")
+    expect tab.is_visible("Anyone who excludes dairy can then be offered ghee, leeks.")
+    if not has_shown {
+      tab.set_network(:late_request(3s))
+      tab.click("Clear")
+    }
+
+    if is_group_changed {
+      put_in(office, id, "ghee")
+    } else {
+      serve(office, next_week, 1, "Fool", "cream")
+    }
+
+    wait(10s)
+    if has_shown { tab.click("Clear") }
+    wait(10s)
+    expect lists(tab)
+      == if is_group_changed {
+        ["leeks", "ghee", "water"]
+      } else {
+        ["cream", "", "ghee, leeks, water"]
+      }
+  })
+}
