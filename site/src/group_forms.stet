@@ -1,11 +1,15 @@
 // The dialogs in which a coordinator gives a food group its names and foods.
+import calls
 import editing { Draft }
+import locale
 import router
+import text_search
+import widgets/dialog
 import ../../share/exclusions { Matcher }
 import ../../share/food { Ingredient }
 import ../../share/food_group { Definition }
 import ../../src/food_groups
-import ../../src/group_board
+import ../../src/group_board { GroupBoard }
 import ./ingredients_field { FoodChips }
 import ./layout { FormDialog, SaveOrCancel }
 
@@ -32,6 +36,60 @@ pub view NewGroupDialog(on.close) {
       <SaveOrCancel on.cancel={on.close()}/>
     </form>
   </FormDialog>
+}
+
+pub view GroupEditor(board: GroupBoard, on.close) {
+  var draft = Draft.of(board.definition)
+  var to_clear = Set<Ingredient>()
+  live decision = calls.deciding_on(board.version)
+  live uncleared = board.entries
+    .filter(entry => entry.standing is not :cleared)
+    .filter_map(entry => entry.item.as_ingredient())
+
+  <FormDialog title="Names and foods of {board.definition.title()}" on.close={on.close()}>
+    <form
+      edits={edit @draft}
+      key={board.version.id}
+      on.submit={
+        // allow(unchecked-edit): this only asks, and the update below takes the Edit.
+        if await ask_if_names_are_lost(board.definition, form) is some(asked_about) {
+          await Server.food_groups.update(@decision.seen, asked_about, @to_clear.keys(), form)
+          on.close()
+        }
+      }
+    >
+      <GroupFields
+        definition={edit @draft}
+        saved={board.definition}
+        uncleared={@uncleared}
+        to_clear={edit @to_clear}
+      />
+      <SaveOrCancel on.cancel={on.close()}/>
+    </form>
+  </FormDialog>
+}
+
+fn ask_if_names_are_lost(saved: Definition, definition: Definition) -> List<Text>? {
+  lost = saved.names_lost_in(definition)
+  if lost.is_empty() { return List<Text>() }
+  quoted = locale.list(lost.map(name => "“{name}”"))
+  await ask_before_removing("Remove {quoted} from this group's names?", lost)
+}
+
+// Returns the ids of the seniors whom it named, or none if the coordinator declines.
+pub fn ask_before_removing(question: Str, names: List<Ingredient>) -> List<Text>? {
+  excluders = await Server.food_groups.excluders(names)
+  who = excluders
+    .sorted_by(senior => text_search.fold(senior.name))
+    .map(senior => if senior.is_paused { "{senior.name} (paused)" } else { senior.name })
+  detail = if who.is_empty() {
+    "No senior's exclusion uses it."
+  } else {
+    "It's excluded by {locale.list(who)}. An exclusion that names no group only rules out its own words."
+  }
+
+  is_accepted = await dialog.confirm(question, detail: detail, accept: "Remove", decline: "Go back", is_destructive: true)
+  if is_accepted { excluders.map(senior => senior.id) } else { none }
 }
 
 view GroupFields(

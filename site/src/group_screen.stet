@@ -1,11 +1,13 @@
 // One food group, where a coordinator checks the menus' ingredients against it.
 import calls
 import icons { Icon }
+import router
 import widgets/dialog
 import ../../share/food { Ingredient }
 import ../../share/food_group { Item, Standing }
 import ../../src/food_groups
 import ../../src/group_board { Entry, GroupBoard }
+import ./group_forms { GroupEditor, ask_before_removing }
 import ./late_changes { LateChanges }
 import ./layout { Shell }
 
@@ -14,6 +16,14 @@ view GroupScreen(id: Text) at "/groups/{id}" in Shell {
   live title = @board.definition.title()
   live unchecked = having(@board, :unchecked).filter_map(entry => entry.item.as_ingredient())
   live decision = calls.deciding_on(@board.version)
+  var is_editing = false
+
+  fn remove() {
+    question = "Remove the group {@title}, with its foods and clearances?"
+    asked_about = await ask_before_removing(question, @board.definition.names) else return
+    await Server.food_groups.remove(@decision.seen, asked_about)
+    router.replace("/groups")
+  }
 
   fn clear_all() {
     shown = copy @unchecked
@@ -37,6 +47,8 @@ view GroupScreen(id: Text) at "/groups/{id}" in Shell {
       <p>"The ingredients and dishes of the weeks that aren't over."</p>
     </hgroup>
     <a class="button ghost" href="/groups"><Icon name={icons.arrow_left}/>"All groups"</a>
+    <button class="ghost" on.click={await remove()}><Icon name={icons.trash_2}/>"Remove the group"</button>
+    <button on.click={@is_editing = true}><Icon name={icons.pencil}/>"Edit names and foods"</button>
   </header>
   <LateChanges/>
   <dl class="definition">
@@ -97,6 +109,7 @@ view GroupScreen(id: Text) at "/groups/{id}" in Shell {
       }
     </section>
   </div>
+  if @is_editing { <GroupEditor board={@board} on.close={@is_editing = false}/> }
 }
 
 fn having(board: GroupBoard, standing: Standing) -> List<Entry> {
