@@ -1,7 +1,7 @@
 // In these scenes a coordinator checks the menus' ingredients on the page.
 import test_tabs { BrowserTab, css }
 import server/scenarios { wait }
-import ./dairy { dairy_and, having, offered, put_in }
+import ./dairy { add_group, clear, dairy_and, having, offered, put_in }
 import ./main { play }
 import ./plain_menu { plain_menu_with, serve }
 import ./samples { march, next_week }
@@ -102,5 +102,36 @@ test "Clear all takes just those that it asked about, unless the group has chang
       } else {
         ["cream", "", "ghee, leeks, water"]
       }
+  })
+}
+
+test "the Menu screen counts its week's unchecked ingredients, and leads to the groups"
+    with test_tabs {
+  play(() => {
+    (office, id, _) = dairy_and([(4, "Saag", "spinach, paneer, butter"), (5, "Greens", "SPINACH")])
+    serve(office, march(15), 0, "Soup", "leeks")
+    tab = office.open_tab("/menu")
+    expect tab.has_text(css("main"), "2 ingredients are unchecked")
+    put_in(office, id, "paneer")
+    clear(office, id, :ingredient("spinach"))
+    wait(5s)
+    expect not tab.has_text(css("main"), "unchecked")
+    _ = add_group(office, "fish", "", cleared: "water, spinach, paneer")
+    wait(5s)
+    expect tab.has_text(css("main"), "1 ingredient is unchecked")
+    tab.click("Check the ingredients")
+    expect tab.address() == "/groups"
+  })
+}
+
+test "the Menu screen has that notice until its week is over" with test_tabs {
+  play(() => {
+    (office, _, _) = dairy_and([(0, "Dal", "ghee")])
+    wait(326h)
+    tab = office.open_tab("/menu?week={next_week}")
+    expect tab.has_text(css("main"), "1 ingredient is unchecked")
+    wait(2h)
+    tab.reload()
+    expect tab.is_visible("This week is over.") and not tab.has_text(css("main"), "unchecked")
   })
 }

@@ -6,13 +6,20 @@ import unicode
 import server/backend { Now, Staff, Tx }
 import ../share/exclusions { has_letter_or_digit, simplified }
 import ../share/food { Dish, Menu, Recipe, most_dishes_a_day }
+import ../share/food_group { Checkers, Item }
 import ../share/weeks { Day, Week, date_of, day_name, phase_on }
 import ./calendar { ShownWeek }
 import ./call_backs
 import ./saved
 import ./state { State }
 
-pub data MenuBoard { shown: ShownWeek, dishes: List<Dish>, weeks_to_copy: List<Week> }
+// `unchecked` counts the different ingredients that some food group hasn't checked.
+pub data MenuBoard {
+  shown: ShownWeek,
+  dishes: List<Dish>,
+  weeks_to_copy: List<Week>,
+  unchecked: Int,
+}
 
 export query board(_: Staff, db: State, now: Now, week: Week?) -> MenuBoard {
   shown = calendar.shown_week(db, now, week)
@@ -21,7 +28,15 @@ export query board(_: Staff, db: State, now: Now, week: Week?) -> MenuBoard {
     shown,
     dishes: db.menu(shown.week).dishes,
     weeks_to_copy: recent.filter(other => not db.menu(other).dishes.is_empty()),
+    unchecked: count_unchecked(db.checkers(), db.menu(shown.week)),
   }
+}
+
+fn count_unchecked(checkers: Checkers, menu: Menu) -> Int {
+  items = menu.dishes.flat_map(dish => dish.recipe.ingredients.map(name => Item.ingredient(name)))
+  unchecked =
+    items.filter(item => checkers.any(checker => checker.standing(item) == some(:unchecked)))
+  Set.of(unchecked.map(item => item.key())).size
 }
 
 // The newest recipe of each name from the last year of menus, for the forms to suggest.

@@ -33,6 +33,17 @@ pub view EmptyDays(dishes: List<Dish>) {
   </p>
 }
 
+pub view UncheckedNotice(count: Int) {
+  if count == 0 { return }
+  <p class="alert warning screen-only">
+    <Icon name={icons.triangle_alert}/>
+    <span>
+      "{count.with_noun("ingredient is", "ingredients are")} unchecked, and withheld from anyone who excludes the food group. "
+      <a href="/groups">"Check the ingredients"</a>
+    </span>
+  </p>
+}
+
 pub view LeftOut(week: Week) {
   live list = Server.call_list.get(week)
 

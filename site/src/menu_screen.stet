@@ -9,7 +9,7 @@ import ../../src/menus
 import ./dish_forms { DishEditor, NewDishDialog }
 import ./late_changes { LateChanges }
 import ./layout { Shell }
-import ./menu_notices { CopyForm, EmptyDays, LeftOut, TimeZoneNotice }
+import ./menu_notices { CopyForm, EmptyDays, LeftOut, TimeZoneNotice, UncheckedNotice }
 import ./week_header { WeekHeader, short_date }
 
 view MenuScreen(edit week: Week? = none) at "/menu" in Shell {
@@ -19,6 +19,7 @@ view MenuScreen(edit week: Week? = none) at "/menu" in Shell {
   <WeekHeader title="Menu" shown={@board.shown} on.move={@week = value}/>
   <LateChanges/>
   <TimeZoneNotice saved={@time_zone}/>
+  if @board.shown.phase is not :over { <UncheckedNotice count={@board.unchecked}/> }
   if @board.shown.phase is :open {
     <EmptyDays dishes={@board.dishes}/>
     <LeftOut week={@board.shown.week}/>
