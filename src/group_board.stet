@@ -3,7 +3,7 @@ import fields
 import text_search
 import server/backend { Now, Staff }
 import ../share/food { Ingredient }
-import ../share/food_group { Checker, Definition, Item, Key, Standing }
+import ../share/food_group { Checker, Definition, GroupNames, Item, Key, Standing }
 import ./calendar
 import ./food_groups { GroupVersion }
 import ./state { State }
@@ -55,6 +55,11 @@ export query list(_: Staff, db: State, now: Now) -> List<ListedGroup> {
       unchecked: entries.count((_, entry) => entry.standing is :unchecked),
     }
   })
+}
+
+// Each group's names, for the senior's form.
+export query names(_: Staff, db: State) -> List<GroupNames> {
+  db.food_groups.all().map(row => row.value().definition.names)
 }
 
 // What a new group has to be checked against.

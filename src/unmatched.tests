@@ -2,7 +2,9 @@
 import test_tabs { BrowserTab, css }
 import server/scenarios { TestClient, wait }
 import ../share/food { Diet }
+import ./account { signed_in }
 import ./calling { set_diet }
+import ./dairy { add_group }
 import ./main { play }
 import ./plain_menu { add_excluding, plain_menu_with }
 import ./seniors
@@ -113,5 +115,41 @@ test "after going back from the question, the page still asks before it's left" 
     for button in ["Save", "Go back"] { tab.click(button) }
     tab.back()
     expect tab.browser_messages().size == 1 and tab.is_visible("Remove: kiwi")
+  })
+}
+
+test "the form suggests the groups' names, and doesn't ask about one even with no menu"
+    with test_tabs {
+  is_new = each(true, false)
+  play(() => {
+    office = signed_in("admin")
+    for names in ["dairy, milk", "fish, seafood", "shellfish, seafood"] {
+      _ = add_group(office, names, "")
+    }
+
+    if not is_new { _ = add_excluding(office, "Rose", []) }
+    tab = office.open_tab("/seniors")
+    if is_new { fill_in_rose(tab) } else { tab.click("Edit Rose") }
+    tab.type("Excluded ingredients", "s")
+    expect tab.texts(css("[role=option]")) == ["fish", "seafood", "shellfish"]
+    tab.type("Excluded ingredients", "Dairy, seafood,")  // The field takes a suggestion's spelling.
+    expect tab.is_visible(
+      "“dairy” names the food group dairy, and rules out unchecked ingredients too."
+    )
+    expect tab.is_visible(
+      "“seafood” names the food groups fish and shellfish, and rules out unchecked ingredients too."
+    )
+    expect tab.count(css("small.warning")) == 0
+    tab.click("Save")
+    expect question(tab) is none and saved_exclusions(office) == ["dairy", "seafood"]
+
+    rose = office.send(Server.seniors.list())[0].id
+    set_diet(office, rose, Diet { excluded: ["Dairy"], salt_limit: 20 })
+    wait(5s)
+    tab.click("Edit Rose")
+    expect tab.has_text(css("dialog"), "“Dairy” names the food group dairy")
+    tab.type("Excluded ingredients", "fish sauce, milks,")
+    tab.click("Save")
+    expect question(tab) == "Nothing on the menus matches “fish sauce”. Save anyway?"
   })
 }

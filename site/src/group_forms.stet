@@ -29,7 +29,6 @@ pub view NewGroupDialog(on.close) {
     >
       <GroupFields
         definition={edit @draft}
-        saved={none}
         uncleared={@ingredients else []}
         to_clear={edit @to_clear}
       />
@@ -60,7 +59,8 @@ pub view GroupEditor(board: GroupBoard, on.close) {
     >
       <GroupFields
         definition={edit @draft}
-        saved={board.definition}
+        saved_names={board.definition.names}
+        saved_foods={board.definition.foods}
         uncleared={@uncleared}
         to_clear={edit @to_clear}
       />
@@ -88,13 +88,20 @@ pub fn ask_before_removing(question: Str, names: List<Ingredient>) -> List<Text>
     "It's excluded by {locale.list(who)}. An exclusion that names no group only rules out its own words."
   }
 
-  is_accepted = await dialog.confirm(question, detail: detail, accept: "Remove", decline: "Go back", is_destructive: true)
+  is_accepted = await dialog.confirm(
+    question,
+    detail: detail,
+    accept: "Remove",
+    decline: "Go back",
+    is_destructive: true,
+  )
   if is_accepted { excluders.map(senior => senior.id) } else { none }
 }
 
 view GroupFields(
   edit definition: Draft<Definition>,
-  saved: Definition?,
+  saved_names: List<Ingredient> = [],
+  saved_foods: List<Ingredient> = [],
   uncleared: List<Ingredient>,
   edit to_clear: Set<Ingredient>,
 ) {
@@ -118,7 +125,7 @@ view GroupFields(
     label="Names"
     form-part={edit @definition.names}
     listed={@names}
-    saved={saved?.names else []}
+    saved={saved_names}
     on.choose={choose_names(value)}
   >
     view below(_) {
@@ -132,7 +139,7 @@ view GroupFields(
     label="Foods"
     form-part={edit @definition.foods}
     listed={@foods}
-    saved={saved?.foods else []}
+    saved={saved_foods}
     on.choose={choose_foods(value)}
   >
     view below(_) {

@@ -47,7 +47,9 @@ view GroupScreen(id: Text) at "/groups/{id}" in Shell {
       <p>"The ingredients and dishes of the weeks that aren't over."</p>
     </hgroup>
     <a class="button ghost" href="/groups"><Icon name={icons.arrow_left}/>"All groups"</a>
-    <button class="ghost" on.click={await remove()}><Icon name={icons.trash_2}/>"Remove the group"</button>
+    <button class="ghost" on.click={await remove()}>
+      <Icon name={icons.trash_2}/>"Remove the group"
+    </button>
     <button on.click={@is_editing = true}><Icon name={icons.pencil}/>"Edit names and foods"</button>
   </header>
   <LateChanges/>
@@ -109,7 +111,9 @@ view GroupScreen(id: Text) at "/groups/{id}" in Shell {
       }
     </section>
   </div>
-  if @is_editing { <GroupEditor board={@board} on.close={@is_editing = false}/> }
+  if @is_editing {
+    <GroupEditor board={@board} on.close={@is_editing = false}/>
+  }
 }
 
 fn having(board: GroupBoard, standing: Standing) -> List<Entry> {

@@ -9,6 +9,7 @@ pub view IngredientsField(
   label: Str,
   edit value: Draft<Ingredients>,
   saved: Ingredients,
+  also_suggested: List<Text> = [],
   hint: view(List<Text>),
 ) {
   fn choose(names: [Text]) {
@@ -22,6 +23,7 @@ pub view IngredientsField(
     form-part={edit @value}
     listed={@value.map(item => Text(item.text()))}
     saved={saved}
+    also_suggested={also_suggested}
     on.choose={choose(value)}
   >
     view below(entered) { hint(entered) }
@@ -35,6 +37,7 @@ pub view FoodChips(
   label: Str,
   listed: List<Text>,
   saved: List<Ingredient>,
+  also_suggested: List<Text> = [],
   on.choose: List<Text>,
   below: view(List<Text>),
   ...MultiSelect,
@@ -43,9 +46,9 @@ pub view FoodChips(
   live entered = with_last(listed, @typed.trim())
   live removed = saved.filter(name => not @entered.has(name))
   live known = Server.menus.ingredients()
-  live suggested = (@known else []).filter(
-    name => not @typed.is_blank() and text_search.contains(name, @typed.trim())
-  )
+  live suggested = Set.of(also_suggested + (@known else []))
+    .keys()
+    .filter(name => not @typed.is_blank() and text_search.contains(name, @typed.trim()))
 
   <div class="stack" style.gap="0.35rem">
     <label for={id}>{label}</label>

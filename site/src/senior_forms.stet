@@ -3,10 +3,12 @@ import editing { Draft }
 import locale
 import widgets/dialog
 import ../../share/exclusions {
-  advice_to_split, has_letter_or_digit, is_one_name, rules_out, rules_out_name,
+  Matcher, advice_to_split, has_letter_or_digit, is_one_name, rules_out, rules_out_name,
 }
 import ../../share/food { Ingredients }
+import ../../share/food_group { GroupNames }
 import ../../share/senior { Profile }
+import ../../src/group_board
 import ../../src/menus
 import ../../src/seniors { ListedSenior }
 import ./ingredients_field { IngredientsField }
@@ -70,7 +72,11 @@ fn ask_if_unmatched(saved: Ingredients, profile: Profile) -> Bool {
   if added.is_empty() { return true }
   ingredients = await Server.menus.ingredients()
   dish_names = await Server.menus.dish_names()
-  unmatched = added.filter(exclusion => caught_by(exclusion, ingredients, dish_names).is_empty())
+  groups = await Server.group_board.names()
+  unmatched = added.filter(
+    exclusion => named_by(exclusion, groups).is_empty()
+      and caught_by(exclusion, ingredients, dish_names).is_empty()
+  )
   if unmatched.is_empty() { return true }
   names = locale.list(unmatched.map(exclusion => "“{exclusion}”"), :disjunction)
   await dialog.confirm(
@@ -86,15 +92,26 @@ fn caught_by(exclusion: Str, ingredients: [Text], dish_names: [Text]) -> List<Te
     + dish_names.filter(name => rules_out_name(exclusion, name))
 }
 
+// The first name of each group that the exclusion names.
+fn named_by(exclusion: Str, groups: [GroupNames]) -> List<Text> {
+  word = Matcher([Text(exclusion)])
+  groups.filter(names => Matcher(names).shares_food(word)).map(names => Text(names[0]))
+}
+
 view ProfileFields(edit profile: Draft<Profile>, saved_exclusions: Ingredients) {
+  live groups = Server.group_board.names()
+
   <Field label="Name" value={edit @profile.name} required autocomplete="off"/>
   <Field label="Phone" type="tel" value={edit @profile.phone} required autocomplete="off"/>
   <IngredientsField
     label="Excluded ingredients"
     value={edit @profile.diet.excluded}
     saved={saved_exclusions}
+    also_suggested={(@groups else []).flat_map(names => names.map(name => Text(name)))}
   >
-    view hint(excluded) { <RuledOut excluded={excluded}/> }
+    view hint(excluded) {
+      if @groups is some(groups) { <RuledOut excluded={excluded} groups={groups}/> }
+    }
   </IngredientsField>
   <Field
     label="Weekly salt limit, in grams"
@@ -107,18 +124,22 @@ view ProfileFields(edit profile: Draft<Profile>, saved_exclusions: Ingredients) 
 }
 
 // Shows what each exclusion catches, since a misspelled one would quietly catch nothing.
-view RuledOut(excluded: List<Text>) {
+view RuledOut(excluded: List<Text>, groups: List<GroupNames>) {
   live ingredients = Server.menus.ingredients()
   live dish_names = Server.menus.dish_names()
 
   (some(known), some(names)) = (@ingredients, @dish_names) else return
 
   for i, exclusion in excluded key i {
-    caught = caught_by(exclusion, known, names)
+    (named, caught) = (named_by(exclusion, groups), caught_by(exclusion, known, names))
     if not has_letter_or_digit(exclusion) {
       <small class="warning">"“{exclusion}” has no letter or digit. Please remove it."</small>
     } else if not is_one_name(exclusion) {
       <small class="warning">{advice_to_split(exclusion)}</small>
+    } else if not named.is_empty() {
+      <small class="muted">
+        "“{exclusion}” names the food {if named.size == 1 { "group" } else { "groups" }} {locale.list(named)}, and rules out unchecked ingredients too."
+      </small>
     } else if caught.is_empty() {
       <small class="warning">
         "“{exclusion}” matches nothing on the menus so far. Check the spelling, or try a shorter word."
