@@ -1,6 +1,7 @@
 #!/bin/sh
 # Runs a large charity's week through the built server: 300 seniors, the fullest menu, and eight
 # calls at a time. It checks every week that's confirmed, and the kitchen's totals, by its own sums.
+# It then adds 15 food groups of 100 foods, with which the call list has to open within a second.
 data=$(mktemp -d) || exit
 DATA="$data/store" ADMIN_EMAIL=admin@example.com ADMIN_PASSWORD=a-password "$PROGRAM" 2>"$data/log" &
 server=$!
@@ -40,6 +41,7 @@ const next = (await call("menus/board")).shown.week;
 const week = new Date(Date.parse(next) + 7 * 86400000).toISOString().slice(0, 10);
 const range = count => [...Array(count).keys()];
 const food = n => `food ${100 + (n % 400)}`;
+const group = n => `group ${100 + (n % 15)}`;
 
 for (const n of range(42)) {
   const ingredients = range(12).map(i => food(n * 12 + i));
@@ -50,7 +52,8 @@ for (const n of range(42)) {
 const expected = new Map(range(42).map(n => [`Dish ${n}`, 0]));
 
 async function serve(n) {
-  const diet = { excluded: range(4).map(i => food(n * 7 + i)), salt_limit: 8 + (n % 6) };
+  const excluded = [...range(4).map(i => food(n * 7 + i)), ...range(3).map(i => group(n + i))];
+  const diet = { excluded, salt_limit: 8 + (n % 6) };
   const senior_id = await call("seniors/add", { profile: { name: `Senior ${n}`, phone: "555-0100", tips: "", diet } });
   const sheet = () => call("call_sheet/get", { week, senior_id });
   let hundredths = 0;
@@ -78,7 +81,29 @@ assert.equal(calls.filter(listed => listed.status === "confirmed").length, 300);
 const { totals } = await timed("kitchen/sheet", { week });
 assert.deepEqual(new Map(totals.map(total => [total.dish.recipe.name, total.portions])), expected);
 
+async function expect_statuses(counts) {
+  const start = performance.now();
+  const { calls } = await timed("call_list/get", { week });
+  assert(performance.now() - start < 1000, "the call list took over a second");
+  for (const [status, count] of Object.entries(counts)) {
+    assert.equal(calls.filter(listed => listed.status === status).length, count);
+  }
+}
+
+// Each senior excludes three of the groups, and at first nothing has been checked.
+const ids = [];
+for (const n of range(15)) {
+  const definition = { names: [group(n)], foods: range(100).map(i => `rare thing ${n * 100 + i}`) };
+  ids.push(await call("food_groups/add", { to_clear: [], definition }));
+}
+
+await expect_statuses({ nothing_fits: 300 });
+const shown = await call("group_board/ingredients");
+for (const id of ids) await call("food_groups/clear_unchecked", { seen: { id, revision: 1 }, shown });
+await expect_statuses({ confirmed: 300 });
+
 const [favorite] = totals.sort((a, b) => b.portions - a.portions);
 await timed("menus/remove_dish", { week, seen: favorite.dish });
 assert.equal((await call("kitchen/sheet", { week })).uncounted.length, favorite.portions);
+await expect_statuses({ confirmed: 300 - favorite.portions });
 END
