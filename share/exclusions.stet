@@ -58,8 +58,13 @@ pub type Matcher {
   words: List<Text>,
   forms: Set<Text>,
 }
-  claim @letters == @foods.map(food => simplified(food))
-  claim is_spelled_out(@foods, @words, @forms)
+  claim @letters.size == @foods.size and every i, food in @foods { @letters[i] == simplified(food) }
+  claim every ingredient: Text {
+    mentions(ingredient, @words) == any food in @foods { rules_out(food, ingredient) }
+  }
+  claim every phrase: Text {
+    @forms.has(phrase) == any food in @foods { is_form_of(food, phrase) }
+  }
 
 pub fn Matcher.new(foods: [Text]) -> Matcher {
   claim result.foods == foods
@@ -74,10 +79,20 @@ pub fn Matcher.catches(self, ingredient: Str) -> Bool {
   mentions(ingredient, @words)
 }
 
-pub fn Matcher.catches_name(self, name: Str) -> Bool {
-  claim result == any food in @foods { is_in_name(food, name) }
+// A dish's name, with its runs of words found just once.
+pub type SplitName { pub readonly text: Text, phrases: List<Text> }
+  claim @phrases == phrases_in(@text)
 
-  phrases_in(name).any(phrase => @has_form(phrase))
+pub fn SplitName.new(text: Str) -> SplitName {
+  claim result.text == text
+
+  SplitName { text, phrases: phrases_in(text) }
+}
+
+pub fn Matcher.catches_name(self, name: SplitName) -> Bool {
+  claim result == any food in @foods { is_in_name(food, name.text) }
+
+  name.phrases.any(phrase => @has_form(phrase))
 }
 
 // Whether these simplified words are just one of the foods, in the singular or the plural.
@@ -92,7 +107,19 @@ pub fn Matcher.shares_food(self, other: Matcher) -> Bool {
     any theirs in other.foods { is_same_food(mine, theirs) }
   }
 
-  @letters.any(name => other.has_form(name)) or other.letters.any(name => @has_form(name))
+  @has_form_in(other) or other.has_form_in(self)
+}
+
+fn Matcher.has_form_in(self, other: Matcher) -> Bool {
+  claim result == any mine in @foods {
+    any theirs in other.foods { is_typed_form_of(mine, theirs) }
+  }
+
+  prove every i, theirs in other.foods {
+    @has_form(other.letters[i]) == any mine in @foods { is_typed_form_of(mine, theirs) }
+  }
+
+  other.letters.any(name => @has_form(name))
 }
 
 // A whole word has to match to its end, so here the plurals that only add letters are spelled out.
@@ -117,7 +144,7 @@ fn with_plurals(words: [Text]) -> Set<Text> {
 }
 
 // Each run of the name's words that isn't followed by "free", put together without its spaces.
-pub fn phrases_in(name: Str) -> List<Text> {
+fn phrases_in(name: Str) -> List<Text> {
   var phrases = List<Text>()
   words = words_in(name)
   for start in 0..words.size {
@@ -246,31 +273,38 @@ spec fn swapped(word: [u8], ending: [u8], other: [u8]) -> [u8] {
   word[..max(0, word.size - ending.size)] + other
 }
 
-spec fn is_spelled_out(foods: [Text], words: [Text], forms: Set<Text>) -> Bool {
-  opaque
-
-  has_words = every ingredient: Text {
-    mentions(ingredient, words) == any food in foods { rules_out(food, ingredient) }
-  }
-
-  has_words and every phrase: Text {
-    forms.has(phrase) == any food in foods { is_form_of(food, phrase) }
-  }
-}
-
 // `rules_out` holds `spellings` to the plurals above. Finding a name's phrases is only tested.
 pub spec fn is_in_name(exclusion: Str, name: Str) -> Bool {
+  opaque
+
   any phrase in phrases_in(name) { is_form_of(exclusion, phrase) }
 }
 
 pub spec fn is_same_food(one: Str, other: Str) -> Bool {
-  is_form_of(one, simplified(other)) or is_form_of(other, simplified(one))
+  is_typed_form_of(one, other) or is_typed_form_of(other, one)
+}
+
+spec fn is_typed_form_of(food: Str, typed: Str) -> Bool {
+  opaque
+
+  is_form_of(food, simplified(typed))
 }
 
 spec fn is_form_of(exclusion: Str, phrase: Str) -> Bool {
+  opaque
+
   any word in spellings(exclusion) { is_or_adds_plural(phrase, word) }
 }
 
 spec fn is_or_adds_plural(form: Str, word: Str) -> Bool {
   not word.is_empty() and (form == word or form == "{word}s" or form == "{word}es")
+}
+
+// The claims about a group that she excludes would say nothing if no two foods were the same.
+pub proof fn capitals_and_marks_make_no_other_food(one: Str, other: Str) {
+  claim if spellings(one) returns _
+      and has_letter_or_digit(one)
+      and simplified(one) == simplified(other) {
+    is_same_food(one, other)
+  }
 }

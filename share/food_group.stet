@@ -1,6 +1,8 @@
 // A food group, such as dairy. No list of foods is ever complete, so a group also has what a
 // coordinator has cleared for it, and any other ingredient is unchecked.
-import ./exclusions { Matcher, is_in_name, is_same_food, rules_out, simplified }
+import ./exclusions {
+  Matcher, SplitName, has_letter_or_digit, is_in_name, is_same_food, rules_out, simplified,
+}
 import ./food { DishName, Ingredient }
 
 pub const most_groups = 30
@@ -18,7 +20,7 @@ pub data FoodGroup { definition: Definition, cleared: List<Item> = [], revision:
 pub fn Definition.title(self) -> Text { @names[0] }
 
 pub fn Definition.names_and_foods(self) -> List<Text> {
-  claim every food: Text { result.has(food) == (@names.has(food) or @foods.has(food)) }
+  claim result == @names + @foods
 
   @names.map(name => Text(name)) + @foods.map(food => Text(food))
 }
@@ -56,7 +58,7 @@ fn is_caught(item: Item, foods: Matcher) -> Bool {
 
   match item {
     :ingredient(text) => foods.catches(text)
-    :dish_name(text) => foods.catches_name(text)
+    :dish_name(text) => foods.catches_name(SplitName(text))
   }
 }
 
@@ -74,7 +76,7 @@ pub type Checker {
   claim @names.foods == @group.definition.names
   claim @foods.foods == @group.definition.names_and_foods()
   claim every key: Key {
-    @cleared.has(key) == any item in @group.cleared { item.key() == key }
+    @cleared.has(key) == any item in @group.cleared { has_key(item, key) }
   }
 
 // One for each group. A request makes them once, and shares them among its seniors.
@@ -92,15 +94,22 @@ pub fn Checker.new(group: FoodGroup) -> Checker {
 }
 
 pub fn Checker.has_cleared(self, key: Key) -> Bool {
-  claim result == any item in @group.cleared { item.key() == key }
+  claim result == any item in @group.cleared { has_key(item, key) }
 
   @cleared.has(key)
+}
+
+pub fn Checker.has_name(self, name: SplitName) -> Bool {
+  claim result == has_food_in_name(@group, name.text)
+
+  @foods.catches_name(name)
 }
 
 // This is none for a dish's name that has none of the foods, since a name is never unchecked.
 pub fn Checker.standing(self, item: Item) -> Standing? {
   claim (result == some(:cleared)) == is_cleared(@group, item)
-  claim (result == some(:inside)) == (not is_cleared(@group, item) and has_food(@group, item))
+  claim (result == some(:inside))
+    == (not is_cleared(@group, item) and has_food(@group.definition, item))
   claim if item is :ingredient(_) { result is not none } else { result != some(:unchecked) }
 
   if @has_cleared(item.key()) { return :cleared }
@@ -123,19 +132,24 @@ pub fn FoodGroup.redefine(edit self, definition: Definition) {
         and not adds_match(was.foods, definition.foods, item))
   }
 
-  added = Matcher(
-    missing_from(@definition.names, definition.names)
-      + missing_from(@definition.foods, definition.foods)
-  )
-  @cleared = @cleared.filter(item => not is_caught(item, added))
+  (names, foods) =
+    (new_among(definition.names, @definition.names), new_among(definition.foods, @definition.foods))
+  @cleared = @cleared.filter(item => not is_caught(item, names) and not is_caught(item, foods))
   @definition = definition
+}
+
+fn new_among(listed: [Ingredient], earlier: [Ingredient]) -> Matcher {
+  claim every item: Item {
+    (any food in result.foods { matches(food, item) }) == adds_match(earlier, listed, item)
+  }
+
+  Matcher(missing_from(earlier, listed))
 }
 
 // A food isn't missing if it's only typed another way.
 fn missing_from(known: [Ingredient], listed: [Ingredient]) -> List<Ingredient> {
   claim every food: Ingredient {
-    result.has(food)
-      == (listed.has(food) and every other in known { simplified(other) != simplified(food) })
+    result.has(food) == (listed.has(food) and is_missing(food, known))
   }
 
   letters = Set.of(known.map(food => simplified(food)))
@@ -151,7 +165,7 @@ pub fn FoodGroup.clear_unchecked(edit self, shown: [Ingredient]) {
         or (item is :ingredient(text)
           and shown.has(text)
           and not is_cleared(old self, item)
-          and not has_food(old self, item)))
+          and not has_food(@definition, item)))
   }
 
   checker = Checker(self)
@@ -165,6 +179,8 @@ pub fn FoodGroup.withdraw(edit self, item: Item) {
     is_cleared(self, other) == (is_cleared(old self, other) and other.key() != item.key())
   }
 
+  claim every other in @cleared { (old @cleared).has(other) }
+
   @cleared = @cleared.filter(other => other.key() != item.key())
 }
 
@@ -173,19 +189,40 @@ pub fn FoodGroup.withdraw(edit self, item: Item) {
 pub spec fn groups_of(checkers: Checkers) -> [FoodGroup] { checkers.map(checker => checker.group) }
 
 pub spec fn is_named_by(group: FoodGroup, exclusion: Str) -> Bool {
+  opaque
+
   any name in group.definition.names { is_same_food(name, exclusion) }
 }
 
-pub spec fn is_cleared(group: FoodGroup, item: Item) -> Bool {
-  any other in group.cleared { other.key() == item.key() }
+spec fn has_key(item: Item, key: Key) -> Bool {
+  opaque
+
+  item.key() == key
 }
 
-pub spec fn has_food(group: FoodGroup, item: Item) -> Bool {
-  has_name = any name in group.definition.names { matches(name, item) }
-  has_name or any food in group.definition.foods { matches(food, item) }
+pub spec fn is_cleared(group: FoodGroup, item: Item) -> Bool {
+  opaque
+
+  any other in group.cleared { has_key(other, item.key()) }
+}
+
+pub spec fn has_food(definition: Definition, item: Item) -> Bool {
+  opaque
+
+  has_name = any name in definition.names { matches(name, item) }
+  has_name or any food in definition.foods { matches(food, item) }
+}
+
+pub spec fn has_food_in_name(group: FoodGroup, name: Str) -> Bool {
+  opaque
+
+  has_name = any food in group.definition.names { is_in_name(food, name) }
+  has_name or any food in group.definition.foods { is_in_name(food, name) }
 }
 
 spec fn matches(food: Str, item: Item) -> Bool {
+  opaque
+
   match item {
     :ingredient(text) => rules_out(food, text)
     :dish_name(text) => is_in_name(food, text)
@@ -193,7 +230,11 @@ spec fn matches(food: Str, item: Item) -> Bool {
 }
 
 spec fn adds_match(earlier: [Ingredient], listed: [Ingredient], item: Item) -> Bool {
-  any food in listed {
-    matches(food, item) and every other in earlier { simplified(other) != simplified(food) }
-  }
+  any food in listed { matches(food, item) and is_missing(food, earlier) }
+}
+
+spec fn is_missing(food: Str, known: [Ingredient]) -> Bool {
+  opaque
+
+  every other in known { simplified(other) != simplified(food) }
 }

@@ -89,10 +89,10 @@ test "her word still rules out a name that the group's own spelling misses" {
 // No two of these are the same but for their capitals or plural.
 const pantry: [Str] = ["milk", "coconut milk", "coconut", "butter", "butter beans", "rice"]
 
-type Word = Int where 0 <= it < 6
+type Food = Int where 0 <= it < 6
 
 // `is_cleared` has each word as an ingredient, and `is_name_cleared` as a dish's name.
-data DrawnGroup { names: [Word; 2], food: Word, is_cleared: [Bool; 6], is_name_cleared: [Bool; 6] }
+data DrawnGroup { names: [Food; 2], food: Food, is_cleared: [Bool; 6], is_name_cleared: [Bool; 6] }
 
 fn built(drawn: DrawnGroup) -> FoodGroup {
   var made = group("{pantry[drawn.names[0]]}, {pantry[drawn.names[1]]}", pantry[drawn.food], "")
@@ -104,7 +104,7 @@ fn built(drawn: DrawnGroup) -> FoodGroup {
   made
 }
 
-fn is_ruled_out(groups: [DrawnGroup], exclusion: Word, name: Word, ingredients: [Word]) -> Bool {
+fn is_ruled_out(groups: [DrawnGroup], exclusion: Food, name: Food, ingredients: [Food]) -> Bool {
   named = groups.filter(drawn => drawn.names.has(exclusion))
   if named.is_empty() {
     return rules_out_name(pantry[exclusion], pantry[name])
@@ -122,8 +122,8 @@ fn is_ruled_out(groups: [DrawnGroup], exclusion: Word, name: Word, ingredients: 
 
 test "a dish is ruled out just as a plain reading of the rules says, and always with a reason" (
   groups: [DrawnGroup; 2],
-  excluded: [Word; 2],
-  ingredients: [Word; 2],
+  excluded: [Food; 2],
+  ingredients: [Food; 2],
 ) {
   for count in 0..=2 {
     for name in 0..6 {

@@ -1,7 +1,7 @@
 // What a volunteer reads from during a call.
 import server/backend { Now, User }
 import ../share/food { Dish, Grams, in_grams }
-import ../share/needs { Needs, has_nothing_excluded }
+import ../share/needs { Needs, has_nothing_excluded, has_only_cleared_if_excluded }
 import ../share/senior { Profile }
 import ../share/status { Status }
 import ../share/weeks { Day, Week, every_day }
@@ -56,6 +56,17 @@ export query get(user: User, db: State, now: Now, week: Week, senior_id: Text) -
       every dish in choices.offers {
         saved.menu(db, week).dishes.has(dish)
           and has_nothing_excluded(her.profile.diet, saved.groups(db), dish)
+      }
+    }
+  }
+
+  // If she excludes a group, every ingredient that she's offered has been cleared for it.
+  claim if succeeds and saved.senior(db, senior_id) is some(her) {
+    every choices in result.days {
+      every dish in choices.offers {
+        every group in saved.groups(db) {
+          has_only_cleared_if_excluded(dish, group, her.profile.diet)
+        }
       }
     }
   }

@@ -3,7 +3,9 @@ import calls { Edit, Seen }
 import server/backend { Staff, Tx }
 import ../share/exclusions { Matcher, advice_to_split, has_letter_or_digit, is_one_name }
 import ../share/food { Ingredient }
-import ../share/food_group { Checker, Definition, FoodGroup, GroupFoods, Item, most_groups }
+import ../share/food_group {
+  Checker, Definition, FoodGroup, GroupFoods, Item, has_food, is_cleared, most_groups,
+}
 import ./access
 import ./call_backs
 import ./state { State }
@@ -19,6 +21,13 @@ export mutation add(
   to_clear: List<Ingredient>,
   definition: Definition,
 ) -> Text {
+  claim if succeeds {
+    db.food_groups.differs_only_at((old db).food_groups, result)
+      and db.food_groups.row(result) is some(added)
+      and added.definition == definition
+      and clears_only_unchecked([], added, to_clear)
+  }
+
   if db.food_groups.size() >= most_groups {
     fail calls.invalid("There are already {most_groups} groups. Remove one first.")
   }
@@ -42,6 +51,10 @@ export mutation update(
   to_clear: List<Ingredient>,
   change: Edit<Definition>,
 ) -> Definition {
+  claim if succeeds {
+    changed_only_it(old db, db, seen) and gains_only(old db, db, seen, to_clear)
+  }
+
   var group = group_to_change(db, seen)
   definition = change.over(group.definition)
   check_definition(db, seen.value.id, definition)
@@ -59,6 +72,10 @@ export mutation put_in(
   seen: Seen<GroupVersion>,
   ingredient: Ingredient,
 ) {
+  claim if succeeds {
+    changed_only_it(old db, db, seen) and gains_only(old db, db, seen, [])
+  }
+
   var group = group_to_change(db, seen)
   foods = GroupFoods.of(group.definition.foods + [ingredient])
     else fail calls.invalid("This group has all the foods that it can. Remove one first.")
@@ -75,6 +92,13 @@ export mutation clear(
   seen: Seen<GroupVersion>,
   item: Item,
 ) {
+  claim if succeeds { changed_only_it(old db, db, seen) }
+  claim if succeeds and shown_group(old db, seen) is some(was) {
+    shown_group(db, seen) is some(changed)
+      and changed.definition == was.definition
+      and (changed.cleared == was.cleared or changed.cleared == was.cleared + [item])
+  }
+
   var group = group_to_change(db, seen)
   checker = Checker(group)
   if checker.is_own_food(item) {
@@ -92,6 +116,10 @@ export mutation clear_unchecked(
   seen: Seen<GroupVersion>,
   shown: List<Ingredient>,
 ) {
+  claim if succeeds {
+    changed_only_it(old db, db, seen) and gains_only(old db, db, seen, shown)
+  }
+
   var group = group_to_change(db, seen)
   group.clear_unchecked(shown)
   save(edit db, staff, tx.now, seen.value, group)
@@ -104,6 +132,14 @@ export mutation withdraw(
   seen: Seen<GroupVersion>,
   item: Item,
 ) {
+  claim if succeeds {
+    changed_only_it(old db, db, seen) and gains_only(old db, db, seen, [])
+  }
+
+  claim if succeeds {
+    shown_group(db, seen) is some(changed) and not is_cleared(changed, item)
+  }
+
   var group = group_to_change(db, seen)
   group.withdraw(item)
   save(edit db, staff, tx.now, seen.value, group)
@@ -116,6 +152,10 @@ export mutation remove(
   seen: Seen<GroupVersion>,
   asked_about: List<Text>,
 ) {
+  claim if succeeds {
+    changed_only_it(old db, db, seen) and shown_group(db, seen) is none
+  }
+
   group = group_to_change(db, seen)
   check_asked_about(db, staff, group.definition.names, asked_about)
   db.food_groups.remove(seen.value.id)
@@ -182,5 +222,37 @@ fn check_asked_about(db: State, staff: Staff, names: [Ingredient], asked_about: 
     fail calls.invalid(
       "Nothing was saved, because {missed.name} now excludes it too. Please try again."
     )
+  }
+}
+
+// ## What the claims mean
+
+spec fn shown_group(db: State, seen: Seen<GroupVersion>) -> FoodGroup? {
+  db.food_groups.row(seen.value.id)
+}
+
+// The screen had the group's latest revision, and nothing else has changed but by a review.
+spec fn changed_only_it(before: State, after: State, seen: Seen<GroupVersion>) -> Bool {
+  shown_group(before, seen)?.revision == seen.value.revision
+    and identical(after, State { ..before, food_groups: after.food_groups, orders: after.orders })
+    and after.food_groups.differs_only_at(before.food_groups, seen.value.id)
+}
+
+spec fn gains_only(
+  before: State,
+  after: State,
+  seen: Seen<GroupVersion>,
+  shown: [Ingredient],
+) -> Bool {
+  shown_group(before, seen) is some(was)
+    and shown_group(after, seen) is some(changed)
+    and clears_only_unchecked(was.cleared, changed, shown)
+}
+
+// Each new clearance is of an ingredient that was shown, and that none of the foods matches.
+spec fn clears_only_unchecked(earlier: [Item], group: FoodGroup, shown: [Ingredient]) -> Bool {
+  every item in group.cleared {
+    earlier.has(item)
+      or (item is :ingredient(text) and shown.has(text) and not has_food(group.definition, item))
   }
 }

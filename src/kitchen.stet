@@ -6,9 +6,11 @@ import fields
 import time { Date }
 import server/backend { Now, Staff }
 import ../share/exclusions
-import ../share/food { Dish, Menu, in_grams }
+import ../share/food { Diet, Dish, Menu, in_grams }
+import ../share/food_group { FoodGroup, groups_of }
+import ../share/needs { has_nothing_excluded }
 import ../share/status { Status }
-import ../share/weeks { Week, date_of, day_name }
+import ../share/weeks { Phase, Week, date_of, day_name }
 import ./calendar { ShownWeek }
 import ./plan { Picks, salt_in }
 import ./roles { Role }
@@ -59,7 +61,7 @@ export query sheet(staff: Staff, db: State, now: Now, week: Week?) -> KitchenShe
   // The packing list names the dish that she picked for each day, and holds just those that she
   // mustn't be sent.
   claim succeeds and every delivery in result.deliveries {
-    saved.week(db, now, result.shown.week, delivery.senior_id) is some(hers)
+    saved_facts(db, now, result.shown.week, delivery.senior_id) is some(hers)
       and are_her_dinners(delivery.dinners, hers, calendar.today(db, now))
   }
 
@@ -83,6 +85,10 @@ export query sheet(staff: Staff, db: State, now: Now, week: Week?) -> KitchenShe
   undecided =
     everyone.filter(hers => not hers.is_paused and hers.order.stage is :choosing | :call_back)
   name_counts = count_names(everyone)
+  prove every hers in confirmed {
+    saved_facts(db, now, shown.week, hers.senior_id) == facts_of(hers)
+  }
+
   KitchenSheet {
     shown,
     totals: totals_for(db.menu(shown.week), confirmed),
@@ -119,13 +125,13 @@ fn count_names(everyone: [SeniorWeek]) -> Map<Text, Int> {
 }
 
 fn dinners_to_pack(hers: SeniorWeek, today: Date) -> List<Dinner> {
-  claim if hers.order.stage is :confirmed { are_her_dinners(result, hers, today) }
+  claim if hers.order.stage is :confirmed { are_her_dinners(result, facts_of(hers), today) }
 
   hers.dinners().map(dish => Dinner { name: dish.recipe.name, is_held: is_held(hers, dish, today) })
 }
 
 fn is_held(hers: SeniorWeek, dish: Dish, today: Date) -> Bool {
-  claim result == (hers.phase is :under_way and not may_go(hers, dish, today))
+  claim result == (hers.phase is :under_way and not may_go(facts_of(hers), dish, today))
 
   hers.phase is :under_way
     and (not hers.needs.allows(dish) or (hers.is_paused and not is_past(hers, dish, today)))
@@ -165,28 +171,64 @@ spec fn portions_on(totals: [Total], day: Int) -> Int {
   totals.sum(total => if total.dish.day == day { total.portions } else { 0 })
 }
 
+// All that decides what's packed for her.
+spec data Facts {
+  diet: Diet,
+  groups: List<FoodGroup>,
+  is_paused: Bool,
+  week: Week,
+  phase: Phase,
+  menu: Menu,
+  picks: Picks,
+}
+
+spec fn saved_facts(db: State, now: Moment, week: Week, senior_id: Str) -> Facts? {
+  her = try saved.senior(db, senior_id)
+  Facts {
+    diet: her.profile.diet,
+    groups: saved.groups(db),
+    is_paused: her.is_paused,
+    week,
+    phase: calendar.phase(db, now, week),
+    menu: saved.menu(db, week),
+    picks: saved.order(db, week, senior_id).picks,
+  }
+}
+
+spec fn facts_of(hers: SeniorWeek) -> Facts {
+  Facts {
+    diet: hers.needs.diet,
+    groups: groups_of(hers.needs.checkers),
+    is_paused: hers.is_paused,
+    week: hers.week,
+    phase: hers.phase,
+    menu: hers.menu,
+    picks: hers.order.picks,
+  }
+}
+
 // `State.rules` keeps a confirmed week's picks on its menu.
-spec fn are_her_dinners(dinners: [Dinner], hers: SeniorWeek, today: Date) -> Bool {
+spec fn are_her_dinners(dinners: [Dinner], hers: Facts, today: Date) -> Bool {
   opaque
 
   are_on_menu = every day in 0..7 {
-    any dish in hers.menu.dishes { hers.order.picks[day] == dish.id }
+    any dish in hers.menu.dishes { hers.picks[day] == dish.id }
   }
 
   not are_on_menu
     or (dinners.size == 7 and every day in 0..7 {
       any dish in hers.menu.dishes {
-        hers.order.picks[day] == dish.id
+        hers.picks[day] == dish.id
           and dinners[day].name == dish.recipe.name
           and dinners[day].is_held == (hers.phase is :under_way and not may_go(hers, dish, today))
       }
     })
 }
 
-spec fn may_go(hers: SeniorWeek, dish: Dish, today: Date) -> Bool {
+spec fn may_go(hers: Facts, dish: Dish, today: Date) -> Bool {
   opaque
 
-  hers.needs.are_met_by(dish)
+  has_nothing_excluded(hers.diet, hers.groups, dish)
     and (not hers.is_paused or hers.week.day_number() + dish.day < today.day_number())
 }
 

@@ -1,7 +1,8 @@
 // What a senior can rely on, proved for every diet, every menu and any picks so far.
+import ../share/exclusions { rules_out }
 import ../share/food { Dish, Menu }
-import ../share/food_group { Checkers, is_cleared, is_named_by }
-import ../share/needs { Needs, allowed }
+import ../share/food_group { Checkers, groups_of, is_cleared, is_named_by }
+import ../share/needs { Needs, allowed, is_excused, only_a_clearance_excuses_her_word }
 import ../share/weeks { Day }
 import ./order_rules { fits }
 import ./plan { Picks, Plan }
@@ -59,10 +60,12 @@ pub proof fn an_offer_is_safe(needs: Needs, menu: Menu, week: Plan, day: Day, di
 
   // An ingredient that's typed just like one of her exclusions only gets through by a clearance.
   claim every ingredient in dish.recipe.ingredients {
-    not needs.diet.excluded.has(ingredient) or any checker in needs.checkers {
-      is_named_by(checker.group, ingredient) and is_cleared(checker.group, :ingredient(ingredient))
+    if rules_out(ingredient, ingredient) returns _ and needs.diet.excluded.has(ingredient) {
+      is_excused(:ingredient(ingredient), ingredient, groups_of(needs.checkers))
     }
   }
+
+  only_a_clearance_excuses_her_word(needs.diet, groups_of(needs.checkers), dish)
 }
 
 pub proof fn an_offer_leaves_a_way_to_finish(

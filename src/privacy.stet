@@ -41,8 +41,11 @@ pub fn no_sheet_shows_a_paused_senior(
 
   if user.role >= Role.coordinator.rank() { return proof_only(true) }
   db.seniors.remove(paused_id)
+  proof maps_go_by_entries()
+  spec asked = saved.week(db, now, week, asked_id)
   without_her = outcome(() => call_sheet.get(user, db, now, week, asked_id))
   db.seniors.put(paused_id, Private(charity, Senior { profile, is_paused: true }))
+  prove asked_id == paused_id or identical(saved.week(db, now, week, asked_id), asked)
   with_her = outcome(() => call_sheet.get(user, db, now, week, asked_id))
   proof_only(identical(without_her, with_her))
 }

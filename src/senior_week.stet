@@ -2,7 +2,7 @@
 import calls
 import fields
 import ../share/food { Dish, Menu, in_grams }
-import ../share/food_group { Checkers }
+import ../share/food_group { Checkers, groups_of }
 import ../share/needs { Needs }
 import ../share/senior { Profile }
 import ../share/status { Status }
@@ -43,7 +43,14 @@ pub fn find(db: State, rank: Int, now: Moment, week: Week, senior_id: Str) -> Se
 
 // For a coordinator, this includes those who are paused.
 pub fn everyone(db: State, rank: Int, now: Moment, week: Week) -> List<SeniorWeek> {
-  claim every hers in result { saved.week(db, now, week, hers.senior_id) == hers }
+  claim every hers in result {
+    identical(saved.week(db, now, week, hers.senior_id), some(hers))
+  }
+
+  claim every hers in result {
+    hers.needs.diet == hers.profile.diet and groups_of(hers.needs.checkers) == saved.groups(db)
+  }
+
   claim every j in 0..result.size {
     every i in 0..j { result[i].senior_id != result[j].senior_id }
   }

@@ -7,7 +7,7 @@ import server/saved_state
 import server/store
 import ../share/exclusions { has_letter_or_digit, is_one_name }
 import ../share/food { Menu }
-import ../share/food_group { Checker, Checkers, FoodGroup }
+import ../share/food_group { Checker, Checkers, FoodGroup, groups_of }
 import ../share/senior { Note, Profile }
 import ./calendar
 import ./order_rules
@@ -56,6 +56,8 @@ pub fn State.menu(self, week: Date) -> Menu { @menus.get(week) else Menu {} }
 pub fn State.checkers(self) -> Checkers { checkers_for(@food_groups) }
 
 fn checkers_for(groups: store.Table<Text, FoodGroup>) -> Checkers {
+  claim groups_of(result) == groups.entries().map(entry => entry.1)
+
   groups.all().values().map(group => Frozen.of(Checker(group)))
 }
 
