@@ -4,7 +4,7 @@ A meal-ordering guide for volunteers who phone housebound seniors. A coordinator
 
     ADMIN_EMAIL=you@example.com ADMIN_PASSWORD=choose-one stet run --watch
 
-Open http://127.0.0.1:8081 and sign in. Enter next week's dishes under Menu, add the seniors, and invite volunteers under People. `stet run` prints each invitation in place of mailing it. Any admin can demote or disable another.
+Open http://127.0.0.1:8081 and sign in. Enter next week's dishes under Menu, add the seniors and any food groups, and invite volunteers under People. `stet run` prints each invitation in place of mailing it. Any admin can demote or disable another.
 
 The checks are `stet prove --thorough` and `stet test --thorough --scripts`. Running and testing need Node 22.15 or later, and some tests need Chromium. NOTES.md has the rules.
 
@@ -14,16 +14,30 @@ The form lists every other dish of that name in the weeks that aren't over, and 
 
 ## What an exclusion rules out
 
-An exclusion rules out any ingredient that contains it, so "nuts" rules out walnuts and also nutmeg. It also rules out a dish by its name, as below. The call, the senior's form and the kitchen's sheet all go by the same rules.
-- **It compares words, and not food groups.** "dairy" doesn't rule out cheddar, unless the dish lists "dairy" too. Nor does "cow's milk" rule out "milk", or one spelling another, as with "chili" and "chilli", or "SO2" and "SO₂".
+Unless it names a food group (below), an exclusion rules out any ingredient that contains it, so "nuts" rules out walnuts and also nutmeg. It also rules out a dish by its name, as below. The call, the senior's form and the kitchen's sheet all go by the same rules.
+- **It only compares words.** With no group of that name, "dairy" doesn't rule out cheddar, unless the dish lists "dairy" too. Nor does "cow's milk" rule out "milk", or one spelling another, as with "chili" and "chilli", or "SO2" and "SO₂".
 - **Only letters and digits count,** on either side, without capitals or accents. So "M.S.G." and "msg" are the same. Both are still shown as typed.
-- **Each is one food.** Commas, semicolons and line breaks separate them. "eggs/milk" and "nuts (all)" are refused, since only a space, a hyphen, an apostrophe, a full stop or % may come between an exclusion's words. "eggs and milk" and "eggs. milk" catch neither, so the form asks before it saves them, as it does for any new exclusion that matches nothing on the menus.
+- **Each is one food.** Commas, semicolons and line breaks separate them. "eggs/milk" and "nuts (all)" are refused, since only a space, a hyphen, an apostrophe, a full stop or % may come between an exclusion's words. "eggs and milk" and "eggs. milk" catch neither, so the form asks before it saves them, as it does for any new exclusion that names no group and matches nothing on the menus.
 - **Its last word may be singular or plural,** for the plurals that go like eggs, tomatoes, peaches, radishes, berries, leaves and chillies (-lies for -li). It stops there. "geese" doesn't rule out goose, "octopuses" octopus, "pierogies" pierogi, or "goats cheese" goat cheese. If in doubt, enter both.
 
 In a dish's name, an exclusion has to be a whole word or a run of whole words, and doesn't count if the next word is "free". A word is a run of letters and digits, and capitals, accents, punctuation and plurals go as above. So "fish" rules out Fish pie and "Fish-free pie with fish sauce", but not Fish-free pie, and "goats cheese" rules out Goat's cheese tart. That's the whole rule for names, so the ingredients still have to be complete.
 - **It doesn't look inside a word,** beyond a plural's -s or -es. "fish" doesn't rule out Fishcakes, nor "nuts" Walnut cake, nor "豆腐" 麻婆豆腐, unless their ingredients do.
 - **Only the very next word "free" counts, whatever it means.** "egg" rules out "Egg and nut free cake", "No-egg cake" and "Vegan egg salad". "chicken" doesn't rule out "Chicken, free range".
 - **A name never excuses an ingredient.** "nuts" rules out a Nut-free roast that lists walnuts.
+
+## Food groups
+
+Under Groups, a coordinator gives each group its names, such as "dairy" and "milk", and its foods. The names count as foods too, and groups don't nest. An exclusion names every group that has it as a whole name, whatever its capitals, accents, punctuation or plural. So "Dairy" does, and "dairy products" doesn't.
+
+For each group, an ingredient is:
+- *cleared*, if a coordinator has said that it isn't in the group;
+- otherwise *in*, if one of the foods matches it as an exclusion would;
+- otherwise *unchecked*.
+
+A dish's name is in the group if it has one of the foods, by the rule for names above, and isn't cleared. An exclusion that names a group rules out each dish whose name is in it, or that has an ingredient that's in it or unchecked. Her other exclusions still apply.
+- **Unchecked means withheld.** A new group, or a new ingredient, turns confirmed weeks into call backs until it's checked, and marks this week's dinners "Don't send". So clear what you can in the save that creates the group, and watch for the Menu screen's notice.
+- **A clearance covers just that whole ingredient or name,** for that group, in every week. Capitals, accents, spaces and punctuation don't count, but a plural does. Clearing "butter beans" leaves "butter bean", "butter beans in cream" and a dish called Butter beans as they were.
+- **A clearance overrides her word.** Once coconut milk is cleared for that group, someone who excludes "milk" is offered it.
 
 ## What's proved
 
@@ -34,7 +48,15 @@ What an exclusion rules out (share/exclusions.stet):
 - With any other character, such as an accent or a curly apostrophe, the same is proved once both are reduced to their letters and digits. That reduction is only tested.
 - An exclusion always rules out an ingredient that's typed the same way. One with no letter or digit never rules out an ingredient that has one.
 - It rules out a name just if one of the name's runs of words is the exclusion, in the singular or the plural as above, or with -s or -es added. Finding those runs, and leaving out any before "free", is only tested.
-- Wherever a proof below says that a dish is or isn't ruled out, that's by both its ingredients and its name.
+
+Food groups (share/food_group.stet, share/needs.stet and src/food_groups.stet):
+- An ingredient or a name is cleared, in or unchecked just as the section above says, and a dish is ruled out just as it says. A name that her own word matches is ruled out too, unless it's cleared.
+- Someone who excludes a group is only offered ingredients that are cleared for it. Only a clearance, for a group that her word names, lets through what that word rules out. With no groups, only her words count.
+- Those take as given which spellings are the same. An exclusion is proved to name a group if it has the same letters and digits as one of its names. Which other spellings name it, and which ones a clearance covers, is only tested.
+- A change to a group is only accepted from a screen that had its latest revision. It changes no other group, and no senior or menu. That a current screen's save is accepted is only tested.
+- Clearing one item adds no other clearance. Any other save only clears ingredients that it lists, and that none of the group's foods matches. A withdrawal leaves the item uncleared.
+- New names and foods withdraw just the clearances that they match. That each save which adds one takes this step is only tested.
+- Wherever a proof below says that a dish is or isn't ruled out, that's by its ingredients, its name and the saved groups.
 
 The call sheet that the page gets (src/call_sheet.stet and src/plan_proofs.stet):
 - Each offer is on that week's menu for that day, and has nothing that her saved diet rules out.
@@ -67,13 +89,14 @@ The call list has just the seniors who are being served (src/call_list.stet). If
 
 Every change, including the server's own and any mutation that's added later (`State.rules` in src/state.stet):
 - A week is only confirmed with seven dinners from its menu, with nothing excluded and within her limit.
-- After a change to a senior or a menu, each week that's still confirmed and hasn't begun still fits. Only a confirmed week that no longer fits becomes a call back.
-- Apart from moving weeks between those two, a change to the orders is for one senior's week, is saved under the name of whoever is signed in, and changes no senior or menu.
+- After a change to a senior, a menu or a food group, each week that's still confirmed and hasn't begun still fits. Only a confirmed week that no longer fits becomes a call back.
+- Apart from moving weeks between those two, a change to the orders is for one senior's week, is saved under the name of whoever is signed in, and changes no senior, menu or food group.
 - Each change to an order takes its revision up by exactly one. That alone wouldn't make a new mutation check its screen, so save through src/orders.stet.
+- So does each change to a food group, apart from its removal.
 - No order or senior is deleted. Apart from a review, no order is saved more than 52 weeks ahead.
 - Once a week has begun, its orders don't change and its dishes are only corrected. Once it's over, its menu doesn't change. A change of time zone never opens or closes a week. Working out today's date in that zone is only tested.
 - When a senior is added or her exclusions change, each of them has a letter or a digit, and isn't joined as "eggs/milk" is. Which marks count as joining is only tested.
-- Only a coordinator or an admin changes a senior, a menu or the time zone.
+- Only a coordinator or an admin changes a senior, a menu, a food group or the time zone.
 
 ## What's checked as it runs
 
@@ -89,18 +112,20 @@ Every change, including the server's own and any mutation that's added later (`S
 - Which dinners a change takes back, and that a coordinator's forms save what was typed.
 - That nobody is entered twice. The proofs count each entry once, and someone who is entered under two names or two phones is two seniors.
 - That each ingredient has a letter or a digit, the forms' warnings and questions, and the notice of a joined exclusion from an earlier release.
+- The limits on groups, that their first names differ, and that a group's own food can't be cleared.
+- What the groups' screens list, the Menu screen's count, and who is named before a group or a name is removed.
 - Resuming a call, lost replies, crashes and restarts.
-- Volunteers who save at once, and a confirmation or a swap that races a coordinator's change (src/racing.tests).
+- Volunteers who save at once, and a confirmation or a swap that races a coordinator's change (src/racing.tests). Two coordinators who change a group at once.
 - What else volunteers and visitors can see, such as email addresses, the accounts, and everything on the page.
-- A week of 300 seniors on the built server (test/full_size.sh).
+- A week of 300 seniors on the built server, and that its call list opens within a second with 15 groups of 100 foods (test/full_size.sh).
 
 ## The code
 
 - src/ is the server. Start with state.stet for the data and its rules, plan.stet for what's offered, and orders.stet for what a call saves.
 - site/src/ is the page, with the call itself in call/.
-- share/ has the types and functions that both use.
+- share/ has the types and functions that both use. exclusions.stet matches words, food_group.stet checks an item against a group, and needs.stet puts them together to rule dishes out.
 
-The page uses Stet's look, data table, combobox, dialogs, tabs, toasts and icons. The menu and the portion totals are a card for each dish or day, and not tables, since there are at most six dishes a day and nothing to sort. A correction's copies are plain tick boxes, so that each can show what it would lose. People keeps the starter's list. Menus, tooltips and shortcuts are left out, since an occasional volunteer is better served by a few buttons in plain view.
+The page uses Stet's look, data table, combobox, dialogs, tabs, toasts and icons. The menu and the portion totals are a card for each dish or day, and not tables, since there are at most six dishes a day and nothing to sort. A correction's copies are plain tick boxes, so that each can show what it would lose. A group's ingredients are three plain lists, with no pages, so that all that "Clear all" would clear is in view. People keeps the starter's list. Menus, tooltips and shortcuts are left out, since an occasional volunteer is better served by a few buttons in plain view.
 
 ## Putting it online
 Stet's pages are experimental.
@@ -111,3 +136,5 @@ For a hosting service, run `stet release --verify --target x86_64-linux-gnu` and
 - DATA is the folder that it saves in, which has to be on a disk that lasts. After the first start, set DATA_THERE=1, so that it won't start empty if that disk is missing. Back it up with `out/backup --from FOLDER --to NEW_FOLDER`, and never with cp.
 - ADMIN_EMAIL and ADMIN_PASSWORD add an admin. Use an address that's yours, since its mail can reset the password. If no admin can sign in, a new address adds another.
 - SMTP is the mail relay's HOST:PORT, and SMTP_LOGIN is user:password@HOST if it needs a login. MAIL_FROM is the sender's address, and SITE_URL is where a mail's links lead.
+
+A release from before food groups may refuse the data that this one has saved, so take a backup before you upgrade.

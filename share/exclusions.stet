@@ -1,7 +1,7 @@
-// Which dishes an exclusion rules out. Both are typed by hand, and hiding a harmless dish is far
-// better than offering a harmful one. So an exclusion counts wherever it appears in an ingredient,
-// singular or plural, and "nuts" rules out walnuts and nutmeg alike. In a dish's name it only
-// counts as whole words, so that "nuts" leaves Butternut soup alone.
+// What an exclusion's words match in a dish. Both are typed by hand, and hiding a harmless dish is
+// far better than offering a harmful one. So an exclusion counts wherever it appears in an
+// ingredient, singular or plural, and "nuts" rules out walnuts and nutmeg alike. In a dish's name
+// it only counts as whole words, so that "nuts" leaves Butternut soup alone.
 import text_search
 import unicode
 

@@ -39,7 +39,7 @@ test "an exclusion leaves other foods alone" {
     ("cookies", "cooking oil"),
     ("豆腐", "rice"),
     ("ปู", "ปลา"),          // Crab and fish. A vowel sign is part of the spelling.
-    ("dairy", "cheddar"),  // Food groups have to be listed on the dish.
+    ("dairy", "cheddar"),  // That takes a food group.
   )
 
   expect not rules_out(exclusion, ingredient)
