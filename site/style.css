@@ -11,6 +11,7 @@
 .shell > header .avatar { width: 1.75rem; height: 1.75rem }
 .short-form { max-width: 30rem }
 .form-dialog { width: 34rem }
+dialog.confirm p { max-height: 55vh; overflow-y: auto }
 .two-lines { display: grid; padding-block: .15rem; overflow-wrap: anywhere }
 .chips { display: flex; flex-wrap: wrap; gap: .3rem }
 
