@@ -127,6 +127,9 @@ fn is_finished(hers: SeniorWeek, picks: Picks) -> Bool {
 }
 
 fn week_to_change(db: State, user: User, now: Moment, seen: Seen<Version>) -> SeniorWeek {
+  claim succeeds == (current_week(db, now, seen) is not none)
+  claim if succeeds { identical(current_week(db, now, seen), some(result)) }
+
   hers = senior_week.find(db, user.role, now, seen.value.week, seen.value.senior_id)
   if hers.phase is not :open {
     fail calls.invalid(

@@ -63,7 +63,14 @@ pub fn everyone(db: State, rank: Int, now: Moment, week: Week) -> List<SeniorWee
   }
 
   (checkers, phase) = (db.checkers(), calendar.phase(db, now, week))
-  access.seniors(db, rank).map((id, senior) => SeniorWeek(db, checkers, week, phase, id, senior))
+  seniors = access.seniors(db, rank)
+  found = seniors.map((id, senior) => SeniorWeek(db, checkers, week, phase, id, senior))
+  prove every i, hers in found { hers.senior_id == seniors.entry_list()[i].key }
+  prove every hers in found {
+    hers.needs.diet == hers.profile.diet and identical(hers.needs.checkers, checkers)
+  }
+
+  found
 }
 
 fn SeniorWeek.new(
