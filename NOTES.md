@@ -1,8 +1,7 @@
 # Notes
 
 ## Open questions
-- Should clearing an ingredient also clear a dish of the same name, as with coconut milk? For now each is cleared by itself, which withholds more.
-- A group can miss a name that her word catches. "octopus" names the group "octopuses", whose name doesn't match Octopus stew. Only a clearance may let a dish through, so for now her word still rules it out.
+- Which dish should "Same as last week" give if an earlier release left two of the same name on a day? For now it's the one that's typed exactly like hers, or else the first, among those that she's offered.
 
 ## Rules that must always hold
 Who may see and do what:
@@ -21,6 +20,7 @@ The dinners:
 - Each pick is saved as it's made, so any volunteer can resume a call where it stopped.
 - A save from an outdated screen is refused, and changes nothing. For a food group, that's any screen that hadn't shown the group's latest change.
 - A call's save changes only that senior's order for that week, and a pick keeps her other days' dinners that still fit.
+- "Same as last week" never replaces a dinner that's shown as picked, and never confirms a week. Her last week, and everyone else's orders, stay as they were.
 - Only a call picks, confirms or skips for her. A coordinator's change or a start only moves a week between confirmed and call back, and one that still fits stays confirmed.
 - The kitchen counts only confirmed weeks, and counts each senior once a day.
 - In a week under way, the packing list never shows a ruled-out dinner without its mark.
@@ -56,9 +56,19 @@ The dinners:
 - A dish's copies are the other dishes of its name in any week that isn't over, including this week's earlier days. One starts ticked if it has the same salt and ingredients, in any order, capitals or punctuation, and someone else's change doesn't untick it.
 - If a ticked copy changes or goes while the form is open, the next save is refused, and the form shows it as it now is.
 
+"Same as last week":
+- Last week is the one before the week on the screen, whether or not it has begun. The button is there if that's confirmed, and the week on the screen can be picked for, isn't skipped and has a day with no dinner. Otherwise its save is refused.
+- A week can't be picked for if it has begun, is more than 52 weeks ahead, has a day with no dishes, or has no way to fit her.
+- One press is one save. From Monday to Sunday, each day with no dinner gets the dish of the same name that she had on that weekday, if it's on offer given the days filled so far. So if salt runs short, the earlier days win. Nothing else is chosen in its place.
+- A day whose pick a change has taken back has no dinner. Filling any day counts as picking again, so a call back is then in progress.
+- It goes by last week's order and names as they are at the press.
+- The screen says which days were filled, and gives last week's dinner for each day while it's still open. It goes to the first open day, or else the read back. A press that fills no day says so, and saves nothing.
+
 Food groups:
 - There are up to 30, each with one to ten names and up to 300 foods. A name is typed like an exclusion, and a food like an ingredient. No two first names are the same, even as singular and plural.
 - An exclusion that names a group rules out the dishes whose name is in it, or that have an ingredient that's in it or unchecked. README.md says what those mean.
+- An ingredient and a dish of the same name, such as coconut milk, are cleared separately.
+- A dish's name that her own word matches stays ruled out until it's cleared, even if the group's spelling misses it, as "octopuses" misses Octopus stew.
 - A group's own food or name can't be cleared, in the singular or the plural.
 - Adding a food or a name withdraws the clearances that it matches, by the rule for ingredients or for names. Retyping one with other capitals or marks isn't adding it.
 - Clearing all the unchecked ingredients clears just those that were shown, and leaves out any that the same save puts in the group. What's in is cleared one at a time.
