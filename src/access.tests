@@ -69,6 +69,7 @@ fn try_hard_writes(volunteer: TestClient, senior_id: Str) {
       Server.menus.correct_dish(next_week, dish.id, no_copies(), Edit.of(dish.recipe, dish.recipe))
     )
     _ = outsider.post_call(Server.orders.pick(seen, dish))
+    _ = outsider.post_call(Server.orders.repeat_last_week(seen))
   }
 }
 

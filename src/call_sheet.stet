@@ -7,6 +7,7 @@ import ../share/status { Status }
 import ../share/weeks { Day, Week, every_day }
 import ./plan { Plan, salt_in }
 import ./plan_proofs { are_right_offers }
+import ./repeating
 import ./saved
 import ./senior_week { LastSave, SeniorWeek, Version }
 import ./state { State }
@@ -17,6 +18,7 @@ pub data CallSheet {
   status: Status,
   is_open: Bool,
   obstacle: Text?,
+  can_repeat_last_week: Bool,
   days: List<DayChoices>,
   salt_picked: Grams,
   salt_reserved: Grams,  // the least that the days with no pick can come to
@@ -80,6 +82,7 @@ export query get(user: User, db: State, now: Now, week: Week, senior_id: Text) -
     status: hers.status(),
     is_open: hers.phase is :open,
     obstacle: hers.obstacle(),
+    can_repeat_last_week: repeating.dinners_to_repeat(db, now, hers) is not none,
     days: every_day.map(day => choices_for(hers, plan, day)),
     salt_picked: salt_in(hers.dinners()),
     salt_reserved: salt_in(days_left.filter_map(day => plan.lightest(day))),

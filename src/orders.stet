@@ -5,8 +5,10 @@ import server/backend { Tx, User }
 import ../share/food { Dish }
 import ../share/needs { Needs }
 import ../share/senior { Note }
+import ../share/weeks { Day, every_day }
 import ./calendar
 import ./plan { Picks, Plan }
+import ./repeating
 import ./saved
 import ./senior_week { SeniorWeek, Version }
 import ./state { Order, Stage, State }
@@ -54,6 +56,30 @@ export mutation pick(user: User, edit db: State, edit tx: Tx, seen: Seen<Version
   order = Order { ..hers.order, picks, stage: if is_swap { :confirmed } else { :choosing } }
 
   save(edit db, tx, seen.value, order)
+}
+
+// What a press of "Same as last week" did.
+pub data Repeated { days_filled: List<Day>, last_week: List<Dish> }
+
+export mutation repeat_last_week(
+  user: User,
+  edit db: State,
+  edit tx: Tx,
+  seen: Seen<Version>,
+) -> Repeated {
+  hers = week_to_change(db, user, tx.now, seen)
+  last_week = repeating.dinners_to_repeat(db, tx.now, hers) else fail calls.invalid(
+    "That wasn't saved, because last week isn't confirmed, or this week has no day left to pick."
+  )
+
+  shown = hers.plan()
+  picks = repeating.filled_like(shown, last_week).picks
+  days_filled = every_day.filter(day => picks[day] != shown.picks[day])
+  if not days_filled.is_empty() {
+    save(edit db, tx, seen.value, Order { ..hers.order, picks, stage: :choosing })
+  }
+
+  Repeated { days_filled, last_week }
 }
 
 export mutation confirm(user: User, edit db: State, edit tx: Tx, seen: Seen<Version>) {

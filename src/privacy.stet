@@ -51,11 +51,12 @@ pub fn no_sheet_shows_a_paused_senior(
 }
 
 // Each export of orders.stet has a case.
-pub type Save = pick(Dish) | confirm | set_skipped(Bool) | leave_note(Note)
+pub type Save = pick(Dish) | repeat_last_week | confirm | set_skipped(Bool) | leave_note(Note)
 
 fn send(user: User, edit db: State, edit tx: Tx, seen: Seen<Version>, save: Save) {
   match save {
     :pick(dish) => orders.pick(user, edit db, edit tx, seen, dish)
+    :repeat_last_week => _ = orders.repeat_last_week(user, edit db, edit tx, seen)
     :confirm => orders.confirm(user, edit db, edit tx, seen)
     :set_skipped(is_skipped) => orders.set_skipped(user, edit db, edit tx, seen, is_skipped)
     :leave_note(note) => orders.leave_note(user, edit db, edit tx, seen, note)
