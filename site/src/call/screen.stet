@@ -9,10 +9,11 @@ import ../../../share/food { Dish }
 import ../../../share/senior { Note }
 import ../../../share/weeks { Week }
 import ../../../src/call_sheet { CallSheet }
-import ../../../src/orders
+import ../../../src/orders { Repeated }
 import ../layout { Shell }
 import ../week_header { week_label }
 import ./day_step { DayStep }
+import ./last_week { SameAsLastWeek }
 import ./read_back { DinnerList, ReadBack }
 import ./sidebar { Sidebar, note_form }
 import ./steps { StepTabs, next_step }
@@ -23,9 +24,19 @@ view CallScreen(week: Week, senior_id: Text) at "/calls/{week}/{senior_id}" in S
 
   // This isn't a live value, so that someone else's pick doesn't turn the page in mid-sentence.
   var step = next_step(@sheet.version.dinners)
+  var repeated: Repeated? = none
 
   fn pick(dish: Dish) {
     await Server.orders.pick(@decision.seen, dish) catch error { fail reworded(error) }
+    @step = next_step(@sheet.version.dinners)
+  }
+
+  fn repeat_last_week() {
+    @repeated = none
+    @repeated = await Server.orders.repeat_last_week(@decision.seen) catch error {
+      fail reworded(error)
+    }
+
     @step = next_step(@sheet.version.dinners)
   }
 
@@ -52,19 +63,22 @@ view CallScreen(week: Week, senior_id: Text) at "/calls/{week}/{senior_id}" in S
     if not @sheet.is_open or @sheet.status is :skipped or @sheet.obstacle is not none {
       <NothingToPick sheet={@sheet} on.reopen={await set_skipped(false)}/>
     } else {
-      <div class="card guide">
-        <StepTabs dinners={@sheet.version.dinners} step={edit @step}/>
-        <tabs.Panel id="steps" class="step stack">
-          match @step {
-            :day(day) => <DayStep
-              key={day}
-              sheet={@sheet}
-              choices={@sheet.days[day]}
-              on.pick={await pick(value)}
-            />
-            :read_back => <ReadBack sheet={@sheet} on.confirm={await confirm()}/>
-          }
-        </tabs.Panel>
+      <div class="stack">
+        <SameAsLastWeek sheet={@sheet} outcome={@repeated} on.repeat={await repeat_last_week()}/>
+        <div class="card guide">
+          <StepTabs dinners={@sheet.version.dinners} step={edit @step}/>
+          <tabs.Panel id="steps" class="step stack">
+            match @step {
+              :day(day) => <DayStep
+                key={day}
+                sheet={@sheet}
+                choices={@sheet.days[day]}
+                on.pick={await pick(value)}
+              />
+              :read_back => <ReadBack sheet={@sheet} on.confirm={await confirm()}/>
+            }
+          </tabs.Panel>
+        </div>
       </div>
     }
     <Sidebar sheet={@sheet} on.note={await leave_note(value)} on.skip={await set_skipped(true)}/>

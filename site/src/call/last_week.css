@@ -1,0 +1,2 @@
+.repeated { display: grid; gap: .25rem; overflow-wrap: anywhere }
+.repeated > p { margin: 0 }
