@@ -43,6 +43,7 @@ export query get(user: User, db: State, now: Now, week: Week, senior_id: Text) -
     result.profile == hers.profile
       and result.version == hers.version()
       and result.is_open == (hers.phase is :open)
+      and result.can_repeat_last_week == repeating.can_repeat(db, now, hers)
   }
 
   // The offers are right for her saved diet and that week's menu, given the picks that still stand.

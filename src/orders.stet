@@ -67,14 +67,52 @@ export mutation repeat_last_week(
   edit tx: Tx,
   seen: Seen<Version>,
 ) -> Repeated {
+  spec was = her_order(old db, seen)
+  claim if succeeds { saved_only_hers(old db, db, seen) } else { identical(db, old db) }
+  claim succeeds
+    == (current_week(old db, old tx.now, seen) is some(shown)
+      and repeating.can_repeat(old db, old tx.now, shown))
+
+  // It fills the days that it says, from last week's dinners. If there are none, it saves nothing.
+  claim if succeeds and current_week(old db, old tx.now, seen) is some(shown) {
+    picks = if result.days_filled.is_empty() {
+      shown.plan().picks
+    } else {
+      her_order(db, seen).picks
+    }
+
+    repeating.are_last_weeks(result.last_week, old db, shown)
+      and repeating.is_filled_like(shown.plan(), result.last_week, picks)
+      and every day in 0..7 {
+        result.days_filled.has(day) == (picks[day] != shown.plan().picks[day])
+      }
+  }
+
+  claim if succeeds and result.days_filled.is_empty() { identical(db, old db) }
+
+  // It never replaces a dinner that stood on her sheet, or confirms a week, or loses her note.
+  claim if succeeds and current_week(old db, old tx.now, seen) is some(shown) {
+    every day in 0..7 {
+      shown.plan().picks[day] is none or her_order(db, seen).picks[day] == shown.plan().picks[day]
+    }
+  }
+
+  claim if succeeds { her_order(db, seen).stage is not :confirmed }
+  claim her_order(db, seen).note == was.note
+
+  // What it saves has nothing that she excludes, and leaves a way to finish within her limit.
+  claim if succeeds and not result.days_filled.is_empty() {
+    her_plan(db, seen)?.can_finish() == true
+  }
+
   hers = week_to_change(db, user, tx.now, seen)
   last_week = repeating.dinners_to_repeat(db, tx.now, hers) else fail calls.invalid(
     "That wasn't saved, because last week isn't confirmed, or this week has no day left to pick."
   )
 
-  shown = hers.plan()
-  picks = repeating.filled_like(shown, last_week).picks
-  days_filled = every_day.filter(day => picks[day] != shown.picks[day])
+  start = hers.plan()
+  picks = repeating.filled_like(start, last_week).picks
+  days_filled = every_day.filter(day => picks[day] != start.picks[day])
   if not days_filled.is_empty() {
     save(edit db, tx, seen.value, Order { ..hers.order, picks, stage: :choosing })
   }

@@ -9,9 +9,10 @@ import ../share/weeks { Week }
 import ./access
 import ./call_sheet
 import ./orders
+import ./repeating { can_repeat }
 import ./roles { Role }
 import ./saved
-import ./senior_week { Version }
+import ./senior_week { SeniorWeek, Version }
 import ./state { Senior, State, charity }
 
 type Outcome<T> = replied(T) | refused(CallError) | failed(error.Error)
@@ -43,9 +44,11 @@ pub fn no_sheet_shows_a_paused_senior(
   db.seniors.remove(paused_id)
   proof maps_go_by_entries()
   spec asked = saved.week(db, now, week, asked_id)
+  spec before = db
   without_her = outcome(() => call_sheet.get(user, db, now, week, asked_id))
   db.seniors.put(paused_id, Private(charity, Senior { profile, is_paused: true }))
   prove asked_id == paused_id or identical(saved.week(db, now, week, asked_id), asked)
+  prove every hers: SeniorWeek { can_repeat(db, now, hers) == can_repeat(before, now, hers) }
   with_her = outcome(() => call_sheet.get(user, db, now, week, asked_id))
   proof_only(identical(without_her, with_her))
 }
