@@ -2,6 +2,7 @@
 # Runs a large charity's week through the built server: 300 seniors, the fullest menu, and eight
 # calls at a time. It checks every week that's confirmed, and the kitchen's totals, by its own sums.
 # It then adds 15 food groups of 100 foods, with which the call list has to open within a second.
+# With those in place, everyone has "Same as last week" for the week after.
 data=$(mktemp -d) || exit
 DATA="$data/store" ADMIN_EMAIL=admin@example.com ADMIN_PASSWORD=a-password "$PROGRAM" 2>"$data/log" &
 server=$!
@@ -101,6 +102,19 @@ await expect_statuses({ nothing_fits: 300 });
 const shown = await call("group_board/ingredients");
 for (const id of ids) await call("food_groups/clear_unchecked", { seen: { id, revision: 1 }, shown });
 await expect_statuses({ confirmed: 300 });
+
+const week_after = new Date(Date.parse(week) + 7 * 86400000).toISOString().slice(0, 10);
+await call("menus/copy_week", { week: week_after, source: week });
+console.time("300 repeats");
+for (const { senior_id } of calls) {
+  const sheet = week => call("call_sheet/get", { week, senior_id });
+  const { days_filled } = await call("orders/repeat_last_week", { seen: (await sheet(week_after)).version });
+  assert.deepEqual(days_filled, range(7));
+  const [last, repeated] = [await sheet(week), await sheet(week_after)];
+  assert.deepEqual(repeated.version.dinners.map(dish => dish.recipe), last.version.dinners.map(dish => dish.recipe));
+  assert.deepEqual([last.status, repeated.status], ["confirmed", "started"]);
+}
+console.timeEnd("300 repeats");
 
 const [favorite] = totals.sort((a, b) => b.portions - a.portions);
 await timed("menus/remove_dish", { week, seen: favorite.dish });
