@@ -106,6 +106,7 @@ export mutation repeat_last_week(
   }
 
   hers = week_to_change(db, user, tx.now, seen)
+  prove saved_only_hers(old db, db, seen)
   last_week = repeating.dinners_to_repeat(db, tx.now, hers) else fail calls.invalid(
     "That wasn't saved, because last week isn't confirmed, or this week has no day left to pick."
   )
@@ -113,8 +114,13 @@ export mutation repeat_last_week(
   start = hers.plan()
   picks = repeating.filled_like(start, last_week).picks
   days_filled = every_day.filter(day => picks[day] != start.picks[day])
+  prove every day in 0..7 { days_filled.has(day) == (picks[day] != start.picks[day]) }
+  prove if days_filled.is_empty() { picks == start.picks }
+  prove current_week(db, tx.now, seen) is some(shown) and identical(shown.plan(), start)
   if not days_filled.is_empty() {
     save(edit db, tx, seen.value, Order { ..hers.order, picks, stage: :choosing })
+    prove saved_only_hers(old db, db, seen)
+    prove choices(her_order(db, seen)) == (picks, :choosing, was.note)
   }
 
   Repeated { days_filled, last_week }

@@ -3,7 +3,7 @@ import ../share/exclusions { simplified }
 import ../share/food { Dish }
 import ../share/weeks { Day, weeks_after }
 import ./calendar
-import ./plan { Picks, Plan, no_picks }
+import ./plan { Picks, Plan }
 import ./saved
 import ./senior_week { SeniorWeek }
 import ./state { State }
@@ -20,11 +20,12 @@ pub fn dinners_to_repeat(db: State, now: Moment, hers: SeniorWeek) -> List<Dish>
 }
 
 fn has_day_to_pick(db: State, now: Moment, hers: SeniorWeek) -> Bool {
-  hers.phase is :open
-    and not calendar.is_too_far_off(db, now, hers.week)
-    and hers.order.stage is not :skipped | :confirmed
-    and Plan(hers.needs, hers.menu, no_picks).can_finish()
-    and hers.plan().picks.any(pick => pick is none)
+  if hers.phase is not :open or calendar.is_too_far_off(db, now, hers.week) { return false }
+  if hers.order.stage is :skipped | :confirmed { return false }
+
+  // Spoiled picks have been taken back, so this can be finished if any week can.
+  shown = hers.plan()
+  shown.can_finish() and shown.picks.any(pick => pick is none)
 }
 
 // Each day goes by what's on offer once the earlier ones are filled, as if it were picked by hand.
@@ -80,7 +81,7 @@ pub spec fn can_repeat(db: State, now: Moment, hers: SeniorWeek) -> Bool {
     and hers.phase is :open
     and hers.week.day_number() <= calendar.today(db, now).monday().day_number() + 52 * 7
     and hers.order.stage is :choosing | :call_back
-    and Plan(hers.needs, hers.menu, no_picks).can_finish()
+    and hers.plan().can_finish()
     and any day in 0..7 { hers.plan().picks[day] is none }
 }
 
