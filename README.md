@@ -8,6 +8,10 @@ Open http://127.0.0.1:8081 and sign in. Enter next week's dishes under Menu, add
 
 The checks are `stet prove --thorough` and `stet test --thorough --scripts`. Running and testing need Node 22.15 or later, and some tests need Chromium. NOTES.md has the rules.
 
+## Same as last week
+
+If her week before is confirmed, the call screen has a button, "Same as last week". From Monday to Sunday, it gives each day with no dinner the dish of the same name that she had on that weekday, **provided that it's on offer now.** So a dish that she now excludes, or that would leave no way to finish within her salt limit, leaves its day open, and the screen says what she had then. It never replaces a dinner, and the volunteer still reads the week back and confirms it.
+
 ## Correcting a dish
 
 The form lists every other dish of that name in the weeks that aren't over, and ticks those with the same ingredients and salt. Saving gives each ticked dish the whole corrected recipe, or saves nothing if one of them has changed, has gone or can't take the new name. **Finished weeks stay as they were served, so copying one brings back its old recipes.** Check those, or copy a week that has been corrected.
@@ -69,6 +73,13 @@ A pick, a confirmation, a skip or a note (src/orders.stet):
 - A pick saves that dish, and keeps her other picks that still stand. It never confirms a week, and a swap in a confirmed week that fits leaves it confirmed.
 - The other three keep all her picks. A confirmation is for the seven dinners that its screen had, with the same recipes.
 
+"Same as last week" (src/orders.stet and src/repeating.stet):
+- The sheet allows it just if her week before is confirmed, and this one hasn't begun, is within 52 weeks, isn't skipped or confirmed, can be finished, and has a day with no pick that stands. It's accepted just if that's so, she's being served and its screen is current.
+- From Monday to Sunday, each open day gets a dish that's on offer by then, with the name of her dinner on that weekday last week. A day only stays open if there's no such dish. Which names are the same is only tested beyond ASCII, and so is the choice between two dishes of one name.
+- What it saves has nothing that's ruled out for her, and leaves a way to finish within her limit.
+- It keeps her note and each pick that still stands, never confirms a week, and changes nothing but that senior's order for that week.
+- Its reply has just the days that it filled, and last week's dinners. If it's refused or fills no day, it changes nothing.
+
 The review, after a coordinator's change and at each start (src/call_backs.stet):
 - It only moves weeks between confirmed and call back. So it never alters a pick, or confirms a week that was skipped or is still being chosen.
 - Such a week that hasn't begun ends up confirmed just if she's being served and it fits. That the review is run at a start, or after a change that mends a week, is only tested.
@@ -115,9 +126,9 @@ Every change, including the server's own and any mutation that's added later (`S
 - The limits on groups, that their first names differ, and that a group's own food can't be cleared.
 - What the groups' screens list, the Menu screen's count, and who is named before a group or a name is removed.
 - Resuming a call, lost replies, crashes and restarts.
-- Volunteers who save at once, and a confirmation or a swap that races a coordinator's change (src/racing.tests). Two coordinators who change a group at once.
+- Volunteers who save at once, and a confirmation or a swap that races a coordinator's change (src/racing.tests). Two presses of "Same as last week" that race a pick. Two coordinators who change a group at once.
 - What else volunteers and visitors can see, such as email addresses, the accounts, and everything on the page.
-- A week of 300 seniors on the built server, and that its call list opens within a second with 15 groups of 100 foods (test/full_size.sh).
+- A week of 300 seniors on the built server, repeated for the week after, and that its call list opens within a second with 15 groups of 100 foods (test/full_size.sh).
 
 ## The code
 
