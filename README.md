@@ -45,22 +45,29 @@ A dish's name is in the group if it has one of the foods, by the rule for names 
 
 ## What's proved
 
-The proofs are about the server's queries and mutations, for any saved data and any arguments. They take Stet's store and sign-in on trust, say nothing of a call that panics, and stop at the reply. What the page draws from it, and what it sends back, is only tested.
+The proofs are about the server's queries and mutations, for any saved data and any arguments. They take Stet's store and sign-in on trust, say nothing of a call that panics, and stop at the reply. Three things that they rely on are only tested:
+- **The page:** what it shows, and that a form saves what was typed. REVIEWS.md has a case where it doesn't.
+- **The calendar:** today's date in the charity's time zone, and the day on which a week is over. That a week begins on its Monday is proved.
+- **Text that isn't ASCII:** how a food or a name with an accent, a curly apostrophe or another script is reduced to its letters and digits.
+
+Some words that are used below:
+- A dish is *ruled out* by her exclusions, going by its ingredients, its name and the saved food groups.
+- A week *fits* if it has seven dinners from its menu, none ruled out, and together within her salt limit. A confirmed week that hasn't begun becomes a *call back* if it stops fitting, or she's paused.
+- A pick *stands* unless a coordinator's change has taken it back.
+- A *revision* counts the changes to an order or a food group, and shows whether a screen is out of date.
 
 What an exclusion rules out (share/exclusions.stet):
-- If an exclusion has a letter or a digit, and it and the ingredient are both ASCII, they match just as the section above says, including longer names, plurals, capitals and punctuation.
-- With any other character, such as an accent or a curly apostrophe, the same is proved once both are reduced to their letters and digits. That reduction is only tested.
+- An exclusion with a letter or a digit matches an ingredient just as the section above says, including longer names, plurals, capitals and punctuation.
 - An exclusion always rules out an ingredient that's typed the same way. One with no letter or digit never rules out an ingredient that has one.
-- It rules out a name just if one of the name's runs of words is the exclusion, in the singular or the plural as above, or with -s or -es added. Finding those runs, and leaving out any before "free", is only tested.
+- It rules out a dish's name just if a run of the name's words is the exclusion, in the singular or the plural. Splitting the name into those runs, and leaving out any before "free", is only tested.
 
 Food groups (share/food_group.stet, share/needs.stet and src/food_groups.stet):
 - An ingredient or a name is cleared, in or unchecked just as the section above says, and a dish is ruled out just as it says. A name that her own word matches is ruled out too, unless it's cleared.
 - Someone who excludes a group is only offered ingredients that are cleared for it. Only a clearance, for a group that her word names, lets through what that word rules out. With no groups, only her words count.
-- Those take as given which spellings are the same. An exclusion is proved to name a group if it has the same letters and digits as one of its names. Which other spellings name it, and which ones a clearance covers, is only tested.
-- A change to a group is only accepted from a screen that had its latest revision. It changes no other group, and no senior or menu. That a current screen's save is accepted is only tested.
+- An exclusion names a group if it has the same letters and digits as one of the group's names. Which other spellings name it, and which spellings a clearance covers, is only tested.
+- A change to an existing group is only accepted from a screen that had its latest revision. It changes no other group, and no senior or menu. That a current screen's save is accepted is only tested.
 - Clearing one item adds no other clearance. Any other save only clears ingredients that it lists, and that none of the group's foods matches. A withdrawal leaves the item uncleared.
-- New names and foods withdraw just the clearances that they match. That each save which adds one takes this step is only tested.
-- Wherever a proof below says that a dish is or isn't ruled out, that's by its ingredients, its name and the saved groups.
+- Adding a name or a food withdraws just the clearances that it matches. That's proved of the step itself, and it's only tested that every such save takes the step.
 
 The call sheet that the page gets (src/call_sheet.stet and src/plan_proofs.stet):
 - Each offer is on that week's menu for that day, and has nothing that her saved diet rules out.
@@ -68,44 +75,44 @@ The call sheet that the page gets (src/call_sheet.stet and src/plan_proofs.stet)
 - Her saved picks all stand if a week can be finished with them. Which ones are taken back when it can't is only tested.
 
 A pick, a confirmation, a skip or a note (src/orders.stet):
-- It's refused, and changes nothing, unless its screen had her order's latest revision and dinners, she's being served, and the week hasn't begun but starts within 52 weeks of this week's Monday. A pick also has to be on offer, and a confirmation needs a full week that fits. Any other is accepted.
+- It's accepted just if its screen had her order's latest revision and dinners, she isn't paused, and the week hasn't begun but starts within 52 weeks of this week's Monday. A pick also has to be on offer, and a confirmation needs a week that fits. A refusal changes nothing.
 - It changes nothing but that senior's order for that week.
 - A pick saves that dish, and keeps her other picks that still stand. It never confirms a week, and a swap in a confirmed week that fits leaves it confirmed.
-- The other three keep all her picks. A confirmation is for the seven dinners that its screen had, with the same recipes.
+- A confirmation, a skip and a note keep all her picks. A confirmation is for the seven dinners that its screen had, with the same recipes.
 
 "Same as last week" (src/orders.stet and src/repeating.stet):
-- The sheet allows it just if her week before is confirmed, and this one hasn't begun, is within 52 weeks, isn't skipped or confirmed, can be finished, and has a day with no pick that stands. It's accepted just if that's so, she's being served and its screen is current.
-- From Monday to Sunday, each open day gets a dish that's on offer by then, with the name of her dinner on that weekday last week. A day only stays open if there's no such dish. Which names are the same is only tested beyond ASCII, and so is the choice between two dishes of one name.
+- The call sheet allows it just if her week before is confirmed, and this week has an open day, which is one with no pick that stands. This week also mustn't have begun, be over 52 weeks ahead, be skipped or confirmed, or be impossible to finish.
+- A press is accepted just if the sheet allows it, she isn't paused, and its screen is up to date.
+- From Monday to Sunday, each open day gets a dish that's on offer by then, with the name of her dinner on that weekday last week. A day only stays open if there's no such dish. Names are compared by their letters and digits alone. The choice between two dishes of one name is only tested.
 - What it saves has nothing that's ruled out for her, and leaves a way to finish within her limit.
 - It keeps her note and each pick that still stands, never confirms a week, and changes nothing but that senior's order for that week.
 - Its reply has just the days that it filled, and last week's dinners. If it's refused or fills no day, it changes nothing.
 
 The review, after a coordinator's change and at each start (src/call_backs.stet):
 - It only moves weeks between confirmed and call back. So it never alters a pick, or confirms a week that was skipped or is still being chosen.
-- Such a week that hasn't begun ends up confirmed just if she's being served and it fits. That the review is run at a start, or after a change that mends a week, is only tested.
+- If a confirmed week or a call back hasn't begun, it ends up confirmed just if it fits and she isn't paused. That the review is run at a start, or after a change that mends a week, is only tested.
 
 A correction (src/menus.stet):
-- If it's accepted, the dish and each ticked copy get the same recipe, and every other dish stays as it was. That a refusal saves nothing is the store's promise, and is tested.
+- If it's accepted, the dish and each ticked copy get the same recipe, and every other dish stays as it was. That it's the recipe that was sent, that a good correction is accepted, and that a refusal saves nothing are only tested.
 - It's only accepted if each ticked copy is still on its menu just as it was shown.
 - The copies that the server finds are just the other dishes of its name in the weeks that aren't over. That no other dish can be ticked is only tested.
 
 The kitchen's sheet (src/kitchen.stet):
 - It has one delivery for each senior whose week is confirmed, and no others.
 - Each delivery names the dish that she picked for each day, provided that her picks are on the menu, as the rules below keep them.
-- On the same terms, a dinner is held just if its week is under way and it's ruled out for her, or she's paused and it's for today or later. That the page then prints "Don't send" is only tested.
+- The server marks such a dinner "Don't send" only in a week under way, and then just if it's ruled out for her, or she's paused and it's for today or later.
 - Each dish on that week's menu has a total, which is the number of those seniors who picked it.
 - A day never has more portions than there are deliveries, provided that no two dishes share an id (see below).
 
-The call list has just the seniors who are being served (src/call_list.stet). If a volunteer asks for a paused senior's sheet, or saves for her, the refusal is the same as if she weren't on the list (src/privacy.stet).
+The call list has just the seniors who aren't paused (src/call_list.stet). If a volunteer asks for a paused senior's sheet, or saves for her, the refusal is the same as if she weren't on the list (src/privacy.stet).
 
 Every change, including the server's own and any mutation that's added later (`State.rules` in src/state.stet):
-- A week is only confirmed with seven dinners from its menu, with nothing excluded and within her limit.
-- After a change to a senior, a menu or a food group, each week that's still confirmed and hasn't begun still fits. Only a confirmed week that no longer fits becomes a call back.
-- Apart from moving weeks between those two, a change to the orders is for one senior's week, is saved under the name of whoever is signed in, and changes no senior, menu or food group.
-- Each change to an order takes its revision up by exactly one. That alone wouldn't make a new mutation check its screen, so save through src/orders.stet.
-- So does each change to a food group, apart from its removal.
+- A week is only confirmed if it fits.
+- After a change to a senior, a menu or a food group, each week that's still confirmed and hasn't begun still fits. A week only becomes a call back if it was confirmed, and either no longer fits or she's paused.
+- Apart from a review, a change to the orders is for one senior's week, is saved under the name of whoever is signed in, and changes no senior, menu or food group.
+- Each change to an order or a food group, apart from a group's removal, takes its revision up by exactly one. That alone wouldn't make a new mutation check its screen, so save orders through src/orders.stet.
 - No order or senior is deleted. Apart from a review, no order is saved more than 52 weeks ahead.
-- Once a week has begun, its orders don't change and its dishes are only corrected. Once it's over, its menu doesn't change. A change of time zone never opens or closes a week. Working out today's date in that zone is only tested.
+- Once a week has begun, its orders don't change and its dishes are only corrected. Once it's over, its menu doesn't change. A change of time zone never opens or closes a week.
 - When a senior is added or her exclusions change, each of them has a letter or a digit, and isn't joined as "eggs/milk" is. Which marks count as joining is only tested.
 - Only a coordinator or an admin changes a senior, a menu, a food group or the time zone.
 
