@@ -41,3 +41,40 @@ I saw each of these. They look deliberate, but could hurt someone.
 - A new exclusion and a lower limit in a week under way, and a pause during a call.
 - Printing the packing list for 300 seniors, which has every row.
 - 300 seniors and 15 groups. A coordinator's save slows by about 0.2 s for each week that they've all confirmed ahead, and took 9 s with 46 such weeks.
+
+## 2027-01-08, a second review
+
+I looked where the review above didn't, again with the built server, Chromium and scenes. I found two small bugs. No code has changed since that review, so its bug is still open, and is worse than either.
+
+### Bug: a long name is printed over Monday's dinner on the packing list
+**Input.** Confirm next week for Maria Konstantinopoulos with Chicken korma on Monday, and for Lakshmi Balasubramanian with Peanut noodles. Do the same for two seniors called Mary Smith, with the phones +447700900123 and +447700900456. Open Kitchen, choose "Who gets what", and print it on upright A4.
+
+**The right answer.** Each name and dinner can be read, since the kitchen packs from this paper. NOTES.md says that the phone is there to tell two seniors of one name apart.
+
+**What it did.** The names ran into Monday's column, and the two texts were printed on top of each other. "korma" couldn't be read in Maria's row, and half of "noodles" was covered in Lakshmi's. Each Mary Smith's last two digits were under her dinner. "Papadopoulos" was long enough to touch it. The screen has no overlap, so nothing shows before printing. Printing sideways was fine.
+
+### Bug: an exclusion with no comma after it is lost on leaving, with no question
+**Input.** Go from Calls to Seniors, and press Edit for Rose. Type `chicken` in "Excluded ingredients", with no comma, and stay in that field. Then go Back in the browser, or reload.
+
+**The right answer.** It asks first, as it does after `chicken,`. NOTES.md says that the page asks before leaving a senior's form that hasn't been saved. The form already counts that word, since Save saves it with no comma.
+
+**What it did.** It left at once both times, with no question or notice. The exclusion wasn't saved.
+
+### For the owner to decide
+I saw each of these. They look deliberate, but could hurt someone.
+1. **"A dish that you've served before" can bring back an uncorrected recipe.** Wednesday and Friday both had Stew, with different salt, and celery was added to Friday's. Adding Stew to the next week suggested only Wednesday's recipe, and someone who excludes celery was offered it.
+2. **Excluding one of a group's foods doesn't use the group, and the form doesn't say so.** With cheese and cheddar as the foods of dairy, someone who excludes "cheese" was offered Gratin (cheddar, potato). Her form didn't ask, since the word matched cream cheese.
+3. **"Free range" turns off the food before it in a name.** Someone who excludes chicken was offered "Roast chicken (free range)", which listed thighs and potatoes. "Smoked salmon, free range eggs" got past "salmon" in the same way.
+4. **A clearance covers another food that differs only by an accent.** Once "pâte" (pastry) was cleared for pork, a new dish's "pâté" was offered to someone who excludes pork. The group's screen never listed it.
+5. **Escape throws away a senior's whole form, with no question.** It's also the key that closes the suggestions. It kept the form after `pea`, which had some, and lost it after `sesame`, which had none.
+6. **A pause over Sunday midnight costs her the whole confirmed week.** She was resumed on Monday morning, and had no portions. Resuming didn't mention it, and the sheet says "No order".
+7. **A warning about Sunday's dinner goes at midnight.** An exclusion that was added at ten on Sunday night gave "Don't send". Three hours later there was no warning, and nobody had been told to phone her, as they are for any other day's dinner.
+8. **An invitation outlasts the admin who sent it.** An admin invited a second address as an admin, and was then disabled. The link still worked, and made an admin. Whoever removes an admin should check People for invitations.
+
+### What else I tried, and found right
+- The fields for foods: Tab, Escape, a held Backspace, a repeated word, a phone keyboard's kind of input, and editing or double-clicking a chip. Two coordinators in one senior's form.
+- Salt typed in German, French and Arabic browsers, and eight time zones, including old names such as Asia/Calcutta.
+- Calls: nine tabs at once, a held Enter, Back from one senior to another, someone else's swap during the read back, and a pause while a note is being typed.
+- Accounts: two admins who demote each other at once, repeated, withdrawn and disabled invitations, double clicks on People, a demotion with the page open, and Back after signing out. A mail relay that was down, and then refused one address of three.
+- An upgrade from before food groups in the middle of a call, and a second server on the same data. A store with a changed byte is refused, and so is one that's cut short after a clean stop. One that's cut short after a kill starts without its last saves, and says so in the log.
+- 300 seniors with 60 exclusions each, 60 ingredients a dish and 30 groups of 300 foods. The call list took 1.2 s. A correction with 370 copies was saved.
