@@ -1,7 +1,7 @@
 # Notes
 
 ## Open questions
-- Which dish should "Same as last week" give if an earlier release left two of the same name on a day? For now it's the one that's typed exactly like hers, or else the first, among those that she's offered.
+None.
 
 ## Rules that must always hold
 Who may see and do what:
@@ -60,6 +60,7 @@ The dinners:
 - Last week is the one before the week on the screen, whether or not it has begun. The button is there if that's confirmed, and the week on the screen can be picked for, isn't skipped and has a day with no dinner. Otherwise its save is refused.
 - A week can't be picked for if it has begun, is more than 52 weeks ahead, has a day with no dishes, or has no way to fit her.
 - One press is one save. From Monday to Sunday, each day with no dinner gets the dish of the same name that she had on that weekday, if it's on offer given the days filled so far. So if salt runs short, the earlier days win. Nothing else is chosen in its place.
+- If an earlier release left two dishes of that name on the day, she gets the one that's typed exactly like hers, or else the first, among those that she's offered.
 - A day whose pick a change has taken back has no dinner. Filling any day counts as picking again, so a call back is then in progress.
 - It goes by last week's order and names as they are at the press.
 - The screen says which days were filled, and gives last week's dinner for each day while it's still open. It goes to the first open day, or else the read back. A press that fills no day says so, and saves nothing.
