@@ -1,10 +1,10 @@
 // In these scenes a coordinator enters foods while the field suggests others.
 import test_tabs { BrowserTab, css }
 import server/scenarios { TestClient }
-import ./dairy { board, offered }
+import ./dairy { add_group, board, offered }
 import ./group_board
 import ./main { play }
-import ./plain_menu { plain_menu_with }
+import ./plain_menu { add_excluding, plain_menu_with }
 import ./samples { dish_named }
 import ./seniors
 
@@ -71,5 +71,110 @@ test "Enter saves what was typed in a dish's ingredients, and in a group's names
     tab.click("Save")
     group = board(office, office.send(Server.group_board.list())[0].id).definition
     expect group.names == ["fish"] and group.foods == ["egg"]
+  })
+}
+
+// ## Any field, any word, however it's ended
+
+table Field   | label: Str             | opener: Str {
+  excluded    | "Excluded ingredients" | "Edit Rose"
+  ingredients | "Ingredients"          | "Correct Monday's Omelette"
+  names       | "Names"                | "Edit names and foods"
+  foods       | "Foods"                | "Edit names and foods"
+}
+
+// `longer` is an ingredient that has the word in it, and isn't the first to be suggested for it.
+table Word | typed: Str | longer: Str {
+  saved    | "egg"      | "eggs"
+  on_menu  | "milk"     | "milk powder"
+  partial  | "butter"   | "peanut butter"
+  capitals | "Milk"     | "oat milk"
+  accented | "pâte"     | "pâté en croûte"
+}
+
+const suggestible = "eggplant, eggs, coconut milk, milk, milk powder, oat milk, buttermilk, peanut butter, pâté, pâté en croûte"
+
+type Ending =
+  | comma
+  | tab
+  | enter
+  | enter_after_escape
+  | enter_while_pointing
+  | enter_after_typing_on
+  | enter_after_reopening
+  | comma_after_arrows
+  | arrows_down
+  | arrows_up
+  | click
+
+// Returns the food that the coordinator means by it.
+fn enter_food(tab: BrowserTab, field: Str, word: Word, ending: Ending) -> Text {
+  tab.type(field, word.typed)
+  suggestion = css(option, text: word.longer)
+  is_suggested = tab.is_visible(suggestion)
+  if is_suggested {
+    match ending {
+      :enter_after_escape => tab.press("escape")
+      :enter_while_pointing => tab.hover(suggestion)
+      :enter_after_typing_on | :comma_after_arrows | :arrows_down => arrow_to(tab, word.longer)
+      :arrows_up => arrow_to(tab, word.longer, key: "up")
+      else => {}
+    }
+  }
+
+  if ending is :enter_after_typing_on { tab.press("space") }
+
+  // Backspace puts the last food back in the field, to be corrected.
+  if ending is :enter_after_reopening {
+    for key in [",", "backspace"] { tab.press(key) }
+  }
+
+  match ending {
+    :comma | :comma_after_arrows => tab.press(",")
+    :tab => tab.press("tab")
+    :click if is_suggested => tab.click(suggestion)
+    else => tab.press("enter")
+  }
+
+  is_chosen = is_suggested and ending is :arrows_down | :arrows_up | :click
+  if is_chosen { word.longer } else { word.typed }
+}
+
+fn saved_in(office: TestClient, group: Str, field: Field) -> List<Text> {
+  foods = match field {
+    :excluded => office.send(Server.seniors.list())[0].profile.diet.excluded
+    :ingredients => dish_named(office, "Omelette").recipe.ingredients
+    :names => board(office, group).definition.names
+    :foods => board(office, group).definition.foods
+  }
+
+  foods.map(food => Text(food))
+}
+
+// Each list starts with "egg".
+test "a form saves the foods that were typed or chosen, and no others" (
+  field: Field,
+  entries: [(Word, Ending); 4],
+) {
+  set_time_limit(120s)
+  play(() => {
+    office = plain_menu_with([(0, "Omelette", "egg"), (1, "Buffet", suggestible)])
+    _ = add_excluding(office, "Rose", ["egg"])
+    group = add_group(office, "egg", "egg")
+    tab = office.open_tab(match field {
+      :excluded => "/seniors"
+      :ingredients => "/menu"
+      :names | :foods => "/groups/{group}"
+    })
+
+    tab.click(field.opener)
+    var meant: List<Text> = ["egg"]
+    for (word, ending) in entries {
+      food = enter_food(tab, field.label, word, ending)
+      if not meant.has(food) { meant.push(food) }
+    }
+
+    tab.click("Save")
+    expect saved_in(office, group, field) == meant
   })
 }
