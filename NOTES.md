@@ -11,6 +11,7 @@ Who may see and do what:
 - An admin is a coordinator who also gives out roles.
 
 The dinners:
+- A form saves the foods that were typed or chosen, and never another in their place.
 - No dish is offered, or stays confirmed in a week that hasn't begun, if its ingredients or its name has something that the senior excludes, however either is punctuated, unless it's cleared for each group that the exclusion names.
 - A senior who excludes a group is never offered an ingredient that no coordinator has cleared for it, nor stays confirmed with one in a week that hasn't begun.
 - A clearance excuses only that ingredient or name, and only from that group. With no groups, every answer is as it was before there were any.

@@ -8,6 +8,12 @@ Open http://127.0.0.1:8081 and sign in. Enter next week's dishes under Menu, add
 
 The checks are `stet prove --thorough` and `stet test --thorough --scripts`. Running and testing need Node 22.15 or later, and some tests need Chromium. NOTES.md has the rules.
 
+## Entering foods
+
+In a senior's exclusions, a dish's ingredients and a group's names and foods, a comma or Enter adds just what you typed, which is always the first line above any suggestions. To take a suggestion, click it, or move to it with the arrow keys and press Enter.
+
+**If you used an earlier release, read over every senior's exclusions, every dish's ingredients and every group's names and foods.** There, Enter saved the first suggestion in place of what was typed, such as "eggplant" for "egg", or "peanut butter" for "butter". Those lists stay as they were saved, since the app can't tell what was meant.
+
 ## Same as last week
 
 If her week before is confirmed, the call screen has a button, "Same as last week". From Monday to Sunday, it gives each day with no dinner the dish of the same name that she had on that weekday, **provided that it's on offer now.** So a dish that she now excludes, or that would leave no way to finish within her salt limit, leaves its day open, and the screen says what she had then. It never replaces a dinner, and the volunteer still reads the week back and confirms it.
@@ -46,7 +52,7 @@ A dish's name is in the group if it has one of the foods, by the rule for names 
 ## What's proved
 
 The proofs are about the server's queries and mutations, for any saved data and any arguments. They take Stet's store and sign-in on trust, say nothing of a call that panics, and stop at the reply. Three things that they rely on are only tested:
-- **The page:** what it shows, and that a form saves what was typed. REVIEWS.md has a case where it doesn't.
+- **The page:** what it shows, and that a form saves what was typed.
 - **The calendar:** today's date in the charity's time zone, and the day on which a week is over. That a week begins on its Monday is proved.
 - **Text that isn't ASCII:** how a food or a name with an accent, a curly apostrophe or another script is reduced to its letters and digits.
 

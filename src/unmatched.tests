@@ -131,17 +131,17 @@ test "the form suggests the groups' names, and doesn't ask about one even with n
     tab = office.open_tab("/seniors")
     if is_new { fill_in_rose(tab) } else { tab.click("Edit Rose") }
     tab.type("Excluded ingredients", "s")
-    expect tab.texts(css("[role=option]")) == ["fish", "seafood", "shellfish"]
-    tab.type("Excluded ingredients", "Dairy, seafood,")  // The field takes a suggestion's spelling.
+    expect tab.texts(css("[role=option]")) == ["s", "fish", "seafood", "shellfish"]
+    tab.type("Excluded ingredients", "Dairy, seafood,")
     expect tab.is_visible(
-      "“dairy” names the food group dairy, and rules out unchecked ingredients too."
+      "“Dairy” names the food group dairy, and rules out unchecked ingredients too."
     )
     expect tab.is_visible(
       "“seafood” names the food groups fish and shellfish, and rules out unchecked ingredients too."
     )
     expect tab.count(css("small.warning")) == 0
     tab.click("Save")
-    expect question(tab) is none and saved_exclusions(office) == ["dairy", "seafood"]
+    expect question(tab) is none and saved_exclusions(office) == ["Dairy", "seafood"]
 
     rose = office.send(Server.seniors.list())[0].id
     set_diet(office, rose, Diet { excluded: ["Dairy"], salt_limit: 20 })

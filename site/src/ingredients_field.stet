@@ -49,6 +49,7 @@ pub view FoodChips(
   live suggested = Set.of(also_suggested + (@known else []))
     .keys()
     .filter(name => not @typed.is_blank() and text_search.contains(name, @typed.trim()))
+    .filter(name => not listed.has(name))
 
   <div class="stack" style.gap="0.35rem">
     <label for={id}>{label}</label>
@@ -58,9 +59,9 @@ pub view FoodChips(
       allows_custom={true}
       no_options=""
       chosen={listed.map(name => Option { value: name, label: name })}
-      options={@suggested.map(name => Option { value: name, label: name })}
+      options={options_for(@typed.trim(), @suggested)}
       on.search={@typed = value}
-      on.change={on.choose(value.map(option => copy option.value))}
+      on.change={on.choose(Set.of(value.map(option => copy option.label)).keys())}
       ...
     />
     if not @removed.is_empty() {
@@ -68,6 +69,16 @@ pub view FoodChips(
     }
     below(@entered)
   </div>
+}
+
+// A MultiSelect's first option starts out active, so Enter takes it. That has to be what was typed.
+// Its value is one that no chip has, or it would be left out once that food was listed.
+fn options_for(typed: Str, suggested: [Text]) -> List<Option> {
+  claim result.is_empty() or result[0].label == typed
+
+  if suggested.is_empty() { return [] }
+  others = suggested.filter(name => name != typed)
+  [Option { value: "", label: typed }] + others.map(name => Option { value: name, label: name })
 }
 
 // What's still being typed is saved too, so it counts before it becomes a chip.
