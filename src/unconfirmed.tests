@@ -1,0 +1,86 @@
+// In these scenes a week begins while someone has picks that aren't confirmed.
+import calls { Seen }
+import test_tabs { BrowserTab, css }
+import server/scenarios { TestClient, wait }
+import ./calling { fresh, set_paused, sheet }
+import ./main { play }
+import ./menus
+import ./orders
+import ./plain_menu { add_excluding, confirm_others_on, plain_menu_with }
+import ./samples { dish_named, march, next_week }
+
+with scenarios
+
+fn pick_monday(office: TestClient, id: Str) {
+  office.send(Server.orders.pick(fresh(office, id), sheet(office, id).days[0].offers[0]))
+}
+
+fn remove_stew(office: TestClient) {
+  office.send(Server.menus.remove_dish(next_week, Seen.of(dish_named(office, "Stew"))))
+}
+
+fn warning_for(name: Str) -> Text {
+  "{name}'s week isn't confirmed, so no dinners are coming. Please phone them."
+}
+
+fn alerts(tab: BrowserTab) -> List<Text> { tab.texts(css("p.alert")) }
+
+const until_sunday_evening = 156h
+
+test "the sheet warns of a missed call back and an unfinished call, until the week is over"
+    with test_tabs {
+  play(() => {
+    office = plain_menu_with([(4, "Stew", "beef")])
+    [_, bea, cy, rose] =
+      ["Al", "Bea", "Cy", "Rose"].map(name => add_excluding(office, name, [])) else never
+    confirm_others_on(office, rose, [4])
+    for id in [copy bea, copy cy] { pick_monday(office, id) }
+    office.send(Server.orders.set_skipped(fresh(office, cy), true))
+    wait(until_sunday_evening)
+    remove_stew(office)
+    wait(12h)
+
+    tab = office.open_tab("/kitchen?week={next_week}")
+    expect tab.texts(css(".stats dd")) == ["0", "0", "3"]
+    expect alerts(tab) == [warning_for("Bea"), warning_for("Rose")]
+    for screen in ["/kitchen?week={march(15)}", "/seniors", "/menu", "/groups"] {
+      tab.visit(screen)
+      expect alerts(tab)
+        == ["Someone picked dinners for this week, but none are coming. See who to phone"]
+      tab.click("See who to phone")
+      expect alerts(tab) == [warning_for("Bea"), warning_for("Rose")]
+    }
+
+    for is_over in [false, true] {
+      if is_over { wait(168h) }
+      tab.visit("/kitchen?week={next_week}")
+      expect alerts(tab).is_empty() == is_over
+      expect tab.texts(css(".uncounted a")) == ["Al", "Bea", "Rose"]
+      expect tab.texts(css(".uncounted .badge")) == ["No order", "Not confirmed", "Not confirmed"]
+      tab.visit("/?week={next_week}")
+      expect tab.texts(css("td strong")) == ["Bea", "Rose", "Al", "Cy"]
+      expect tab.texts(css("td .badge"))
+        == ["Not confirmed", "Not confirmed", "No order", "Skipping"]
+      tab.click("Open Rose")
+      expect tab.texts(css("hgroup .badge")) == ["Not confirmed"]
+    }
+  })
+}
+
+test "someone who was paused over Sunday midnight is warned of once she's resumed" with test_tabs {
+  play(() => {
+    office = plain_menu_with([])
+    rose = add_excluding(office, "Rose", [])
+    confirm_others_on(office, rose, [])
+    wait(until_sunday_evening)
+    set_paused(office, rose, true)
+    wait(12h)
+    tab = office.open_tab("/kitchen?week={next_week}")
+    expect alerts(tab).is_empty()
+    set_paused(office, rose, false)
+    wait(5s)
+    expect alerts(tab) == [warning_for("Rose")]
+    expect tab.texts(css(".uncounted .badge")) == ["Not confirmed"]
+    expect tab.texts(css(".stats dd")) == ["0", "0", "1"]
+  })
+}
