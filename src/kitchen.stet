@@ -79,6 +79,13 @@ export query sheet(staff: Staff, db: State, now: Now, week: Week?) -> KitchenShe
     every day in 0..7 { portions_on(result.totals, day) <= result.deliveries.size }
   }
 
+  // In a week under way, a senior who picked dinners is counted, skipping, paused or warned of.
+  claim succeeds and every id: Text {
+    if is_expecting_dinners(db, now, result.shown.week, id) {
+      has_confirmed(db, result.shown.week, id) or is_warned_of(result, id)
+    }
+  }
+
   (shown, today) = (calendar.shown_week(db, now, week), calendar.today(db, now))
   everyone = senior_week.everyone(db, staff.role, now, shown.week)
   confirmed = everyone.filter(hers => hers.order.stage is :confirmed)
@@ -234,6 +241,22 @@ spec fn may_go(hers: Facts, dish: Dish, today: Date) -> Bool {
 
 spec fn has_confirmed(db: State, week: Week, senior_id: Str) -> Bool {
   saved.senior(db, senior_id) is not none and saved.order(db, week, senior_id).stage is :confirmed
+}
+
+spec fn is_expecting_dinners(db: State, now: Moment, week: Week, senior_id: Str) -> Bool {
+  order = saved.order(db, week, senior_id)
+  calendar.phase(db, now, week) is :under_way
+    and saved.senior(db, senior_id)?.is_paused == false
+    and order.stage is not :skipped
+    and any day in 0..7 { order.picks[day] is not none }
+}
+
+spec fn is_warned_of(shown: KitchenSheet, senior_id: Str) -> Bool {
+  any senior in shown.uncounted {
+    senior.senior_id == senior_id and any warning in shown.warnings {
+      warning.starts_with(senior.name) and warning.ends_with("Please phone them.")
+    }
+  }
 }
 
 // The week that's under way, if its sheet has any warnings.
