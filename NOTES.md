@@ -25,12 +25,13 @@ The dinners:
 - Only a call picks, confirms or skips for her. A coordinator's change or a start only moves a week between confirmed and call back, and one that still fits stays confirmed.
 - The kitchen counts only confirmed weeks, and counts each senior once a day.
 - In a week under way, the packing list never shows a ruled-out dinner without its mark.
+- In a week under way, a senior who picked dinners is counted, skipping, paused or warned of.
 - Once a week has begun, its orders don't change. Once it's over, nor does its menu.
 - A correction changes the dish and every ticked copy, or none of them, and never any other dish.
 
 ## Other rules
 - A week runs from Monday to Sunday. Screens open at next week, and calls can start as soon as each of its days has a dish.
-- Orders close as the week's Monday begins. Anyone who was missed is named on the kitchen's sheet, and has to be arranged by hand.
+- Orders close as the week's Monday begins. Anyone who was missed is named on the kitchen's sheet, and has to be arranged by hand. From then on she's "Not confirmed" if she has picks saved, even ones that a change has taken back, and "No order" if she has none.
 - A pick, a confirmation, a skip or a note is refused for a week that starts more than 52 weeks after this week's Monday. An order that's already saved further ahead stays, and can still become a call back. Menus have no such limit.
 - Salt is in grams of salt, to two decimal places. The forms say how to convert from sodium.
 - A portion has up to 30 g of salt and a weekly limit is up to 200 g, which catches milligrams that were typed as grams. A week may reach its limit exactly.
@@ -51,7 +52,9 @@ The dinners:
 - A senior can skip a week. Her picks are kept, but have to be confirmed again if she changes her mind.
 - A change to a senior, a dish or a food group is never refused because of an order. If her confirmed week no longer fits, it leaves the kitchen's totals until she's called back. If the week has already begun, her order and the totals stay.
 - In a week under way, the packing list says "Don't send" beside each ruled-out dinner, whatever its day, and beside a paused senior's from today on. Too much salt is warned of, and marks no dinner.
-- The top of the sheet warns of each ruled-out dinner, or of her pause in place of those from today on. For an earlier day's it says to phone her, even if she's paused. A week that's over has no marks or warnings.
+- The top of the sheet warns of each ruled-out dinner, or of her pause in place of those from today on. For an earlier day's it says to phone her, even if she's paused.
+- Below those, it warns of each senior who is "Not confirmed" and isn't paused, saying that no dinners are coming and to phone her. A week that's over has no marks or warnings.
+- The Seniors, Menu and Groups screens, and another week's sheet, point to this week's warnings, with a line for each of those two kinds.
 - When a change spoils a week, only the dinners that no longer fit are taken back. If there's too much salt, those that save the most go first. If the change is undone before anyone picks again, the week is confirmed again by itself. Pausing and resuming a senior works in the same way.
 - Each start of the server checks the weeks that haven't begun in that way too, since an earlier release may have confirmed a dinner that this one rules out.
 - A dish's copies are the other dishes of its name in any week that isn't over, including this week's earlier days. One starts ticked if it has the same salt and ingredients, in any order, capitals or punctuation, and someone else's change doesn't untick it.

@@ -107,6 +107,7 @@ The kitchen's sheet (src/kitchen.stet):
 - It has one delivery for each senior whose week is confirmed, and no others.
 - Each delivery names the dish that she picked for each day, provided that her picks are on the menu, as the rules below keep them.
 - The server marks such a dinner "Don't send" only in a week under way, and then just if it's ruled out for her, or she's paused and it's for today or later.
+- In a week under way, each senior who has a pick saved is confirmed, skipping or paused, or else is listed as not counted, and has a warning that starts with her listed name and says to phone her. No other week has any warnings.
 - Each dish on that week's menu has a total, which is the number of those seniors who picked it.
 - A day never has more portions than there are deliveries, provided that no two dishes share an id (see below).
 
@@ -130,7 +131,7 @@ Every change, including the server's own and any mutation that's added later (`S
 
 ## What's only tested
 
-- On the kitchen's sheet, the seniors' names, the warnings, and who wasn't counted.
+- On the kitchen's sheet, the seniors' names, the warnings about late changes, who else wasn't counted, and that nobody is warned of needlessly. That other screens point to its warnings.
 - On the call sheet and the call list, the statuses, the dinners shown for an unfinished week, the salt meter, and why a dish isn't offered.
 - Which copies a correction's form ticks, what it says they'd lose, and that each can take the new name.
 - Which dinners a change takes back, and that a coordinator's forms save what was typed.

@@ -34,12 +34,12 @@ test "the list puts pressing calls first, and says why nothing fits" with scenar
   })
 }
 
-test "a call that wasn't finished in time shows as no order" with scenarios, test_tabs {
+test "a call that wasn't finished in time shows as not confirmed" with scenarios, test_tabs {
   play(() => {
     (_, ann, edith) = set_up()
     choose(ann, edith, ["Baked ham"])
     wait(168h)
-    expect ann.open_tab("/?week=2027-03-08").texts(css("td .badge")) == ["No order"]
+    expect ann.open_tab("/?week=2027-03-08").texts(css("td .badge")) == ["Not confirmed"]
   })
 }
 

@@ -86,6 +86,9 @@ export query sheet(staff: Staff, db: State, now: Now, week: Week?) -> KitchenShe
     }
   }
 
+  claim succeeds
+    and (calendar.phase(db, now, result.shown.week) is :under_way or result.warnings.is_empty())
+
   (shown, today) = (calendar.shown_week(db, now, week), calendar.today(db, now))
   everyone = senior_week.everyone(db, staff.role, now, shown.week)
   confirmed = everyone.filter(hers => hers.order.stage is :confirmed)
@@ -109,9 +112,7 @@ export query sheet(staff: Staff, db: State, now: Now, week: Week?) -> KitchenShe
       name: name_on_sheet(hers, name_counts),
       status: hers.status(),
     }),
-    warnings: confirmed.flat_map(
-      hers => warnings_for(hers, name_on_sheet(hers, name_counts), today)
-    ),
+    warnings: warnings_for(everyone, name_counts, today),
   }
 }
 
@@ -253,23 +254,65 @@ spec fn is_expecting_dinners(db: State, now: Moment, week: Week, senior_id: Str)
 
 spec fn is_warned_of(shown: KitchenSheet, senior_id: Str) -> Bool {
   any senior in shown.uncounted {
-    senior.senior_id == senior_id and any warning in shown.warnings {
-      warning.starts_with(senior.name) and warning.ends_with("Please phone them.")
-    }
+    senior.senior_id == senior_id and has_warning_to_phone(shown.warnings, senior.name)
   }
 }
 
+spec fn has_warning_to_phone(warnings: [Text], name: Str) -> Bool {
+  opaque
+
+  any warning in warnings { asks_to_phone(warning, name) }
+}
+
+spec fn asks_to_phone(warning: Str, name: Str) -> Bool {
+  opaque
+
+  warning.starts_with(name) and warning.ends_with("Please phone them.")
+}
+
+pub data WarnedWeek { week: Week, has_late_changes: Bool, has_unconfirmed: Bool }
+
 // The week that's under way, if its sheet has any warnings.
-export query week_with_warnings(staff: Staff, db: State, now: Now) -> Week? {
+export query week_with_warnings(staff: Staff, db: State, now: Now) -> WarnedWeek? {
   today = calendar.today(db, now)
   week = try Week.of(today.monday())
   everyone = senior_week.everyone(db, staff.role, now, week)
-  is_clear = everyone.all(hers => warnings_for(hers, hers.profile.name, today).is_empty())
-  if is_clear { none } else { week }
+  has_late_changes =
+    everyone.any(hers => not late_changes(hers, hers.profile.name, today).is_empty())
+  has_unconfirmed = everyone.any(is_left_unconfirmed)
+  if not has_late_changes and not has_unconfirmed { return none }
+  WarnedWeek { week, has_late_changes, has_unconfirmed }
+}
+
+// Those about dinners that could do harm come first.
+fn warnings_for(everyone: [SeniorWeek], name_counts: Map<Text, Int>, today: Date) -> List<Text> {
+  claim result.is_empty() or any hers in everyone { hers.phase is :under_way }
+  claim every hers in everyone {
+    if is_left_unconfirmed(hers) {
+      has_warning_to_phone(result, name_on_sheet(hers, name_counts))
+    }
+  }
+
+  changes = everyone.flat_map(hers => late_changes(hers, name_on_sheet(hers, name_counts), today))
+  changes + everyone.filter(is_left_unconfirmed)
+    .map(hers => unconfirmed_warning(name_on_sheet(hers, name_counts)))
+}
+
+// She may be expecting dinners, though none are coming.
+fn is_left_unconfirmed(hers: SeniorWeek) -> Bool {
+  hers.phase is :under_way and not hers.is_paused and hers.status() is :not_confirmed
+}
+
+fn unconfirmed_warning(name: Str) -> Text {
+  claim asks_to_phone(result, name)
+
+  "{name}'s week isn't confirmed, so no dinners are coming. Please phone them."
 }
 
 // Once a week has begun it's too late for a call back, so the kitchen has to act on a change.
-fn warnings_for(hers: SeniorWeek, name: Str, today: Date) -> List<Text> {
+fn late_changes(hers: SeniorWeek, name: Str, today: Date) -> List<Text> {
+  claim hers.phase is :under_way or result.is_empty()
+
   if hers.phase is not :under_way or hers.order.stage is not :confirmed { return [] }
   var warnings = List<Text>()
   dinners = hers.dinners()

@@ -149,10 +149,15 @@ fn picked_from(menu: Menu, picks: Picks) -> List<Dish> {
 }
 
 pub fn SeniorWeek.status(self) -> Status {
+  claim (result is :not_confirmed)
+    == (@phase is not :open
+      and @order.stage is :choosing | :call_back
+      and any day in 0..7 { @order.picks[day] is not none })
+
   match @order.stage {
     :confirmed => :confirmed
     :skipped => :skipped
-    _ if @phase is not :open => :missed
+    _ if @phase is not :open => if @order.picks == no_picks { :missed } else { :not_confirmed }
     _ if every_day.any(day => @menu.on(day).is_empty()) => :no_menu
     _ if not Plan(@needs, @menu, no_picks).can_finish() => :nothing_fits
     :call_back => :call_back

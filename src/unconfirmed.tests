@@ -2,7 +2,9 @@
 import calls { Seen }
 import test_tabs { BrowserTab, css }
 import server/scenarios { TestClient, wait }
-import ./calling { fresh, set_paused, sheet }
+import ../share/food { Diet }
+import ./calling { fresh, set_diet, set_paused, sheet }
+import ./kitchen
 import ./main { play }
 import ./menus
 import ./orders
@@ -23,7 +25,7 @@ fn warning_for(name: Str) -> Text {
   "{name}'s week isn't confirmed, so no dinners are coming. Please phone them."
 }
 
-fn alerts(tab: BrowserTab) -> List<Text> { tab.texts(css("p.alert")) }
+fn alerts(tab: BrowserTab) -> List<Text> { tab.texts(css("p.alert.danger")) }
 
 const until_sunday_evening = 156h
 
@@ -82,5 +84,22 @@ test "someone who was paused over Sunday midnight is warned of once she's resume
     expect alerts(tab) == [warning_for("Rose")]
     expect tab.texts(css(".uncounted .badge")) == ["Not confirmed"]
     expect tab.texts(css(".stats dd")) == ["0", "0", "1"]
+  })
+}
+
+test "a dinner that mustn't go is warned of first, and the screens point to both kinds"
+    with test_tabs {
+  play(() => {
+    office = plain_menu_with([(4, "Stew", "beef")])
+    (bea, rose) = (add_excluding(office, "Bea", []), add_excluding(office, "Rose", []))
+    pick_monday(office, bea)
+    confirm_others_on(office, rose, [4])
+    expect office.send(Server.kitchen.sheet(next_week)).warnings.is_empty()
+    wait(168h)
+    set_diet(office, rose, Diet { excluded: ["beef"], salt_limit: 20 })
+    tab = office.open_tab("/kitchen")
+    expect tab.texts(css("p.alert a")) == ["See what to tell the kitchen", "See who to phone"]
+    tab.click("See who to phone")
+    expect alerts(tab) == ["Don't send Friday's Stew to Rose. It has beef.", warning_for("Bea")]
   })
 }

@@ -8,8 +8,8 @@ import ../../share/food_group { Item, Standing }
 import ../../src/food_groups
 import ../../src/group_board { Entry, GroupBoard }
 import ./group_forms { GroupEditor, ask_before_removing }
-import ./late_changes { LateChanges }
 import ./layout { Shell }
+import ./this_weeks_warnings { ThisWeeksWarnings }
 
 view GroupScreen(id: Text) at "/groups/{id}" in Shell {
   live board = await Server.group_board.get(id)
@@ -52,7 +52,7 @@ view GroupScreen(id: Text) at "/groups/{id}" in Shell {
     </button>
     <button on.click={@is_editing = true}><Icon name={icons.pencil}/>"Edit names and foods"</button>
   </header>
-  <LateChanges/>
+  <ThisWeeksWarnings/>
   <dl class="definition">
     <dt>"Names"</dt><dd>{@board.definition.names.join(", ")}</dd>
     <dt>"Foods"</dt>

@@ -4,8 +4,8 @@ import extra/data_table { column }
 import ../../share/food_group { most_groups }
 import ../../src/group_board
 import ./group_forms { NewGroupDialog }
-import ./late_changes { LateChanges }
 import ./layout { Shell }
+import ./this_weeks_warnings { ThisWeeksWarnings }
 
 view GroupsScreen() at "/groups" in Shell {
   live groups = await Server.group_board.list()
@@ -30,7 +30,7 @@ view GroupsScreen() at "/groups" in Shell {
       <Icon name={icons.plus}/>"Add a group"
     </button>
   </header>
-  <LateChanges/>
+  <ThisWeeksWarnings/>
   <data_table.Table
     table={@table}
     label="All food groups"

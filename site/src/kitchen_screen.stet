@@ -4,8 +4,8 @@ import extra/data_table { column }
 import widgets/tabs
 import ../../share/weeks { Day, Week, day_name, every_day }
 import ../../src/kitchen { Delivery, KitchenSheet, Total }
-import ./late_changes { LateChanges }
 import ./layout { Shell }
+import ./this_weeks_warnings { ThisWeeksWarnings }
 import ./week_header { WeekHeader, short_date }
 
 table Part | label: Str {
@@ -21,7 +21,7 @@ view KitchenScreen(edit week: Week? = none, edit part: Part = :totals) at "/kitc
       <Icon name={icons.printer}/>"Print"
     </button>
   </WeekHeader>
-  if @sheet.warnings.is_empty() { <LateChanges/> }
+  if @sheet.warnings.is_empty() { <ThisWeeksWarnings/> }
   for i, warning in @sheet.warnings key i {
     <p class="alert danger"><Icon name={icons.triangle_alert}/>{warning}</p>
   }

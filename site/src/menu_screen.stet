@@ -7,9 +7,9 @@ import ../../share/weeks { Day, Week, day_name, every_day }
 import ../../src/calendar { ShownWeek }
 import ../../src/menus
 import ./dish_forms { DishEditor, NewDishDialog }
-import ./late_changes { LateChanges }
 import ./layout { Shell }
 import ./menu_notices { CopyForm, EmptyDays, LeftOut, TimeZoneNotice, UncheckedNotice }
+import ./this_weeks_warnings { ThisWeeksWarnings }
 import ./week_header { WeekHeader, short_date }
 
 view MenuScreen(edit week: Week? = none) at "/menu" in Shell {
@@ -17,7 +17,7 @@ view MenuScreen(edit week: Week? = none) at "/menu" in Shell {
   live time_zone = await Server.calendar.time_zone()
 
   <WeekHeader title="Menu" shown={@board.shown} on.move={@week = value}/>
-  <LateChanges/>
+  <ThisWeeksWarnings/>
   <TimeZoneNotice saved={@time_zone}/>
   if @board.shown.phase is not :over { <UncheckedNotice count={@board.unchecked}/> }
   if @board.shown.phase is :open {

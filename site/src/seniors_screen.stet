@@ -7,9 +7,9 @@ import widgets/dialog
 import ../../share/exclusions { advice_to_split, is_one_name }
 import ../../share/food { Grams, in_grams }
 import ../../src/seniors { ListedSenior }
-import ./late_changes { LateChanges }
 import ./layout { Shell }
 import ./senior_forms { NewSeniorDialog, SeniorEditor }
+import ./this_weeks_warnings { ThisWeeksWarnings }
 
 data SeniorRow {
   id: Text,
@@ -55,7 +55,7 @@ view SeniorsScreen() at "/seniors" in Shell {
       <Icon name={icons.plus}/>"Add a senior"
     </button>
   </header>
-  <LateChanges/>
+  <ThisWeeksWarnings/>
   for listed in @everyone { <JoinedExclusion listed={listed}/> }
   <data_table.Search table={@table} label="Find a senior"/>
   <data_table.Table
