@@ -1,9 +1,12 @@
 // What's typed about a senior is never stored on the device, so leaving its screen would lose it.
-import test_tabs
-import server/scenarios
+import test_tabs { BrowserTab, css }
+import server/scenarios { TestClient }
+import ../share/food { Ingredients }
 import ./calling { choose, plain_week, set_up, sheet }
 import ./main { play }
+import ./plain_menu { add_excluding, plain_menu_with }
 import ./samples { next_week }
+import ./seniors
 
 with scenarios
 
@@ -37,5 +40,68 @@ test "each form that's kept off the device asks before its typing is lost" with 
     tab.back()
     expect tab.browser_messages().size == Int(has_typed)
     if has_typed { expect tab.value(field) == "Rose" } else { expect not tab.is_visible(field) }
+  })
+}
+
+// ## A senior's form
+
+const exclusions = "Excluded ingredients"
+
+// Returns the coordinator, and her tab, which has come from Calls to Seniors.
+fn reach_seniors(roses_exclusions: Ingredients = []) -> (TestClient, BrowserTab) {
+  office = plain_menu_with([(0, "Risotto", "rice, peas")])
+  _ = add_excluding(office, "Rose", roses_exclusions)
+  tab = office.open_tab("/")
+  tab.click("Seniors")
+  (office, tab)
+}
+
+fn saved_exclusions(office: TestClient) -> Ingredients {
+  office.send(Server.seniors.list())[0].profile.diet.excluded
+}
+
+fn is_form_open(tab: BrowserTab) -> Bool { tab.count(css(".form-dialog")) == 1 }
+
+fn is_asking(tab: BrowserTab) -> Bool { tab.is_visible(css("dialog.confirm")) }
+
+test "Back and a reload ask about an exclusion with no comma after it" with test_tabs {
+  play(() => {
+    (office, tab) = reach_seniors()
+    tab.click("Edit Rose")
+    tab.type(exclusions, "chicken")
+    tab.back()
+    expect tab.browser_messages() == ["Leave without saving what you've typed?"]
+    for button in ["Save", "Save anyway"] { tab.click(button) }
+    expect saved_exclusions(office) == ["chicken"]
+
+    // A test's tab can't decline a reload.
+    tab.click("Edit Rose")
+    tab.type(exclusions, "lamb")
+    tab.reload()
+    expect tab.browser_messages()[1..] == ["Leave site?"]
+  })
+}
+
+test "Escape closes the suggestions, and then asks, but Cancel doesn't" with test_tabs {
+  play(() => {
+    (office, tab) = reach_seniors()
+    tab.click("Edit Rose")
+    tab.press("escape")
+    expect not is_form_open(tab) and not is_asking(tab)
+
+    tab.click("Edit Rose")
+    tab.type(exclusions, "pea")
+    expect tab.is_visible(css("[role=option]", text: "peas"))
+    tab.press("escape")
+    expect tab.count(css("[role=option]")) == 0 and not is_asking(tab)
+    expect tab.value(exclusions) == "pea"
+
+    tab.type(exclusions, "sesame")
+    tab.press("escape")
+    expect is_asking(tab)
+    tab.click("Keep editing")
+    expect tab.is_visible("Remove: sesame")
+    tab.click("Cancel")
+    expect not is_form_open(tab) and not is_asking(tab) and saved_exclusions(office).is_empty()
   })
 }
