@@ -105,3 +105,95 @@ test "Escape closes the suggestions, and then asks, but Cancel doesn't" with tes
     expect not is_form_open(tab) and not is_asking(tab) and saved_exclusions(office).is_empty()
   })
 }
+
+// What a coordinator may have done to the form. Rose excludes figs.
+table Change        | is_unsaved: Bool {
+  nothing           | false
+  word              | true
+  suggested_word    | true
+  word_and_comma    | true
+  erased_word       | false
+  only_spaces       | false
+  added_and_removed | false
+  removed           | true
+  reopened          | false
+  corrected         | true
+  erased            | true
+  name              | true
+  phone             | true
+  unreadable_salt   | true
+  tips              | true
+}
+
+fn make(tab: BrowserTab, change: Change) {
+  match change {
+    :nothing => {}
+    :word | :erased_word => tab.type(exclusions, "sesame")
+    :suggested_word => tab.type(exclusions, "pea")
+    :word_and_comma | :added_and_removed => tab.type(exclusions, "sesame,")
+    :only_spaces => tab.type(exclusions, "  ")
+    :removed => tab.click("Remove: figs")
+    :reopened | :corrected | :erased => tab.press_in(exclusions, "backspace")
+    :name => tab.type("Name", "Rosa")
+    :phone => tab.type("Phone", "5")
+    :unreadable_salt => tab.type("Weekly salt limit, in grams", "lots")
+    :tips => tab.type("Tips for whoever calls", "Speak up")
+  }
+
+  match change {
+    :erased_word | :erased => tab.type(exclusions, "")
+    :added_and_removed => tab.click("Remove: sesame")
+    :corrected => tab.type(exclusions, "dates")
+    else => {}
+  }
+}
+
+type Exit = back | reload | escape
+
+// Returns whether it asked first, and if so declines where a test can.
+fn asks_on(tab: BrowserTab, exit: Exit) -> Bool {
+  match exit {
+    :back => tab.back()
+    :reload => tab.reload()
+    :escape => {
+      // One press may only close the suggestions, or put an untouched chip back.
+      for _ in 0..2 {
+        if is_form_open(tab) and not is_asking(tab) { tab.press("escape") }
+      }
+
+      if not is_asking(tab) { return false }
+      tab.click("Keep editing")
+      return true
+    }
+  }
+
+  not tab.browser_messages().is_empty()
+}
+
+// What each field shows, with the exclusions last, whether they're chips or still being typed.
+fn entries(tab: BrowserTab) -> List<Text> {
+  fields = ["Name", "Phone", "Weekly salt limit, in grams", "Tips for whoever calls"]
+  chips = ["figs", "sesame", "pea", "dates"].filter(food => tab.is_visible("Remove: {food}"))
+  typed = tab.value(exclusions)
+  fields.map(field => tab.value(field))
+    + chips.map(food => Text(food))
+    + [typed].filter(it => it != "")
+}
+
+test "however a senior's form is left, it asks just if there's something to lose" with test_tabs {
+  set_time_limit(120s)
+  (change, exit, is_new) = (each(Change.all), each(Exit.all), each(false, true))
+  if is_new and change is :removed | :reopened | :corrected | :erased { return }
+  play(() => {
+    tab = reach_seniors(["figs"]).1
+    tab.click(if is_new { "Add a senior" } else { "Edit Rose" })
+    make(tab, change)
+    before = entries(tab)
+    expect asks_on(tab, exit) == change.is_unsaved
+    if change.is_unsaved and exit is not :reload {
+      expect entries(tab) == before
+    } else {
+      expect not is_form_open(tab)
+    }
+  })
+}
