@@ -106,6 +106,28 @@ test "Escape closes the suggestions, and then asks, but Cancel doesn't" with tes
   })
 }
 
+test "pressing Escape again and again loses nothing, and only Discard does" with test_tabs {
+  play(() => {
+    (office, tab) = reach_seniors()
+    tab.click("Edit Rose")
+    tab.type(exclusions, "sesame")
+    for presses in 1..=7 {
+      tab.press("escape")
+      expect is_form_open(tab) and is_asking(tab) == (presses % 2 == 1)
+    }
+
+    tab.screenshot("asking")  // This moves the test to Chromium, where dialogs can share a key.
+    tab.click("Discard")
+    expect not is_form_open(tab) and saved_exclusions(office).is_empty()
+    tab.click("Edit Rose")
+    tab.type(exclusions, "chicken")
+    tab.click("Cancel")
+    expect not is_form_open(tab) and not is_asking(tab)
+    tab.back()
+    expect tab.address() == "/" and tab.browser_messages().is_empty()
+  })
+}
+
 // What a coordinator may have done to the form. Rose excludes figs.
 table Change        | is_unsaved: Bool {
   nothing           | false

@@ -10,7 +10,9 @@ pub view IngredientsField(
   edit value: Draft<Ingredients>,
   saved: Ingredients,
   also_suggested: List<Text> = [],
+  on.typing: Bool,
   hint: view(List<Text>),
+  ...FoodChips,
 ) {
   fn choose(names: [Text]) {
     @value.clear()
@@ -25,13 +27,16 @@ pub view IngredientsField(
     saved={saved}
     also_suggested={also_suggested}
     on.choose={choose(value)}
+    on.typing={on.typing(value)}
+    ...
   >
     view below(entered) { hint(entered) }
   </FoodChips>
 }
 
 // If someone else changes the list meanwhile, the form asks whose to keep, but doesn't show theirs.
-// So this names whatever `saved` has that the draft lacks.
+// So this names whatever `saved` has that the draft lacks. `on.typing` is told whether the field
+// shows a change that `on.choose` hasn't had yet.
 pub view FoodChips(
   id: HtmlName,
   label: Str,
@@ -39,10 +44,12 @@ pub view FoodChips(
   saved: List<Ingredient>,
   also_suggested: List<Text> = [],
   on.choose: List<Text>,
+  on.typing: Bool,
   below: view(List<Text>),
   ...MultiSelect,
 ) {
   var typed = ""
+  var edit_count = 0
   live entered = with_last(listed, @typed.trim())
   live removed = saved.filter(name => not @entered.has(name))
   live known = Server.menus.ingredients()
@@ -50,6 +57,17 @@ pub view FoodChips(
     .keys()
     .filter(name => not @typed.is_blank() and text_search.contains(name, @typed.trim()))
     .filter(name => not listed.has(name))
+
+  // A chip that's being corrected stays in `listed`, even if it's erased, so this goes by what's
+  // drawn.
+  task report_typing {
+    restart on @edit_count, listed
+
+    await next_draw()
+    chips = Window.find("[data-chip-of={id}]", "").map(chip => chip.0)
+    shown = with_last(chips, @typed.trim())
+    on.typing(Set.of(shown) != Set.of(listed.map(name => Text(name.trim()))))
+  }
 
   <div class="stack" style.gap="0.35rem">
     <label for={id}>{label}</label>
@@ -60,10 +78,15 @@ pub view FoodChips(
       no_options=""
       chosen={listed.map(name => Option { value: name, label: name })}
       options={options_for(@typed.trim(), @suggested)}
-      on.search={@typed = value}
+      on.search={
+        @typed = value
+        @edit_count += 1
+      }
       on.change={on.choose(Set.of(value.map(option => copy option.label)).keys())}
       ...
-    />
+    >
+      view chip(food) { <span data-chip-of={id}>{food.label}</span> }
+    </MultiSelect>
     if not @removed.is_empty() {
       <small class="warning">"Saving this list would remove {@removed.join(", ")}."</small>
     }

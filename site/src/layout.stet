@@ -1,6 +1,5 @@
 // What the screens share.
 import avatar { Avatar }
-import form_state
 import icons { Icon }
 import router
 import widgets/dialog
@@ -96,9 +95,9 @@ pub view FormDialog(title: Str, on.close, children: view()) {
 }
 
 // For a form that says `data-never-store`, since the page can't put its typing back.
-pub view AskBeforeLeaving(form_id: Str) {
+pub view AskBeforeLeaving(is_unsaved: Bool) {
   task ask {
-    run while form_state.is_dirty(form_id)
+    run while is_unsaved
 
     await router.ask_before_leaving("Leave without saving what you've typed?")
   }

@@ -1,5 +1,6 @@
 // The dialogs in which a coordinator notes a senior's details.
 import editing { Draft }
+import form_state
 import locale
 import widgets/dialog
 import ../../share/exclusions {
@@ -16,9 +17,9 @@ import ./layout { AskBeforeLeaving, Field, FormDialog, SaveOrCancel }
 
 pub view NewSeniorDialog(on.close) {
   var draft = Draft<Profile>.blank()
+  var is_typing = false
 
-  <FormDialog title="A new senior" on.close={on.close()}>
-    <AskBeforeLeaving form_id="senior"/>
+  <SeniorDialog title="A new senior" is_typing={@is_typing} on.close={on.close()}>
     <form
       id="senior"
       edits={edit @draft}
@@ -31,17 +32,17 @@ pub view NewSeniorDialog(on.close) {
         }
       }
     >
-      <ProfileFields profile={edit @draft} saved_exclusions={[]}/>
+      <ProfileFields profile={edit @draft} is_typing={edit @is_typing} saved_exclusions={[]}/>
       <SaveOrCancel on.cancel={on.close()}/>
     </form>
-  </FormDialog>
+  </SeniorDialog>
 }
 
 pub view SeniorEditor(listed: ListedSenior, on.close) {
   var draft = Draft.of(listed.profile)
+  var is_typing = false
 
-  <FormDialog title={listed.profile.name} on.close={on.close()}>
-    <AskBeforeLeaving form_id="senior"/>
+  <SeniorDialog title={listed.profile.name} is_typing={@is_typing} on.close={on.close()}>
     <form
       id="senior"
       edits={edit @draft}
@@ -55,9 +56,47 @@ pub view SeniorEditor(listed: ListedSenior, on.close) {
         }
       }
     >
-      <ProfileFields profile={edit @draft} saved_exclusions={listed.profile.diet.excluded}/>
+      <ProfileFields
+        profile={edit @draft}
+        is_typing={edit @is_typing}
+        saved_exclusions={listed.profile.diet.excluded}
+      />
       <SaveOrCancel on.cancel={on.close()}/>
     </form>
+  </SeniorDialog>
+}
+
+// Asks before Escape, Back or a reload loses a change. An exclusion that's still being typed isn't
+// in the form's draft yet.
+view SeniorDialog(title: Str, is_typing: Bool, on.close, children: view()) {
+  live is_unsaved = is_typing or form_state.is_dirty("senior")
+  var is_asking = false
+
+  // This is a task so that the question goes if a slow save closes the form.
+  task ask {
+    run while @is_asking
+
+    is_discarded = await dialog.confirm(
+      "Close without saving what you've typed?",
+      accept: "Discard",
+      decline: "Keep editing",
+      is_destructive: true,
+    )
+    if is_discarded { on.close() }
+    @is_asking = false
+  }
+
+  // Chromium may give one Escape to both dialogs, which would only ask again.
+  task decline_on_escape {
+    run while @is_asking
+
+    await Window.wait_for_key("Escape")
+    @is_asking = false
+  }
+
+  <FormDialog title={title} on.close={if @is_unsaved { @is_asking = true } else { on.close() }}>
+    <AskBeforeLeaving is_unsaved={@is_unsaved}/>
+    children()
   </FormDialog>
 }
 
@@ -98,7 +137,11 @@ fn named_by(exclusion: Str, groups: [GroupNames]) -> List<Text> {
   groups.filter(names => Matcher(names).shares_food(word)).map(names => Text(names[0]))
 }
 
-view ProfileFields(edit profile: Draft<Profile>, saved_exclusions: Ingredients) {
+view ProfileFields(
+  edit profile: Draft<Profile>,
+  edit is_typing: Bool,
+  saved_exclusions: Ingredients,
+) {
   live groups = Server.group_board.names()
 
   <Field label="Name" value={edit @profile.name} required autocomplete="off"/>
@@ -108,6 +151,9 @@ view ProfileFields(edit profile: Draft<Profile>, saved_exclusions: Ingredients) 
     value={edit @profile.diet.excluded}
     saved={saved_exclusions}
     also_suggested={(@groups else []).flat_map(names => names.map(name => Text(name)))}
+    on.typing={@is_typing = value}
+    // The field would otherwise undo a chip's correction, before the dialog could ask.
+    on.keydown.escape={if @is_typing { event.stop_propagation() }}
   >
     view hint(excluded) {
       if @groups is some(groups) { <RuledOut excluded={excluded} groups={groups}/> }

@@ -1,4 +1,5 @@
 // What a volunteer keeps in view throughout a call.
+import form_state
 import widgets/dialog
 import widgets/relative_time { RelativeTime }
 import ../../../share/food { Grams, in_grams }
@@ -64,7 +65,7 @@ view SaltMeter(sheet: CallSheet) {
 view NoteForm(sheet: CallSheet, on.save: Note) {
   fn save(note: Note) { await on.save(note) }
 
-  <AskBeforeLeaving form_id={note_form}/>
+  <AskBeforeLeaving is_unsaved={form_state.is_dirty(note_form)}/>
   <form
     id={note_form}
     class="part"
