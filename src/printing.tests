@@ -1,0 +1,52 @@
+// The kitchen packs from the printed list, so these scenes measure it in Chromium.
+import test_tabs { BrowserTab, css }
+import server/scenarios { TestClient }
+import ../share/senior { Profile }
+import ./main { play }
+import ./plain_menu { confirm_others_on, plain_menu_with }
+import ./samples { next_week, walter }
+import ./seniors
+
+with scenarios, test_tabs
+
+// In pixels, inside the browser's usual margins.
+table Paper   | width: Int {
+  upright_a4  | 717
+  sideways_a4 | 1046
+}
+
+// She has Monday's dish that isn't Plain. Returns her id.
+fn add_confirmed(office: TestClient, name: Str, phone: Str) -> Text {
+  id = office.send(Server.seniors.add(Profile { ..walter(), name, phone }))
+  confirm_others_on(office, id, [0])
+  id
+}
+
+fn print_packing_list(office: TestClient, paper: Paper) -> BrowserTab {
+  tab = office.open_tab("/kitchen?week={next_week}&part=packing")
+  tab.resize(paper.width, 1000)
+  tab.set_printing(true)
+  tab
+}
+
+test "a long surname or a namesake's phone isn't printed over Monday's dinner" {
+  play(() => {
+    office = plain_menu_with([(0, "Chicken korma", "chicken")])
+    _ = add_confirmed(office, "Maria Konstantinopoulos", "555-0101")
+    _ = add_confirmed(office, "Lakshmi Balasubramanian", "555-0102")
+    for phone in ["+447700900123", "+447700900456"] {
+      _ = add_confirmed(office, "Mary Smith", phone)
+    }
+
+    tab = print_packing_list(office, :upright_a4)
+    expect tab.texts(css("td strong")) == [
+      "Lakshmi Balasubramanian",
+      "Maria Konstantinopoulos",
+      "Mary Smith (+447700900123)",
+      "Mary Smith (+447700900456)",
+    ]
+    for name in tab.bounding_boxes(css("td strong")) {
+      expect not tab.bounding_boxes(css(".dinner")).any(dinner => dinner.overlaps(name))
+    }
+  })
+}
