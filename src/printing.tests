@@ -1,9 +1,10 @@
 // The kitchen packs from the printed list, so these scenes measure it in Chromium.
-import test_tabs { BrowserTab, css }
-import server/scenarios { TestClient }
+import test_tabs { BoundingBox, BrowserTab, css }
+import server/scenarios { TestClient, wait }
 import ../share/senior { Profile }
+import ./calling { set_paused }
 import ./main { play }
-import ./plain_menu { confirm_others_on, plain_menu_with }
+import ./plain_menu { add_excluding, confirm_others_on, plain_menu_with }
 import ./samples { next_week, walter }
 import ./seniors
 
@@ -47,6 +48,36 @@ test "a long surname or a namesake's phone isn't printed over Monday's dinner" {
     ]
     for name in tab.bounding_boxes(css("td strong")) {
       expect not tab.bounding_boxes(css(".dinner")).any(dinner => dinner.overlaps(name))
+    }
+  })
+}
+
+fn is_inside(text: BoundingBox, cell: BoundingBox) -> Bool {
+  cell.x < text.x
+    and text.x + text.width < cell.x + cell.width
+    and cell.y <= text.y
+    and text.y + text.height <= cell.y + cell.height
+}
+
+test "the longest names, phones and dinners are printed whole, each within its own cell" {
+  set_time_limit(120s)
+  (paper, piece) = (each(Paper.all), each("W", "Wo ", "豆"))
+  longest = Text(piece.repeat(80 / piece.char_count()).trim())
+  play(() => {
+    office = plain_menu_with([(0, longest, "chicken")])
+    phones = ["8".repeat(30), "9".repeat(30)]
+    ids = phones.map(phone => add_confirmed(office, longest, phone))
+    _ = add_excluding(office, longest, [])
+    wait(168h)
+    set_paused(office, ids[1], true)
+
+    tab = print_packing_list(office, paper)
+    expect tab.texts(css("td strong")) == phones.map(phone => "{longest} ({phone})")
+    expect tab.count(css(".held")) == 7 and tab.count(css(".uncounted a")) == 1
+    expect not tab.overflows_horizontally(css("html, .packing, th, td, .held, .alert, .uncounted"))
+    cells = tab.bounding_boxes(css("td:has(strong, .dinner)"))
+    for i, text in tab.bounding_boxes(css("td :is(strong, .dinner)")) {
+      expect is_inside(text, cells[i])
     }
   })
 }
