@@ -41,6 +41,7 @@ The dinners:
 - No two seniors have the same name and phone. A senior who leaves is paused, and not deleted.
 - Two seniors' or two dishes' names are the same if their letters and digits are, without capitals or accents. A pair that an earlier release let in stays, and can still be edited.
 - If two seniors share a name, the kitchen's sheet gives each one's phone after it.
+- On paper, upright or sideways, each name, phone, dinner and "Don't send" is printed whole within its own column. A word is broken only if it's wider than that.
 - README.md says what an exclusion rules out. Letters of any script count, and so do the vowel signs of Hindi or Thai. The senior's form shows what each exclusion catches, and warns if that's nothing.
 - Before saving, that form asks about each new exclusion that names no group, and rules out no ingredient or name on the latest 52 menus, past or future. One that's typed exactly as she already has it isn't new. Declining saves nothing, and keeps what was typed.
 - The reason for ruling out a dish gives its excluded ingredients, and then its name for any exclusion that's only there, as in "Fish pie has “fish” in its name".

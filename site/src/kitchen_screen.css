@@ -15,8 +15,11 @@
 
 @media screen { .packing { max-height: 75vh } }
 
-/* All seven days have to fit across a sheet of paper. */
+/* All seven days have to fit across a sheet of paper, so a word that's wider than its column is broken. */
 @media print {
   .packing :global(table) { width: 100% !important; min-width: 0 !important; table-layout: fixed }
   .packing :global(:is(col, th, td)) { width: auto !important; min-width: 0 !important; font-size: .8rem }
+  .packing :global(:is(th, td)) { padding-inline: .25rem !important }
+  .packing :global(:is(col, th):first-child) { width: 19% !important }
+  .packing :global(td), .alert, .uncounted a { overflow-wrap: anywhere }
 }
