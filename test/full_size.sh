@@ -8,39 +8,11 @@ DATA="$data/store" ADMIN_EMAIL=admin@example.com ADMIN_PASSWORD=a-password "$PRO
 server=$!
 trap 'kill $server; wait $server; rm -rf "$data"' EXIT
 
-node --input-type=module <<'END'
+CLIENT="$(cd "$(dirname "$0")" && pwd)/client.mjs" node --input-type=module <<'END'
 import assert from "node:assert/strict";
-import { setTimeout as sleep } from "node:timers/promises";
 
-const url = process.env.URL;
-let cookie = "";
-
-async function call(path, args = {}) {
-  const headers = { "content-type": "application/json", origin: url, cookie };
-  const reply = await fetch(`${url}/_calls/${path}`, { method: "POST", headers, body: JSON.stringify(args) });
-  const text = await reply.text();
-  assert(reply.ok, `${path}: ${reply.status} ${text}`);
-  cookie ||= reply.headers.getSetCookie().map(line => line.split(";")[0]).join("; ");
-  return text && JSON.parse(text);
-}
-
-async function timed(path, args) {
-  console.time(path);
-  const result = await call(path, args);
-  console.timeEnd(path);
-  return result;
-}
-
-for (let tries = 0; tries < 300; tries++) {
-  if (await fetch(`${url}/healthz`).then(reply => reply.ok, () => false)) break;
-  await sleep(100);
-}
-
-await call("account/sign_in", { email: "admin@example.com", password: "a-password" });
-// Next week could begin while this runs, so it takes the one after.
-const next = (await call("menus/board")).shown.week;
-const week = new Date(Date.parse(next) + 7 * 86400000).toISOString().slice(0, 10);
-const range = count => [...Array(count).keys()];
+const { begin, call, range, timed } = await import(process.env.CLIENT);
+const week = await begin();
 const food = n => `food ${100 + (n % 400)}`;
 const group = n => `group ${100 + (n % 15)}`;
 
