@@ -143,6 +143,7 @@ Every change, including the server's own and any mutation that's added later (`S
 - Volunteers who save at once, and a confirmation or a swap that races a coordinator's change (src/racing.tests). Two presses of "Same as last week" that race a pick. Two coordinators who change a group at once.
 - What else volunteers and visitors can see, such as email addresses, the accounts, and everything on the page.
 - A week of 300 seniors on the built server, repeated for the week after, and that its call list opens within a second with 15 groups of 100 foods (test/full_size.sh).
+- That the call list and the kitchen's sheet open with the longest lists for 300 seniors, and with the fullest menu and groups for 1,500 (test/long_lists.sh).
 
 ## The code
 

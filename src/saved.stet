@@ -32,7 +32,7 @@ pub spec fn week(db: State, now: Moment, monday: Week, senior_id: Str) -> Senior
     is_paused: found.is_paused,
     week: monday,
     phase: calendar.phase(db, now, monday),
-    menu: menu(db, monday),
+    menu: Frozen.of(menu(db, monday)),
     order: order(db, monday, senior_id),
   }
 }

@@ -15,6 +15,7 @@ import ./roles { Role }
 import ./saved
 import ./state { Order, Senior, State }
 
+// A request may hold one for each senior, so they share the menu, as they do the food groups.
 pub data SeniorWeek {
   senior_id: Text,
   profile: Profile,
@@ -22,7 +23,7 @@ pub data SeniorWeek {
   is_paused: Bool,
   week: Week,
   phase: Phase,
-  menu: Menu,
+  menu: Frozen<Menu>,
   order: Order,
 }
 
@@ -38,7 +39,15 @@ pub fn find(db: State, rank: Int, now: Moment, week: Week, senior_id: Str) -> Se
 
   senior = access.senior(db, rank, senior_id)
   if senior.is_paused { fail calls.not_found("That senior's dinners are paused.") }
-  SeniorWeek(db, db.checkers(), week, calendar.phase(db, now, week), senior_id, senior)
+  SeniorWeek(
+    db,
+    db.checkers(),
+    Frozen.of(db.menu(week)),
+    week,
+    calendar.phase(db, now, week),
+    senior_id,
+    senior,
+  )
 }
 
 // For a coordinator, this includes those who are paused.
@@ -63,8 +72,8 @@ pub fn everyone(db: State, rank: Int, now: Moment, week: Week) -> List<SeniorWee
   }
 
   (checkers, phase) = (db.checkers(), calendar.phase(db, now, week))
-  seniors = access.seniors(db, rank)
-  found = seniors.map((id, senior) => SeniorWeek(db, checkers, week, phase, id, senior))
+  (menu, seniors) = (Frozen.of(db.menu(week)), access.seniors(db, rank))
+  found = seniors.map((id, senior) => SeniorWeek(db, checkers, menu, week, phase, id, senior))
   prove every i, hers in found { hers.senior_id == seniors.entry_list()[i].key }
   prove every hers in found {
     hers.needs.diet == hers.profile.diet and identical(hers.needs.checkers, checkers)
@@ -76,6 +85,7 @@ pub fn everyone(db: State, rank: Int, now: Moment, week: Week) -> List<SeniorWee
 fn SeniorWeek.new(
   db: State,
   checkers: Checkers,
+  menu: Frozen<Menu>,
   week: Week,
   phase: Phase,
   senior_id: Str,
@@ -88,7 +98,7 @@ fn SeniorWeek.new(
     is_paused: senior.is_paused,
     week,
     phase,
-    menu: db.menu(week),
+    menu,
     order: db.orders.get((week, senior_id)) else Order {},
   }
 }
