@@ -49,7 +49,7 @@ The dinners:
 - An exclusion such as "eggs/milk" is refused too. One that an earlier release saved still catches neither food, and the Seniors screen asks for it to be put right.
 - The forms for a senior and a dish name each saved exclusion or ingredient that they would remove, including one that another coordinator has just added.
 - The page asks before leaving a note or a senior's form that hasn't been saved. Confirming a week goes back to the list, unless there's such a note.
-- In a senior's form, Back, a reload and Escape ask if anything has changed, including an exclusion that's still being typed, corrected or erased. Declining keeps it all, and after Escape that word becomes a chip. While suggestions show, Escape only closes them. Cancel never asks.
+- In a senior's form, Back, a reload and Escape ask if anything has changed, including an exclusion that's still being typed, corrected or erased. Declining keeps it all, though a word that was being typed becomes a chip. While suggestions show, Escape only closes them. Cancel never asks.
 - Swapping a dinner in a confirmed week leaves it confirmed.
 - A senior can skip a week. Her picks are kept, but have to be confirmed again if she changes her mind.
 - A change to a senior, a dish or a food group is never refused because of an order. If her confirmed week no longer fits, it leaves the kitchen's totals until she's called back. If the week has already begun, her order and the totals stay.

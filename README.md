@@ -139,6 +139,7 @@ Every change, including the server's own and any mutation that's added later (`S
 - That each ingredient has a letter or a digit, the forms' warnings and questions, and the notice of a joined exclusion from an earlier release.
 - The limits on groups, that their first names differ, and that a group's own food can't be cleared.
 - What the groups' screens list, the Menu screen's count, and who is named before a group or a name is removed.
+- That Enter adds the food that was typed, that a senior's form asks before a change is lost, and that the printed packing list stays within its columns, in Chromium.
 - Resuming a call, lost replies, crashes and restarts.
 - Volunteers who save at once, and a confirmation or a swap that races a coordinator's change (src/racing.tests). Two presses of "Same as last week" that race a pick. Two coordinators who change a group at once.
 - What else volunteers and visitors can see, such as email addresses, the accounts, and everything on the page.

@@ -1,5 +1,7 @@
 # Reviews
 
+The three bugs below have since been fixed. So have the first review's point 4, and the second's points 5 and 6.
+
 ## 2027-01-08, after "Same as last week"
 
 I ran the built server with Chromium, and used scenes for what needs days to pass. I found one bug.
