@@ -141,7 +141,7 @@ Every change, including the server's own and any mutation that's added later (`S
 - What the groups' screens list, the Menu screen's count, and who is named before a group or a name is removed.
 - That Enter adds the food that was typed, that a senior's form asks before a change is lost, and that the printed packing list stays within its columns, in Chromium.
 - Resuming a call, lost replies, crashes and restarts.
-- Volunteers who save at once, and a confirmation or a swap that races a coordinator's change (src/racing.tests). Two presses of "Same as last week" that race a pick. Two coordinators who change a group at once.
+- Volunteers who save at once, and a confirmation or a swap that races a coordinator's change (src/scenes/call_racing_a_change.tests). Two presses of "Same as last week" that race a pick. Two coordinators who change a group at once.
 - What else volunteers and visitors can see, such as email addresses, the accounts, and everything on the page.
 - A week of 300 seniors on the built server, repeated for the week after, and that its call list opens within a second with 15 groups of 100 foods (test/full_size.sh).
 - That the call list and the kitchen's sheet open with the longest lists for 300 seniors, and with the fullest menu and groups for 1,500 (test/long_lists.sh).

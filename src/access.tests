@@ -1,15 +1,16 @@
+// Who may see and change what, tried on every export.
 import calls { Edit, Seen }
 import server/access_test { Customer }
 import server/scenarios { TestClient, anonymous }
 import server/two_worlds
 import ./account { joined, signed_in }
 import ./call_sheet
-import ./calling { add_senior, set_paused }
+import ./helpers/calling { add_senior, set_paused }
+import ./helpers/samples { edith, next_week, no_copies, sample_menu, walter }
 import ./main { play }
 import ./menus
 import ./orders
 import ./people { invited }
-import ./samples { edith, next_week, no_copies, sample_menu, walter }
 import ./senior_week { Version }
 import ./seniors
 

@@ -1,9 +1,10 @@
+// When a week begins, and the charity's time zone.
 import test_tabs { open_blank_tab }
 import server/scenarios { wait }
 import ./account { sign_in_by_form, signed_in }
+import ./helpers/samples { next_week }
 import ./main { play }
 import ./menus
-import ./samples { next_week }
 
 test "a week begins at the charity's midnight, and a change of zone can't reopen it"
     with scenarios {

@@ -1,15 +1,16 @@
+// What a coordinator's change, or a start, does to the weeks that are confirmed.
 import calls { Edit, Seen }
 import server/scenarios { TestClient, kill, move_clock, start, wait }
 import ../share/food { Diet, Grams, Recipe }
-import ./calling {
+import ./helpers/calling {
   add_senior, choose, chosen, confirm_week, correct, fresh, plain_week, set_diet, set_paused,
   set_up, sheet,
 }
+import ./helpers/samples { dish_named, next_week, recipe }
 import ./kitchen
 import ./main { play }
-import ./samples { dish_named, next_week, recipe }
-import ./orders
 import ./menus
+import ./orders
 
 with scenarios
 

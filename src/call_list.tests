@@ -1,8 +1,9 @@
+// The list of calls, on the page.
 import test_tabs { css }
 import server/scenarios { wait }
 import ../share/food { Diet }
 import ./account { signed_in }
-import ./calling { add_senior, choose, confirm_week, fresh, set_diet, set_paused, set_up }
+import ./helpers/calling { add_senior, choose, confirm_week, fresh, set_diet, set_paused, set_up }
 import ./main { play }
 import ./orders
 

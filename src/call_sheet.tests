@@ -3,7 +3,7 @@ import test_tabs { BrowserTab, css }
 import server/scenarios { TestClient, becomes_true, kill, start, wait }
 import ../share/food { Diet }
 import ./account { joined }
-import ./calling { choose, chosen, confirm_week, plain_week, set_diet, set_up, sheet }
+import ./helpers/calling { choose, chosen, confirm_week, plain_week, set_diet, set_up, sheet }
 import ./main { play }
 
 with scenarios

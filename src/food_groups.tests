@@ -1,12 +1,13 @@
+// The changes to a food group, sent straight to the server.
 import tasks
 import server/scenarios { kill, start }
 import ./account { joined }
-import ./dairy { add_group, board, dairy_and, defined, having, latest, redefine }
 import ./group_board
+import ./helpers/dairy { add_group, board, dairy_and, defined, having, latest, redefine }
+import ./helpers/plain_menu { add_excluding, serve }
+import ./helpers/samples { next_week }
 import ./main { play }
 import ./people { invited }
-import ./plain_menu { add_excluding, serve }
-import ./samples { next_week }
 
 with scenarios
 

@@ -1,10 +1,10 @@
 // In these scenes a coordinator checks the menus' ingredients on the page.
 import test_tabs { BrowserTab, css }
 import server/scenarios { wait }
-import ./dairy { add_group, clear, dairy_and, having, offered, put_in }
+import ./helpers/dairy { add_group, clear, dairy_and, offered, put_in }
+import ./helpers/plain_menu { plain_menu_with, serve }
+import ./helpers/samples { march, next_week }
 import ./main { play }
-import ./plain_menu { plain_menu_with, serve }
-import ./samples { march, next_week }
 
 with scenarios
 

@@ -1,15 +1,16 @@
+// The kitchen's sheet. scenes/kitchen_*.tests have more on its warnings and its printing.
 import tasks
 import test_tabs { css }
 import server/scenarios { becomes_true, wait }
 import ../share/food { Diet }
 import ../share/senior { Profile }
 import ./account { joined }
-import ./calling {
+import ./helpers/calling {
   add_senior, choose, confirm_week, correct, fresh, plain_week, set_diet, set_paused, set_up,
 }
+import ./helpers/samples { next_week, recipe, walter }
 import ./main { play }
 import ./orders
-import ./samples { next_week, recipe, walter }
 import ./seniors
 
 with scenarios

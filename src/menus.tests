@@ -1,9 +1,10 @@
+// Adding, copying, correcting and removing dishes. scenes/dish_corrections.tests has their copies.
 import test_tabs { css }
 import server/scenarios { wait }
 import ./account { joined, signed_in }
-import ./calling { correct, set_up }
+import ./helpers/calling { correct, set_up }
+import ./helpers/samples { dish_named, enter_menu, march, next_week, no_copies, recipe }
 import ./main { play }
-import ./samples { dish_named, enter_menu, march, next_week, no_copies, recipe }
 
 test "a day's menu is short, and its dishes have different names" with scenarios {
   play(() => {

@@ -6,11 +6,11 @@ import ../share/food { Diet, Recipe }
 import ../share/weeks { Week }
 import ./account { joined, signed_in }
 import ./call_sheet
-import ./calling {
+import ./helpers/calling {
   choose, chosen, confirm_week, fresh, picking, plain_week, set_diet, set_up, sheet,
 }
+import ./helpers/samples { dish_named }
 import ./main { play }
-import ./samples { dish_named }
 
 with scenarios
 

@@ -1,3 +1,4 @@
+// Inviting people, giving them roles and disabling them.
 import test_tabs { open_tab }
 import server/scenarios { TestClient, anonymous, checkpoint }
 import ./account { mailed_code, signed_in }

@@ -1,5 +1,6 @@
+// Which dishes are offered, and which picks are taken back, with no server.
 import ../share/food { Diet }
-import ./samples { edith, recipe, sample_menu }
+import ./helpers/samples { edith, recipe, sample_menu }
 
 // The samples' ids are their names.
 fn offered(plan: Plan, day: Day) -> List<Text> { plan.offers(day).map(dish => dish.id) }

@@ -1,8 +1,9 @@
+// Which days "Same as last week" fills, with no server. scenes/same_as_last_week_*.tests press it.
 import ../share/food { Diet, Grams, Menu }
 import ../share/needs { Needs }
 import ../share/weeks { every_day }
+import ./helpers/samples { edith, recipe, sample_menu }
 import ./plan { no_picks }
-import ./samples { edith, recipe, sample_menu }
 
 // The samples' ids are their names.
 fn had(names: [Str]) -> List<Dish> { sample_menu().dishes.filter(dish => names.has(dish.id)) }

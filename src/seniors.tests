@@ -1,11 +1,12 @@
+// Adding, editing and pausing seniors, and what their form says of each exclusion.
 import test_tabs { css }
 import server/scenarios
 import ../share/weeks { every_day }
 import ./account { joined, signed_in }
-import ./earlier_release { EarlierState, play_on }
+import ./helpers/earlier_release { EarlierState, play_on }
+import ./helpers/samples { edith, enter_menu, march, next_week, recipe, sample_menu, walter }
 import ./main { play }
 import ./menus
-import ./samples { edith, enter_menu, march, next_week, recipe, sample_menu, walter }
 
 test "a coordinator adds a senior, and is told of a limit in milligrams" with scenarios, test_tabs {
   play(() => {

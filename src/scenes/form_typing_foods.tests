@@ -1,12 +1,12 @@
 // In these scenes a coordinator enters foods while the field suggests others.
 import test_tabs { BrowserTab, css }
 import server/scenarios { TestClient }
-import ./dairy { add_group, board, offered }
-import ./group_board
-import ./main { play }
-import ./plain_menu { add_excluding, plain_menu_with }
-import ./samples { dish_named }
-import ./seniors
+import ../group_board
+import ../helpers/dairy { add_group, board, offered }
+import ../helpers/plain_menu { add_excluding, plain_menu_with }
+import ../helpers/samples { dish_named }
+import ../main { play }
+import ../seniors
 
 with scenarios, test_tabs
 

@@ -1,13 +1,13 @@
 // Two names that would be read out alike are the same name.
 import calls { Edit }
 import server/scenarios
-import ../share/senior { Profile }
-import ./account { signed_in }
-import ./calling { add_senior }
-import ./main { play }
-import ./menus
-import ./samples { dish_named, next_week, no_copies, recipe, walter }
-import ./seniors
+import ../../share/senior { Profile }
+import ../account { signed_in }
+import ../helpers/calling { add_senior }
+import ../helpers/samples { dish_named, next_week, no_copies, recipe, walter }
+import ../main { play }
+import ../menus
+import ../seniors
 
 with scenarios
 

@@ -1,10 +1,10 @@
 // In these scenes, two coordinators change the same list of foods at once.
 import test_tabs { css }
 import server/scenarios { wait }
-import ../share/food { Diet }
-import ./calling { correct, set_diet, set_up }
-import ./main { play }
-import ./samples { recipe }
+import ../../share/food { Diet }
+import ../helpers/calling { correct, set_diet, set_up }
+import ../helpers/samples { recipe }
+import ../main { play }
 
 with scenarios
 

@@ -5,9 +5,9 @@ import server/rules
 import server/saved_state
 import server/scenarios
 import server/store
-import ../share/food { Menu }
-import ./main { test_settings }
-import ./state { Order, Senior, UserName, store_options }
+import ../../share/food { Menu }
+import ../main { test_settings }
+import ../state { Order, Senior, UserName, store_options }
 
 // The tables that it saved, with none of this release's rules.
 pub data EarlierState {

@@ -1,16 +1,16 @@
 // Helpers for the scenes about "Same as last week", in which two weeks in a row have the same menu.
 import calls { Edit, ExportCall, Seen }
 import server/scenarios { TestClient }
-import ../share/food { Dish, Recipe }
-import ../share/weeks { Day, Week }
-import ./account { joined }
-import ./call_sheet { CallSheet }
-import ./kitchen
-import ./menus
-import ./orders { Repeated }
+import ../../share/food { Dish, Recipe }
+import ../../share/weeks { Day, Week }
+import ../account { joined }
+import ../call_sheet { CallSheet }
+import ../kitchen
+import ../menus
+import ../orders { Repeated }
+import ../senior_week { Version }
 import ./plain_menu { add_excluding, confirm_others_on, plain_menu_with }
 import ./samples { march, next_week, no_copies }
-import ./senior_week { Version }
 
 pub const first_week: Week = next_week
 pub const second_week: Week = march(15)

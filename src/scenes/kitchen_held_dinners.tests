@@ -1,12 +1,12 @@
 // In these scenes something changes once the week has begun, and the packers work from the rows.
 import test_tabs { BrowserTab, css }
 import server/scenarios { TestClient, wait }
-import ../share/food { Diet }
-import ./calling { set_diet, set_paused }
-import ./kitchen
-import ./main { play }
-import ./plain_menu { add_excluding, confirm_others_on, plain_menu_with }
-import ./samples { next_week }
+import ../../share/food { Diet }
+import ../helpers/calling { set_diet, set_paused }
+import ../helpers/plain_menu { add_excluding, confirm_others_on, plain_menu_with }
+import ../helpers/samples { next_week }
+import ../kitchen
+import ../main { play }
 
 with scenarios
 

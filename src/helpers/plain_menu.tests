@@ -1,17 +1,17 @@
 // Helpers for the scenes in which each day has a dish called Plain, and a few days have another.
 // Every dish has 1 g of salt, and every limit is 20 g.
 import server/scenarios { TestClient }
-import ../share/food { Diet, Ingredients }
-import ../share/senior { Profile }
-import ../share/weeks { Day, Week, every_day }
-import ./account { signed_in }
+import ../../share/food { Diet, Ingredients }
+import ../../share/senior { Profile }
+import ../../share/weeks { Day, Week, every_day }
+import ../account { signed_in }
+import ../call_sheet
+import ../kitchen
+import ../menus
+import ../orders
+import ../seniors
 import ./calling { fresh, sheet }
-import ./kitchen
-import ./menus
-import ./orders
 import ./samples { next_week, recipe, walter }
-import ./seniors
-import ./call_sheet
 
 // Enters next week's menu, with these days' dishes and their ingredients. Returns the coordinator.
 pub fn plain_menu_with(others: [(Day, Str, Str)]) -> TestClient {

@@ -1,14 +1,14 @@
 // In these scenes a coordinator changes a group's names and foods on the page, or removes it.
 import test_tabs { BrowserTab, css }
 import server/scenarios { wait }
-import ./account { signed_in }
-import ./calling { set_paused, sheet }
-import ./dairy { add_group, board, clear, dairy_and, having }
-import ./earlier_release { play_on }
-import ./group_board { lists }
-import ./main { play }
-import ./plain_menu { add_excluding }
-import ./ruling_out { last_release }
+import ../account { signed_in }
+import ../group_board { lists }
+import ../helpers/calling { set_paused, sheet }
+import ../helpers/dairy { add_group, board, clear, dairy_and, having }
+import ../helpers/earlier_release { play_on }
+import ../helpers/plain_menu { add_excluding }
+import ../main { play }
+import ./exclusion_by_group { last_release }
 
 with scenarios
 

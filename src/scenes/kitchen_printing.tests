@@ -1,12 +1,12 @@
 // The kitchen packs from the printed list, so these scenes measure it in Chromium.
 import test_tabs { BoundingBox, BrowserTab, css }
 import server/scenarios { TestClient, wait }
-import ../share/senior { Profile }
-import ./calling { set_paused }
-import ./main { play }
-import ./plain_menu { add_excluding, confirm_others_on, plain_menu_with }
-import ./samples { next_week, walter }
-import ./seniors
+import ../../share/senior { Profile }
+import ../helpers/calling { set_paused }
+import ../helpers/plain_menu { add_excluding, confirm_others_on, plain_menu_with }
+import ../helpers/samples { next_week, walter }
+import ../main { play }
+import ../seniors
 
 with scenarios, test_tabs
 

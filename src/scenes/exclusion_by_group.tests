@@ -2,24 +2,24 @@
 import calls { Seen }
 import server/private_rows { Private }
 import server/scenarios { TestClient, wait }
-import ../share/food { Diet, Dish, Menu }
-import ../share/senior { Profile }
-import ../share/weeks { Day, every_day }
-import ./account { joined, signed_in }
-import ./calling { correct, fresh, set_diet, set_paused, sheet }
-import ./dairy {
+import ../../share/food { Diet, Dish, Menu }
+import ../../share/senior { Profile }
+import ../../share/weeks { Day, every_day }
+import ../account { joined, signed_in }
+import ../food_groups
+import ../group_board
+import ../helpers/calling { correct, fresh, set_diet, set_paused, sheet }
+import ../helpers/dairy {
   add_group, clear, dairy_and, defined, having, latest, offered, put_in, reasons, redefine,
 }
-import ./earlier_release { EarlierState, play_on }
-import ./food_groups
-import ./kitchen
-import ./main { play }
-import ./menus
-import ./orders
-import ./plain_menu { add_excluding, confirm_others_on, days_offering, serve }
-import ./samples { dish_named, march, next_week, recipe, walter }
-import ./state { Order, Senior, charity }
-import ./group_board
+import ../helpers/earlier_release { EarlierState, play_on }
+import ../helpers/plain_menu { add_excluding, confirm_others_on, days_offering, serve }
+import ../helpers/samples { dish_named, march, next_week, recipe, walter }
+import ../kitchen
+import ../main { play }
+import ../menus
+import ../orders
+import ../state { Order, Senior, charity }
 
 with scenarios
 

@@ -3,17 +3,17 @@ import calls { Edit, ExportCall, Seen }
 import tasks
 import test_tabs { BrowserTab, css }
 import server/scenarios { TestClient, wait }
-import ../share/food { Dish, Menu, Recipe }
-import ../share/weeks { Day, Week, weeks_after }
-import ./account { signed_in }
-import ./calling { sheet }
-import ./earlier_release { EarlierState, play_on }
-import ./main { play }
-import ./menus { Serving }
-import ./plain_menu {
+import ../../share/food { Dish, Menu, Recipe }
+import ../../share/weeks { Day, Week, weeks_after }
+import ../account { signed_in }
+import ../helpers/calling { sheet }
+import ../helpers/earlier_release { EarlierState, play_on }
+import ../helpers/plain_menu {
   add_excluding, confirm_others_on, days_offering, other_portions, plain_menu_with, serve,
 }
-import ./samples { march, next_week, no_copies, recipe }
+import ../helpers/samples { march, next_week, no_copies, recipe }
+import ../main { play }
+import ../menus { Serving }
 
 with scenarios
 

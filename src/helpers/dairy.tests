@@ -1,12 +1,12 @@
 // Helpers for the scenes about food groups, which start with one that's named "dairy" and "milk".
 import calls { Edit, Seen }
 import server/scenarios { TestClient }
-import ../share/food { Ingredient }
-import ../share/food_group { Definition, Item, Standing }
-import ../share/weeks { Day }
+import ../../share/food { Ingredient }
+import ../../share/food_group { Definition, Item, Standing }
+import ../../share/weeks { Day }
+import ../food_groups { GroupVersion }
+import ../group_board { GroupBoard }
 import ./calling { sheet }
-import ./food_groups { GroupVersion }
-import ./group_board { GroupBoard }
 import ./plain_menu { add_excluding, plain_menu_with }
 
 // Returns the coordinator, the group's id, and the id of Rose, who excludes "Dairy".

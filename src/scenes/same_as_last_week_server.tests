@@ -1,21 +1,21 @@
 // These scenes send "Same as last week" straight to the server, as anyone could.
 import tasks
 import server/scenarios { TestClient, kill, move_clock, start, wait }
-import ../share/food { Diet }
-import ../share/status { Status }
-import ../share/weeks { Week, every_day }
-import ./account { joined, signed_in }
-import ./calling { set_diet, set_paused }
-import ./dairy { add_group }
-import ./main { play }
-import ./menus
-import ./orders
-import ./plain_menu { add_excluding, confirm_others_on }
-import ./samples { march, recipe }
-import ./two_weeks {
+import ../../share/food { Diet }
+import ../../share/status { Status }
+import ../../share/weeks { Week, every_day }
+import ../account { joined, signed_in }
+import ../helpers/calling { set_diet, set_paused }
+import ../helpers/dairy { add_group }
+import ../helpers/plain_menu { add_excluding, confirm_others_on }
+import ../helpers/samples { march, recipe }
+import ../helpers/two_weeks {
   dinners, first_week, pick_on, portions, pressing, remove_dish, replace_dish, rose_and_two_weeks,
   second_week, seen, sheet_for, usual,
 }
+import ../main { play }
+import ../menus
+import ../orders
 
 with scenarios
 

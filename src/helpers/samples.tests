@@ -2,10 +2,10 @@
 import calls { Seen }
 import time { Date }
 import server/scenarios { TestClient }
-import ../share/food { Diet, Dish, DishSalt, Ingredient, Menu, Recipe }
-import ../share/senior { Profile }
-import ../share/weeks { Day, Week }
-import ./menus { Serving }
+import ../../share/food { Diet, Dish, DishSalt, Ingredient, Menu, Recipe }
+import ../../share/senior { Profile }
+import ../../share/weeks { Day, Week }
+import ../menus { Serving }
 
 pub fn march(day: Int) -> Week { Date { year: 2027, month: 3, day } }
 

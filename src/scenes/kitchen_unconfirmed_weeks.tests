@@ -2,14 +2,14 @@
 import calls { Seen }
 import test_tabs { BrowserTab, css }
 import server/scenarios { TestClient, wait }
-import ../share/food { Diet }
-import ./calling { fresh, set_diet, set_paused, sheet }
-import ./kitchen
-import ./main { play }
-import ./menus
-import ./orders
-import ./plain_menu { add_excluding, confirm_others_on, plain_menu_with }
-import ./samples { dish_named, march, next_week }
+import ../../share/food { Diet }
+import ../helpers/calling { fresh, set_diet, set_paused, sheet }
+import ../helpers/plain_menu { add_excluding, confirm_others_on, plain_menu_with }
+import ../helpers/samples { dish_named, march, next_week }
+import ../kitchen
+import ../main { play }
+import ../menus
+import ../orders
 
 with scenarios
 
@@ -31,6 +31,7 @@ const until_sunday_evening = 156h
 
 test "the sheet warns of a missed call back and an unfinished call, until the week is over"
     with test_tabs {
+  set_time_limit(120s)
   play(() => {
     office = plain_menu_with([(4, "Stew", "beef")])
     [_, bea, cy, rose] =

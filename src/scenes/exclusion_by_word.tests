@@ -2,16 +2,16 @@
 import calls { Seen }
 import test_tabs { BrowserTab, css }
 import server/scenarios { TestClient, wait }
-import ../share/food { Diet }
-import ../share/weeks { every_day }
-import ./account { joined, signed_in }
-import ./calling { add_senior, choose, fresh, set_diet, sheet }
-import ./kitchen
-import ./main { play }
-import ./menus
-import ./orders
-import ./samples { dish_named, next_week, recipe }
-import ./seniors
+import ../../share/food { Diet }
+import ../../share/weeks { every_day }
+import ../account { joined, signed_in }
+import ../helpers/calling { add_senior, choose, fresh, set_diet, sheet }
+import ../helpers/samples { dish_named, next_week, recipe }
+import ../kitchen
+import ../main { play }
+import ../menus
+import ../orders
+import ../seniors
 
 with scenarios
 

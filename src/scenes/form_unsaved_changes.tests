@@ -1,12 +1,12 @@
 // What's typed about a senior is never stored on the device, so leaving its screen would lose it.
 import test_tabs { BrowserTab, css }
 import server/scenarios { TestClient }
-import ../share/food { Ingredients }
-import ./calling { choose, plain_week, set_up, sheet }
-import ./main { play }
-import ./plain_menu { add_excluding, plain_menu_with }
-import ./samples { next_week }
-import ./seniors
+import ../../share/food { Ingredients }
+import ../helpers/calling { choose, plain_week, set_up, sheet }
+import ../helpers/plain_menu { add_excluding, plain_menu_with }
+import ../helpers/samples { next_week }
+import ../main { play }
+import ../seniors
 
 with scenarios
 

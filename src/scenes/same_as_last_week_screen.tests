@@ -1,17 +1,17 @@
 // In these scenes a volunteer presses "Same as last week" on the call screen.
 import test_tabs { BrowserTab, css }
 import server/scenarios { TestClient, kill, start, wait }
-import ../share/weeks { every_day }
-import ./account { joined }
-import ./main { play }
-import ./menus
-import ./orders
-import ./plain_menu { serve }
-import ./samples { march, recipe }
-import ./two_weeks {
+import ../../share/weeks { every_day }
+import ../account { joined }
+import ../helpers/plain_menu { serve }
+import ../helpers/samples { march, recipe }
+import ../helpers/two_weeks {
   dinners, first_week, pick_on, portions, remove_dish, replace_dish, rose_and_two_weeks,
   second_week, seen, sheet_for, usual,
 }
+import ../main { play }
+import ../menus
+import ../orders
 
 with scenarios
 

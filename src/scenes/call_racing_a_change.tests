@@ -2,20 +2,20 @@
 import calls { Edit, ExportCall, Seen }
 import tasks
 import server/scenarios { TestClient }
-import ../share/food { Diet }
-import ../share/senior { Profile }
-import ./account { joined }
-import ./calling {
+import ../../share/food { Diet }
+import ../../share/senior { Profile }
+import ../account { joined }
+import ../food_groups
+import ../helpers/calling {
   choose, chosen, confirm_week, fresh, picking, plain_week, set_paused, set_up, sheet,
 }
-import ./dairy { add_group, latest }
-import ./food_groups
-import ./kitchen
-import ./main { play }
-import ./menus
-import ./orders
-import ./samples { dish_named, next_week, no_copies, recipe }
-import ./seniors { ListedSenior }
+import ../helpers/dairy { add_group, latest }
+import ../helpers/samples { dish_named, next_week, no_copies, recipe }
+import ../kitchen
+import ../main { play }
+import ../menus
+import ../orders
+import ../seniors { ListedSenior }
 
 with scenarios
 

@@ -3,21 +3,21 @@ import calls { Edit, Seen }
 import test_tabs { css }
 import server/private_rows { Private }
 import server/scenarios { TestClient, wait }
-import ../share/food { Diet, Dish, Menu, Recipe }
-import ../share/senior { Profile }
-import ../share/weeks { every_day }
-import ./account { signed_in }
-import ./calling { fresh, sheet }
-import ./earlier_release { EarlierState, play_on }
-import ./kitchen
-import ./main { play }
-import ./menus
-import ./orders
-import ./plain_menu {
+import ../../share/food { Diet, Dish, Menu, Recipe }
+import ../../share/senior { Profile }
+import ../../share/weeks { every_day }
+import ../account { signed_in }
+import ../helpers/calling { fresh, sheet }
+import ../helpers/earlier_release { EarlierState, play_on }
+import ../helpers/plain_menu {
   add_excluding, confirm_others_on, days_offering, other_portions, plain_menu_with,
 }
-import ./samples { dish_named, next_week, no_copies, recipe, walter }
-import ./state { Order, Senior, charity }
+import ../helpers/samples { dish_named, next_week, no_copies, recipe, walter }
+import ../kitchen
+import ../main { play }
+import ../menus
+import ../orders
+import ../state { Order, Senior, charity }
 
 with scenarios
 

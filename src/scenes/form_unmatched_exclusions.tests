@@ -1,13 +1,13 @@
 // In these scenes a coordinator enters an exclusion that rules out nothing on the menus.
 import test_tabs { BrowserTab, css }
 import server/scenarios { TestClient, wait }
-import ../share/food { Diet }
-import ./account { signed_in }
-import ./calling { set_diet }
-import ./dairy { add_group }
-import ./main { play }
-import ./plain_menu { add_excluding, plain_menu_with }
-import ./seniors
+import ../../share/food { Diet }
+import ../account { signed_in }
+import ../helpers/calling { set_diet }
+import ../helpers/dairy { add_group }
+import ../helpers/plain_menu { add_excluding, plain_menu_with }
+import ../main { play }
+import ../seniors
 
 with scenarios
 

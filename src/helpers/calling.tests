@@ -1,15 +1,15 @@
 // Helpers for the scenes in which volunteers make calls.
 import calls { Edit, ExportCall, Seen }
 import server/scenarios { TestClient }
-import ../share/food { Diet, Recipe }
-import ../share/senior { Profile }
-import ./account { joined, signed_in }
-import ./call_sheet { CallSheet }
-import ./menus
-import ./orders
+import ../../share/food { Diet, Recipe }
+import ../../share/senior { Profile }
+import ../account { joined, signed_in }
+import ../call_sheet { CallSheet }
+import ../menus
+import ../orders
+import ../senior_week { Version }
+import ../seniors { ListedSenior }
 import ./samples { dish_named, edith, enter_menu, next_week, no_copies, walter }
-import ./senior_week { Version }
-import ./seniors { ListedSenior }
 
 // Enters next week's menu and Edith. Returns the coordinator, the volunteer Ann, and Edith's id.
 pub fn set_up() -> (TestClient, TestClient, Text) {
