@@ -5,8 +5,9 @@ import server/scenarios { TestClient, anonymous }
 import server/two_worlds
 import ./account { joined, signed_in }
 import ./call_sheet
-import ./helpers/calling { add_senior, set_paused }
-import ./helpers/samples { edith, next_week, no_copies, sample_menu, walter }
+import ./helpers/dishes { no_copies }
+import ./helpers/samples { edith, next_week, sample_menu, walter }
+import ./helpers/senior_list { add_senior, set_paused }
 import ./main { play }
 import ./menus
 import ./orders

@@ -2,14 +2,13 @@
 import calls { Edit, Seen }
 import server/scenarios { TestClient, kill, move_clock, start, wait }
 import ../share/food { Diet, Grams, Recipe }
-import ./helpers/calling {
-  add_senior, choose, chosen, confirm_week, correct, fresh, plain_week, set_diet, set_paused,
-  set_up, sheet,
-}
-import ./helpers/samples { dish_named, next_week, recipe }
+import ./helpers/beginnings { set_up }
+import ./helpers/calling { choose, chosen, confirm_week, fresh, sheet }
+import ./helpers/dishes { correct, remove_dish }
+import ./helpers/samples { next_week, plain_week, recipe }
+import ./helpers/senior_list { add_senior, set_diet, set_paused }
 import ./kitchen
 import ./main { play }
-import ./menus
 import ./orders
 
 with scenarios
@@ -46,9 +45,9 @@ test "a mistyped dish costs nobody a call once it's put right" {
   play(() => {
     (office, ann, edith) = set_up()
     confirm_week(ann, edith)
-    correct(office, recipe("Mushroom risotto", 10))
+    correct(office, "Mushroom risotto", recipe("Mushroom risotto", 10))
     expect sheet(ann, edith).status is :nothing_fits
-    correct(office, recipe("Mushroom risotto", 1))
+    correct(office, "Mushroom risotto", recipe("Mushroom risotto", 1))
     expect sheet(ann, edith).status is :confirmed and chosen(ann, edith).size == 7
   })
 }
@@ -57,9 +56,9 @@ test "removing a dish unconfirms only a week that has it" {
   play(() => {
     (office, ann, edith) = set_up()
     confirm_week(ann, edith)
-    office.send(Server.menus.remove_dish(next_week, Seen.of(dish_named(office, "Beef stew"))))
+    remove_dish(office, "Beef stew")
     expect sheet(ann, edith).status is :confirmed
-    office.send(Server.menus.remove_dish(next_week, Seen.of(dish_named(office, "Lentil soup"))))
+    remove_dish(office, "Lentil soup")
     expect sheet(ann, edith).status is :call_back and chosen(ann, edith).size == 6
   })
 }
@@ -69,7 +68,7 @@ test "a week isn't confirmed with a dinner that was corrected after she heard it
     (office, ann, edith) = set_up()
     choose(ann, edith, plain_week)
     read_back = fresh(ann, edith)
-    correct(office, recipe("Lentil soup", 1, "lentils, bacon"))
+    correct(office, "Lentil soup", recipe("Lentil soup", 1, "lentils, bacon"))
     expect ann.send(Server.orders.confirm(read_back)) fails e and e.code == "changed_elsewhere"
     expect sheet(ann, edith).status is not :confirmed
   })

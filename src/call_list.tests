@@ -3,7 +3,9 @@ import test_tabs { css }
 import server/scenarios { wait }
 import ../share/food { Diet }
 import ./account { signed_in }
-import ./helpers/calling { add_senior, choose, confirm_week, fresh, set_diet, set_paused, set_up }
+import ./helpers/beginnings { set_up }
+import ./helpers/calling { choose, confirm_week, fresh }
+import ./helpers/senior_list { add_senior, set_diet, set_paused }
 import ./main { play }
 import ./orders
 

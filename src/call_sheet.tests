@@ -3,7 +3,10 @@ import test_tabs { BrowserTab, css }
 import server/scenarios { TestClient, becomes_true, kill, start, wait }
 import ../share/food { Diet }
 import ./account { joined }
-import ./helpers/calling { choose, chosen, confirm_week, plain_week, set_diet, set_up, sheet }
+import ./helpers/beginnings { set_up }
+import ./helpers/calling { choose, chosen, confirm_week, sheet }
+import ./helpers/samples { plain_week }
+import ./helpers/senior_list { set_diet }
 import ./main { play }
 
 with scenarios

@@ -3,9 +3,11 @@ import tasks
 import server/scenarios { kill, start }
 import ./account { joined }
 import ./group_board
-import ./helpers/dairy { add_group, board, dairy_and, defined, having, latest, redefine }
-import ./helpers/plain_menu { add_excluding, serve }
+import ./helpers/beginnings { dairy_and }
+import ./helpers/dishes { serve }
+import ./helpers/groups { add_group, board, defined, having, latest, redefine }
 import ./helpers/samples { next_week }
+import ./helpers/senior_list { add_senior }
 import ./main { play }
 import ./people { invited }
 
@@ -39,8 +41,8 @@ test "there are up to 30 groups, each with one to ten names and up to 300 foods"
   play(() => {
     (office, id, _) = dairy_and([])
     redefine(office, id, defined("dairy, milk", names[..299].join(",")))
-    dairy.put_in(office, id, "ghee")
-    expect dairy.put_in(office, id, "cream") fails e and e.message.contains("all the foods")
+    groups.put_in(office, id, "ghee")
+    expect groups.put_in(office, id, "cream") fails e and e.message.contains("all the foods")
     for name in names[..29] { _ = add_group(office, name, "") }
     expect add_group(office, "fish", "") fails e and e.message.contains("already 30 groups")
   })
@@ -63,7 +65,7 @@ test "a save from a screen that hadn't shown the latest change is refused, even 
   play(() => {
     (office, id, rose) = dairy_and([(0, "Dal", "ghee, leeks")])
     seen = latest(office, id)
-    dairy.put_in(office, id, "ghee")
+    groups.put_in(office, id, "ghee")
     if each(false, true) {
       redefine(office, id, defined("dairy, milk", "butter, cheddar"))
     }
@@ -125,7 +127,7 @@ test "a volunteer can't change a group" {
 test "a name or a group isn't removed unless the screen named everyone who excludes it" {
   play(() => {
     (office, id, rose) = dairy_and([])
-    al = add_excluding(office, "Al", ["eggs", "Milk."])
+    al = add_senior(office, "Al", excluded: ["eggs", "Milk."])
     expect office.send(Server.food_groups.excluders(["milk"])).map(it => it.name) == ["Al"]
     expect redefine(office, id, defined("dairy", "milk")) fails e and e.message.contains("Al now")
     expect office.send(Server.food_groups.remove(latest(office, id), [copy al])) fails e

@@ -1,8 +1,10 @@
 // In these scenes a coordinator checks the menus' ingredients on the page.
 import test_tabs { BrowserTab, css }
 import server/scenarios { wait }
-import ./helpers/dairy { add_group, clear, dairy_and, offered, put_in }
-import ./helpers/plain_menu { plain_menu_with, serve }
+import ./helpers/beginnings { dairy_and, plain_menu_with }
+import ./helpers/calling { offered }
+import ./helpers/dishes { serve }
+import ./helpers/groups { add_group, clear, put_in }
 import ./helpers/samples { march, next_week }
 import ./main { play }
 

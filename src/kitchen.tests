@@ -5,10 +5,11 @@ import server/scenarios { becomes_true, wait }
 import ../share/food { Diet }
 import ../share/senior { Profile }
 import ./account { joined }
-import ./helpers/calling {
-  add_senior, choose, confirm_week, correct, fresh, plain_week, set_diet, set_paused, set_up,
-}
-import ./helpers/samples { next_week, recipe, walter }
+import ./helpers/beginnings { set_up }
+import ./helpers/calling { choose, confirm_week, fresh }
+import ./helpers/dishes { correct }
+import ./helpers/samples { next_week, plain_week, recipe, walter }
+import ./helpers/senior_list { add_senior, set_diet, set_paused }
 import ./main { play }
 import ./orders
 import ./seniors
@@ -71,7 +72,7 @@ test "once the week has begun, the kitchen is warned of what has changed" with t
     wait(216h)  // It's Wednesday, so Tuesday's eggs have been sent.
     expect office.send(Server.kitchen.week_with_warnings()) is none
     set_diet(office, edith, Diet { excluded: ["eggs"], salt_limit: 9 })
-    correct(office, recipe("Mushroom risotto", 3.25, "rice, egg yolk"))
+    correct(office, "Mushroom risotto", recipe("Mushroom risotto", 3.25, "rice, egg yolk"))
     set_paused(office, al, true)
 
     tab = office.open_tab("/seniors")

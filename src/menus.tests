@@ -2,8 +2,9 @@
 import test_tabs { css }
 import server/scenarios { wait }
 import ./account { joined, signed_in }
-import ./helpers/calling { correct, set_up }
-import ./helpers/samples { dish_named, enter_menu, march, next_week, no_copies, recipe }
+import ./helpers/beginnings { enter_menu, set_up }
+import ./helpers/dishes { correct, dish_named, no_copies }
+import ./helpers/samples { march, next_week, recipe }
 import ./main { play }
 
 test "a day's menu is short, and its dishes have different names" with scenarios {
@@ -170,7 +171,7 @@ test "the coordinator is told when the menu leaves someone with nothing" with sc
   play(() => {
     (office, _, _) = set_up()
     expect office.open_tab("/menu").count(css("p.alert")) == 0
-    correct(office, recipe("Vegetable curry", 1, "fish sauce"))
+    correct(office, "Vegetable curry", recipe("Vegetable curry", 1, "fish sauce"))
     expect office.open_tab("/menu").texts(css("p.alert"))
       == ["Nothing fits Edith Marsh. Every dish on Friday has an excluded ingredient."]
   })

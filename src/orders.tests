@@ -5,11 +5,11 @@ import server/scenarios { TestClient, anonymous, kill, move_clock, start, wait }
 import ../share/food { Diet, Recipe }
 import ../share/weeks { Week }
 import ./account { joined, signed_in }
-import ./call_sheet
-import ./helpers/calling {
-  choose, chosen, confirm_week, fresh, picking, plain_week, set_diet, set_up, sheet,
-}
-import ./helpers/samples { dish_named }
+import ./helpers/beginnings { set_up }
+import ./helpers/calling { choose, chosen, confirm_week, fresh, picking, sheet }
+import ./helpers/dishes { dish_named }
+import ./helpers/samples { plain_week }
+import ./helpers/senior_list { set_diet }
 import ./main { play }
 
 with scenarios
@@ -109,10 +109,6 @@ test "nothing is saved once the week has begun" {
   })
 }
 
-fn seen_in(caller: TestClient, id: Str, week: Week) -> Seen<Version> {
-  Seen.of(caller.send(Server.call_sheet.get(week, id)).version)
-}
-
 test "a call saves for up to 52 weeks after this week's Monday" {
   play(() => {
     kill()
@@ -123,12 +119,12 @@ test "a call saves for up to 52 weeks after this week's Monday" {
       if today == 11 { wait(72h) }
       week: Week = Date { year: 2028, month: 1, day }
       replies = [
-        ann.post_call(Server.orders.leave_note(seen_in(ann, edith, week), "No answer")),
-        ann.post_call(Server.orders.set_skipped(seen_in(ann, edith, week), true)),
+        ann.post_call(Server.orders.leave_note(fresh(ann, edith, week: week), "No answer")),
+        ann.post_call(Server.orders.set_skipped(fresh(ann, edith, week: week), true)),
       ]
       expect replies.all(reply => reply.status() == if is_accepted { 200 } else { 400 })
       expect is_accepted or replies.all(reply => reply.body.contains("more than 52 weeks"))
-      expect seen_in(ann, edith, week).value.revision == if is_accepted { 2 } else { 0 }
+      expect fresh(ann, edith, week: week).value.revision == if is_accepted { 2 } else { 0 }
     }
   })
 }

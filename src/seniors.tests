@@ -3,8 +3,9 @@ import test_tabs { css }
 import server/scenarios
 import ../share/weeks { every_day }
 import ./account { joined, signed_in }
+import ./helpers/beginnings { enter_menu }
 import ./helpers/earlier_release { EarlierState, play_on }
-import ./helpers/samples { edith, enter_menu, march, next_week, recipe, sample_menu, walter }
+import ./helpers/samples { edith, march, next_week, recipe, sample_menu, walter }
 import ./main { play }
 import ./menus
 

@@ -2,8 +2,7 @@
 // would notice if a rule were weakened or removed.
 import ../share/food { Dish }
 import ../share/food_group { Definition }
-import ./helpers/calling { plain_week }
-import ./helpers/samples { edith, march, next_week, sample_menu }
+import ./helpers/samples { edith, march, next_week, plain_week, sample_menu }
 
 fn sample_state() -> State {
   var sample = State {}

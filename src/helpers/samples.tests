@@ -1,23 +1,22 @@
-// The people and the food that the tests share.
-import calls { Seen }
+// The dates, food and people that the tests share. These are plain values, and need no server.
 import time { Date }
-import server/scenarios { TestClient }
 import ../../share/food { Diet, Dish, DishSalt, Ingredient, Menu, Recipe }
 import ../../share/senior { Profile }
 import ../../share/weeks { Day, Week }
-import ../menus { Serving }
 
 pub fn march(day: Int) -> Week { Date { year: 2027, month: 3, day } }
 
 // A scene starts on Monday, March 1.
 pub const next_week: Week = march(8)
+pub const week_after: Week = march(15)
+
+// Splits a list at its commas.
+pub fn split_foods(typed: Str) -> List<Ingredient> {
+  typed.split(',').list().filter(word => not word.is_blank()).map(word => Ingredient(word.trim()))
+}
 
 pub fn recipe(name: Str, salt: DishSalt, ingredients: Str = "carrots") -> Recipe {
-  Recipe {
-    name,
-    salt,
-    ingredients: ingredients.split(',').list().map(word => Ingredient(word.trim())),
-  }
+  Recipe { name, salt, ingredients: split_foods(ingredients) }
 }
 
 fn dish(day: Day, name: Str, salt: DishSalt, ingredients: Str) -> Dish {
@@ -49,19 +48,11 @@ pub fn sample_menu() -> Menu {
   }
 }
 
-pub fn enter_menu(office: TestClient) {
-  for listed in sample_menu().dishes {
-    office.send(Server.menus.add_dish(next_week, listed.day, listed.recipe))
-  }
-}
-
-pub fn dish_named(office: TestClient, name: Str) -> Dish {
-  dishes = office.send(Server.menus.board(next_week)).dishes
-  dishes.first_where(listed => listed.recipe.name == name) else panic("it isn't on the menu")
-}
-
-// For correcting a dish by itself.
-pub fn no_copies() -> Seen<List<Serving>> { Seen.of(List<Serving>()) }
+// Each of these has 1 g of salt.
+pub const plain_week: [Str] = [
+  "Lentil soup", "Cheese omelette", "Mushroom risotto", "Shepherd's pie", "Vegetable curry",
+  "Stuffed peppers", "Roast chicken",
+]
 
 pub fn edith() -> Profile {
   Profile {

@@ -6,11 +6,12 @@ import ../../share/food { Diet }
 import ../../share/senior { Profile }
 import ../account { joined }
 import ../food_groups
-import ../helpers/calling {
-  choose, chosen, confirm_week, fresh, picking, plain_week, set_paused, set_up, sheet,
-}
-import ../helpers/dairy { add_group, latest }
-import ../helpers/samples { dish_named, next_week, no_copies, recipe }
+import ../helpers/beginnings { set_up }
+import ../helpers/calling { choose, chosen, confirm_week, fresh, picking, sheet }
+import ../helpers/dishes { dish_named, no_copies }
+import ../helpers/groups { add_group, latest }
+import ../helpers/samples { next_week, plain_week, recipe }
+import ../helpers/senior_list { set_paused }
 import ../kitchen
 import ../main { play }
 import ../menus

@@ -6,12 +6,13 @@ import server/scenarios { TestClient, wait }
 import ../../share/food { Dish, Menu, Recipe }
 import ../../share/weeks { Day, Week, weeks_after }
 import ../account { signed_in }
-import ../helpers/calling { sheet }
+import ../helpers/beginnings { plain_menu_with }
+import ../helpers/calling { confirm_others_on, days_offering, sheet }
+import ../helpers/cooking { other_portions }
+import ../helpers/dishes { correct, dish_named, remove_dish, serve }
 import ../helpers/earlier_release { EarlierState, play_on }
-import ../helpers/plain_menu {
-  add_excluding, confirm_others_on, days_offering, other_portions, plain_menu_with, serve,
-}
-import ../helpers/samples { march, next_week, no_copies, recipe }
+import ../helpers/samples { march, next_week, recipe }
+import ../helpers/senior_list { add_senior }
 import ../main { play }
 import ../menus { Serving }
 
@@ -39,12 +40,12 @@ fn add_celery(office: TestClient) -> BrowserTab {
 test "celery that's added to Monday's soup keeps its copies from Rose too" with test_tabs {
   play(() => {
     office = serve_soups()
-    rose = add_excluding(office, "Rose", ["celery"])
+    rose = add_senior(office, "Rose", excluded: ["celery"])
     confirm_others_on(office, rose, [1])
     expect other_portions(office, 1) == 1
     add_celery(office).click("Save")
-    expect days_offering(office, rose, next_week, "Lentil soup") == [4]
-    expect days_offering(office, rose, march(15), "Lentil soup").is_empty()
+    expect days_offering(office, rose, "Lentil soup") == [4]
+    expect days_offering(office, rose, "Lentil soup", week: march(15)).is_empty()
     expect sheet(office, rose).status is :call_back and other_portions(office, 1) == 0
   })
 }
@@ -79,18 +80,6 @@ test "the form lists the other soups, and names what a ticked one would lose" wi
   })
 }
 
-fn soup_on(office: TestClient, day: Day) -> Dish {
-  dishes = office.send(Server.menus.board(next_week)).dishes
-  dishes.first_where(dish => dish.day == day and dish.recipe.name == "Lentil soup") else never
-}
-
-// The call that would correct just that day's soup.
-fn correcting(office: TestClient, day: Day, name: Str, ingredients: Str) -> ExportCall<Recipe> {
-  soup = soup_on(office, day)
-  change = Edit.of(soup.recipe, recipe(name, 1, ingredients))
-  Server.menus.correct_dish(next_week, soup.id, no_copies(), change)
-}
-
 test "nothing is saved if a ticked soup has changed or gone, whether or not that has shown"
     with test_tabs {
   (theirs, has_shown) = (each("carrot", "renamed", "removed"), each(false, true))
@@ -103,9 +92,10 @@ test "nothing is saved if a ticked soup has changed or gone, whether or not that
     }
 
     match theirs {
-      "carrot" => _ = office.send(correcting(office, 1, "Lentil soup", "lentils, onion, carrot"))
-      "renamed" => _ = office.send(correcting(office, 1, "Dal", "lentils, onion"))
-      else => office.send(Server.menus.remove_dish(next_week, Seen.of(soup_on(office, 1))))
+      "carrot" =>
+        correct(office, "Lentil soup", recipe("Lentil soup", 1, "lentils, onion, carrot"), day: 1)
+      "renamed" => correct(office, "Lentil soup", recipe("Dal", 1, "lentils, onion"), day: 1)
+      else => remove_dish(office, "Lentil soup", day: 1)
     }
 
     before = (soups(office, next_week), soups(office, march(15)))
@@ -128,7 +118,7 @@ test "a change to a soup that isn't ticked stops nothing, and stays" with test_t
   play(() => {
     office = serve_soups()
     form = add_celery(office)
-    _ = office.send(correcting(office, 4, "Lentil soup", "lentils, onion"))
+    correct(office, "Lentil soup", recipe("Lentil soup", 1, "lentils, onion"), day: 4)
     wait(10s)
     form.click("Save")
     expect soups(office, next_week)
@@ -170,7 +160,7 @@ test "no soup is renamed if a ticked one can't take the name" with test_tabs {
 test "a soup in a week that's over, or a dish of another name, can't be passed off as a copy" {
   play(() => {
     office = serve_soups()
-    served = Serving { week: next_week, dish: soup_on(office, 1) }
+    served = Serving { week: next_week, dish: dish_named(office, "Lentil soup", day: 1) }
     wait(336h)
     [plain, .., monday, tuesday] = office.send(Server.menus.board(march(15))).dishes else never
     expect office.send(Server.menus.copies(march(15), monday.id)).map(it => it.dish) == [tuesday]
@@ -189,7 +179,7 @@ test "of two coordinators who correct all the soups at once, just one succeeds" 
     office = serve_soups()
     foods = ["celery", "carrot"]
     corrections = List.filled_by(2, i => {
-      soup = soup_on(office, [0, 1][i])
+      soup = dish_named(office, "Lentil soup", day: [0, 1][i])
       ticked = Seen.of(office.send(Server.menus.copies(next_week, soup.id)))
       change = Edit.of(soup.recipe, recipe("Lentil soup", 1, foods[i]))
       Server.menus.correct_dish(next_week, soup.id, ticked, change)

@@ -3,8 +3,9 @@ import calls { Edit }
 import server/scenarios
 import ../../share/senior { Profile }
 import ../account { signed_in }
-import ../helpers/calling { add_senior }
-import ../helpers/samples { dish_named, next_week, no_copies, recipe, walter }
+import ../helpers/dishes { dish_named, no_copies }
+import ../helpers/samples { next_week, recipe, walter }
+import ../helpers/senior_list { add_senior }
 import ../main { play }
 import ../menus
 import ../seniors

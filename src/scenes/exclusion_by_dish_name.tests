@@ -7,12 +7,13 @@ import ../../share/food { Diet, Dish, Menu, Recipe }
 import ../../share/senior { Profile }
 import ../../share/weeks { every_day }
 import ../account { signed_in }
-import ../helpers/calling { fresh, sheet }
+import ../helpers/beginnings { plain_menu_with }
+import ../helpers/calling { confirm_others_on, days_offering, fresh, sheet }
+import ../helpers/cooking { other_portions }
+import ../helpers/dishes { correct, dish_named, remove_dish }
 import ../helpers/earlier_release { EarlierState, play_on }
-import ../helpers/plain_menu {
-  add_excluding, confirm_others_on, days_offering, other_portions, plain_menu_with,
-}
-import ../helpers/samples { dish_named, next_week, no_copies, recipe, walter }
+import ../helpers/samples { next_week, recipe, walter }
+import ../helpers/senior_list { add_senior }
 import ../kitchen
 import ../main { play }
 import ../menus
@@ -24,8 +25,8 @@ with scenarios
 test "someone who excludes fish can't have a Fish pie that lists only cod" {
   play(() => {
     office = plain_menu_with([(4, "Fish pie", "cod, potato")])
-    rose = add_excluding(office, "Rose", ["fish"])
-    expect days_offering(office, rose, next_week, "Fish pie").is_empty()
+    rose = add_senior(office, "Rose", excluded: ["fish"])
+    expect days_offering(office, rose, "Fish pie").is_empty()
     expect office.send(
       Server.orders.pick(fresh(office, rose), dish_named(office, "Fish pie"))
     ) fails e and e.message.contains("isn't on offer")
@@ -35,7 +36,7 @@ test "someone who excludes fish can't have a Fish pie that lists only cod" {
 test "her call and her form both give the name as the reason" with test_tabs {
   play(() => {
     office = plain_menu_with([(0, "Fish pie", "cod, potato")])
-    rose = add_excluding(office, "Rose", ["fish"])
+    rose = add_senior(office, "Rose", excluded: ["fish"])
     call = office.open_tab("/calls/{next_week}/{rose}")
     call.click("1 dish isn't offered")
     expect call.texts(css(".withheld")) == ["Fish pie has “fish” in its name."]
@@ -48,9 +49,8 @@ test "her call and her form both give the name as the reason" with test_tabs {
 test "if a name leaves her nothing on a day, the reason says so" {
   play(() => {
     office = plain_menu_with([(4, "Fish pie", "cod, potato")])
-    rose = add_excluding(office, "Rose", ["fish"])
-    plain = office.send(Server.menus.board(next_week)).dishes[4]
-    office.send(Server.menus.remove_dish(next_week, Seen.of(plain)))
+    rose = add_senior(office, "Rose", excluded: ["fish"])
+    remove_dish(office, "Plain", day: 4)
     expect sheet(office, rose).obstacle
       == "Every dish on Friday has an excluded ingredient or name."
   })
@@ -75,23 +75,17 @@ test "a Fish pie that the last release confirmed for her is a call back once thi
   })
 }
 
-fn rename(office: TestClient, from: Str, to: Str) {
-  dish = dish_named(office, from)
-  change = Edit.of(dish.recipe, Recipe { ..dish.recipe, name: to })
-  _ = office.send(Server.menus.correct_dish(next_week, dish.id, no_copies(), change))
-}
-
 test "renaming her dinner takes it back, or warns the kitchen if the week has begun" {
   play(() => {
     office = plain_menu_with([(4, "Cod pie", "cod, potato")])
-    rose = add_excluding(office, "Rose", ["fish"])
+    rose = add_senior(office, "Rose", excluded: ["fish"])
     confirm_others_on(office, rose, [4])
-    rename(office, "Cod pie", "Fish pie")
+    correct(office, "Cod pie", recipe("Fish pie", 1, "cod, potato"))
     expect sheet(office, rose).status is :call_back and other_portions(office, 4) == 0
-    rename(office, "Fish pie", "Cod pie")
+    correct(office, "Fish pie", recipe("Cod pie", 1, "cod, potato"))
     expect sheet(office, rose).status is :confirmed and other_portions(office, 4) == 1
     wait(168h)
-    rename(office, "Cod pie", "Fish pie")
+    correct(office, "Cod pie", recipe("Fish pie", 1, "cod, potato"))
     expect office.send(Server.kitchen.sheet(next_week)).warnings
       == ["Don't send Friday's Fish pie to Rose. It has “fish” in its name."]
   })

@@ -8,13 +8,14 @@ import ../../share/weeks { Day, every_day }
 import ../account { joined, signed_in }
 import ../food_groups
 import ../group_board
-import ../helpers/calling { correct, fresh, set_diet, set_paused, sheet }
-import ../helpers/dairy {
-  add_group, clear, dairy_and, defined, having, latest, offered, put_in, reasons, redefine,
-}
+import ../helpers/beginnings { dairy_and }
+import ../helpers/calling { confirm_others_on, days_offering, fresh, offered, reasons, sheet }
+import ../helpers/cooking { portions }
+import ../helpers/dishes { correct, dish_named, remove_dish, serve }
 import ../helpers/earlier_release { EarlierState, play_on }
-import ../helpers/plain_menu { add_excluding, confirm_others_on, days_offering, serve }
-import ../helpers/samples { dish_named, march, next_week, recipe, walter }
+import ../helpers/groups { add_group, clear, defined, having, latest, put_in, redefine }
+import ../helpers/samples { march, next_week, recipe, walter }
+import ../helpers/senior_list { add_senior, set_diet, set_paused }
 import ../kitchen
 import ../main { play }
 import ../menus
@@ -40,17 +41,18 @@ test "either of a group's names rules out its foods, and any other word only its
     expect office.send(
       Server.orders.pick(fresh(office, rose), dish_named(office, "Omelette"))
     ) fails e and e.message.contains("isn't on offer")
-    expect offered(office, add_excluding(office, "Mo", ["milk"]), 0) == ["Plain", "Egg fried rice"]
-    expect reasons(office, add_excluding(office, "Bo", ["butter"]), 0)
+    expect offered(office, add_senior(office, "Mo", excluded: ["milk"]), 0)
+      == ["Plain", "Egg fried rice"]
+    expect reasons(office, add_senior(office, "Bo", excluded: ["butter"]), 0)
       == ["Butter rice has “butter” in its name"]
-    expect offered(office, add_excluding(office, "Al", []), 0).size == 5
+    expect offered(office, add_senior(office, "Al"), 0).size == 5
   })
 }
 
 test "an ingredient is withheld until it's cleared, and then in every week" {
   play(() => {
     (office, id, rose) = dairy_and([(4, "Saag", "spinach, paneer")])
-    expect offered(office, add_excluding(office, "Al", []), 4) == ["Plain", "Saag"]
+    expect offered(office, add_senior(office, "Al"), 4) == ["Plain", "Saag"]
     expect reasons(office, rose, 4)
       == ["Saag has spinach and paneer, which haven't been checked for dairy"]
     put_in(office, id, "paneer")
@@ -59,7 +61,7 @@ test "an ingredient is withheld until it's cleared, and then in every week" {
     serve(office, next_week, 4, "Green rice", "Spinach, rice")
     expect offered(office, rose, 4) == ["Plain", "Green rice"]
     for day in every_day { serve(office, march(15), day, "Greens", "SPINACH") }
-    expect days_offering(office, rose, march(15), "Greens").size == 7
+    expect days_offering(office, rose, "Greens", week: march(15)).size == 7
 
     redefine(office, id, defined("dairy, milk", "butter, cheddar"))
     expect reasons(office, rose, 4) == ["Saag has paneer, which hasn't been checked for dairy"]
@@ -87,10 +89,11 @@ test "a clearance lets through just that ingredient or name, until a new food ma
     clear(office, id, :ingredient("butter beans"))
     clear(office, id, :ingredient("coconut milk"))
     expect offered(office, rose, 1) == ["Plain", "Stew", "Curry"]
-    expect offered(office, add_excluding(office, "Mo", ["milk"]), 1) == ["Plain", "Stew", "Curry"]
+    expect offered(office, add_senior(office, "Mo", excluded: ["milk"]), 1)
+      == ["Plain", "Stew", "Curry"]
     clear(office, id, :dish_name("Butter bean pie"))
     expect offered(office, rose, 1) == ["Plain", "Stew", "Butter bean pie", "Curry"]
-    expect offered(office, add_excluding(office, "Co", ["dairy", "coconut"]), 1)
+    expect offered(office, add_senior(office, "Co", excluded: ["dairy", "coconut"]), 1)
       == ["Plain", "Stew", "Butter bean pie"]
     expect clear(office, id, :ingredient("Butter")) fails e and e.message.contains("own foods")
     redefine(office, id, defined("dairy, milk", "butter, cheddar, coconut"))
@@ -105,7 +108,7 @@ test "an exclusion goes by every group that it names, and a clearance counts for
     _ = add_group(office, "fish, seafood", "salmon", cleared: "water, prawns")
     _ = add_group(office, "shellfish, seafood", "prawns", cleared: "water, salmon")
     offers = ["seafood", "fish", "shellfish", "fish sauce"].map(
-      word => offered(office, add_excluding(office, word, [word]), 0).join(", ")
+      word => offered(office, add_senior(office, word, excluded: [word]), 0).join(", ")
     )
     expect offers
       == ["Plain", "Plain, Stir fry", "Plain, Poached fillet", "Plain, Poached fillet, Stir fry"]
@@ -114,16 +117,11 @@ test "an exclusion goes by every group that it names, and a clearance counts for
   })
 }
 
-fn remove_plain(office: TestClient, day: Day) {
-  plain = office.send(Server.menus.board(next_week)).dishes[day]
-  office.send(Server.menus.remove_dish(next_week, Seen.of(plain)))
-}
-
 test "the salt that's kept for other days goes by the groups too" {
   play(() => {
     (office, id, rose) = dairy_and([(1, "Pilau", "rice")])
     set_diet(office, rose, Diet { excluded: ["Dairy"], salt_limit: 8 })
-    remove_plain(office, 1)
+    remove_dish(office, "Plain", day: 1)
     office.send(Server.menus.add_dish(next_week, 0, recipe("Baked potato", 2, "potato")))
     office.send(Server.menus.add_dish(next_week, 1, recipe("Chips", 2, "potato")))
     expect offered(office, rose, 0) == ["Plain", "Baked potato"]
@@ -136,7 +134,7 @@ test "the salt that's kept for other days goes by the groups too" {
 test "if a group leaves her nothing on a day, the reason gives a dish that checking could free" {
   play(() => {
     (office, id, rose) = dairy_and([(1, "Omelette", "cheddar"), (1, "Soup", "stock")])
-    remove_plain(office, 1)
+    remove_dish(office, "Plain", day: 1)
     expect sheet(office, rose).status is :nothing_fits
     expect sheet(office, rose).obstacle
       == "Every dish on Tuesday is ruled out. For example, Soup has stock, which hasn't been checked for dairy."
@@ -146,16 +144,12 @@ test "if a group leaves her nothing on a day, the reason gives a dish that check
   })
 }
 
-fn portions(office: TestClient) -> Int {
-  office.send(Server.kitchen.sheet(next_week)).totals.sum(total => total.portions)
-}
-
 test "a new ingredient in her dinner is a call back, until it's cleared" {
   play(() => {
     (office, id, rose) = dairy_and([(3, "Egg fried rice", "eggs, rice")])
     confirm_others_on(office, rose, [3])
     expect portions(office) == 7
-    correct(office, recipe("Egg fried rice", 1, "eggs, rice, stock"))
+    correct(office, "Egg fried rice", recipe("Egg fried rice", 1, "eggs, rice, stock"))
     expect sheet(office, rose).status is :call_back and portions(office) == 0
     if each(true, false) {
       clear(office, id, :ingredient("stock"))
@@ -179,7 +173,7 @@ test "once the week has begun, an unchecked ingredient holds her dinner until it
     (office, id, rose) = dairy_and([(3, "Egg fried rice", "eggs, rice")])
     confirm_others_on(office, rose, [3])
     wait(216h)
-    correct(office, recipe("Egg fried rice", 1, "eggs, rice, stock"))
+    correct(office, "Egg fried rice", recipe("Egg fried rice", 1, "eggs, rice, stock"))
     expect held_days(office) == [3] and portions(office) == 7
     expect office.send(Server.kitchen.sheet(next_week)).warnings == [
       "Don't send Thursday's Egg fried rice to Rose. It has stock, which hasn't been checked for dairy.",

@@ -5,8 +5,10 @@ import server/scenarios { TestClient, wait }
 import ../../share/food { Diet }
 import ../../share/weeks { every_day }
 import ../account { joined, signed_in }
-import ../helpers/calling { add_senior, choose, fresh, set_diet, sheet }
-import ../helpers/samples { dish_named, next_week, recipe }
+import ../helpers/calling { choose, fresh, sheet }
+import ../helpers/dishes { dish_named }
+import ../helpers/samples { next_week, recipe }
+import ../helpers/senior_list { add_senior, set_diet }
 import ../kitchen
 import ../main { play }
 import ../menus
@@ -16,7 +18,7 @@ import ../seniors
 with scenarios
 
 // Enters next week's menu. Returns the coordinator and the volunteer Ann.
-fn set_up() -> (TestClient, TestClient) {
+fn serve_broths_and_more() -> (TestClient, TestClient) {
   office = signed_in("admin")
   for day in every_day {
     office.send(Server.menus.add_dish(next_week, day, recipe("Broth {day}", 1, "water")))
@@ -45,7 +47,7 @@ fn add_rose(office: TestClient, excluded: Str) -> BrowserTab {
 
 test "exclusions that are copied from a letter count on her form and in her call" with test_tabs {
   play(() => {
-    (office, ann) = set_up()
+    (office, ann) = serve_broths_and_more()
     form = add_rose(office, "chillies, goats cheese, eggs.")
     expect form.texts(css("td .badge")) == ["chillies", "goats cheese", "eggs."]
 
@@ -74,7 +76,7 @@ const refusal = "An exclusion needs a letter or a digit. Leave the field empty i
 
 test "a dash for no exclusions is refused, and an empty field excludes nothing" with test_tabs {
   play(() => {
-    (office, ann) = set_up()
+    (office, ann) = serve_broths_and_more()
     form = add_rose(office, "-")
     expect form.is_visible(refusal) and office.send(Server.seniors.list()).is_empty()
     expect form.texts(css("small.warning")) == ["“-” has no letter or digit. Please remove it."]
@@ -87,7 +89,7 @@ test "a dash for no exclusions is refused, and an empty field excludes nothing" 
 
 test "an edit that adds a question mark is refused, and saves nothing" with test_tabs {
   play(() => {
-    (office, _) = set_up()
+    (office, _) = serve_broths_and_more()
     form = add_rose(office, "chillies, goats cheese, eggs.")
     before = office.send(Server.seniors.list())
     form.click("Edit Rose")
@@ -101,7 +103,7 @@ test "an edit that adds a question mark is refused, and saves nothing" with test
 test "two foods in one exclusion are refused, since it would catch neither" with test_tabs {
   typed = each("eggs/chillies", `"eggs, chillies"`)
   play(() => {
-    (office, ann) = set_up()
+    (office, ann) = serve_broths_and_more()
     form = add_rose(office, typed)
     expect office.send(Server.seniors.list()).is_empty()
     expect form.has_text(css("dialog [role=alert]"), "Enter each food by itself")
@@ -130,7 +132,7 @@ fn hotpots(office: TestClient) -> Int? {
 
 test "excluding chillies takes back a confirmed dish with chilli powder" {
   play(() => {
-    (office, ann) = set_up()
+    (office, ann) = serve_broths_and_more()
     walter = order_hotpot(office, ann)
     expect hotpots(office) == 1
     set_diet(office, walter, Diet { excluded: ["chillies"], salt_limit: 20 })
@@ -140,7 +142,7 @@ test "excluding chillies takes back a confirmed dish with chilli powder" {
 
 test "excluding chillies once the week has begun warns the kitchen of chilli powder" {
   play(() => {
-    (office, ann) = set_up()
+    (office, ann) = serve_broths_and_more()
     walter = order_hotpot(office, ann)
     wait(168h)
     set_diet(office, walter, Diet { excluded: ["chillies"], salt_limit: 20 })

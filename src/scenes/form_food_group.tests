@@ -3,10 +3,11 @@ import test_tabs { BrowserTab, css }
 import server/scenarios { wait }
 import ../account { signed_in }
 import ../group_board { lists }
-import ../helpers/calling { set_paused, sheet }
-import ../helpers/dairy { add_group, board, clear, dairy_and, having }
+import ../helpers/beginnings { dairy_and }
+import ../helpers/calling { sheet }
 import ../helpers/earlier_release { play_on }
-import ../helpers/plain_menu { add_excluding }
+import ../helpers/groups { add_group, board, clear, having }
+import ../helpers/senior_list { add_senior, set_paused }
 import ../main { play }
 import ./exclusion_by_group { last_release }
 
@@ -55,7 +56,7 @@ test "the form's save is refused once if someone else has changed only a clearan
 test "before a name is removed, the form names whoever excludes it, and asks" with test_tabs {
   play(() => {
     (office, id, _) = dairy_and([])
-    set_paused(office, add_excluding(office, "Mo", ["MILK"]), true)
+    set_paused(office, add_senior(office, "Mo", excluded: ["MILK"]), true)
     (tab, before) = (office.open_tab("/groups/{id}"), board(office, id))
     for button in ["Edit names and foods", "Remove: milk"] { tab.click(button) }
     tab.type("Foods", "cream,")
@@ -66,7 +67,7 @@ test "before a name is removed, the form names whoever excludes it, and asks" wi
     expect board(office, id) == before and tab.is_visible("Remove: cream")
 
     tab.click("Save")
-    _ = add_excluding(office, "Al", ["milk"])
+    _ = add_senior(office, "Al", excluded: ["milk"])
     tab.click("Remove")
     expect board(office, id) == before
     expect tab.is_visible("Nothing was saved, because Al now excludes it too. Please try again.")

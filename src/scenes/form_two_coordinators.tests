@@ -2,8 +2,10 @@
 import test_tabs { css }
 import server/scenarios { wait }
 import ../../share/food { Diet }
-import ../helpers/calling { correct, set_diet, set_up }
+import ../helpers/beginnings { set_up }
+import ../helpers/dishes { correct }
 import ../helpers/samples { recipe }
+import ../helpers/senior_list { set_diet }
 import ../main { play }
 
 with scenarios
@@ -46,7 +48,7 @@ test "each form names the saved foods that it would remove, whenever they came" 
     }
 
     theirs = recipe("Lentil soup", 1, "eggs, milk, wheat")
-    correct(office, theirs)
+    correct(office, "Lentil soup", theirs)
     set_diet(office, edith, Diet { excluded: theirs.ingredients, salt_limit: 9 })
     wait(10s)
     expect tab.texts(css("small.warning")) == ["Saving this list would remove eggs, wheat."]

@@ -2,9 +2,11 @@
 import test_tabs { BrowserTab, css }
 import server/scenarios { TestClient }
 import ../group_board
-import ../helpers/dairy { add_group, board, offered }
-import ../helpers/plain_menu { add_excluding, plain_menu_with }
-import ../helpers/samples { dish_named }
+import ../helpers/beginnings { plain_menu_with }
+import ../helpers/calling { offered }
+import ../helpers/dishes { dish_named }
+import ../helpers/groups { add_group, board }
+import ../helpers/senior_list { add_senior }
 import ../main { play }
 import ../seniors
 
@@ -159,7 +161,7 @@ test "a form saves the foods that were typed or chosen, and no others" (
   set_time_limit(120s)
   play(() => {
     office = plain_menu_with([(0, "Omelette", "egg"), (1, "Buffet", suggestible)])
-    _ = add_excluding(office, "Rose", ["egg"])
+    _ = add_senior(office, "Rose", excluded: ["egg"])
     group = add_group(office, "egg", "egg")
     tab = office.open_tab(match field {
       :excluded => "/seniors"

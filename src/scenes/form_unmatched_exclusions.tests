@@ -3,9 +3,9 @@ import test_tabs { BrowserTab, css }
 import server/scenarios { TestClient, wait }
 import ../../share/food { Diet }
 import ../account { signed_in }
-import ../helpers/calling { set_diet }
-import ../helpers/dairy { add_group }
-import ../helpers/plain_menu { add_excluding, plain_menu_with }
+import ../helpers/beginnings { plain_menu_with }
+import ../helpers/groups { add_group }
+import ../helpers/senior_list { add_senior, set_diet }
 import ../main { play }
 import ../seniors
 
@@ -63,7 +63,7 @@ test "each form asks about just the new exclusions that catch nothing, however t
   (is_new, is_slow) = (each(true, false), each(false, true))
   play(() => {
     office = serve_eggs_and_milk()
-    if not is_new { _ = add_excluding(office, "Rose", ["kiwi"]) }
+    if not is_new { _ = add_senior(office, "Rose", excluded: ["kiwi"]) }
     before = saved_exclusions(office)
     tab = office.open_tab("/seniors")
     if is_slow { tab.set_network(:late_request(3s)) }
@@ -91,7 +91,7 @@ test "each form asks about just the new exclusions that catch nothing, however t
 test "an exclusion that's added elsewhere while the question is open isn't erased" with test_tabs {
   play(() => {
     office = serve_eggs_and_milk()
-    rose = add_excluding(office, "Rose", [])
+    rose = add_senior(office, "Rose")
     tab = office.open_tab("/seniors")
     tab.click("Edit Rose")
     tab.type("Excluded ingredients", "kiwi,")
@@ -107,7 +107,7 @@ test "after going back from the question, the page still asks before it's left" 
   is_new = each(true, false)
   play(() => {
     office = serve_eggs_and_milk()
-    _ = add_excluding(office, "Al", [])
+    _ = add_senior(office, "Al")
     tab = office.open_tab("/account")
     tab.click("Seniors")
     if is_new { fill_in_rose(tab) } else { tab.click("Edit Al") }
@@ -127,7 +127,7 @@ test "the form suggests the groups' names, and doesn't ask about one even with n
       _ = add_group(office, names, "")
     }
 
-    if not is_new { _ = add_excluding(office, "Rose", []) }
+    if not is_new { _ = add_senior(office, "Rose") }
     tab = office.open_tab("/seniors")
     if is_new { fill_in_rose(tab) } else { tab.click("Edit Rose") }
     tab.type("Excluded ingredients", "s")

@@ -2,9 +2,10 @@
 import test_tabs { BrowserTab, css }
 import server/scenarios { TestClient }
 import ../../share/food { Ingredients }
-import ../helpers/calling { choose, plain_week, set_up, sheet }
-import ../helpers/plain_menu { add_excluding, plain_menu_with }
-import ../helpers/samples { next_week }
+import ../helpers/beginnings { plain_menu_with, set_up }
+import ../helpers/calling { choose, sheet }
+import ../helpers/samples { next_week, plain_week }
+import ../helpers/senior_list { add_senior }
 import ../main { play }
 import ../seniors
 
@@ -50,7 +51,7 @@ const exclusions = "Excluded ingredients"
 // Returns the coordinator, and her tab, which has come from Calls to Seniors.
 fn reach_seniors(roses_exclusions: Ingredients = []) -> (TestClient, BrowserTab) {
   office = plain_menu_with([(0, "Risotto", "rice, peas")])
-  _ = add_excluding(office, "Rose", roses_exclusions)
+  _ = add_senior(office, "Rose", excluded: roses_exclusions)
   tab = office.open_tab("/")
   tab.click("Seniors")
   (office, tab)

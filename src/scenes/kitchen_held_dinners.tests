@@ -2,9 +2,10 @@
 import test_tabs { BrowserTab, css }
 import server/scenarios { TestClient, wait }
 import ../../share/food { Diet }
-import ../helpers/calling { set_diet, set_paused }
-import ../helpers/plain_menu { add_excluding, confirm_others_on, plain_menu_with }
+import ../helpers/beginnings { plain_menu_with }
+import ../helpers/calling { confirm_others_on }
 import ../helpers/samples { next_week }
+import ../helpers/senior_list { add_senior, set_diet, set_paused }
 import ../kitchen
 import ../main { play }
 
@@ -16,7 +17,7 @@ fn reach_wednesday() -> (TestClient, Text, Text) {
     (1, "Cheese omelette", "eggs, cheese"),
     (3, "Shepherd's pie", "lamb, potato"),
   ])
-  (edith, al) = (add_excluding(office, "Edith", []), add_excluding(office, "Al", []))
+  (edith, al) = (add_senior(office, "Edith"), add_senior(office, "Al"))
   for id in [copy edith, copy al] { confirm_others_on(office, id, [1, 3]) }
   wait(216h)
   (office, edith, al)

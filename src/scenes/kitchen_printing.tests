@@ -2,9 +2,10 @@
 import test_tabs { BoundingBox, BrowserTab, css }
 import server/scenarios { TestClient, wait }
 import ../../share/senior { Profile }
-import ../helpers/calling { set_paused }
-import ../helpers/plain_menu { add_excluding, confirm_others_on, plain_menu_with }
-import ../helpers/samples { next_week, walter }
+import ../helpers/beginnings { plain_menu_with }
+import ../helpers/calling { confirm_others_on }
+import ../helpers/samples { next_week }
+import ../helpers/senior_list { add_senior, set_paused }
 import ../main { play }
 import ../seniors
 
@@ -18,7 +19,7 @@ table Paper   | width: Int {
 
 // She has Monday's dish that isn't Plain. Returns her id.
 fn add_confirmed(office: TestClient, name: Str, phone: Str) -> Text {
-  id = office.send(Server.seniors.add(Profile { ..walter(), name, phone }))
+  id = add_senior(office, name, phone: phone)
   confirm_others_on(office, id, [0])
   id
 }
@@ -67,7 +68,7 @@ test "the longest names, phones and dinners are printed whole, each within its o
     office = plain_menu_with([(0, longest, "chicken")])
     phones = ["8".repeat(30), "9".repeat(30)]
     ids = phones.map(phone => add_confirmed(office, longest, phone))
-    _ = add_excluding(office, longest, [])
+    _ = add_senior(office, longest)
     wait(168h)
     set_paused(office, ids[1], true)
 

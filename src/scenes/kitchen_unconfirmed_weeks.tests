@@ -3,23 +3,17 @@ import calls { Seen }
 import test_tabs { BrowserTab, css }
 import server/scenarios { TestClient, wait }
 import ../../share/food { Diet }
-import ../helpers/calling { fresh, set_diet, set_paused, sheet }
-import ../helpers/plain_menu { add_excluding, confirm_others_on, plain_menu_with }
-import ../helpers/samples { dish_named, march, next_week }
+import ../helpers/beginnings { plain_menu_with }
+import ../helpers/calling { choose, confirm_others_on, fresh }
+import ../helpers/dishes { remove_dish }
+import ../helpers/samples { march, next_week }
+import ../helpers/senior_list { add_senior, set_diet, set_paused }
 import ../kitchen
 import ../main { play }
 import ../menus
 import ../orders
 
 with scenarios
-
-fn pick_monday(office: TestClient, id: Str) {
-  office.send(Server.orders.pick(fresh(office, id), sheet(office, id).days[0].offers[0]))
-}
-
-fn remove_stew(office: TestClient) {
-  office.send(Server.menus.remove_dish(next_week, Seen.of(dish_named(office, "Stew"))))
-}
 
 fn warning_for(name: Str) -> Text {
   "{name}'s week isn't confirmed, so no dinners are coming. Please phone them."
@@ -35,12 +29,12 @@ test "the sheet warns of a missed call back and an unfinished call, until the we
   play(() => {
     office = plain_menu_with([(4, "Stew", "beef")])
     [_, bea, cy, rose] =
-      ["Al", "Bea", "Cy", "Rose"].map(name => add_excluding(office, name, [])) else never
+      ["Al", "Bea", "Cy", "Rose"].map(name => add_senior(office, name)) else never
     confirm_others_on(office, rose, [4])
-    for id in [copy bea, copy cy] { pick_monday(office, id) }
+    for id in [copy bea, copy cy] { choose(office, id, ["Plain"], day: 0) }
     office.send(Server.orders.set_skipped(fresh(office, cy), true))
     wait(until_sunday_evening)
-    remove_stew(office)
+    remove_dish(office, "Stew")
     wait(12h)
 
     tab = office.open_tab("/kitchen?week={next_week}")
@@ -73,7 +67,7 @@ test "the sheet warns of a missed call back and an unfinished call, until the we
 test "someone who was paused over Sunday midnight is warned of once she's resumed" with test_tabs {
   play(() => {
     office = plain_menu_with([])
-    rose = add_excluding(office, "Rose", [])
+    rose = add_senior(office, "Rose")
     confirm_others_on(office, rose, [])
     wait(until_sunday_evening)
     set_paused(office, rose, true)
@@ -92,8 +86,8 @@ test "a dinner that mustn't go is warned of first, and the screens point to both
     with test_tabs {
   play(() => {
     office = plain_menu_with([(4, "Stew", "beef")])
-    (bea, rose) = (add_excluding(office, "Bea", []), add_excluding(office, "Rose", []))
-    pick_monday(office, bea)
+    (bea, rose) = (add_senior(office, "Bea"), add_senior(office, "Rose"))
+    choose(office, bea, ["Plain"], day: 0)
     confirm_others_on(office, rose, [4])
     expect office.send(Server.kitchen.sheet(next_week)).warnings.is_empty()
     wait(168h)

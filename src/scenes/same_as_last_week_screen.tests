@@ -3,12 +3,11 @@ import test_tabs { BrowserTab, css }
 import server/scenarios { TestClient, kill, start, wait }
 import ../../share/weeks { every_day }
 import ../account { joined }
-import ../helpers/plain_menu { serve }
-import ../helpers/samples { march, recipe }
-import ../helpers/two_weeks {
-  dinners, first_week, pick_on, portions, remove_dish, replace_dish, rose_and_two_weeks,
-  second_week, seen, sheet_for, usual,
-}
+import ../helpers/beginnings { rose_and_two_weeks, usual }
+import ../helpers/calling { choose, chosen_by_day, fresh, sheet }
+import ../helpers/cooking { portions }
+import ../helpers/dishes { correct, remove_dish, serve }
+import ../helpers/samples { march, next_week, recipe, week_after }
 import ../main { play }
 import ../menus
 import ../orders
@@ -21,7 +20,7 @@ const filled_all =
   "Filled Monday, Tuesday, Wednesday, Thursday, Friday, Saturday, and Sunday from last week."
 
 fn open_call(caller: TestClient, id: Str) -> BrowserTab {
-  caller.open_tab("/calls/{second_week}/{id}")
+  caller.open_tab("/calls/{week_after}/{id}")
 }
 
 fn notice(tab: BrowserTab) -> List<Text> { tab.texts(css(".repeated p")) }
@@ -35,9 +34,9 @@ test "one press fills her week, which the kitchen gets once it's confirmed" with
     tab.click(button)
     expect notice(tab) == [filled_all] and not tab.is_visible(button)
     expect read_back(tab) == usual and tab.texts(css(".salt strong"))[0] == "7 g"
-    expect tab.is_visible("In progress") and portions(office, second_week) == 0
+    expect tab.is_visible("In progress") and portions(office, week: week_after) == 0
     tab.click("Confirm the week")
-    expect portions(office, second_week) == 7
+    expect portions(office, week: week_after) == 7
   })
 }
 
@@ -61,21 +60,22 @@ const tuesday_is_open = "Tuesday is still open. Last week it was Fish pie."
 test "a dish that has moved leaves its day open, and a second press saves nothing" with test_tabs {
   play(() => {
     (office, ann, rose) = rose_and_two_weeks()
-    replace_dish(office, "Soup", recipe("SOUP!", 1))
-    remove_dish(office, "Fish pie", 1)
-    serve(office, second_week, 2, "Fish pie", "cod")
+    correct(office, "Soup", recipe("SOUP!", 1), week: week_after)
+    remove_dish(office, "Fish pie", day: 1, week: week_after)
+    serve(office, week_after, 2, "Fish pie", "cod")
     tab = open_call(ann, rose)
     tab.double_click(button)
     filled = "Filled Monday, Wednesday, Thursday, Friday, Saturday, and Sunday from last week."
     expect notice(tab) == [filled, tuesday_is_open] and tab.is_visible("Tuesday, Mar 16")
-    expect dinners(ann, rose) == ["SOUP!", "", "Plain", "Plain", "Stew", "Plain", "Plain"]
+    expect chosen_by_day(ann, rose, week: week_after)
+      == ["SOUP!", "", "Plain", "Plain", "Stew", "Plain", "Plain"]
 
-    before = sheet_for(ann, rose)
+    before = sheet(ann, rose, week: week_after)
     tab.click(css("[role=tab]:last-child"))
     tab.click(button)
     nothing = "No day was filled from last week."
     expect notice(tab) == [nothing, tuesday_is_open] and tab.is_visible("Tuesday, Mar 16")
-    expect sheet_for(ann, rose) == before
+    expect sheet(ann, rose, week: week_after) == before
     tab.click("Pick Plain")
     expect notice(tab) == [nothing] and tab.is_enabled("Confirm the week")
   })
@@ -84,8 +84,8 @@ test "a dish that has moved leaves its day open, and a second press saves nothin
 test "each day that's left open is named with last week's dinner until it's picked" with test_tabs {
   play(() => {
     (office, ann, rose) = rose_and_two_weeks()
-    replace_dish(office, "Fish pie", recipe("Fish pie", 30))
-    remove_dish(office, "Stew", 4)
+    correct(office, "Fish pie", recipe("Fish pie", 30), week: week_after)
+    remove_dish(office, "Stew", day: 4, week: week_after)
     tab = open_call(ann, rose)
     tab.click(button)
     friday_is_open = "Friday is still open. Last week it was Stew."
@@ -101,18 +101,21 @@ test "there's no button unless last week is confirmed and this one has a day to 
     with test_tabs {
   play(() => {
     (office, ann, rose) = rose_and_two_weeks()
-    var week = second_week
+    var week = week_after
     match each(Bar.all) {
-      :first_skipped => ann.send(Server.orders.set_skipped(seen(ann, rose, week: first_week), true))
+      :first_skipped => ann.send(Server.orders.set_skipped(fresh(ann, rose), true))
       :first_in_progress => for is_skipped in [true, false] {
-        ann.send(Server.orders.set_skipped(seen(ann, rose, week: first_week), is_skipped))
+        ann.send(Server.orders.set_skipped(fresh(ann, rose), is_skipped))
       }
       :no_first_order => {
         week = march(22)
-        office.send(Server.menus.copy_week(week, first_week))
+        office.send(Server.menus.copy_week(week, next_week))
       }
-      :second_skipped => ann.send(Server.orders.set_skipped(seen(ann, rose), true))
-      :second_full => for day in every_day { pick_on(ann, rose, day, "Plain") }
+      :second_skipped =>
+        ann.send(Server.orders.set_skipped(fresh(ann, rose, week: week_after), true))
+      :second_full => for day in every_day {
+        choose(ann, rose, ["Plain"], day: day, week: week_after)
+      }
     }
 
     tab = ann.open_tab("/calls/{week}/{rose}")
@@ -132,10 +135,11 @@ test "after a restart, another volunteer swaps a dinner and confirms" with test_
     expect read_back(second) == usual
     second.click(css("[role=tab]:nth-child(5)"))
     for label in ["Pick Plain", "Confirm the week"] { second.click(label) }
-    expect dinners(bo, rose) == ["Soup", "Fish pie", "Plain", "Plain", "Plain", "Plain", "Plain"]
-    expect sheet_for(bo, rose, week: first_week).status is :confirmed
-    expect dinners(bo, rose, week: first_week) == usual
-    expect portions(office, first_week) == 7 and portions(office, second_week) == 7
+    expect chosen_by_day(bo, rose, week: week_after)
+      == ["Soup", "Fish pie", "Plain", "Plain", "Plain", "Plain", "Plain"]
+    expect sheet(bo, rose).status is :confirmed
+    expect chosen_by_day(bo, rose) == usual
+    expect portions(office) == 7 and portions(office, week: week_after) == 7
   })
 }
 
@@ -146,7 +150,7 @@ test "a press whose reply is lost is saved once, and still says what it filled" 
     tab.set_network(each(:lost_request(1), :lost_reply(1), :repeat(5s)))
     tab.click(button)
     wait(45s)
-    expect sheet_for(ann, rose).version.revision == 1
+    expect sheet(ann, rose, week: week_after).version.revision == 1
     expect notice(tab) == [filled_all] and read_back(tab) == usual
   })
 }
@@ -158,14 +162,14 @@ test "a press is refused if someone else's save came first" with test_tabs {
     tab.set_network(:late_request(2s))
     tab.click(button)
     if each(true, false) {
-      pick_on(office, rose, 1, "Plain")
+      choose(office, rose, ["Plain"], day: 1, week: week_after)
     } else {
-      office.send(Server.orders.set_skipped(seen(office, rose, week: first_week), true))
+      office.send(Server.orders.set_skipped(fresh(office, rose), true))
     }
 
-    before = sheet_for(ann, rose)
+    before = sheet(ann, rose, week: week_after)
     wait(10s)
     expect tab.has_text(css("body"), "That wasn't saved, because")
-    expect notice(tab).is_empty() and sheet_for(ann, rose) == before
+    expect notice(tab).is_empty() and sheet(ann, rose, week: week_after) == before
   })
 }
