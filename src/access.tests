@@ -3,15 +3,15 @@ import calls { Edit, Seen }
 import server/access_test { Customer }
 import server/scenarios { TestClient, anonymous }
 import server/two_worlds
-import ./account { joined, signed_in }
 import ./call_sheet
+import ./helpers/accounts { invited, joined, signed_in }
 import ./helpers/dishes { no_copies }
 import ./helpers/samples { edith, next_week, sample_menu, walter }
 import ./helpers/senior_list { add_senior, set_paused }
 import ./main { play }
 import ./menus
 import ./orders
-import ./people { invited }
+import ./people
 import ./senior_week { Version }
 import ./seniors
 

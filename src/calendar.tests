@@ -1,7 +1,8 @@
 // When a week begins, and the charity's time zone.
 import test_tabs { open_blank_tab }
 import server/scenarios { wait }
-import ./account { sign_in_by_form, signed_in }
+import ./helpers/accounts { signed_in }
+import ./helpers/pages { sign_in_by_form }
 import ./helpers/samples { next_week }
 import ./main { play }
 import ./menus

@@ -1,7 +1,6 @@
 // What a coordinator's change, or a start, does to the weeks that are confirmed.
-import calls { Edit, Seen }
 import server/scenarios { TestClient, kill, move_clock, start, wait }
-import ../share/food { Diet, Grams, Recipe }
+import ../share/food { Diet, Grams }
 import ./helpers/beginnings { set_up }
 import ./helpers/calling { choose, chosen, confirm_week, fresh, sheet }
 import ./helpers/dishes { correct, remove_dish }

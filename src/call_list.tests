@@ -2,7 +2,7 @@
 import test_tabs { css }
 import server/scenarios { wait }
 import ../share/food { Diet }
-import ./account { signed_in }
+import ./helpers/accounts { signed_in }
 import ./helpers/beginnings { set_up }
 import ./helpers/calling { choose, confirm_week, fresh }
 import ./helpers/senior_list { add_senior, set_diet, set_paused }

@@ -1,21 +1,18 @@
 // These scenes make calls through the page.
 import test_tabs { BrowserTab, css }
-import server/scenarios { TestClient, becomes_true, kill, start, wait }
+import server/scenarios { becomes_true, kill, start, wait }
 import ../share/food { Diet }
-import ./account { joined }
+import ./helpers/accounts { joined }
 import ./helpers/beginnings { set_up }
 import ./helpers/calling { choose, chosen, confirm_week, sheet }
+import ./helpers/pages { open_call }
 import ./helpers/samples { plain_week }
 import ./helpers/senior_list { set_diet }
 import ./main { play }
 
 with scenarios
 
-fn open_call(caller: TestClient, id: Str) -> BrowserTab {
-  caller.open_tab("/calls/2027-03-08/{id}")
-}
-
-fn offered(tab: BrowserTab) -> List<Text> { tab.texts(css(".offer strong")) }
+fn offers_shown(tab: BrowserTab) -> List<Text> { tab.texts(css(".offer strong")) }
 fn says(tab: BrowserTab, words: Str) -> Bool { tab.has_text(css("body"), words) }
 
 test "a volunteer picks seven dinners from those that still fit, and confirms" with test_tabs {
@@ -27,12 +24,12 @@ test "a volunteer picks seven dinners from those that still fit, and confirms" w
     expect tab.texts(css(".withheld")) == ["Fish pie has white fish."]
     tab.click("Pick Baked ham")
 
-    expect offered(tab) == ["Cheese omelette", "Beef stew"]
+    expect offers_shown(tab) == ["Cheese omelette", "Beef stew"]
     tab.click("1 dish isn't offered")
     expect tab.is_visible("Sausage and mash would put the week 0.1 g over the salt limit.")
     tab.click("Pick Beef stew")
     for name in plain_week[2..] {
-      expect offered(tab) == [name]
+      expect offers_shown(tab) == [name]
       tab.click("Pick {name}")
     }
 
@@ -54,7 +51,7 @@ test "another volunteer resumes a call where it stopped, even after a restart" w
     start([])
     second = bo.open_tab("/")
     second.click("Resume Edith Marsh")
-    expect second.is_visible("Wednesday, Mar 10") and offered(second) == ["Mushroom risotto"]
+    expect second.is_visible("Wednesday, Mar 10") and offers_shown(second) == ["Mushroom risotto"]
     expect second.texts(css("[role=tab] small"))[..3] == ["Baked ham", "Beef stew", "Not picked"]
   })
 }
@@ -109,10 +106,10 @@ test "a call back opens at the day that has to change, or says that nothing fits
     set_diet(office, edith, Diet { excluded: ["lamb"], salt_limit: 9 })
     tab = open_call(ann, edith)
     expect says(tab, "The earlier pick for Thursday no longer fits")
-      and offered(tab) == ["Macaroni cheese"]
+      and offers_shown(tab) == ["Macaroni cheese"]
     set_diet(office, edith, Diet { excluded: ["lamb", "milk"], salt_limit: 9 })
     expect becomes_true(5s, () => says(tab, "Every dish on Thursday has an excluded ingredient."))
-    expect offered(tab).is_empty()
+    expect offers_shown(tab).is_empty()
   })
 }
 
@@ -122,7 +119,7 @@ test "a week that has begun can be read, but offers nothing" with test_tabs {
     confirm_week(ann, edith)
     wait(168h)
     tab = open_call(ann, edith)
-    expect says(tab, "Orders for this week are closed") and offered(tab).is_empty()
+    expect says(tab, "Orders for this week are closed") and offers_shown(tab).is_empty()
     expect tab.texts(css(".dinners strong")) == plain_week.map(name => Text(name))
   })
 }
@@ -166,6 +163,6 @@ test "going back to a day marks her pick, and swapping it frees salt for others"
     expect tab.texts(css(".offer .badge")) == ["1 g salt", "2.5 g salt"]
     expect tab.is_visible("ham, potatoes, parsley, milk")
     tab.click("Pick Lentil soup")
-    expect offered(tab) == ["Cheese omelette", "Beef stew", "Sausage and mash"]
+    expect offers_shown(tab) == ["Cheese omelette", "Beef stew", "Sausage and mash"]
   })
 }

@@ -1,15 +1,14 @@
 // The changes to a food group, sent straight to the server.
 import tasks
 import server/scenarios { kill, start }
-import ./account { joined }
 import ./group_board
+import ./helpers/accounts { invited, joined }
 import ./helpers/beginnings { dairy_and }
 import ./helpers/dishes { serve }
 import ./helpers/groups { add_group, board, defined, having, latest, redefine }
 import ./helpers/samples { next_week }
 import ./helpers/senior_list { add_senior }
 import ./main { play }
-import ./people { invited }
 
 with scenarios
 

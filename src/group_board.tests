@@ -1,19 +1,15 @@
 // In these scenes a coordinator checks the menus' ingredients on the page.
-import test_tabs { BrowserTab, css }
+import test_tabs { css }
 import server/scenarios { wait }
 import ./helpers/beginnings { dairy_and, plain_menu_with }
 import ./helpers/calling { offered }
 import ./helpers/dishes { serve }
 import ./helpers/groups { add_group, clear, put_in }
+import ./helpers/pages { group_lists }
 import ./helpers/samples { march, next_week }
 import ./main { play }
 
 with scenarios
-
-// What's unchecked, what's in the group and what's cleared.
-pub fn lists(tab: BrowserTab) -> List<Text> {
-  ["unchecked", "inside", "cleared"].map(id => tab.texts(css("#{id} > ul .item")).join(", "))
-}
 
 test "one save makes a group, and clears the ticked ingredients that aren't in it" with test_tabs {
   play(() => {
@@ -29,7 +25,7 @@ test "one save makes a group, and clears the ticked ingredients that aren't in i
     wait(5s)
     expect tab.texts(css(".ticks label")) == ["cream", "leeks", "stock", "water"]
     tab.click("Save")
-    expect lists(tab) == ["cream, stock", "smoked salmon, Fish pie", "leeks, water"]
+    expect group_lists(tab) == ["cream, stock", "smoked salmon, Fish pie", "leeks, water"]
     tab.click("All groups")
     expect tab.texts(css("tbody :is(td, th)")) == ["fish", "seafood", "2", "2", "2"]
   })
@@ -40,7 +36,7 @@ test "each ingredient or name is put in, cleared or withdrawn by itself" with te
     (office, id, rose) =
       dairy_and([(1, "Butter bean pie", "butter beans"), (4, "Saag", "spinach, paneer, Butter")])
     tab = office.open_tab("/groups/{id}")
-    expect lists(tab) == ["paneer, spinach", "Butter, butter beans, Butter bean pie", "water"]
+    expect group_lists(tab) == ["paneer, spinach", "Butter, butter beans, Butter bean pie", "water"]
     expect not tab.is_visible("Clear: Butter")
     for button in [
       "Put in: paneer",
@@ -52,7 +48,8 @@ test "each ingredient or name is put in, cleared or withdrawn by itself" with te
       wait(1s)
     }
 
-    expect lists(tab) == ["", "Butter, paneer", "butter beans, spinach, water, Butter bean pie"]
+    expect group_lists(tab)
+      == ["", "Butter, paneer", "butter beans, spinach, water, Butter bean pie"]
     expect tab.texts(css(".definition dd")) == ["dairy, milk", "butter, cheddar, paneer"]
     expect offered(office, rose, 1) == ["Plain", "Butter bean pie"]
     for button in ["Withdraw: spinach", "3 more, not on these menus", "Withdraw: potato"] {
@@ -60,7 +57,7 @@ test "each ingredient or name is put in, cleared or withdrawn by itself" with te
       wait(1s)
     }
 
-    expect lists(tab)[0] == "spinach" and tab.texts(css("details .item")) == ["eggs", "rice"]
+    expect group_lists(tab)[0] == "spinach" and tab.texts(css("details .item")) == ["eggs", "rice"]
   })
 }
 
@@ -70,10 +67,10 @@ test "the screen covers the week under way and later ones, but not one that's ov
     serve(office, march(29), 0, "Soup", "leeks")
     wait(326h)  // Sunday evening
     tab = office.open_tab("/groups/{id}")
-    expect lists(tab) == ["ghee, leeks", "", "water"]
+    expect group_lists(tab) == ["ghee, leeks", "", "water"]
     wait(2h)
     tab.reload()
-    expect lists(tab) == ["leeks", "", ""]
+    expect group_lists(tab) == ["leeks", "", ""]
   })
 }
 
@@ -98,7 +95,7 @@ test "Clear all takes just those that it asked about, unless the group has chang
     wait(10s)
     if has_shown { tab.click("Clear") }
     wait(10s)
-    expect lists(tab)
+    expect group_lists(tab)
       == if is_group_changed {
         ["leeks", "ghee", "water"]
       } else {

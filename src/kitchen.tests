@@ -4,7 +4,7 @@ import test_tabs { css }
 import server/scenarios { becomes_true, wait }
 import ../share/food { Diet }
 import ../share/senior { Profile }
-import ./account { joined }
+import ./helpers/accounts { joined }
 import ./helpers/beginnings { set_up }
 import ./helpers/calling { choose, confirm_week, fresh }
 import ./helpers/dishes { correct }

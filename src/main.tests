@@ -1,6 +1,6 @@
-// Scenes run the real main on a simulated network, disk and clock. items.tests has examples.
+// Scenes run the real main on a simulated network, disk and clock. helpers/ has what they share.
 import server/scenarios
-import ./account { joined }  // so that stet eval has it
+import ./helpers/accounts { joined, signed_in }  // so that stet eval has them
 
 // Put any settings that the server needs here, as in "LIMIT=5".
 pub fn test_settings() -> List<Text> {

@@ -1,7 +1,7 @@
 // Adding, copying, correcting and removing dishes. scenes/dish_corrections.tests has their copies.
 import test_tabs { css }
 import server/scenarios { wait }
-import ./account { joined, signed_in }
+import ./helpers/accounts { joined, signed_in }
 import ./helpers/beginnings { enter_menu, set_up }
 import ./helpers/dishes { correct, dish_named, no_copies }
 import ./helpers/samples { march, next_week, recipe }

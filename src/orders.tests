@@ -1,10 +1,10 @@
-// These scenes call the server directly, as anyone could.
+// What a call saves. These scenes call the server directly, as anyone could.
 import tasks
 import time { Date }
-import server/scenarios { TestClient, anonymous, kill, move_clock, start, wait }
+import server/scenarios { anonymous, kill, move_clock, start, wait }
 import ../share/food { Diet, Recipe }
 import ../share/weeks { Week }
-import ./account { joined, signed_in }
+import ./helpers/accounts { joined, signed_in }
 import ./helpers/beginnings { set_up }
 import ./helpers/calling { choose, chosen, confirm_week, fresh, picking, sheet }
 import ./helpers/dishes { dish_named }

@@ -2,7 +2,7 @@
 import test_tabs { css }
 import server/scenarios
 import ../share/weeks { every_day }
-import ./account { joined, signed_in }
+import ./helpers/accounts { joined, signed_in }
 import ./helpers/beginnings { enter_menu }
 import ./helpers/earlier_release { EarlierState, play_on }
 import ./helpers/samples { edith, march, next_week, recipe, sample_menu, walter }

@@ -2,9 +2,9 @@
 // these.
 import server/scenarios { TestClient }
 import ../../share/weeks { Day, every_day }
-import ../account { joined, signed_in }
 import ../menus
 import ../seniors
+import ./accounts { joined, signed_in }
 import ./calling { confirm_others_on }
 import ./dishes { serve }
 import ./groups { add_group }

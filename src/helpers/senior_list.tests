@@ -27,3 +27,9 @@ pub fn set_diet(office: TestClient, id: Str, diet: Diet) {
 pub fn set_paused(office: TestClient, id: Str, is_paused: Bool) {
   office.send(Server.seniors.set_paused(Seen.of(listed(office, id)), is_paused))
 }
+
+// Everyone's, in the order that they were added.
+pub fn saved_exclusions(office: TestClient) -> List<Text> {
+  office.send(Server.seniors.list())
+    .flat_map(listed => listed.profile.diet.excluded.map(exclusion => Text(exclusion)))
+}

@@ -4,8 +4,8 @@ import tasks
 import server/scenarios { TestClient }
 import ../../share/food { Diet }
 import ../../share/senior { Profile }
-import ../account { joined }
 import ../food_groups
+import ../helpers/accounts { joined }
 import ../helpers/beginnings { set_up }
 import ../helpers/calling { choose, chosen, confirm_week, fresh, picking, sheet }
 import ../helpers/dishes { dish_named, no_copies }
@@ -16,7 +16,7 @@ import ../kitchen
 import ../main { play }
 import ../menus
 import ../orders
-import ../seniors { ListedSenior }
+import ../seniors
 
 with scenarios
 

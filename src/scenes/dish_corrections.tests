@@ -1,11 +1,11 @@
 // In these scenes a coordinator corrects a dish that's on the menus more than once.
-import calls { Edit, ExportCall, Seen }
+import calls { Edit, Seen }
 import tasks
 import test_tabs { BrowserTab, css }
 import server/scenarios { TestClient, wait }
 import ../../share/food { Dish, Menu, Recipe }
-import ../../share/weeks { Day, Week, weeks_after }
-import ../account { signed_in }
+import ../../share/weeks { Week, weeks_after }
+import ../helpers/accounts { signed_in }
 import ../helpers/beginnings { plain_menu_with }
 import ../helpers/calling { confirm_others_on, days_offering, sheet }
 import ../helpers/cooking { other_portions }

@@ -2,7 +2,7 @@
 import calls { Edit }
 import server/scenarios
 import ../../share/senior { Profile }
-import ../account { signed_in }
+import ../helpers/accounts { signed_in }
 import ../helpers/dishes { dish_named, no_copies }
 import ../helpers/samples { next_week, recipe, walter }
 import ../helpers/senior_list { add_senior }

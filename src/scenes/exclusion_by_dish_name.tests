@@ -1,24 +1,19 @@
 // These scenes follow an exclusion that's in a dish's name, and not among its ingredients.
-import calls { Edit, Seen }
+import calls { Edit }
 import test_tabs { css }
-import server/private_rows { Private }
-import server/scenarios { TestClient, wait }
-import ../../share/food { Diet, Dish, Menu, Recipe }
-import ../../share/senior { Profile }
-import ../../share/weeks { every_day }
-import ../account { signed_in }
+import server/scenarios { wait }
+import ../helpers/accounts { signed_in }
 import ../helpers/beginnings { plain_menu_with }
 import ../helpers/calling { confirm_others_on, days_offering, fresh, sheet }
 import ../helpers/cooking { other_portions }
 import ../helpers/dishes { correct, dish_named, remove_dish }
-import ../helpers/earlier_release { EarlierState, play_on }
-import ../helpers/samples { next_week, recipe, walter }
+import ../helpers/earlier_release { last_release, play_on }
+import ../helpers/pages { open_call }
+import ../helpers/samples { next_week, recipe }
 import ../helpers/senior_list { add_senior }
 import ../kitchen
 import ../main { play }
-import ../menus
 import ../orders
-import ../state { Order, Senior, charity }
 
 with scenarios
 
@@ -37,7 +32,7 @@ test "her call and her form both give the name as the reason" with test_tabs {
   play(() => {
     office = plain_menu_with([(0, "Fish pie", "cod, potato")])
     rose = add_senior(office, "Rose", excluded: ["fish"])
-    call = office.open_tab("/calls/{next_week}/{rose}")
+    call = open_call(office, rose)
     call.click("1 dish isn't offered")
     expect call.texts(css(".withheld")) == ["Fish pie has “fish” in its name."]
     form = office.open_tab("/seniors")
@@ -57,21 +52,9 @@ test "if a name leaves her nothing on a day, the reason says so" {
 }
 
 test "a Fish pie that the last release confirmed for her is a call back once this one starts" {
-  var menu = Menu {}, order = Order { stage: :confirmed, revision: 8 }, rows = EarlierState {}
-  for day in every_day {
-    menu.dishes.push(Dish { id: "plain {day}", day, recipe: recipe("Plain", 1, "water") })
-    order.picks[day] = "plain {day}"
-  }
-
-  menu.dishes.push(Dish { id: "pie", day: 4, recipe: recipe("Fish pie", 1, "cod, potato") })
-  order.picks[4] = "pie"
-  rose = Profile { ..walter(), name: "Rose", diet: Diet { excluded: ["fish"], salt_limit: 20 } }
-  rows.seniors.put("rose", Private(charity, Senior { profile: rose }))
-  rows.menus.put(next_week, menu)
-  rows.orders.put((next_week, "rose"), order)
-  play_on(rows, () => {
+  play_on(last_release(4, recipe("Fish pie", 1, "cod, potato")), () => {
     office = signed_in("admin")
-    expect sheet(office, "rose").status is :call_back and other_portions(office, 4) == 0
+    expect sheet(office, "Edith").status is :call_back and other_portions(office, 4) == 0
   })
 }
 

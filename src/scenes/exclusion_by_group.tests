@@ -1,26 +1,22 @@
 // These scenes follow a food group into the offers, the confirmed weeks and the kitchen's sheet.
-import calls { Seen }
-import server/private_rows { Private }
 import server/scenarios { TestClient, wait }
-import ../../share/food { Diet, Dish, Menu }
-import ../../share/senior { Profile }
+import ../../share/food { Diet }
 import ../../share/weeks { Day, every_day }
-import ../account { joined, signed_in }
 import ../food_groups
 import ../group_board
+import ../helpers/accounts { joined, signed_in }
 import ../helpers/beginnings { dairy_and }
 import ../helpers/calling { confirm_others_on, days_offering, fresh, offered, reasons, sheet }
 import ../helpers/cooking { portions }
 import ../helpers/dishes { correct, dish_named, remove_dish, serve }
-import ../helpers/earlier_release { EarlierState, play_on }
+import ../helpers/earlier_release { last_release, play_on }
 import ../helpers/groups { add_group, clear, defined, having, latest, put_in, redefine }
-import ../helpers/samples { march, next_week, recipe, walter }
+import ../helpers/samples { march, next_week, recipe }
 import ../helpers/senior_list { add_senior, set_diet, set_paused }
 import ../kitchen
 import ../main { play }
 import ../menus
 import ../orders
-import ../state { Order, Senior, charity }
 
 with scenarios
 
@@ -185,28 +181,8 @@ test "once the week has begun, an unchecked ingredient holds her dinner until it
   })
 }
 
-// Edith and Bea both exclude fish. Edith has confirmed Monday's salmon, and Bea seven Plains.
-pub fn last_release() -> EarlierState {
-  var menu = Menu {}, order = Order { stage: :confirmed, revision: 8 }, rows = EarlierState {}
-  for day in every_day {
-    menu.dishes.push(Dish { id: "plain {day}", day, recipe: recipe("Plain", 1, "water") })
-    order.picks[day] = "plain {day}"
-  }
-
-  menu.dishes.push(Dish { id: "fillet", day: 0, recipe: recipe("Poached fillet", 1, "salmon") })
-  rows.menus.put(next_week, menu)
-  for name in ["Bea", "Edith"] {
-    profile = Profile { ..walter(), name, diet: Diet { excluded: ["fish"], salt_limit: 20 } }
-    if name == "Edith" { order.picks[0] = "fillet" }
-    rows.seniors.put(name, Private(charity, Senior { profile }))
-    rows.orders.put((next_week, Text(name)), order)
-  }
-
-  rows
-}
-
 test "the last release's weeks stay confirmed until a new group spoils one" {
-  play_on(last_release(), () => {
+  play_on(last_release(0, recipe("Poached fillet", 1, "salmon")), () => {
     (office, ann) = (signed_in("admin"), joined("ann"))
     expect office.send(Server.group_board.list()).is_empty() and portions(office) == 14
     open_screen = fresh(ann, "Bea")

@@ -1,12 +1,12 @@
 // These scenes follow an exclusion from the senior's form to her call and the kitchen's sheet.
-import calls { Seen }
-import test_tabs { BrowserTab, css }
+import test_tabs { css }
 import server/scenarios { TestClient, wait }
 import ../../share/food { Diet }
 import ../../share/weeks { every_day }
-import ../account { joined, signed_in }
+import ../helpers/accounts { joined, signed_in }
 import ../helpers/calling { choose, fresh, sheet }
 import ../helpers/dishes { dish_named }
+import ../helpers/pages { fill_in_senior, open_call }
 import ../helpers/samples { next_week, recipe }
 import ../helpers/senior_list { add_senior, set_diet }
 import ../kitchen
@@ -34,25 +34,16 @@ fn serve_broths_and_more() -> (TestClient, TestClient) {
   (office, joined("ann"))
 }
 
-fn add_rose(office: TestClient, excluded: Str) -> BrowserTab {
-  form = office.open_tab("/seniors")
-  form.click("Add a senior")
-  form.type("Name", "Rose")
-  form.type("Phone", "555-0103")
-  form.type("Excluded ingredients", excluded)
-  form.type("Weekly salt limit, in grams", "20")
-  form.click("Save")
-  form
-}
-
 test "exclusions that are copied from a letter count on her form and in her call" with test_tabs {
   play(() => {
     (office, ann) = serve_broths_and_more()
-    form = add_rose(office, "chillies, goats cheese, eggs.")
+    form = office.open_tab("/seniors")
+    fill_in_senior(form, "Rose", excluded: "chillies, goats cheese, eggs.")
+    form.click("Save")
     expect form.texts(css("td .badge")) == ["chillies", "goats cheese", "eggs."]
 
     rose = office.send(Server.seniors.list())[0].id
-    call = ann.open_tab("/calls/{next_week}/{rose}")
+    call = open_call(ann, rose)
     expect call.texts(css(".offer strong")) == ["Broth 0"]
     call.click("3 dishes aren't offered")
     expect call.texts(css(".withheld"))
@@ -77,7 +68,9 @@ const refusal = "An exclusion needs a letter or a digit. Leave the field empty i
 test "a dash for no exclusions is refused, and an empty field excludes nothing" with test_tabs {
   play(() => {
     (office, ann) = serve_broths_and_more()
-    form = add_rose(office, "-")
+    form = office.open_tab("/seniors")
+    fill_in_senior(form, "Rose", excluded: "-")
+    form.click("Save")
     expect form.is_visible(refusal) and office.send(Server.seniors.list()).is_empty()
     expect form.texts(css("small.warning")) == ["“-” has no letter or digit. Please remove it."]
     form.click("Remove: -")
@@ -90,7 +83,9 @@ test "a dash for no exclusions is refused, and an empty field excludes nothing" 
 test "an edit that adds a question mark is refused, and saves nothing" with test_tabs {
   play(() => {
     (office, _) = serve_broths_and_more()
-    form = add_rose(office, "chillies, goats cheese, eggs.")
+    form = office.open_tab("/seniors")
+    fill_in_senior(form, "Rose", excluded: "chillies, goats cheese, eggs.")
+    form.click("Save")
     before = office.send(Server.seniors.list())
     form.click("Edit Rose")
     form.type("Phone", "555-0199")
@@ -104,7 +99,9 @@ test "two foods in one exclusion are refused, since it would catch neither" with
   typed = each("eggs/chillies", `"eggs, chillies"`)
   play(() => {
     (office, ann) = serve_broths_and_more()
-    form = add_rose(office, typed)
+    form = office.open_tab("/seniors")
+    fill_in_senior(form, "Rose", excluded: typed)
+    form.click("Save")
     expect office.send(Server.seniors.list()).is_empty()
     expect form.has_text(css("dialog [role=alert]"), "Enter each food by itself")
     expect form.has_text(css("small.warning"), "“{typed}” would be read as one long name")

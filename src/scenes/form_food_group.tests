@@ -1,19 +1,18 @@
 // In these scenes a coordinator changes a group's names and foods on the page, or removes it.
-import test_tabs { BrowserTab, css }
+import test_tabs { css }
 import server/scenarios { wait }
-import ../account { signed_in }
-import ../group_board { lists }
+import ../group_board
+import ../helpers/accounts { signed_in }
 import ../helpers/beginnings { dairy_and }
 import ../helpers/calling { sheet }
-import ../helpers/earlier_release { play_on }
+import ../helpers/earlier_release { last_release, play_on }
 import ../helpers/groups { add_group, board, clear, having }
+import ../helpers/pages { group_lists, question }
+import ../helpers/samples { recipe }
 import ../helpers/senior_list { add_senior, set_paused }
 import ../main { play }
-import ./exclusion_by_group { last_release }
 
 with scenarios
-
-fn question(tab: BrowserTab) -> List<Text> { tab.texts(css("dialog.confirm :is(h2, p)")) }
 
 const consequence = "An exclusion that names no group only rules out its own words."
 
@@ -25,9 +24,9 @@ test "one save adds a food and clears the rest, and taking it out leaves it unch
     for button in ["Edit names and foods", "Tick all"] { tab.click(button) }
     tab.type("Foods", "paneer,")
     tab.click("Save")
-    expect lists(tab) == ["", "paneer, smoked paneer", "spinach, water"]
+    expect group_lists(tab) == ["", "paneer, smoked paneer", "spinach, water"]
     for button in ["Edit names and foods", "Remove: paneer", "Save"] { tab.click(button) }
-    expect lists(tab) == ["paneer, smoked paneer", "", "spinach, water"]
+    expect group_lists(tab) == ["paneer, smoked paneer", "", "spinach, water"]
   })
 }
 
@@ -79,7 +78,7 @@ test "before a name is removed, the form names whoever excludes it, and asks" wi
 }
 
 test "before a group is removed, the screen names whoever excludes it, and asks" with test_tabs {
-  play_on(last_release(), () => {
+  play_on(last_release(0, recipe("Poached fillet", 1, "salmon")), () => {
     office = signed_in("admin")
     fish = add_group(office, "fish", "salmon")
     set_paused(office, "Bea", true)

@@ -6,6 +6,7 @@ import ../helpers/beginnings { plain_menu_with }
 import ../helpers/calling { offered }
 import ../helpers/dishes { dish_named }
 import ../helpers/groups { add_group, board }
+import ../helpers/pages { fill_in_senior }
 import ../helpers/senior_list { add_senior }
 import ../main { play }
 import ../seniors
@@ -28,19 +29,12 @@ fn arrow_to(tab: BrowserTab, suggestion: Str, key: Str = "down") {
   panic("the arrows don't reach it")
 }
 
-fn begin_senior(tab: BrowserTab, name: Str) {
-  tab.click("Add a senior")
-  tab.type("Name", name)
-  tab.type("Phone", "555-0103")
-  tab.type("Weekly salt limit, in grams", "20")
-}
-
 test "Enter saves “egg” as an exclusion, and “eggplant” only after an arrow key" {
   play(() => {
     office = plain_menu_with([(0, "Moussaka", "eggplant, lamb"), (0, "Omelette", "eggs, chives")])
     tab = office.open_tab("/seniors")
     for name in ["Rose", "Al"] {
-      begin_senior(tab, name)
+      fill_in_senior(tab, name)
       tab.type("Excluded ingredients", "egg")
       expect tab.is_visible(css(option, text: "eggplant"))
       if name == "Al" { arrow_to(tab, "eggplant") }

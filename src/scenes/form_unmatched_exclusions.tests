@@ -1,11 +1,12 @@
 // In these scenes a coordinator enters an exclusion that rules out nothing on the menus.
-import test_tabs { BrowserTab, css }
+import test_tabs { css }
 import server/scenarios { TestClient, wait }
 import ../../share/food { Diet }
-import ../account { signed_in }
+import ../helpers/accounts { signed_in }
 import ../helpers/beginnings { plain_menu_with }
 import ../helpers/groups { add_group }
-import ../helpers/senior_list { add_senior, set_diet }
+import ../helpers/pages { fill_in_senior, question }
+import ../helpers/senior_list { add_senior, saved_exclusions, set_diet }
 import ../main { play }
 import ../seniors
 
@@ -13,30 +14,15 @@ with scenarios
 
 fn serve_eggs_and_milk() -> TestClient { plain_menu_with([(0, "Fish pie", "cod, eggs, milk")]) }
 
-fn fill_in_rose(tab: BrowserTab) {
-  tab.click("Add a senior")
-  tab.type("Name", "Rose")
-  tab.type("Phone", "555-0103")
-  tab.type("Weekly salt limit, in grams", "20")
-}
-
-fn saved_exclusions(office: TestClient) -> List<Text> {
-  office.send(Server.seniors.list())
-    .flat_map(listed => listed.profile.diet.excluded.map(exclusion => Text(exclusion)))
-}
-
-// The question's heading, while it's being asked.
-fn question(tab: BrowserTab) -> Text? { tab.texts(css("dialog:not(.form-dialog) h2")).first() }
-
 test "the form asks before it saves “eggs and milk”, and not again afterwards" with test_tabs {
   play(() => {
     office = serve_eggs_and_milk()
     tab = office.open_tab("/seniors")
-    fill_in_rose(tab)
+    fill_in_senior(tab, "Rose")
     tab.type("Excluded ingredients", "eggs and milk, milk,")
     tab.click("Save")
     expect office.send(Server.seniors.list()).is_empty()
-    expect question(tab) == "Nothing on the menus matches “eggs and milk”. Save anyway?"
+    expect question(tab).first() == "Nothing on the menus matches “eggs and milk”. Save anyway?"
     tab.click("Go back")
     expect office.send(Server.seniors.list()).is_empty()
     expect ["Name", "Phone", "Weekly salt limit, in grams"].map(field => tab.value(field))
@@ -47,7 +33,7 @@ test "the form asks before it saves “eggs and milk”, and not again afterward
     tab.click("Edit Rose")
     tab.type("Phone", "555-0199")
     tab.click("Save")
-    expect question(tab) is none and tab.is_visible("555-0199")
+    expect question(tab).is_empty() and tab.is_visible("555-0199")
   })
 }
 
@@ -67,11 +53,11 @@ test "each form asks about just the new exclusions that catch nothing, however t
     before = saved_exclusions(office)
     tab = office.open_tab("/seniors")
     if is_slow { tab.set_network(:late_request(3s)) }
-    if is_new { fill_in_rose(tab) } else { tab.click("Edit Rose") }
+    if is_new { fill_in_senior(tab, "Rose") } else { tab.click("Edit Rose") }
     tab.type("Excluded ingredients", typed)
     tab.click("Save")
     wait(20s)
-    expect question(tab)
+    expect question(tab).first()
       == unmatched.map(names => "Nothing on the menus matches {names}. Save anyway?")
     if unmatched is not none {
       tab.press("escape")
@@ -110,7 +96,7 @@ test "after going back from the question, the page still asks before it's left" 
     _ = add_senior(office, "Al")
     tab = office.open_tab("/account")
     tab.click("Seniors")
-    if is_new { fill_in_rose(tab) } else { tab.click("Edit Al") }
+    if is_new { fill_in_senior(tab, "Rose") } else { tab.click("Edit Al") }
     tab.type("Excluded ingredients", "kiwi,")
     for button in ["Save", "Go back"] { tab.click(button) }
     tab.back()
@@ -129,7 +115,7 @@ test "the form suggests the groups' names, and doesn't ask about one even with n
 
     if not is_new { _ = add_senior(office, "Rose") }
     tab = office.open_tab("/seniors")
-    if is_new { fill_in_rose(tab) } else { tab.click("Edit Rose") }
+    if is_new { fill_in_senior(tab, "Rose") } else { tab.click("Edit Rose") }
     tab.type("Excluded ingredients", "s")
     expect tab.texts(css("[role=option]")) == ["s", "fish", "seafood", "shellfish"]
     tab.type("Excluded ingredients", "Dairy, seafood,")
@@ -141,7 +127,7 @@ test "the form suggests the groups' names, and doesn't ask about one even with n
     )
     expect tab.count(css("small.warning")) == 0
     tab.click("Save")
-    expect question(tab) is none and saved_exclusions(office) == ["Dairy", "seafood"]
+    expect question(tab).is_empty() and saved_exclusions(office) == ["Dairy", "seafood"]
 
     rose = office.send(Server.seniors.list())[0].id
     set_diet(office, rose, Diet { excluded: ["Dairy"], salt_limit: 20 })
@@ -150,6 +136,6 @@ test "the form suggests the groups' names, and doesn't ask about one even with n
     expect tab.has_text(css("dialog"), "“Dairy” names the food group dairy")
     tab.type("Excluded ingredients", "fish sauce, milks,")
     tab.click("Save")
-    expect question(tab) == "Nothing on the menus matches “fish sauce”. Save anyway?"
+    expect question(tab).first() == "Nothing on the menus matches “fish sauce”. Save anyway?"
   })
 }

@@ -4,10 +4,10 @@ import server/scenarios { TestClient }
 import ../../share/food { Ingredients }
 import ../helpers/beginnings { plain_menu_with, set_up }
 import ../helpers/calling { choose, sheet }
+import ../helpers/pages { open_call }
 import ../helpers/samples { next_week, plain_week }
-import ../helpers/senior_list { add_senior }
+import ../helpers/senior_list { add_senior, saved_exclusions }
 import ../main { play }
-import ../seniors
 
 with scenarios
 
@@ -15,7 +15,7 @@ test "confirming the week doesn't throw away a note that's been typed" with test
   play(() => {
     (_, ann, edith) = set_up()
     choose(ann, edith, plain_week)
-    tab = ann.open_tab("/calls/{next_week}/{edith}")
+    tab = open_call(ann, edith)
     tab.type("A new note", "Her doctor says no more eggs")
     tab.click("Confirm the week")
     expect sheet(ann, edith).status is :confirmed and tab.is_visible("A new note")
@@ -55,10 +55,6 @@ fn reach_seniors(roses_exclusions: Ingredients = []) -> (TestClient, BrowserTab)
   tab = office.open_tab("/")
   tab.click("Seniors")
   (office, tab)
-}
-
-fn saved_exclusions(office: TestClient) -> Ingredients {
-  office.send(Server.seniors.list())[0].profile.diet.excluded
 }
 
 fn is_form_open(tab: BrowserTab) -> Bool { tab.count(css(".form-dialog")) == 1 }

@@ -1,13 +1,11 @@
 // The kitchen packs from the printed list, so these scenes measure it in Chromium.
 import test_tabs { BoundingBox, BrowserTab, css }
 import server/scenarios { TestClient, wait }
-import ../../share/senior { Profile }
 import ../helpers/beginnings { plain_menu_with }
 import ../helpers/calling { confirm_others_on }
 import ../helpers/samples { next_week }
 import ../helpers/senior_list { add_senior, set_paused }
 import ../main { play }
-import ../seniors
 
 with scenarios, test_tabs
 

@@ -1,7 +1,6 @@
 // In these scenes a week begins while someone has picks that aren't confirmed.
-import calls { Seen }
 import test_tabs { BrowserTab, css }
-import server/scenarios { TestClient, wait }
+import server/scenarios { wait }
 import ../../share/food { Diet }
 import ../helpers/beginnings { plain_menu_with }
 import ../helpers/calling { choose, confirm_others_on, fresh }
@@ -10,7 +9,6 @@ import ../helpers/samples { march, next_week }
 import ../helpers/senior_list { add_senior, set_diet, set_paused }
 import ../kitchen
 import ../main { play }
-import ../menus
 import ../orders
 
 with scenarios

@@ -1,12 +1,13 @@
 // In these scenes a volunteer presses "Same as last week" on the call screen.
 import test_tabs { BrowserTab, css }
-import server/scenarios { TestClient, kill, start, wait }
+import server/scenarios { kill, start, wait }
 import ../../share/weeks { every_day }
-import ../account { joined }
+import ../helpers/accounts { joined }
 import ../helpers/beginnings { rose_and_two_weeks, usual }
 import ../helpers/calling { choose, chosen_by_day, fresh, sheet }
 import ../helpers/cooking { portions }
 import ../helpers/dishes { correct, remove_dish, serve }
+import ../helpers/pages { open_call }
 import ../helpers/samples { march, next_week, recipe, week_after }
 import ../main { play }
 import ../menus
@@ -19,10 +20,6 @@ const button = "Same as last week"
 const filled_all =
   "Filled Monday, Tuesday, Wednesday, Thursday, Friday, Saturday, and Sunday from last week."
 
-fn open_call(caller: TestClient, id: Str) -> BrowserTab {
-  caller.open_tab("/calls/{week_after}/{id}")
-}
-
 fn notice(tab: BrowserTab) -> List<Text> { tab.texts(css(".repeated p")) }
 fn read_back(tab: BrowserTab) -> List<Text> { tab.texts(css(".dinners strong")) }
 
@@ -30,7 +27,7 @@ test "one press fills her week, which the kitchen gets once it's confirmed" with
   play(() => {
     (office, ann, rose) = rose_and_two_weeks()
     if each(false, true) { wait(192h) }  // The first week is under way.
-    tab = open_call(ann, rose)
+    tab = open_call(ann, rose, week: week_after)
     tab.click(button)
     expect notice(tab) == [filled_all] and not tab.is_visible(button)
     expect read_back(tab) == usual and tab.texts(css(".salt strong"))[0] == "7 g"
@@ -43,7 +40,7 @@ test "one press fills her week, which the kitchen gets once it's confirmed" with
 test "a press keeps the dinner that's picked, and the note" with test_tabs {
   play(() => {
     (_, ann, rose) = rose_and_two_weeks()
-    tab = open_call(ann, rose)
+    tab = open_call(ann, rose, week: week_after)
     tab.click(css("[role=tab]:nth-child(2)"))
     tab.click("Pick Plain")
     tab.type("A new note", "No fish this week")
@@ -63,7 +60,7 @@ test "a dish that has moved leaves its day open, and a second press saves nothin
     correct(office, "Soup", recipe("SOUP!", 1), week: week_after)
     remove_dish(office, "Fish pie", day: 1, week: week_after)
     serve(office, week_after, 2, "Fish pie", "cod")
-    tab = open_call(ann, rose)
+    tab = open_call(ann, rose, week: week_after)
     tab.double_click(button)
     filled = "Filled Monday, Wednesday, Thursday, Friday, Saturday, and Sunday from last week."
     expect notice(tab) == [filled, tuesday_is_open] and tab.is_visible("Tuesday, Mar 16")
@@ -86,7 +83,7 @@ test "each day that's left open is named with last week's dinner until it's pick
     (office, ann, rose) = rose_and_two_weeks()
     correct(office, "Fish pie", recipe("Fish pie", 30), week: week_after)
     remove_dish(office, "Stew", day: 4, week: week_after)
-    tab = open_call(ann, rose)
+    tab = open_call(ann, rose, week: week_after)
     tab.click(button)
     friday_is_open = "Friday is still open. Last week it was Stew."
     expect notice(tab)[1..] == [tuesday_is_open, friday_is_open]
@@ -118,7 +115,7 @@ test "there's no button unless last week is confirmed and this one has a day to 
       }
     }
 
-    tab = ann.open_tab("/calls/{week}/{rose}")
+    tab = open_call(ann, rose, week: week)
     expect tab.texts(css("h1")) == ["Rose"] and not tab.is_visible(button)
   })
 }
@@ -126,12 +123,12 @@ test "there's no button unless last week is confirmed and this one has a day to 
 test "after a restart, another volunteer swaps a dinner and confirms" with test_tabs {
   play(() => {
     ((office, ann, rose), bo) = (rose_and_two_weeks(), joined("bo"))
-    first = open_call(ann, rose)
+    first = open_call(ann, rose, week: week_after)
     first.click(button)
     first.close()
     kill()
     start([])
-    second = open_call(bo, rose)
+    second = open_call(bo, rose, week: week_after)
     expect read_back(second) == usual
     second.click(css("[role=tab]:nth-child(5)"))
     for label in ["Pick Plain", "Confirm the week"] { second.click(label) }
@@ -146,7 +143,7 @@ test "after a restart, another volunteer swaps a dinner and confirms" with test_
 test "a press whose reply is lost is saved once, and still says what it filled" with test_tabs {
   play(() => {
     (_, ann, rose) = rose_and_two_weeks()
-    tab = open_call(ann, rose)
+    tab = open_call(ann, rose, week: week_after)
     tab.set_network(each(:lost_request(1), :lost_reply(1), :repeat(5s)))
     tab.click(button)
     wait(45s)
@@ -158,7 +155,7 @@ test "a press whose reply is lost is saved once, and still says what it filled" 
 test "a press is refused if someone else's save came first" with test_tabs {
   play(() => {
     (office, ann, rose) = rose_and_two_weeks()
-    tab = open_call(ann, rose)
+    tab = open_call(ann, rose, week: week_after)
     tab.set_network(:late_request(2s))
     tab.click(button)
     if each(true, false) {

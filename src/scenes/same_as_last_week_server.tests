@@ -5,7 +5,7 @@ import server/scenarios { TestClient, kill, move_clock, start, wait }
 import ../../share/food { Diet }
 import ../../share/status { Status }
 import ../../share/weeks { Week, every_day }
-import ../account { joined, signed_in }
+import ../helpers/accounts { joined, signed_in }
 import ../helpers/beginnings { rose_and_two_weeks, usual }
 import ../helpers/calling { choose, chosen_by_day, confirm_others_on, fresh, sheet }
 import ../helpers/cooking { portions }
