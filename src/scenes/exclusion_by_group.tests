@@ -5,13 +5,13 @@ import ../../share/weeks { Day, every_day }
 import ../food_groups
 import ../group_board
 import ../helpers/accounts { joined, signed_in }
-import ../helpers/beginnings { dairy_and }
+import ../helpers/beginnings { dairy_and, plain_menu_with }
 import ../helpers/calling { confirm_others_on, days_offering, fresh, offered, reasons, sheet }
 import ../helpers/cooking { portions }
 import ../helpers/dishes { correct, dish_named, remove_dish, serve }
 import ../helpers/earlier_release { last_release, play_on }
 import ../helpers/groups { add_group, clear, defined, having, latest, put_in, redefine }
-import ../helpers/samples { march, next_week, recipe }
+import ../helpers/samples { march, next_week, recipe, split_foods }
 import ../helpers/senior_list { add_senior, set_diet, set_paused }
 import ../kitchen
 import ../main { play }
@@ -137,6 +137,36 @@ test "if a group leaves her nothing on a day, the reason gives a dish that check
     put_in(office, id, "stock")
     expect sheet(office, rose).obstacle
       == "Every dish on Tuesday is ruled out. For example, Omelette has cheddar (dairy)."
+  })
+}
+
+test "only a group's whole name uses the group, and one of its foods doesn't" {
+  play(() => {
+    office = plain_menu_with([(0, "Gratin", "cheddar"), (0, "Bagel", "cream cheese")])
+    _ = add_group(office, "dairy", "cheese, cheddar")
+    offers = ["dairy", "cheese", "dairy products"].map(
+      word => offered(office, add_senior(office, word, excluded: [word]), 0).join(", ")
+    )
+    expect offers == ["Plain", "Plain, Gratin", "Plain, Gratin, Bagel"]
+  })
+}
+
+test "a day with nothing for her only has an example if a group alone rules out some dish" {
+  play(() => {
+    office = plain_menu_with([(1, "Omelette", "eggs"), (1, "Soup", "stock")])
+    remove_dish(office, "Plain", day: 1)
+    _ = add_group(office, "dairy", "", cleared: "water, eggs")
+    for (excluded, ending) in [
+      (
+        "egg, dairy",
+        "is ruled out. For example, Soup has stock, which hasn't been checked for dairy",
+      ),
+      ("egg, stock, dairy", "has an excluded ingredient"),
+      ("egg, soup", "has an excluded ingredient or name"),
+    ] {
+      id = add_senior(office, excluded, excluded: split_foods(excluded))
+      expect sheet(office, id).obstacle == "Every dish on Tuesday {ending}."
+    }
   })
 }
 

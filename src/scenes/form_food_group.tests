@@ -3,7 +3,7 @@ import test_tabs { css }
 import server/scenarios { wait }
 import ../group_board
 import ../helpers/accounts { signed_in }
-import ../helpers/beginnings { dairy_and }
+import ../helpers/beginnings { dairy_and, plain_menu_with }
 import ../helpers/calling { sheet }
 import ../helpers/earlier_release { last_release, play_on }
 import ../helpers/groups { add_group, board, clear, having }
@@ -94,5 +94,19 @@ test "before a group is removed, the screen names whoever excludes it, and asks"
     for button in ["Remove the group", "Remove"] { tab.click(button) }
     expect tab.address() == "/groups" and office.send(Server.group_board.list()).is_empty()
     expect sheet(office, "Edith").status is :confirmed
+  })
+}
+
+test "the form names a food that it would remove, and saves one with no comma after it"
+    with test_tabs {
+  play(() => {
+    office = plain_menu_with([])
+    id = add_group(office, "dairy", "cheese, cheddar")
+    tab = office.open_tab("/groups/{id}")
+    for button in ["Edit names and foods", "Remove: cheddar"] { tab.click(button) }
+    tab.type("Foods", "ghee")
+    expect tab.texts(css("small.warning")) == ["Saving this list would remove cheddar."]
+    tab.click("Save")
+    expect board(office, id).definition.foods == ["cheese", "ghee"]
   })
 }

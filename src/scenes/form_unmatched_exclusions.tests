@@ -139,3 +139,27 @@ test "the form suggests the groups' names, and doesn't ask about one even with n
     expect question(tab).first() == "Nothing on the menus matches “fish sauce”. Save anyway?"
   })
 }
+
+test "the form has a line for each kind of exclusion, and asks only about one that's unmatched"
+    with test_tabs {
+  play(() => {
+    office = plain_menu_with([(0, "Omelette", "eggs")])
+    _ = add_group(office, "dairy", "")
+    tab = office.open_tab("/seniors")
+    fill_in_senior(tab, "Rose", excluded: "-, eggs/milk, dairy, celary, egg,")
+    expect tab.texts(css("dialog small")).filter(line => line.starts_with("“")) == [
+      "“-” has no letter or digit. Please remove it.",
+      "“eggs/milk” would be read as one long name. Enter each food by itself, with no marks or notes.",
+      "“dairy” names the food group dairy, and rules out unchecked ingredients too.",
+      "“celary” matches nothing on the menus so far. Check the spelling, or try a shorter word.",
+      "“egg” rules out eggs.",
+    ]
+    expect tab.texts(css("small.warning")).map(line => Text(line.cut(' ').0))
+      == ["“-”", "“eggs/milk”", "“celary”"]
+    tab.click("Save")
+    expect question(tab).first() == "Nothing on the menus matches “celary”. Save anyway?"
+    tab.click("Save anyway")
+    expect tab.has_text(css("dialog [role=alert]"), "An exclusion needs a letter or a digit.")
+    expect office.send(Server.seniors.list()).is_empty()
+  })
+}

@@ -80,3 +80,29 @@ test "a ruled-out dinner is held all week, and she's to be phoned once its day h
     }
   })
 }
+
+test "a pause takes the place of the warnings about her coming dinners and her salt"
+    with test_tabs {
+  play(() => {
+    office = plain_menu_with([(1, "Omelette", "eggs"), (3, "Stew", "beef")])
+    rose = add_senior(office, "Rose")
+    confirm_others_on(office, rose, [1, 3])
+    wait(216h)
+    set_diet(office, rose, Diet { excluded: ["eggs", "beef"], salt_limit: 6 })
+    set_paused(office, rose, true)
+    to_phone = "If Tuesday's Omelette was sent, phone Rose and ask them not to eat it. It has eggs."
+    tab = open_packing_list(office)
+    expect tab.texts(css("p.alert"))
+      == [to_phone, "Rose has been paused. Don't send their remaining dinners."]
+    expect marks(tab) == [".xxxxxx"]
+
+    set_paused(office, rose, false)
+    wait(5s)
+    expect tab.texts(css("p.alert")) == [
+      to_phone,
+      "Don't send Thursday's Stew to Rose. It has beef.",
+      "Rose's week is now 1 g over their salt limit.",
+    ]
+    expect marks(tab) == [".x.x..."]
+  })
+}

@@ -96,3 +96,19 @@ test "a dinner that mustn't go is warned of first, and the screens point to both
     expect alerts(tab) == ["Don't send Friday's Stew to Rose. It has beef.", warning_for("Bea")]
   })
 }
+
+test "a namesake is warned of by her phone, until she's paused" with test_tabs {
+  play(() => {
+    office = plain_menu_with([])
+    first = add_senior(office, "Mary Smith", phone: "555-0101")
+    choose(office, first, ["Plain"], day: 0)
+    confirm_others_on(office, add_senior(office, "Mary Smith", phone: "555-0102"), [])
+    wait(216h)
+    expect office.send(Server.kitchen.sheet(next_week)).warnings
+      == [warning_for("Mary Smith (555-0101)")]
+    expect alerts(office.open_tab("/seniors")).size == 1
+    set_paused(office, first, true)
+    expect office.send(Server.kitchen.sheet(next_week)).warnings.is_empty()
+    expect alerts(office.open_tab("/seniors")).is_empty()
+  })
+}
