@@ -1,0 +1,35 @@
+// The packing list: what each senior is called on it, and which of her dinners mustn't go.
+part of kitchen
+
+// Two seniors who share a name never share a phone, so that tells their dinners apart.
+fn name_on_sheet(hers: SeniorWeek, name_counts: Map<Text, Int>) -> Text {
+  name = hers.profile.name
+  is_hers_alone = name_counts.get(exclusions.simplified(name)) == 1
+  if is_hers_alone { name } else { "{name} ({hers.profile.phone})" }
+}
+
+fn count_names(everyone: [SeniorWeek]) -> Map<Text, Int> {
+  var counts = Map<Text, Int>()
+  for hers in everyone {
+    counts.get_or_insert(exclusions.simplified(hers.profile.name), 0) += 1
+  }
+
+  counts
+}
+
+fn dinners_to_pack(hers: SeniorWeek, today: Date) -> List<Dinner> {
+  claim if hers.order.stage is :confirmed { are_her_dinners(result, facts_of(hers), today) }
+
+  hers.dinners().map(dish => Dinner { name: dish.recipe.name, is_held: is_held(hers, dish, today) })
+}
+
+fn is_held(hers: SeniorWeek, dish: Dish, today: Date) -> Bool {
+  claim result == (hers.phase is :under_way and not may_go(facts_of(hers), dish, today))
+
+  hers.phase is :under_way
+    and (not hers.needs.allows(dish) or (hers.is_paused and not is_past(hers, dish, today)))
+}
+
+fn is_past(hers: SeniorWeek, dish: Dish, today: Date) -> Bool {
+  date_of(hers.week, dish.day) < today
+}
