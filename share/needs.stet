@@ -154,8 +154,11 @@ fn ExcludedGroup.catches_name(self, name: SplitName) -> Bool {
 pub fn Needs.objection(self, dish: Dish) -> Text? {
   claim (result is none) == @are_met_by(dish)
 
-  // The kitchen's sheet asks this of every dinner, and for most the quicker test settles it.
-  if @allows(dish) { return none }
+  if @allows(dish) { none } else { @reasons_against(dish) }
+}
+
+// The same, for a dish that's known to be ruled out. This is much slower than `allows`.
+pub fn Needs.reasons_against(self, dish: Dish) -> Text {
   reasons = @word_reasons(dish.recipe) + @groups.flat_map(group => group.reasons(dish.recipe))
   reasons.join(", and ")
 }

@@ -6,9 +6,9 @@ import fields
 import time { Date }
 import server/backend { Now, Staff }
 import ../share/exclusions
-import ../share/food { Diet, Dish, Menu, in_grams }
+import ../share/food { Diet, Dish, Grams, Menu, in_grams }
 import ../share/food_group { FoodGroup, groups_of }
-import ../share/needs { has_nothing_excluded }
+import ../share/needs { Needs, has_nothing_excluded }
 import ../share/status { Status }
 import ../share/weeks { Phase, Week, date_of, day_name }
 import ./calendar { ShownWeek }
@@ -123,9 +123,8 @@ export query week_with_warnings(staff: Staff, db: State, now: Now) -> WarnedWeek
   today = calendar.today(db, now)
   week = try Week.of(today.monday())
   everyone = senior_week.everyone(db, staff.role, now, week)
-  has_late_changes =
-    everyone.any(hers => not late_changes(hers, hers.profile.name, today).is_empty())
-  has_unconfirmed = everyone.any(is_left_unconfirmed)
+  has_late_changes = has_warnings(:late_change, everyone, today)
+  has_unconfirmed = has_warnings(:unconfirmed_week, everyone, today)
   if not has_late_changes and not has_unconfirmed { return none }
   WarnedWeek { week, has_late_changes, has_unconfirmed }
 }

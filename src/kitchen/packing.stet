@@ -20,16 +20,21 @@ fn count_names(everyone: [SeniorWeek]) -> Map<Text, Int> {
 fn dinners_to_pack(hers: SeniorWeek, today: Date) -> List<Dinner> {
   claim if hers.order.stage is :confirmed { are_her_dinners(result, facts_of(hers), today) }
 
-  hers.dinners().map(dish => Dinner { name: dish.recipe.name, is_held: is_held(hers, dish, today) })
+  hers.dinners()
+    .map(dish => Dinner { name: dish.recipe.name, is_held: hold_on(hers, dish, today) is not none })
 }
 
-fn is_held(hers: SeniorWeek, dish: Dish, today: Date) -> Bool {
-  claim result == (hers.phase is :under_way and not may_go(facts_of(hers), dish, today))
+// Why a dinner mustn't be sent. One whose day has passed may have gone already.
+type Hold = paused | ruled_out | ruled_out_and_past
 
-  hers.phase is :under_way
-    and (not hers.needs.allows(dish) or (hers.is_paused and not is_past(hers, dish, today)))
-}
+// The packing list's marks and the warnings both go by this.
+fn hold_on(hers: SeniorWeek, dish: Dish, today: Date) -> Hold? {
+  claim (result is not none)
+    == (hers.phase is :under_way and not may_go(facts_of(hers), dish, today))
 
-fn is_past(hers: SeniorWeek, dish: Dish, today: Date) -> Bool {
-  date_of(hers.week, dish.day) < today
+  if hers.phase is not :under_way { return none }
+  is_past = date_of(hers.week, dish.day) < today
+  if hers.is_paused and not is_past { return :paused }
+  if hers.needs.allows(dish) { return none }
+  if is_past { :ruled_out_and_past } else { :ruled_out }
 }
