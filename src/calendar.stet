@@ -15,6 +15,16 @@ fn today_in(zone_name: Str, now: Moment) -> Date {
 
 pub fn phase(db: State, now: Moment, week: Date) -> Phase { weeks.phase_on(today(db, now), week) }
 
+// The keys of the orders for the weeks that haven't begun.
+pub fn open_order_keys(db: State, now: Moment) -> List<(Date, Text)> {
+  claim every key: (Date, Text) {
+    result.has(key) == (db.orders.row(key) is not none and phase(db, now, key.0) is :open)
+  }
+
+  date = today(db, now)
+  db.orders.all().keys().filter(key => weeks.phase_on(date, key.0) is :open)
+}
+
 // Orders are never deleted, so without a limit one account could fill the server's memory.
 pub const most_weeks_ahead = 52
 

@@ -7,7 +7,8 @@ import ../share/food_group { Checkers }
 import ../share/weeks { phase_on }
 import ./access
 import ./calendar
-import ./order_rules { fits }
+import ./fitting { fits }
+import ./order_rules
 import ./roles { Role }
 import ./state { Order, Stage, State, database }
 
@@ -22,7 +23,7 @@ pub fn review(edit db: State, rank: Int, now: Moment) {
   claim identical(db, State { ..old db, orders: db.orders })
   claim every key: (Date, Text) {
     if calendar.phase(db, now, key.0) is :open {
-      order_rules.fits_if_confirmed(db, db.checkers(), private_rows.read_as(state.charity), key)
+      fitting.fits_if_confirmed(db, db.checkers(), private_rows.read_as(state.charity), key)
     }
   }
 
@@ -47,12 +48,12 @@ pub fn review(edit db: State, rank: Int, now: Moment) {
         and (old db).orders.row(key) is some(was)
         and was.stage is :confirmed | :call_back {
       (db.orders.row(key)?.stage == some(:confirmed))
-        == order_rules.saved_week_fits(db, db.checkers(), private_rows.read_as(state.charity), key)
+        == fitting.saved_week_fits(db, db.checkers(), private_rows.read_as(state.charity), key)
     }
   }
 
   (before, checkers, today) = (copy db, db.checkers(), calendar.today(db, now))
-  keys = order_rules.open_keys(before, now)
+  keys = calendar.open_order_keys(before, now)
   for done, key in keys {
     invariant identical(db, State { ..before, orders: db.orders })
     invariant every other: (Date, Text) {

@@ -4,7 +4,7 @@ import ../share/food { Dish, Menu }
 import ../share/food_group { Checkers, groups_of, is_cleared, is_named_by }
 import ../share/needs { Needs, allowed, is_excused, only_a_clearance_excuses_her_word }
 import ../share/weeks { Day }
-import ./order_rules { fits }
+import ./fitting { fits }
 import ./plan { Picks, Plan }
 import ./state { Senior }
 

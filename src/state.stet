@@ -10,6 +10,7 @@ import ../share/food { Menu }
 import ../share/food_group { Checker, Checkers, FoodGroup, groups_of }
 import ../share/senior { Note, Profile }
 import ./calendar
+import ./fitting
 import ./order_rules
 import ./plan { Picks, no_picks }
 import ./roles { Role }
@@ -195,15 +196,15 @@ pub State is saved_state.Stored {
         and new_order is some(order)
         and order.stage == was.stage
         and order.picks == was.picks
-      is_same_week or order_rules.fits_if_confirmed(after, checkers, reader, key)
+      is_same_week or fitting.fits_if_confirmed(after, checkers, reader, key)
     })
 
     kept_fit = tx.keeps_rule("a week is only confirmed if it fits", saved_weeks_fit)
     proved require kept_fit
 
     open_weeks_fit = is_same_setup
-      or order_rules.open_keys(after, tx.now)
-        .all(key => order_rules.fits_if_confirmed(after, checkers, reader, key))
+      or calendar.open_order_keys(after, tx.now)
+        .all(key => fitting.fits_if_confirmed(after, checkers, reader, key))
     kept_open_weeks = tx.keeps_rule(
       "a confirmed week still fits after a change to a senior, a menu or a food group",
       open_weeks_fit,
@@ -214,7 +215,7 @@ pub State is saved_state.Stored {
       match (old_order?.stage, new_order?.stage) {
         (some(:call_back), _) => true
         (some(:confirmed), some(:call_back)) =>
-          not order_rules.saved_week_fits(after, checkers, reader, key)
+          not fitting.saved_week_fits(after, checkers, reader, key)
         (_, some(:call_back)) => false  // A review could go on to confirm it.
         else => true
       }
