@@ -1,9 +1,8 @@
 // A food group, such as dairy. No list of foods is ever complete, so a group also has what a
 // coordinator has cleared for it, and any other ingredient is unchecked.
-import ./exclusions {
-  Matcher, SplitName, has_letter_or_digit, is_in_name, is_same_food, rules_out, simplified,
-}
+import ./exclusions { Matcher, SplitName, is_in_name, is_same_food, rules_out, simplified }
 import ./food { DishName, Ingredient }
+import ./names { is_missing, missing_from }
 
 pub const most_groups = 30
 
@@ -146,16 +145,6 @@ fn new_among(listed: [Ingredient], earlier: [Ingredient]) -> Matcher {
   Matcher(missing_from(earlier, listed))
 }
 
-// A food isn't missing if it's only typed another way.
-fn missing_from(known: [Ingredient], listed: [Ingredient]) -> List<Ingredient> {
-  claim every food: Ingredient {
-    result.has(food) == (listed.has(food) and is_missing(food, known))
-  }
-
-  letters = Set.of(known.map(food => simplified(food)))
-  listed.filter(food => not letters.has(simplified(food)))
-}
-
 // What's in the group is left out, since that's only cleared one at a time.
 pub fn FoodGroup.clear_unchecked(edit self, shown: [Ingredient]) {
   claim @definition == old @definition and @revision == old @revision
@@ -231,10 +220,4 @@ spec fn matches(food: Str, item: Item) -> Bool {
 
 spec fn adds_match(earlier: [Ingredient], listed: [Ingredient], item: Item) -> Bool {
   any food in listed { matches(food, item) and is_missing(food, earlier) }
-}
-
-spec fn is_missing(food: Str, known: [Ingredient]) -> Bool {
-  opaque
-
-  every other in known { simplified(other) != simplified(food) }
 }

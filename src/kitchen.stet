@@ -5,9 +5,9 @@ part kitchen/totals, kitchen/packing, kitchen/warnings, kitchen/specs, kitchen/l
 import fields
 import time { Date }
 import server/backend { Now, Staff }
-import ../share/exclusions
 import ../share/food { Diet, Dish, Grams, Menu, in_grams }
 import ../share/food_group { FoodGroup, groups_of }
+import ../share/names { key_of_name }
 import ../share/needs { Needs, has_nothing_excluded }
 import ../share/status { Status }
 import ../share/weeks { Phase, Week, date_of, day_name }

@@ -4,9 +4,10 @@ import text_search
 import time { Date }
 import unicode
 import server/backend { Now, Staff, Tx }
-import ../share/exclusions { has_letter_or_digit, simplified }
+import ../share/exclusions { has_letter_or_digit }
 import ../share/food { Dish, Menu, Recipe, most_dishes_a_day }
 import ../share/food_group { Checkers, Item }
+import ../share/names { have_same_letters, is_same_name, key_of_name }
 import ../share/weeks { Day, Week, date_of, day_name, phase_on }
 import ./calendar { ShownWeek }
 import ./call_backs
@@ -138,7 +139,7 @@ fn namesakes(menu: Menu, week: Week, original: Dish) -> List<Serving> {
 }
 
 fn is_namesake(dish: Dish, original: Dish) -> Bool {
-  dish.id != original.id and simplified(dish.recipe.name) == simplified(original.recipe.name)
+  dish.id != original.id and is_same_name(dish.recipe.name, original.recipe.name)
 }
 
 // This works while the week is under way too, since a forgotten ingredient matters most then.
@@ -252,8 +253,8 @@ fn check_ingredients(recipe: Recipe) {
 
 // Neither a senior nor the kitchen could tell two such dishes apart.
 fn check_name_is_free(menu: Menu, dish: Dish) {
-  name = simplified(dish.recipe.name)
-  holders = menu.on(dish.day).filter(other => simplified(other.recipe.name) == name)
+  name = key_of_name(dish.recipe.name)
+  holders = menu.on(dish.day).filter(other => key_of_name(other.recipe.name) == name)
 
   // A dish can always keep its name, even if an earlier release gave that to another too.
   if holders.any(holder => holder.id == dish.id) { return }
@@ -268,7 +269,7 @@ spec fn is_copy(db: State, today: Date, original: Dish, other: Serving) -> Bool 
   saved.menu(db, other.week).dishes.has(other.dish)
     and phase_on(today, other.week) is not :over
     and other.dish.id != original.id
-    and simplified(other.dish.recipe.name) == simplified(original.recipe.name)
+    and have_same_letters(other.dish.recipe.name, original.recipe.name)
 }
 
 spec fn is_corrected(

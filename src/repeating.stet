@@ -1,6 +1,6 @@
 // "Same as last week": when a call can use it, and which days it fills.
-import ../share/exclusions { simplified }
 import ../share/food { Dish }
+import ../share/names { have_same_letters, is_same_name }
 import ../share/weeks { Day, weeks_after }
 import ./calendar
 import ./plan { Picks, Plan }
@@ -64,7 +64,7 @@ pub fn filled_like(start: Plan, dinners: [Dish]) -> Plan {
 
 fn same_dish(week: Plan, dinners: [Dish], day: Day) -> Dish? {
   name = (try dinners.first_where(dinner => dinner.day == day)).recipe.name
-  namesakes = week.offers(day).filter(dish => simplified(dish.recipe.name) == simplified(name))
+  namesakes = week.offers(day).filter(dish => is_same_name(dish.recipe.name, name))
 
   // An earlier release may have left both "Soup" and "SOUP!" on one day.
   namesakes.first_where(dish => dish.recipe.name == name) else namesakes.first()
@@ -122,10 +122,12 @@ spec fn is_right_pick(week: Plan, dinners: [Dish], day: Day, pick: Text?) -> Boo
 
   if week.picks[day] is not none { return pick == week.picks[day] }
   dinner = dinners.first_where(it => it.day == day) else return pick is none
-  name = simplified(dinner.recipe.name)
+  name = dinner.recipe.name
   if pick is none {
-    every dish in week.offers(day) { simplified(dish.recipe.name) != name }
+    every dish in week.offers(day) { not have_same_letters(dish.recipe.name, name) }
   } else {
-    any dish in week.offers(day) { pick == dish.id and simplified(dish.recipe.name) == name }
+    any dish in week.offers(day) {
+      pick == dish.id and have_same_letters(dish.recipe.name, name)
+    }
   }
 }

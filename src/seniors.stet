@@ -1,8 +1,9 @@
 // The coordinator's list of seniors.
 import calls { Edit, Seen }
-import server/backend { Now, Staff, Tx }
+import server/backend { Staff, Tx }
 import server/private_rows { Private }
-import ../share/exclusions { advice_to_split, has_letter_or_digit, is_one_name, simplified }
+import ../share/exclusions { advice_to_split, has_letter_or_digit, is_one_name }
+import ../share/names { key_of_name }
 import ../share/senior { digits_of, Profile }
 import ./access
 import ./call_backs
@@ -84,5 +85,5 @@ fn check_not_listed(everyone: Map<Text, Senior>, id: Str, profile: Profile) {
 }
 
 fn identity(profile: Profile) -> (Text, Text) {
-  (simplified(profile.name), digits_of(profile.phone))
+  (key_of_name(profile.name), digits_of(profile.phone))
 }

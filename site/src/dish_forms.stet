@@ -4,8 +4,8 @@ import editing { Draft }
 import locale
 import text_search
 import widgets/combobox { Combobox }
-import ../../share/exclusions { simplified }
 import ../../share/food { Dish, Ingredients, Recipe, in_grams }
+import ../../share/names { missing_from }
 import ../../share/weeks { Day, Week, date_of, day_name }
 import ../../src/menus { Serving }
 import ./ingredients_field { IngredientsField }
@@ -105,12 +105,6 @@ fn is_alike(one: Dish, other: Dish) -> Bool {
   one.recipe.salt == other.recipe.salt
     and missing_from(one.recipe.ingredients, other.recipe.ingredients).is_empty()
     and missing_from(other.recipe.ingredients, one.recipe.ingredients).is_empty()
-}
-
-// An ingredient isn't missing if it's only typed another way.
-fn missing_from(listed: [Text], ingredients: [Text]) -> List<Text> {
-  names = listed.map(name => simplified(name))
-  ingredients.filter(name => not names.has(simplified(name)))
 }
 
 // Picking a dish that has been served before fills in the whole form.

@@ -4,15 +4,13 @@ part of kitchen
 // Two seniors who share a name never share a phone, so that tells their dinners apart.
 fn name_on_sheet(hers: SeniorWeek, name_counts: Map<Text, Int>) -> Text {
   name = hers.profile.name
-  is_hers_alone = name_counts.get(exclusions.simplified(name)) == 1
+  is_hers_alone = name_counts.get(key_of_name(name)) == 1
   if is_hers_alone { name } else { "{name} ({hers.profile.phone})" }
 }
 
 fn count_names(everyone: [SeniorWeek]) -> Map<Text, Int> {
   var counts = Map<Text, Int>()
-  for hers in everyone {
-    counts.get_or_insert(exclusions.simplified(hers.profile.name), 0) += 1
-  }
+  for hers in everyone { counts.get_or_insert(key_of_name(hers.profile.name), 0) += 1 }
 
   counts
 }
