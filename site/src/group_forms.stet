@@ -10,7 +10,7 @@ import ../../share/food { Ingredient }
 import ../../share/food_group { Definition }
 import ../../src/food_groups
 import ../../src/group_board { GroupBoard }
-import ./ingredients_field { FoodChips }
+import ./ingredients_field { FoodChips, as_drafts }
 import ./layout { FormDialog, SaveOrCancel }
 
 pub view NewGroupDialog(on.close) {
@@ -110,23 +110,13 @@ view GroupFields(
   live matcher = Matcher(@names + @foods)
   live unchecked = uncleared.filter(ingredient => not @matcher.catches(ingredient))
 
-  fn choose_names(chosen: [Text]) {
-    @definition.names.clear()
-    for name in chosen { editing.enter(edit @definition.names.add(), name) }
-  }
-
-  fn choose_foods(chosen: [Text]) {
-    @definition.foods.clear()
-    for food in chosen { editing.enter(edit @definition.foods.add(), food) }
-  }
-
   <FoodChips
     id="names"
     label="Names"
     form-part={edit @definition.names}
     listed={@names}
     saved={saved_names}
-    on.choose={choose_names(value)}
+    on.choose={@definition.names.replace_range(0, @definition.names.size, as_drafts(value))}
   >
     view below(_) {
       <small class="muted">
@@ -140,7 +130,7 @@ view GroupFields(
     form-part={edit @definition.foods}
     listed={@foods}
     saved={saved_foods}
-    on.choose={choose_foods(value)}
+    on.choose={@definition.foods.replace_range(0, @definition.foods.size, as_drafts(value))}
   >
     view below(_) {
       <small class="muted">

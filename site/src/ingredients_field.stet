@@ -14,11 +14,6 @@ pub view IngredientsField(
   hint: view(List<Text>),
   ...FoodChips,
 ) {
-  fn choose(names: [Text]) {
-    @value.clear()
-    for name in names { editing.enter(edit @value.add(), name) }
-  }
-
   <FoodChips
     id="ingredients"
     label={label}
@@ -26,12 +21,22 @@ pub view IngredientsField(
     listed={@value.map(item => Text(item.text()))}
     saved={saved}
     also_suggested={also_suggested}
-    on.choose={choose(value)}
+    on.choose={@value.replace_range(0, @value.size, as_drafts(value))}
     on.typing={on.typing(value)}
     ...
   >
     view below(entered) { hint(entered) }
   </FoodChips>
+}
+
+// The rows for a list's draft. They're entered as text, so that one which doesn't fit stays and
+// stops the form. Each kind of list has its own type of draft, so the caller puts them in.
+pub fn as_drafts(foods: [Text]) -> List<Draft<Ingredient>> {
+  foods.map(food => {
+    var item = Draft<Ingredient>.blank()
+    editing.enter(edit item, food)
+    item
+  })
 }
 
 // If someone else changes the list meanwhile, the form asks whose to keep, but doesn't show theirs.
