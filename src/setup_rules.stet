@@ -4,7 +4,6 @@ import server/private_rows { Reader }
 import server/saved_state { Tx }
 import ../share/exclusions { has_letter_or_digit, is_one_name }
 import ./calendar
-import ./roles { Role }
 import ./state { State, charity }
 
 // Whether the change leaves every senior, menu and food group as it was.
@@ -12,25 +11,6 @@ pub fn is_same_setup(before: State, after: State) -> Bool {
   after.seniors.all_changes(before.seniors, (_, _, _) => false)
     and after.menus.all_changes(before.menus, (_, _, _) => false)
     and after.food_groups.all_changes(before.food_groups, (_, _, _) => false)
-}
-
-// ## Who may change what
-
-// This is only guarded, and not proved.
-pub fn volunteers_set_only_own_name(before: State, after: State, edit tx: Tx) {
-  holds = after.names.all_changes(before.names, (member_id, _, _) => member_id == tx.user_id)
-    or tx.role >= Role.coordinator.rank()
-  tx.guard_rule("only a coordinator can set someone else's name", holds)
-}
-
-pub fn only_coordinators_set_up(before: State, after: State, edit tx: Tx) {
-  holds = tx.role >= Role.coordinator.rank()
-    or (is_same_setup(before, after) and after.time_zone == before.time_zone)
-  kept = tx.keeps_rule(
-    "only a coordinator changes a senior, a menu, a food group or the time zone",
-    holds,
-  )
-  proved require kept
 }
 
 // ## Seniors
@@ -76,7 +56,7 @@ pub fn served_menus_stay(before: State, after: State, edit tx: Tx) {
   proved require kept
 }
 
-// This is only guarded, since it rests on each `tx.new_id()` being new.
+// This isn't proved, since it rests on each `tx.new_id()` being new.
 pub fn dish_ids_differ(before: State, after: State, edit tx: Tx) {
   holds = after.menus.all_changes(before.menus, (week, _, _) => after.menu(week).has_distinct_ids())
   tx.guard_rule("no two dishes in a week share an id", holds)

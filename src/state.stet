@@ -81,18 +81,29 @@ pub State is saved_state.Stored {
   // This runs after every change, whichever mutation, job or sign-up made it. If a rule is broken,
   // nothing is saved. state.tests breaks each one on purpose.
   //
-  // Each rule is a function of three steps. It works out whether it `holds`. `tx.keeps_rule` then
-  // refuses the change if it doesn't, as the server runs. Last, `proved require` has `stet prove`
-  // show that this never happens. That line isn't run, so the call can't go inside it. The two
-  // rules that aren't proved end with `tx.guard_rule` instead.
+  // A rule takes three steps. It works out whether it `holds`. `tx.keeps_rule` then refuses the
+  // change if it doesn't, as the server runs. Last, `proved require` has `stet prove` show that
+  // this never happens. That line isn't run, so the call can't go inside it. The two rules that
+  // aren't proved end with `tx.guard_rule` instead.
   fn rules(before: State, after: State, edit tx: saved_state.Tx) {
     // A new table won't compile until it's listed here, as a reminder to give it rules.
     State { names: _, seniors: _, menus: _, orders: _, time_zone: _, food_groups: _ } = after
     (reader, checkers) = (private_rows.read_as(charity), after.checkers())
 
-    // Who may change what.
-    setup_rules.volunteers_set_only_own_name(before, after, edit tx)
-    setup_rules.only_coordinators_set_up(before, after, edit tx)
+    // Who may change what. One proved rule has to stay in this function, or the prover would judge
+    // the others by any two states, and not by the changes that the server can make.
+    is_coordinator = tx.role >= Role.coordinator.rank()
+    holds = is_coordinator
+      or (setup_rules.is_same_setup(before, after) and after.time_zone == before.time_zone)
+    kept = tx.keeps_rule(
+      "only a coordinator changes a senior, a menu, a food group or the time zone",
+      holds,
+    )
+    proved require kept
+
+    only_own_name =
+      after.names.all_changes(before.names, (member_id, _, _) => member_id == tx.user_id)
+    tx.guard_rule("only a coordinator can set someone else's name", only_own_name or is_coordinator)
 
     // Seniors.
     setup_rules.seniors_stay(before, after, edit tx)
