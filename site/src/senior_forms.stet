@@ -1,17 +1,12 @@
 // The dialogs in which a coordinator notes a senior's details.
 import editing { Draft }
 import form_state
-import locale
 import widgets/dialog
-import ../../share/exclusions {
-  Matcher, advice_to_split, has_letter_or_digit, is_one_name, rules_out, rules_out_name,
-}
 import ../../share/food { Ingredients }
-import ../../share/food_group { GroupNames }
 import ../../share/senior { Profile }
 import ../../src/group_board
-import ../../src/menus
 import ../../src/seniors { ListedSenior }
+import ./exclusion_advice { RuledOut, ask_if_unmatched }
 import ./ingredients_field { IngredientsField }
 import ./layout { AskBeforeLeaving, Field, FormDialog, SaveOrCancel }
 
@@ -100,43 +95,6 @@ view SeniorDialog(title: Str, is_typing: Bool, on.close, children: view()) {
   </FormDialog>
 }
 
-// Returns whether to save. The server refuses an exclusion that isn't one name, so that isn't asked
-// about.
-fn ask_if_unmatched(saved: Ingredients, profile: Profile) -> Bool {
-  added = profile.diet.excluded.filter(
-    exclusion => not saved.has(exclusion)
-      and has_letter_or_digit(exclusion)
-      and is_one_name(exclusion)
-  )
-  if added.is_empty() { return true }
-  ingredients = await Server.menus.ingredients()
-  dish_names = await Server.menus.dish_names()
-  groups = await Server.group_board.names()
-  unmatched = added.filter(
-    exclusion => named_by(exclusion, groups).is_empty()
-      and caught_by(exclusion, ingredients, dish_names).is_empty()
-  )
-  if unmatched.is_empty() { return true }
-  names = locale.list(unmatched.map(exclusion => "“{exclusion}”"), :disjunction)
-  await dialog.confirm(
-    "Nothing on the menus matches {names}. Save anyway?",
-    detail: "That's fine for a food that hasn't been served yet. Otherwise check the spelling, and enter each food by itself.",
-    accept: "Save anyway",
-    decline: "Go back",
-  )
-}
-
-fn caught_by(exclusion: Str, ingredients: [Text], dish_names: [Text]) -> List<Text> {
-  ingredients.filter(ingredient => rules_out(exclusion, ingredient))
-    + dish_names.filter(name => rules_out_name(exclusion, name))
-}
-
-// The first name of each group that the exclusion names.
-fn named_by(exclusion: Str, groups: [GroupNames]) -> List<Text> {
-  word = Matcher([Text(exclusion)])
-  groups.filter(names => Matcher(names).shares_food(word)).map(names => Text(names[0]))
-}
-
 view ProfileFields(
   edit profile: Draft<Profile>,
   edit is_typing: Bool,
@@ -167,31 +125,4 @@ view ProfileFields(
     required
   />
   <label>"Tips for whoever calls" <textarea value={edit @profile.tips}></textarea></label>
-}
-
-// Shows what each exclusion catches, since a misspelled one would quietly catch nothing.
-view RuledOut(excluded: List<Text>, groups: List<GroupNames>) {
-  live ingredients = Server.menus.ingredients()
-  live dish_names = Server.menus.dish_names()
-
-  (some(known), some(names)) = (@ingredients, @dish_names) else return
-
-  for i, exclusion in excluded key i {
-    (named, caught) = (named_by(exclusion, groups), caught_by(exclusion, known, names))
-    if not has_letter_or_digit(exclusion) {
-      <small class="warning">"“{exclusion}” has no letter or digit. Please remove it."</small>
-    } else if not is_one_name(exclusion) {
-      <small class="warning">{advice_to_split(exclusion)}</small>
-    } else if not named.is_empty() {
-      <small class="muted">
-        "“{exclusion}” names the food {if named.size == 1 { "group" } else { "groups" }} {locale.list(named)}, and rules out unchecked ingredients too."
-      </small>
-    } else if caught.is_empty() {
-      <small class="warning">
-        "“{exclusion}” matches nothing on the menus so far. Check the spelling, or try a shorter word."
-      </small>
-    } else {
-      <small class="muted">"“{exclusion}” rules out {caught.join(", ")}."</small>
-    }
-  }
 }
