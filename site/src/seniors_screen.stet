@@ -8,7 +8,7 @@ import ../../share/exclusions { advice_to_split, is_one_name }
 import ../../share/food { Grams, in_grams }
 import ../../src/seniors { ListedSenior }
 import ./layout { Shell }
-import ./senior_forms { NewSeniorDialog, SeniorEditor }
+import ./senior_form { SeniorDialog }
 import ./this_weeks_warnings { ThisWeeksWarnings }
 
 data SeniorRow {
@@ -85,9 +85,9 @@ view SeniorsScreen() at "/seniors" in Shell {
     }
   </data_table.Table>
   <data_table.Footer table={@table}/>
-  if @is_adding { <NewSeniorDialog on.close={@is_adding = false}/> }
+  if @is_adding { <SeniorDialog on.close={@is_adding = false}/> }
   if @everyone.first_where(it => it.id == @editing_id) is some(listed) {
-    <SeniorEditor key={listed.id} listed={listed} on.close={@editing_id = none}/>
+    <SeniorDialog key={listed.id} listed={listed} on.close={@editing_id = none}/>
   }
 }
 
