@@ -1,4 +1,3 @@
-import ./food { Ingredients }
 import ./food_group { Definition }
 
 fn split(typed: Str) -> List<Ingredient> {
@@ -84,7 +83,7 @@ test "her word still rules out a name that the group's own spelling misses" {
   expect reason([octopuses], "octopus", "Octopus stew", "water") is none
 }
 
-// ## Against the ticket's own words
+// ## Against a plain reading of README.md's rules for groups
 
 // No two of these are the same but for their capitals or plural.
 const pantry: [Str] = ["milk", "coconut milk", "coconut", "butter", "butter beans", "rice"]

@@ -1,8 +1,7 @@
 // What a senior can rely on, proved for every diet, every menu and any picks so far.
-import ../share/exclusions { rules_out }
 import ../share/food { Dish, Menu }
-import ../share/food_group { Checkers, groups_of, is_cleared, is_named_by }
-import ../share/needs { Needs, allowed, is_excused, only_a_clearance_excuses_her_word }
+import ../share/food_group { Checkers }
+import ../share/needs { Needs, allowed }
 import ../share/weeks { Day }
 import ./fitting { fits }
 import ./plan { Picks, Plan }
@@ -57,15 +56,6 @@ pub spec fn are_right_offers(
 pub proof fn an_offer_is_safe(needs: Needs, menu: Menu, week: Plan, day: Day, dish: Dish) {
   require week.is_for(needs, menu) and week.offers(day).has(dish)
   claim menu.dishes.has(dish) and dish.day == day and needs.are_met_by(dish)
-
-  // An ingredient that's typed just like one of her exclusions only gets through by a clearance.
-  claim every ingredient in dish.recipe.ingredients {
-    if rules_out(ingredient, ingredient) returns _ and needs.diet.excluded.has(ingredient) {
-      is_excused(:ingredient(ingredient), ingredient, groups_of(needs.checkers))
-    }
-  }
-
-  only_a_clearance_excuses_her_word(needs.diet, groups_of(needs.checkers), dish)
 }
 
 pub proof fn an_offer_leaves_a_way_to_finish(

@@ -49,7 +49,7 @@ test "of two dishes that an earlier release gave one name, she gets the one type
   expect monday_from(["Soup", "SOUP!"], "soup") == "Soup"
 }
 
-// ## Against the ticket's words
+// ## Against adding up the salt by hand
 
 type Pinch = Int where 0 <= it <= 3
 type Slack = Int where 0 <= it <= 8

@@ -21,7 +21,7 @@ pub view Sidebar(sheet: CallSheet, on.note: Note, on.skip) {
 
   <aside class="stack">
     if is_ordering and sheet.obstacle is none { <SaltMeter sheet={sheet}/> }
-    <Needs profile={sheet.profile}/>
+    <Exclusions profile={sheet.profile}/>
     if sheet.is_open { <NoteForm sheet={sheet} on.save={await on.note(value)}/> }
     if is_ordering {
       <button on.click={await ask_to_skip()}>"No dinners this week…"</button>
@@ -29,7 +29,7 @@ pub view Sidebar(sheet: CallSheet, on.note: Note, on.skip) {
   </aside>
 }
 
-view Needs(profile: Profile) {
+view Exclusions(profile: Profile) {
   <div class="part">
     <h3>"Excludes"</h3>
     <p class="chips">
