@@ -3,7 +3,6 @@ import editing { Draft }
 import form_state
 import widgets/dialog
 import ../../share/food { Ingredients }
-import ../../share/senior
 import ../../src/group_board
 import ../../src/seniors { ListedSenior }
 import ./exclusion_advice { RuledOut, ask_if_unmatched }
@@ -12,7 +11,7 @@ import ./layout { AskBeforeLeaving, Field, FormDialog, SaveOrCancel }
 
 // This adds a senior, unless it's given one to edit.
 pub view SeniorDialog(listed: ListedSenior? = none, on.close) {
-  var draft = Draft.of(listed?.profile)
+  var draft = Draft.of(copy listed?.profile)
   var is_typing = false  // An exclusion that's still being typed isn't in the draft yet.
   live saved_exclusions: Ingredients = listed?.profile.diet.excluded else []
   live groups = Server.group_board.names()
