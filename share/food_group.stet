@@ -142,7 +142,9 @@ fn new_among(listed: [Ingredient], earlier: [Ingredient]) -> Matcher {
     (any food in result.foods { matches(food, item) }) == adds_match(earlier, listed, item)
   }
 
-  Matcher(missing_from(earlier, listed))
+  added = missing_from(earlier, listed)
+  prove every food in added { listed.has(food) and is_missing(food, earlier) }
+  Matcher(added)
 }
 
 // What's in the group is left out, since that's only cleared one at a time.
