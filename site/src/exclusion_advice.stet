@@ -12,11 +12,7 @@ import ../../src/group_board
 import ../../src/menus
 
 // `names_groups` has each group's first name, and `catches` has ingredients and dishes' names.
-type Kind =
-  | refused(advice: Text)
-  | names_groups(List<Text>)
-  | catches(List<Text>)
-  | unmatched
+type Kind = refused(advice: Text) | names_groups(List<Text>) | catches(List<Text>) | unmatched
 
 fn kind_of(exclusion: Str, groups: [GroupNames], ingredients: [Text], dish_names: [Text]) -> Kind {
   if why_refused(exclusion) is some(advice) { return :refused(advice) }
@@ -50,7 +46,9 @@ pub view RuledOut(excluded: List<Text>, groups: List<GroupNames>) {
       :names_groups(named) => <small class="muted">
         "“{exclusion}” names the food {if named.size == 1 { "group" } else { "groups" }} {locale.list(named)}, and rules out unchecked ingredients too."
       </small>
-      :catches(caught) => <small class="muted">"“{exclusion}” rules out {caught.join(", ")}."</small>
+      :catches(caught) => <small class="muted">
+        "“{exclusion}” rules out {caught.join(", ")}."
+      </small>
       :unmatched => <small class="warning">
         "“{exclusion}” matches nothing on the menus so far. Check the spelling, or try a shorter word."
       </small>
